@@ -1,0 +1,49 @@
+// Reads the start of a log line: TIMESTAMP SERVICE LEVEL MESSAGE.
+import time
+
+// From the least severe to the most, which is the order in which a service loses its lines.
+pub type Level = trace | debug | info | warn | error | fatal
+
+// All that the filter needs to know of a line. The message is never looked at.
+pub data Header { timestamp: Moment?, service: [u8], level: Level }
+
+// The service that's charged for a line which doesn't name one.
+const unknown_service = "-"
+
+const level_words: List<(Text, Level)> = [
+  ("trace", :trace),
+  ("debug", :debug),
+  ("info", :info),
+  ("warn", :warn),
+  ("warning", :warn),
+  ("error", :error),
+  ("err", :error),
+  ("fatal", :fatal),
+  ("critical", :fatal),
+  ("crit", :fatal),
+  ("alert", :fatal),
+  ("emerg", :fatal),
+  ("panic", :fatal),
+]
+
+const level_punctuation = ascii_set("[]:")
+
+fn parse_level(word: [u8]) -> Level? {
+  bare = word.trim_chars(level_punctuation)
+  for (spelling, level) in level_words {
+    if bare.equals_no_case_ascii(spelling) { return level }
+  }
+
+  none
+}
+
+// Every line has a header, so that every line is counted somewhere, however damaged it is.
+pub fn parse_header(line: [u8]) -> Header {
+  var words = line.words()
+  timestamp = time.parse(words.next() else "")
+    else return Header { timestamp: none, service: unknown_service, level: :info }
+
+  service = words.next() else unknown_service.bytes
+  level = parse_level(words.next() else "") else :info
+  Header { timestamp, service, level }
+}

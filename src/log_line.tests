@@ -1,0 +1,33 @@
+fn level_of(word: Str) -> Level { parse_header("1970-01-01T00:00:00Z cart {word} hello").level }
+
+test "a line starts with a timestamp, a service and a level" {
+  expect parse_header("1970-01-01T01:00:05.25+01:00 \t cart  ERROR no stock\r\n")
+    == Header { timestamp: Moment.from_ms(5250), service: "cart", level: :error }
+}
+
+test "a level is known by its name, in either case" {
+  level = each(Level.all)
+  expect level_of(level.name) == level
+  expect level_of(level.name.upper_ascii()) == level
+}
+
+expect level_of("[Warning]") == :warn
+expect level_of("ERR:") == :error
+expect level_of("critical") == :fatal
+
+test "a line with no known level is info" {
+  expect level_of(each("errors", "notice", "[]")) == :info
+  expect parse_header("1970-01-01T00:00:00Z cart\n")
+    == Header { timestamp: Moment.epoch(), service: "cart", level: :info }
+}
+
+test "a line with no timestamp belongs to the unknown service" {
+  line = each("\n", "  at Cart.add(Cart.java:7)\n", "2027-02-30T00:00:00Z cart ERROR hello\n")
+  expect parse_header(line) == Header { timestamp: none, service: "-", level: :info }
+}
+
+expect parse_header("1970-01-01T00:00:00Z\n").service == "-".bytes
+
+test "any bytes have a service that's one word" (line: List<u8>) {
+  expect parse_header(line).service.words().count() == 1
+}
