@@ -1,0 +1,63 @@
+test "teams and their services are read in order, and a weight is 1 unless it's given" {
+  text = """
+    # The whole company
+    rate 2KB/s
+    interval 500ms
+
+    team shop 3  # the largest
+      service cart 2
+      service search#2
+    team data
+      service etl
+    """
+  shop = TeamConfig {
+    name: "shop",
+    weight: 3,
+    services: [
+      ServiceConfig { name: "cart", weight: 2 },
+      ServiceConfig { name: "search#2", weight: 1 },
+    ],
+  }
+
+  data_team = TeamConfig {
+    name: "data",
+    weight: 1,
+    services: [ServiceConfig { name: "etl", weight: 1 }],
+  }
+
+  expect parse_config(text) == Config { interval: 500ms, allowance: 1000, teams: [shop, data_team] }
+}
+
+expect parse_config("rate 1KiB/s").allowance == 1024
+expect parse_config("rate 100/m").allowance == 1
+expect parse_config("rate 1MB/10s\r\ninterval 1m\r\n").allowance == 6_000_000
+expect parse_config("rate 1PB/s").allowance == 1_000_000_000_000_000
+
+fn error_in(text: Str) -> Text {
+  _ = parse_config(text) catch e { return "{e.line_number else 0}: {e.message}" }
+  "no error"
+}
+
+test "a mistake on a line is reported with the line's number" {
+  expect error_in("\nrate 5") == "2: expected a rate such as 64KB/s or 1MB/10s, but found '5'"
+  expect error_in("rate -5/s") == "1: expected a size such as 500, 64KB or 1MiB, but found '-5'"
+  expect error_in("rate 2PB/s") == "1: a size can't be more than 1PB"
+  expect error_in("rate 5/") == "1: expected a time such as 500ms, 10s or 1m, but found ''"
+  expect error_in("rate 5 KB/s") == "1: 'rate' takes one value, with no spaces in it"
+  expect error_in("rate 5/s\nrate 5/s") == "2: 'rate' is set twice"
+  expect error_in("interval 0s") == "1: a time has to be more than 0"
+  expect error_in("team a 0") == "1: expected a weight from 1 to 1000000000, but found '0'"
+  expect error_in("team") == "1: expected 'team NAME' or 'team NAME WEIGHT'"
+  expect error_in("team a\nteam a") == "2: the team 'a' is listed twice"
+  expect error_in("service a") == "1: a service has to come after its team"
+  expect error_in("team a\nservice x\nteam b\nservice x") == "4: the service 'x' is listed twice"
+  expect error_in("speed 5") == "1: there's no setting called 'speed'"
+}
+
+test "a file that can't be used is refused" {
+  expect error_in("") == "0: expected a line such as 'rate 64KB/s'"
+  expect error_in("rate 5/s\nteam a") == "0: the team 'a' has no services"
+  expect error_in(
+    each("rate 0/s", "rate 1/m", "rate 1PB/s\ninterval 2s", "rate 1PB/us\ninterval 9y")
+  ) == "0: the rate has to allow from 1 byte to 1PB in each interval"
+}
