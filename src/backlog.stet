@@ -28,6 +28,8 @@ pub fn Backlog.add(edit self, level: Level, span: Span) {
   @read_bytes += span.size
 }
 
+pub fn Backlog.is_empty(self) -> Bool { @queues.all(queue => queue.read.lines == 0) }
+
 pub fn Backlog.is_all_passed(self) -> Bool { @queues.all(queue => queue.is_all_passed()) }
 
 pub fn Backlog.pass_all(edit self) {

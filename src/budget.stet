@@ -1,0 +1,56 @@
+// Decides which of an interval's lines pass. For each interval, `add` its lines, `decide`, read
+// the outcome in `teams`, and `clear`.
+import ./config { Config }
+import ./line_queue { Span }
+import ./log_line { Level }
+import ./service { Service }
+import ./shares
+import ./team { Team }
+
+data Place { team: Size, member: Size }
+
+pub type Budget {
+  // The last team is made of this interval's services that the configuration doesn't list.
+  pub readonly teams: List<Team>,
+  places: Map<List<u8>, Place>,
+}
+
+fn unlisted_team() -> Team { Team(1, []) }
+
+pub fn Budget.new(config: Config) -> Budget {
+  var teams = shares.listed_teams(config), places = Map<List<u8>, Place>()
+  for index, team in teams {
+    for member, service in team.services { places[service.name] = Place { team: index, member } }
+  }
+
+  teams.push(unlisted_team())
+  Budget { teams, places }
+}
+
+// A service that isn't listed is given a place, but no share.
+fn Budget.place_of(edit self, name: [u8]) -> Place {
+  if @places.get(name) is some(place) { return place }
+
+  team = @teams.size - 1
+  place = Place { team, member: @teams[team].add_service(Service(name, 1, 0)) }
+  @places[name] = place
+  place
+}
+
+pub fn Budget.add(edit self, service: [u8], level: Level, span: Span) {
+  place = @place_of(service)
+  @teams[place.team].add(place.member, level, span)
+}
+
+pub fn Budget.decide(edit self) {
+  for edit team in @teams { team.spend_own() }
+}
+
+// Unlisted services are forgotten, so that names which come and go don't pile up.
+pub fn Budget.clear(edit self) {
+  edit unlisted = @teams[@teams.size - 1]
+  for service in unlisted.services { _ = @places.swap_remove(service.name) }
+  unlisted = unlisted_team()
+
+  for edit team in @teams { team.clear() }
+}

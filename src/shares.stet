@@ -1,0 +1,27 @@
+// Turns the configured weights into bytes.
+import ./config { ByteCount, Config, Weight }
+import ./service { Service }
+import ./team { Team }
+
+// A weight, out of the sum of it and its neighbors' weights.
+data Fraction { weight: Weight, total: Int } where weight <= total
+
+// Rounds down just once, so that a service never gets a whole byte less than its weights say.
+fn portion(amount: ByteCount, of_company: Fraction, of_team: Fraction) -> ByteCount {
+  numerator = i128(amount) * of_company.weight * of_team.weight
+  Int(numerator / (i128(of_company.total) * of_team.total))
+}
+
+pub fn listed_teams(config: Config) -> List<Team> {
+  company_weight = config.teams.sum(team => team.weight)
+  config.teams.map(team => {
+    of_company = Fraction { weight: team.weight, total: company_weight }
+    team_weight = team.services.sum(service => service.weight)
+    services = team.services.map(service => {
+      of_team = Fraction { weight: service.weight, total: team_weight }
+      Service(service.name, service.weight, portion(config.allowance, of_company, of_team))
+    })
+
+    Team(team.weight, services)
+  })
+}
