@@ -1,0 +1,82 @@
+// The whole filter, as bytes in and bytes out. It holds an interval's lines until the interval
+// ends, since an error at its end can take the place of a debug line at its start.
+import ./budget { Budget }
+import ./config { Config }
+import ./line_queue { Span }
+import ./log_line { parse_header }
+import ./notice { notice }
+import ./timeline { Timeline }
+
+pub type Filter {
+  budget: Budget,
+  timeline: Timeline,
+  unfinished_line: List<u8> = [],
+  held_text: List<u8> = [],  // The budget's spans point into this.
+  last_timestamp: Moment? = none,
+  output: List<u8> = [],
+}
+
+pub fn Filter.new(config: Config) -> Filter {
+  Filter { budget: Budget(config), timeline: Timeline(config.interval) }
+}
+
+// Writes the lines that pass in their order, and then the notices.
+fn Filter.end_interval(edit self) {
+  @budget.decide()
+
+  var passed = List<Span>(), notices = List<u8>()
+  for team in @budget.teams {
+    for service in team.services {
+      passed.append(service.backlog.passed_spans())
+      if not service.backlog.is_all_passed() {
+        notices.append(notice(@last_timestamp, service.name, service.backlog))
+      }
+    }
+  }
+
+  passed.sort_by_int(span => span.start)
+  for span in passed {
+    @output.extend(@held_text[span.start..span.start + span.size])
+  }
+
+  @output.append(notices)
+
+  @budget.clear()
+  @held_text.clear()
+}
+
+fn Filter.add_line(edit self, line: [u8]) {
+  header = parse_header(line)
+  if header.timestamp is some(timestamp) {
+    if @timeline.observe(timestamp) { @end_interval() }
+    @last_timestamp = timestamp
+  }
+
+  @budget.add(header.service, header.level, Span { start: @held_text.size, size: line.size })
+  @held_text.extend(line)
+}
+
+// Takes the next piece of the input, which may begin or end in the middle of a line.
+pub fn Filter.feed(edit self, chunk: [u8]) {
+  var rest = chunk
+  while rest.find('\n') is some(newline) {
+    if @unfinished_line.is_empty() {
+      @add_line(rest[..=newline])
+    } else {
+      @unfinished_line.extend(rest[..=newline])
+      @add_line(replace(edit @unfinished_line, []))
+    }
+
+    rest = rest[newline + 1..]
+  }
+
+  @unfinished_line.extend(rest)
+}
+
+// Ends the input. A last line with no newline is given one, so that a notice can follow it.
+pub fn Filter.finish(edit self) {
+  if not @unfinished_line.is_empty() { @feed("\n") }
+  @end_interval()
+}
+
+pub fn Filter.take_output(edit self) -> List<u8> { replace(edit @output, []) }

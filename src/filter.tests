@@ -1,0 +1,67 @@
+import ./config { parse_config }
+
+fn filtered(settings: Str, chunks: [[u8]]) -> List<u8> {
+  var filter = Filter(parse_config(settings))
+  for chunk in chunks { filter.feed(chunk) }
+  filter.finish()
+  filter.take_output()
+}
+
+fn filtered_text(settings: Str, input: Str) -> Text {
+  filtered(settings, [input.bytes]).into_text() else panic("the output isn't UTF-8")
+}
+
+// Each line in these tests is 32 bytes, so each service's share is two of them.
+const two_services = "rate 128/s\nteam t\nservice a\nservice b"
+
+test "passed lines keep their order, and an interval ends with its notices" {
+  input = """
+    2027-01-06T10:00:00Z a DEBUG a1
+    2027-01-06T10:00:00Z b DEBUG b1
+    2027-01-06T10:00:00Z a INFO  a2
+    2027-01-06T10:00:00Z a INFO  a3
+    2027-01-06T10:00:00Z b DEBUG b2
+    2027-01-06T10:00:00Z a ERROR a4
+    2027-01-06T10:00:01Z a DEBUG a5
+
+    """
+  expect filtered_text(two_services, input) == """
+    2027-01-06T10:00:00Z b DEBUG b1
+    2027-01-06T10:00:00Z a INFO  a2
+    2027-01-06T10:00:00Z b DEBUG b2
+    2027-01-06T10:00:00Z a ERROR a4
+    2027-01-06T10:00:00.000Z logshare WARN suppressed service=a lines=2 bytes=64 debug=1 info=1
+    2027-01-06T10:00:01Z a DEBUG a5
+
+    """
+}
+
+test "a late line is counted in the open interval" {
+  input = """
+    2027-01-06T10:00:00Z a INFO  a1
+    2027-01-06T10:00:01Z a INFO  a2
+    2027-01-06T10:00:00Z a INFO  a3
+    2027-01-06T10:00:01Z a INFO  a4
+
+    """
+  expect filtered_text("rate 64/s\nteam t\nservice a", input) == """
+    2027-01-06T10:00:00Z a INFO  a1
+    2027-01-06T10:00:01Z a INFO  a2
+    2027-01-06T10:00:00Z a INFO  a3
+    2027-01-06T10:00:01.000Z logshare WARN suppressed service=a lines=1 bytes=32 info=1
+
+    """
+}
+
+expect filtered_text(two_services, "") == ""
+
+test "lines with no timestamp are counted too" {
+  expect filtered_text("rate 4/s\nteam t\nservice -", "one\ntwo\n")
+    == "one\n- logshare WARN suppressed service=- lines=1 bytes=4 info=1\n"
+}
+
+test "any bytes that fit come out unchanged, however they're cut up" (chunks: List<List<u8>>) {
+  var input = chunks.join([])
+  if input.last() is some(last) and last != '\n' { input.push('\n') }
+  expect filtered("rate 1GB/s\nteam t\nservice -", chunks.map(chunk => chunk[..])) == input
+}
