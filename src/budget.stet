@@ -6,13 +6,16 @@ import ./log_line { Level }
 import ./service { Service }
 import ./shares
 import ./team { Team }
+import ./turns { Turns }
 
 data Place { team: Size, member: Size }
 
 pub type Budget {
   // The last team is made of this interval's services that the configuration doesn't list.
   pub readonly teams: List<Team>,
+  unassigned: Size,  // what was left of the allowance when the shares were rounded down
   places: Map<List<u8>, Place>,
+  turns: Turns = Turns(),
 }
 
 fn unlisted_team() -> Team { Team(1, []) }
@@ -24,7 +27,8 @@ pub fn Budget.new(config: Config) -> Budget {
   }
 
   teams.push(unlisted_team())
-  Budget { teams, places }
+  unassigned = config.allowance - teams.sum(team => team.share())
+  Budget { teams, unassigned, places }
 }
 
 // A service that isn't listed is given a place, but no share.
@@ -42,8 +46,25 @@ pub fn Budget.add(edit self, service: [u8], level: Level, span: Span) {
   @teams[place.team].add(place.member, level, span)
 }
 
+fn Budget.lend_among_teams(edit self, bytes: Size) {
+  for index in 0..@teams.size {
+    @teams[index].start_borrowing()
+    @turns.join(index)
+  }
+
+  var pool = bytes
+  while @turns.next() is some(index) {
+    if @teams[index].borrow_line(pool) is some(borrowed) {
+      @turns.charge(index, borrowed, @teams[index].weight)
+      pool -= borrowed
+    }
+  }
+}
+
 pub fn Budget.decide(edit self) {
-  for edit team in @teams { team.spend_own() }
+  var pool = @unassigned
+  for edit team in @teams { pool += team.spend_own() }
+  @lend_among_teams(pool)
 }
 
 // Unlisted services are forgotten, so that names which come and go don't pile up.

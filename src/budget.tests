@@ -46,3 +46,42 @@ test "an unlisted service takes nothing from the listed ones, and is then forgot
     == [0, 400, 200, 300, 300]
   expect budget.places.size == 4
 }
+
+test "a service that's alone can use the whole allowance" {
+  var budget = budget_of("")
+  expect budget.run([(each("cart", "mail", "new"), flood)]) == [1200]
+}
+
+test "an unused share goes to teammates first" {
+  var budget = budget_of("")
+  expect budget.run([("cart", 100), ("search", flood), ("etl", flood), ("mail", flood)])
+    == [100, 500, 300, 300]
+}
+
+test "what a team doesn't use is lent by the weights of teams, and then of their services" {
+  var budget = budget_of("")
+  expect budget.run([("cart", flood), ("search", flood), ("etl", flood), ("mail", 30)])
+    == [520, 260, 390, 30]
+}
+
+test "a noisy unlisted service doesn't drown a quiet one" {
+  var budget = budget_of("")
+  expect budget.run([("noisy", flood), ("quiet", 200)]) == [1000, 200]
+}
+
+test "the weights hold over time, even if no share is as large as a line" {
+  var budget = Budget(parse_config("rate 100/s\nteam t\nservice a 3\nservice b 1"))
+  var totals = [0, 0]
+  for _ in 0..40 {
+    passed = budget.run([("a", 500), ("b", 500)], line_size: 100)
+    totals = [totals[0] + passed[0], totals[1] + passed[1]]
+  }
+
+  expect totals == [3000, 1000]
+}
+
+test "a service that has been quiet doesn't shut out one that has borrowed all along" {
+  var budget = budget_of("")
+  for _ in 0..50 { _ = budget.run([("etl", flood)]) }
+  expect budget.run([("etl", flood), ("mail", flood)]) == [600, 600]
+}
