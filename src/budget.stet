@@ -1,8 +1,9 @@
 // Decides which of an interval's lines pass. For each interval, `add` its lines, `decide`, read
 // the outcome in `teams`, and `clear`.
-import ./config { Config }
+import ./config { ByteCount, Config }
 import ./line_queue { Span }
 import ./log_line { Level }
+import ./timeline { Count }
 import ./service { Service }
 import ./shares
 import ./team { Team }
@@ -13,6 +14,7 @@ data Place { team: Size, member: Size }
 pub type Budget {
   // The last team is made of this interval's services that the configuration doesn't list.
   pub readonly teams: List<Team>,
+  pub readonly allowance: ByteCount,
   unassigned: Size,  // what was left of the allowance when the shares were rounded down
   places: Map<List<u8>, Place>,
   turns: Turns = Turns(),
@@ -28,7 +30,7 @@ pub fn Budget.new(config: Config) -> Budget {
 
   teams.push(unlisted_team())
   unassigned = config.allowance - teams.sum(team => team.share())
-  Budget { teams, unassigned, places }
+  Budget { teams, allowance: config.allowance, unassigned, places }
 }
 
 // A service that isn't listed is given a place, but no share.
@@ -36,7 +38,11 @@ fn Budget.place_of(edit self, name: [u8]) -> Place {
   if @places.get(name) is some(place) { return place }
 
   team = @teams.size - 1
-  place = Place { team, member: @teams[team].add_service(Service(name, 1, 0)) }
+  place = Place {
+    team,
+    member: @teams[team].add_service(Service(name, weight: 1, share: 0, savings_limit: 0)),
+  }
+
   @places[name] = place
   place
 }
@@ -46,6 +52,12 @@ pub fn Budget.add(edit self, service: [u8], level: Level, span: Span) {
   @teams[place.team].add(place.member, level, span)
 }
 
+// Saves the shares of intervals in which nobody logged.
+pub fn Budget.save_idle(edit self, intervals: Count) {
+  for edit team in @teams { team.save_idle(intervals) }
+}
+
+// This goes on after the pool is empty, which is when services spend their savings.
 fn Budget.lend_among_teams(edit self, bytes: Size) {
   for index in 0..@teams.size {
     @teams[index].start_borrowing()
@@ -62,6 +74,13 @@ fn Budget.lend_among_teams(edit self, bytes: Size) {
 }
 
 pub fn Budget.decide(edit self) {
+  // An interval that fits the allowance passes whole, so nobody loses a line to another's saving.
+  var spare = @allowance - @teams.sum(team => team.read_bytes())
+  if spare >= 0 {
+    for edit team in @teams { spare -= team.pass_all(spare) }
+    return
+  }
+
   var pool = @unassigned
   for edit team in @teams { pool += team.spend_own() }
   @lend_among_teams(pool)

@@ -85,3 +85,52 @@ test "a service that has been quiet doesn't shut out one that has borrowed all a
   for _ in 0..50 { _ = budget.run([("etl", flood)]) }
   expect budget.run([("etl", flood), ("mail", flood)]) == [600, 600]
 }
+
+// With this, each service may save two intervals' worth of its share.
+const burst = "burst 2400"
+
+fn Budget.savings(self) -> List<Int> {
+  @teams.flat_map(team => team.services.map(service => Int(service.saved)))
+}
+
+test "savings start empty, grow up to their limit, and are spent once" {
+  var budget = budget_of(burst)
+  expect budget.savings() == [0, 0, 0, 0]
+  _ = budget.run([("mail", 100)])
+  expect budget.savings() == [400, 200, 300, 200]
+  budget.save_idle(Int.max_value())
+  expect budget.savings() == [800, 400, 600, 600]
+
+  expect budget.run([("mail", flood)]) == [1800]
+  expect budget.run([("mail", flood)]) == [1200]
+}
+
+test "a quiet service saves for a burst even while its neighbors flood" {
+  var budget = budget_of(burst)
+  for expected in [400, 400, 600] {
+    expect budget.run([("cart", flood), ("etl", 300), ("mail", 300)])[0] == expected
+  }
+
+  expect budget.run([("cart", flood), ("search", 600), ("etl", flood), ("mail", flood)])
+    == [400, 600, 300, 300]
+}
+
+test "an interval that fits the allowance passes whole, and only the rest is saved" {
+  var budget = budget_of(burst)
+  expect budget.run([("mail", 1150)]) == [1150]
+  expect budget.savings() == [50, 0, 0, 0]
+}
+
+test "a service borrows before it spends its savings" {
+  var budget = budget_of(burst)
+  budget.save_idle(2)
+  expect budget.run([("mail", 1300)]) == [1300]
+  expect budget.savings() == [800, 400, 600, 500]
+}
+
+test "one line can be paid for by a share, a loan and savings together" {
+  var budget = budget_of(burst)
+  budget.save_idle(2)
+  expect budget.run([("mail", 1810)], line_size: 1810) == [0]
+  expect budget.run([("mail", 1800)], line_size: 1800) == [1800]
+}

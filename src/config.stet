@@ -14,6 +14,7 @@ pub data TeamConfig { name: Text, weight: Weight, services: List<ServiceConfig> 
 pub data Config {
   interval: Period,
   allowance: ByteCount,  // for each interval
+  burst: ByteCount,      // the most that all services together may save
   teams: List<TeamConfig>,
 }
 
@@ -28,6 +29,7 @@ type Rate { bytes: ByteCount, per: Period }
 type Draft {
   rate: Rate? = none,
   interval: Period? = none,
+  burst: ByteCount? = none,
   teams: List<TeamConfig> = [],
   team_names: Set<Text> = Set(),
   service_names: Set<Text> = Set(),
@@ -96,11 +98,12 @@ fn Draft.add_line(edit self, words: [Str]) {
     [] => {}
     ["rate", rate] => set_once(edit @rate, "rate", parse_rate(rate))
     ["interval", period] => set_once(edit @interval, "interval", parse_period(period))
+    ["burst", size] => set_once(edit @burst, "burst", parse_bytes(size))
     ["team", name] => @add_team(name, 1)
     ["team", name, weight] => @add_team(name, parse_weight(weight))
     ["service", name] => @add_service(name, 1)
     ["service", name, weight] => @add_service(name, parse_weight(weight))
-    ["rate" | "interval", ..] => fail Mistake {
+    ["rate" | "interval" | "burst", ..] => fail Mistake {
       message: "'{words[0]}' takes one value, with no spaces in it",
     }
     ["team" | "service", ..] => fail Mistake {
@@ -128,7 +131,7 @@ fn Draft.finish(take self) -> Config {
     fail file_error("the team '{empty.name}' has no services")
   }
 
-  Config { interval, allowance, teams: @teams }
+  Config { interval, allowance, burst: @burst else 0, teams: @teams }
 }
 
 pub fn parse_config(text: Str) -> Config {

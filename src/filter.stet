@@ -48,7 +48,11 @@ fn Filter.end_interval(edit self) {
 fn Filter.add_line(edit self, line: [u8]) {
   header = parse_header(line)
   if header.timestamp is some(timestamp) {
-    if @timeline.observe(timestamp) { @end_interval() }
+    if @timeline.observe(timestamp) is some(idle_intervals) {
+      @end_interval()
+      @budget.save_idle(idle_intervals)
+    }
+
     @last_timestamp = timestamp
   }
 

@@ -65,3 +65,12 @@ test "any bytes that fit come out unchanged, however they're cut up" (chunks: Li
   if input.last() is some(last) and last != '\n' { input.push('\n') }
   expect filtered("rate 1GB/s\nteam t\nservice -", chunks.map(chunk => chunk[..])) == input
 }
+
+test "the shares of empty intervals are saved" {
+  first = "2027-01-06T10:00:00Z a INFO  a1\n"
+  later = "2027-01-06T10:00:03Z a INFO  a2\n"
+  expect filtered_text("rate 32/s\nburst 1KB\nteam t\nservice a", first + later.repeat(4))
+    == first
+      + later.repeat(3)
+      + "2027-01-06T10:00:03.000Z logshare WARN suppressed service=a lines=1 bytes=32 info=1\n"
+}

@@ -3,37 +3,72 @@ import ./backlog { Backlog }
 import ./config { ByteCount, Weight }
 import ./line_queue { Span }
 import ./log_line { Level }
+import ./timeline { Count }
 
 pub type Service {
   pub readonly name: List<u8>,
   pub readonly weight: Weight,
   pub readonly share: ByteCount,  // what it's sure of in each interval
+  pub readonly savings_limit: ByteCount,
+  pub readonly saved: ByteCount = 0,
   pub readonly backlog: Backlog = Backlog.new(),
 }
 
-pub fn Service.new(name: [u8], weight: Weight, share: ByteCount) -> Service {
-  Service { name, weight, share }
+pub fn Service.new(
+  name: [u8],
+  weight: Weight,
+  share: ByteCount,
+  savings_limit: ByteCount,
+) -> Service {
+  Service { name, weight, share, savings_limit }
 }
 
 pub fn Service.add(edit self, level: Level, span: Span) { @backlog.add(level, span) }
 
-// Passes what the service can pay for by itself, and returns the bytes that it has to lend.
+// Saves as much of `offered` as there's room for, and returns how much that was.
+fn Service.save(edit self, offered: Size) -> Size {
+  kept = min(offered, @savings_limit - @saved)
+  @saved += kept
+  kept
+}
+
+// Saves the shares of intervals in which nobody logged.
+pub fn Service.save_idle(edit self, intervals: Count) {
+  @saved = Int(min(@saved + i128(@share) * intervals, i128(@savings_limit)))
+}
+
+// Passes everything, in an interval that fits the allowance with `spare` bytes left over. Returns
+// how many of those it saved.
+pub fn Service.pass_all(edit self, spare: Size) -> Size {
+  @backlog.pass_all()
+  unused = max(@share - @backlog.read_bytes, 0)
+  @save(min(unused, spare))
+}
+
+// Passes one more line, and returns what it took from `funds`. Savings pay for what those can't.
+pub fn Service.pass_line(edit self, funds: Size) -> Size? {
+  size = try @backlog.pass_next(funds + @saved)
+  taken = min(size, funds)
+  @saved -= size - taken
+  taken
+}
+
+// Spends the service's share, saves what it may of the rest, and returns the bytes that it lends.
+// It draws on its savings only for the line in which its share runs out, since borrowing may yet
+// pay for the others.
 pub fn Service.spend_own(edit self) -> Size {
-  var purse: Int = @share
-  if @backlog.read_bytes <= purse {
+  var unused: Size = @share
+  if @backlog.read_bytes <= @share {
     @backlog.pass_all()
-    purse -= @backlog.read_bytes
+    unused -= @backlog.read_bytes
   } else {
-    while @backlog.pass_next(purse) is some(size) { purse -= size }
+    while unused > 0 and @pass_line(unused) is some(taken) { unused -= taken }
   }
 
-  purse
+  unused - @save(unused)
 }
 
 pub fn Service.rewind(edit self) { @backlog.rewind() }
-
-// Passes one more line if `pool` can pay for it, and returns the bytes that it took.
-pub fn Service.borrow_line(edit self, pool: Size) -> Size? { @backlog.pass_next(pool) }
 
 pub fn Service.clear(edit self) {
   if not @backlog.is_empty() { @backlog = Backlog.new() }

@@ -19,7 +19,9 @@ pub fn listed_teams(config: Config) -> List<Team> {
     team_weight = team.services.sum(service => service.weight)
     services = team.services.map(service => {
       of_team = Fraction { weight: service.weight, total: team_weight }
-      Service(service.name, service.weight, portion(config.allowance, of_company, of_team))
+      share = portion(config.allowance, of_company, of_team)
+      savings_limit = portion(config.burst, of_company, of_team)
+      Service(service.name, service.weight, share, savings_limit)
     })
 
     Team(team.weight, services)

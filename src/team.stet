@@ -2,6 +2,7 @@
 import ./config { Weight }
 import ./line_queue { Span }
 import ./log_line { Level }
+import ./timeline { Count }
 import ./service { Service }
 import ./turns { Turns }
 
@@ -25,8 +26,22 @@ pub fn Team.add(edit self, member: Size, level: Level, span: Span) {
 
 pub fn Team.share(self) -> Int { @services.sum(service => service.share) }
 
-// Lines up the services that have lines waiting. Call `borrow_line` after this until it's none.
+pub fn Team.read_bytes(self) -> Int { @services.sum(service => service.backlog.read_bytes) }
+
+pub fn Team.save_idle(edit self, intervals: Count) {
+  for edit service in @services { service.save_idle(intervals) }
+}
+
+// Passes everything, and returns how many of the `spare` bytes were saved.
+pub fn Team.pass_all(edit self, spare: Size) -> Size {
+  var kept: Size = 0
+  for edit service in @services { kept += service.pass_all(spare - kept) }
+  kept
+}
+
+// Lines up the services that have lines waiting, to borrow from a new pool.
 pub fn Team.start_borrowing(edit self) {
+  @turns.dismiss_all()
   for member in 0..@services.size {
     if not @services[member].backlog.is_all_passed() {
       @services[member].rewind()
@@ -35,10 +50,11 @@ pub fn Team.start_borrowing(edit self) {
   }
 }
 
-// Passes one more line if `pool` can pay for it, and returns the bytes that it took.
+// Passes one more line if `pool` and a service's savings can pay for it, and returns the bytes
+// that it took from the pool.
 pub fn Team.borrow_line(edit self, pool: Size) -> Size? {
   while @turns.next() is some(member) {
-    if @services[member].borrow_line(pool) is some(borrowed) {
+    if @services[member].pass_line(pool) is some(borrowed) {
       @turns.charge(member, borrowed, @services[member].weight)
       return borrowed
     }
@@ -47,13 +63,13 @@ pub fn Team.borrow_line(edit self, pool: Size) -> Size? {
   none
 }
 
-// Passes what the team can pay for by itself, and returns the bytes that it has to lend.
+// Spends the team's share, and returns the bytes that it lends to other teams.
 pub fn Team.spend_own(edit self) -> Size {
   var pool: Size = 0
   for edit service in @services { pool += service.spend_own() }
 
   @start_borrowing()
-  while @borrow_line(pool) is some(borrowed) { pool -= borrowed }
+  while pool > 0 and @borrow_line(pool) is some(borrowed) { pool -= borrowed }
   pool
 }
 

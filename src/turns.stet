@@ -33,7 +33,9 @@ pub fn Turns.join(edit self, member: Size) {
 pub fn Turns.next(edit self) -> Size? { @waiting.pop(goes_before)?.member }
 
 pub fn Turns.charge(edit self, member: Size, bytes: Size, weight: Weight) {
-  @least_debt = @debts[member]
+  if bytes > 0 { @least_debt = @debts[member] }
   @debts[member] += i128(bytes) * debt_per_byte / weight
   @join(member)
 }
+
+pub fn Turns.dismiss_all(edit self) { @waiting.clear() }
