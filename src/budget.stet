@@ -20,20 +20,18 @@ pub type Budget {
   turns: Turns = Turns(),
 }
 
-fn unlisted_team() -> Team { Team(1, []) }
-
 pub fn Budget.new(config: Config) -> Budget {
   var teams = shares.listed_teams(config), places = Map<List<u8>, Place>()
   for index, team in teams {
     for member, service in team.services { places[service.name] = Place { team: index, member } }
   }
 
-  teams.push(unlisted_team())
+  teams.push(shares.unlisted_team(config))
   unassigned = config.allowance - teams.sum(team => team.share())
   Budget { teams, allowance: config.allowance, unassigned, places }
 }
 
-// A service that isn't listed is given a place, but no share.
+// A service that isn't listed is given a place, but no share of its own.
 fn Budget.place_of(edit self, name: [u8]) -> Place {
   if @places.get(name) is some(place) { return place }
 
@@ -90,7 +88,7 @@ pub fn Budget.decide(edit self) {
 pub fn Budget.clear(edit self) {
   edit unlisted = @teams[@teams.size - 1]
   for service in unlisted.services { _ = @places.swap_remove(service.name) }
-  unlisted = unlisted_team()
+  unlisted = Team(unlisted.weight, [], unlisted.common_share)
 
   for edit team in @teams { team.clear() }
 }

@@ -134,3 +134,21 @@ test "one line can be paid for by a share, a loan and savings together" {
   expect budget.run([("mail", 1810)], line_size: 1810) == [0]
   expect budget.run([("mail", 1800)], line_size: 1800) == [1800]
 }
+
+test "unlisted services can be given a share, which they divide equally" {
+  var budget = budget_of("unlisted 1")
+  for _ in 0..2 {
+    expect budget.run([
+      ("x", flood),
+      ("y", flood),
+      ("cart", flood),
+      ("etl", flood),
+      ("mail", flood),
+    ]) == [120, 120, 480, 240, 240]
+  }
+}
+
+test "with no teams, all services are equal" {
+  var budget = Budget(parse_config("rate 900/s"))
+  expect budget.run([("x", flood), ("y", 100), ("z", flood)]) == [400, 100, 400]
+}

@@ -16,6 +16,7 @@ pub data Config {
   allowance: ByteCount,  // for each interval
   burst: ByteCount,      // the most that all services together may save
   teams: List<TeamConfig>,
+  unlisted_weight: Weight?,  // of the services that no team lists, if they have a share
 }
 
 pub data ConfigError { line_number: Int?, message: Text }
@@ -30,6 +31,7 @@ type Draft {
   rate: Rate? = none,
   interval: Period? = none,
   burst: ByteCount? = none,
+  unlisted_weight: Weight? = none,
   teams: List<TeamConfig> = [],
   team_names: Set<Text> = Set(),
   service_names: Set<Text> = Set(),
@@ -99,11 +101,12 @@ fn Draft.add_line(edit self, words: [Str]) {
     ["rate", rate] => set_once(edit @rate, "rate", parse_rate(rate))
     ["interval", period] => set_once(edit @interval, "interval", parse_period(period))
     ["burst", size] => set_once(edit @burst, "burst", parse_bytes(size))
+    ["unlisted", weight] => set_once(edit @unlisted_weight, "unlisted", parse_weight(weight))
     ["team", name] => @add_team(name, 1)
     ["team", name, weight] => @add_team(name, parse_weight(weight))
     ["service", name] => @add_service(name, 1)
     ["service", name, weight] => @add_service(name, parse_weight(weight))
-    ["rate" | "interval" | "burst", ..] => fail Mistake {
+    ["rate" | "interval" | "burst" | "unlisted", ..] => fail Mistake {
       message: "'{words[0]}' takes one value, with no spaces in it",
     }
     ["team" | "service", ..] => fail Mistake {
@@ -131,7 +134,13 @@ fn Draft.finish(take self) -> Config {
     fail file_error("the team '{empty.name}' has no services")
   }
 
-  Config { interval, allowance, burst: @burst else 0, teams: @teams }
+  Config {
+    interval,
+    allowance,
+    burst: @burst else 0,
+    teams: @teams,
+    unlisted_weight: @unlisted_weight,
+  }
 }
 
 pub fn parse_config(text: Str) -> Config {

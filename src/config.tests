@@ -4,6 +4,7 @@ test "teams and their services are read in order, and a weight is 1 unless it's 
     rate 2KB/s
     interval 500ms
     burst 3KB
+    unlisted 4
 
     team shop 3  # the largest
       service cart 2
@@ -26,8 +27,13 @@ test "teams and their services are read in order, and a weight is 1 unless it's 
     services: [ServiceConfig { name: "etl", weight: 1 }],
   }
 
-  expect parse_config(text)
-    == Config { interval: 500ms, allowance: 1000, burst: 3000, teams: [shop, data_team] }
+  expect parse_config(text) == Config {
+    interval: 500ms,
+    allowance: 1000,
+    burst: 3000,
+    teams: [shop, data_team],
+    unlisted_weight: 4,
+  }
 }
 
 expect parse_config("rate 1KiB/s").allowance == 1024

@@ -12,10 +12,14 @@ fn portion(amount: ByteCount, of_company: Fraction, of_team: Fraction) -> ByteCo
   Int(numerator / (i128(of_company.total) * of_team.total))
 }
 
+fn company_weight(config: Config) -> Int {
+  config.teams.sum(team => team.weight) + (config.unlisted_weight else 0)
+}
+
 pub fn listed_teams(config: Config) -> List<Team> {
-  company_weight = config.teams.sum(team => team.weight)
+  total = company_weight(config)
   config.teams.map(team => {
-    of_company = Fraction { weight: team.weight, total: company_weight }
+    of_company = Fraction { weight: team.weight, total }
     team_weight = team.services.sum(service => service.weight)
     services = team.services.map(service => {
       of_team = Fraction { weight: service.weight, total: team_weight }
@@ -26,4 +30,11 @@ pub fn listed_teams(config: Config) -> List<Team> {
 
     Team(team.weight, services)
   })
+}
+
+// The team of services that the configuration doesn't list. With no weight, it can only borrow.
+pub fn unlisted_team(config: Config) -> Team {
+  weight = config.unlisted_weight else return Team(1, [])
+  of_company = Fraction { weight, total: company_weight(config) }
+  Team(weight, [], portion(config.allowance, of_company, Fraction { weight: 1, total: 1 }))
 }

@@ -1,5 +1,5 @@
 // A team's services, which lend to each other before they lend to other teams.
-import ./config { Weight }
+import ./config { ByteCount, Weight }
 import ./line_queue { Span }
 import ./log_line { Level }
 import ./timeline { Count }
@@ -9,10 +9,13 @@ import ./turns { Turns }
 pub type Team {
   pub readonly weight: Weight,
   pub readonly services: List<Service>,
+  pub readonly common_share: ByteCount,  // bytes in each interval that are no one service's
   turns: Turns = Turns(),
 }
 
-pub fn Team.new(weight: Weight, take services: List<Service>) -> Team { Team { weight, services } }
+pub fn Team.new(weight: Weight, take services: List<Service>, common_share: ByteCount = 0) -> Team {
+  Team { weight, services, common_share }
+}
 
 // Returns the new service's position.
 pub fn Team.add_service(edit self, take service: Service) -> Size {
@@ -24,7 +27,7 @@ pub fn Team.add(edit self, member: Size, level: Level, span: Span) {
   @services[member].add(level, span)
 }
 
-pub fn Team.share(self) -> Int { @services.sum(service => service.share) }
+pub fn Team.share(self) -> Int { @common_share + @services.sum(service => service.share) }
 
 pub fn Team.read_bytes(self) -> Int { @services.sum(service => service.backlog.read_bytes) }
 
@@ -65,7 +68,7 @@ pub fn Team.borrow_line(edit self, pool: Size) -> Size? {
 
 // Spends the team's share, and returns the bytes that it lends to other teams.
 pub fn Team.spend_own(edit self) -> Size {
-  var pool: Size = 0
+  var pool: Size = @common_share
   for edit service in @services { pool += service.spend_own() }
 
   @start_borrowing()
