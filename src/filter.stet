@@ -5,7 +5,7 @@ import ./config { Config }
 import ./line_queue { Span }
 import ./log_line { parse_header }
 import ./notice { notice }
-import ./timeline { Timeline }
+import ./timeline { Ending, Timeline }
 
 pub type Filter {
   budget: Budget,
@@ -21,7 +21,8 @@ pub fn Filter.new(config: Config) -> Filter {
 }
 
 // Writes the lines that pass in their order, and then the notices.
-fn Filter.end_interval(edit self) {
+fn Filter.end_interval(edit self, ending: Ending) {
+  if ending.idle_before > 0 { @budget.save_idle(ending.idle_before) }
   @budget.decide()
 
   var passed = List<Span>(), notices = List<u8>()
@@ -48,11 +49,7 @@ fn Filter.end_interval(edit self) {
 fn Filter.add_line(edit self, line: [u8]) {
   header = parse_header(line)
   if header.timestamp is some(timestamp) {
-    if @timeline.observe(timestamp) is some(idle_intervals) {
-      @end_interval()
-      @budget.save_idle(idle_intervals)
-    }
-
+    if @timeline.observe(header.service, timestamp) is some(ending) { @end_interval(ending) }
     @last_timestamp = timestamp
   }
 
@@ -80,7 +77,7 @@ pub fn Filter.feed(edit self, chunk: [u8]) {
 // Ends the input. A last line with no newline is given one, so that a notice can follow it.
 pub fn Filter.finish(edit self) {
   if not @unfinished_line.is_empty() { @feed("\n") }
-  @end_interval()
+  @end_interval(@timeline.finish())
 }
 
 pub fn Filter.take_output(edit self) -> List<u8> { replace(edit @output, []) }

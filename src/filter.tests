@@ -74,3 +74,15 @@ test "the shares of empty intervals are saved" {
       + later.repeat(3)
       + "2027-01-06T10:00:03.000Z logshare WARN suppressed service=a lines=1 bytes=32 info=1\n"
 }
+
+test "a line from the far future costs nobody a line" {
+  var input = ""
+  for second in 0..5 {
+    input.add("2027-01-06T10:00:0{second}Z a INFO  a1\n")
+    if second == 1 { input.add("9999-12-31T23:59:59Z b INFO  b1\n") }
+    input.add("2027-01-06T10:00:0{second}Z a INFO  a2\n")
+    input.add("2027-01-06T10:00:0{second}Z b INFO  b2\n")
+  }
+
+  expect filtered_text(two_services, input) == input
+}

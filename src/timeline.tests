@@ -1,0 +1,52 @@
+// Takes lines such as "a5", for one from service a at 5 seconds. Puts a bar between intervals, and
+// shows the number of empty intervals that were saved before one as "+2".
+fn intervals(lines: Str) -> Text {
+  var timeline = Timeline(1s), parts = List<Text>()
+  for line in lines.words() {
+    seconds = line[1..].to_int() else panic("{line} has no time")
+    if timeline.observe(line[..1], Moment.from_seconds(seconds)) is some(ending) {
+      if ending.idle_before > 0 { parts.push("+{ending.idle_before}") }
+      parts.push("|")
+    }
+
+    parts.push(line)
+  }
+
+  idle = timeline.finish().idle_before
+  if idle > 0 { parts.push("+{idle}") }
+  parts.join(" ")
+}
+
+test "lines in order are grouped by their timestamps" {
+  expect intervals("a-1 a0 b0 b1 a4 b4 a9") == "a-1 | a0 b0 | b1 | a4 b4 +2 | a9 +4"
+}
+
+test "a late line doesn't reopen its interval" {
+  expect intervals("a0 a1 a2 b0 b1 a2 b0 a3") == "a0 | a1 | a2 b0 b1 a2 b0 | a3"
+}
+
+test "a line from the far future neither stops the clock nor earns savings" {
+  expect intervals("a0 x9000 a0 a1 x1 a2 x5") == "a0 | x9000 a0 | a1 x1 | a2 | x5 +2"
+  expect intervals("x9000 a0 a1 a2") == "x9000 | a0 | a1 | a2"
+  expect intervals("x9000 y5000 a0 a1") == "x9000 | y5000 | a0 | a1"
+  expect intervals("a0 a9000 a1 a2") == "a0 | a9000 | a1 | a2"
+}
+
+test "a line from the far past doesn't stop the clock" {
+  expect intervals("a9000 x0 a9000 a9001 a9002") == "a9000 | x0 a9000 | a9001 | a9002"
+}
+
+test "a clock that's always ahead opens just one extra interval" {
+  expect intervals("a0 x100 a1 x101 a1 a2 x102 a3 x103 a4")
+    == "a0 | x100 | a1 x101 a1 | a2 x102 | a3 x103 | a4"
+}
+
+test "a service whose clock is put right is believed again" {
+  expect intervals("a0 x9 a1 x1 x10") == "a0 | x9 | a1 x1 | x10 +8"
+}
+
+test "a long jump is remembered after many short ones" {
+  var lines = "a0"
+  for step in 0..300 { lines.add(" x{9000 + 2 * step}") }
+  expect intervals("{lines} a1 a2").ends_with("x9598 | a1 | a2")
+}
