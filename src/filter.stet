@@ -7,12 +7,15 @@ import ./log_line { parse_header }
 import ./notice { notice }
 import ./timeline { Ending, Timeline }
 
+const max_grace = 1s
+
 pub type Filter {
   budget: Budget,
   timeline: Timeline,
   unfinished_line: List<u8> = [],
   held_text: List<u8> = [],  // The budget's spans point into this.
   last_timestamp: Moment? = none,
+  pub readonly deadline: MonotonicTime? = none,
   output: List<u8> = [],
 }
 
@@ -44,6 +47,7 @@ fn Filter.end_interval(edit self, ending: Ending) {
 
   @budget.clear()
   @held_text.clear()
+  @deadline = none
 }
 
 fn Filter.add_line(edit self, line: [u8]) {
@@ -73,6 +77,17 @@ pub fn Filter.feed(edit self, chunk: [u8]) {
 
   @unfinished_line.extend(rest)
 }
+
+// In a live stream, the line that would end an interval may be a long time coming. So an interval
+// also ends once it has been open for its length, and a little more for lines that are on the way.
+// Call this after writing, so that a slow reader of the output doesn't use up that time.
+pub fn Filter.start_timer(edit self, now: MonotonicTime) {
+  if @deadline is none and not @held_text.is_empty() {
+    @deadline = now + @timeline.interval + min(@timeline.interval, max_grace)
+  }
+}
+
+pub fn Filter.time_out(edit self) { @end_interval(@timeline.time_out()) }
 
 // Ends the input. A last line with no newline is given one, so that a notice can follow it.
 pub fn Filter.finish(edit self) {

@@ -3,7 +3,9 @@
 // This module reads and writes. All that's decided is decided in filter.stet and below it.
 import cli
 import io
+import sockets
 import system
+import tasks
 import ./config { Config, parse_config }
 import ./filter { Filter }
 
@@ -27,29 +29,59 @@ fn load_config(file: cli.File) -> Config {
   }
 }
 
+// A signal doesn't interrupt this, since the lines have already been counted as passed.
 fn write(bytes: [u8]) {
   if bytes.is_empty() { return }
-  io.write_stdout(bytes) catch e { fail Failure.write_failed("the output is incomplete: {e}") }
+  tasks.uncanceled(forever, () => io.write_stdout(bytes)) catch e {
+    fail Failure.write_failed("the output is incomplete: {e}")
+  }
 }
 
+type Event = chunk(List<u8>) | timed_out | ended | failed(io.Error)
+
+fn next_event(edit reader: io.Reader, deadline: MonotonicTime?) -> Event {
+  time_left = if deadline is some(at) { at - Clock.monotonic() } else { forever }
+  if time_left <= 0s { return :timed_out }
+
+  chunk = tasks.limit_waits(time_left, () => reader.next()) catch e {
+    if tasks.is_canceled() { return :ended }
+    return if e.reason is :busy | :canceled and deadline is not none {
+      :timed_out
+    } else {
+      :failed(e)
+    }
+  }
+
+  if chunk is some(bytes) { :chunk(bytes) } else { :ended }
+}
+
+// However the input ends, the lines that are held are decided and written first.
 fn filter_stream(config: Config, file: cli.FileOrDash?) {
   var reader = io.reader_or_stdin(file?.path()) catch e { fail Failure.read_failed("{e}") }
   var filter = Filter(config)
-  while (reader.next() catch e { fail Failure.read_failed("{e}") }) is some(chunk) {
-    filter.feed(chunk)
-    write(filter.take_output())
-  }
 
-  filter.finish()
-  write(filter.take_output())
+  // A regular file has no deadlines, so it gives the same output on a machine of any speed.
+  is_live = reader.size() is none
+  loop {
+    event = next_event(edit reader, if is_live { filter.deadline } else { none })
+    match event {
+      :chunk(bytes) => filter.feed(bytes)
+      :timed_out => filter.time_out()
+      :ended | :failed(_) => filter.finish()
+    }
+
+    write(filter.take_output())
+    if event is :failed(e) { fail Failure.read_failed("{e}") }
+    if event is :ended { return }
+    filter.start_timer(Clock.monotonic())
+  }
 }
 
 fn report_error(exit_code: u8, message: Str) -> u8 {
   io.report(exit_code, "logshare: {system.unquoted_line(message)}")
 }
 
-fn main() -> u8 {
-  options = cli.read<Options>("logshare") catch e { return cli.report(e) }
+fn run(options: Options) -> u8 {
   filter_stream(load_config(options.config), options.file) catch failure {
     return match failure {
       :bad_config(message) | :read_failed(message) => report_error(2, message)
@@ -58,4 +90,11 @@ fn main() -> u8 {
   }
 
   0
+}
+
+fn main() -> u8 {
+  options = cli.read<Options>("logshare") catch e { return cli.report(e) }
+  (exit_code, received) = sockets.until_signal([:int, :term, :hup], 5s, () => run(options))
+  if received is some(signal) { Signals.exit_with_signal(signal) }
+  exit_code
 }

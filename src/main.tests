@@ -1,4 +1,5 @@
 // These tests run the real main on a simulated machine.
+import tasks
 import server/scenarios { CommandResult, run_command, start_command }
 
 const first = "2027-01-06T10:00:00Z a INFO  a1\n"
@@ -46,5 +47,74 @@ test "lost output is reported, with exit code 3" with scenarios {
     process.close_output()
     expect process.wait_for_exit(1m) == 3
     expect process.stderr().starts_with("logshare: the output is incomplete")
+  })
+}
+
+const next_second = "2027-01-06T10:00:01Z a INFO  a3\n"
+
+test "an interval is written as soon as a line ends it" with scenarios {
+  with_tool(() => {
+    process = start_command("budget")
+    process.type_text(first + second + next_second)
+    _ = tasks.sleep(100ms)
+    expect process.stdout() == first + one_lost
+    process.close_input()
+    expect process.wait_for_exit(1s) == 0
+    expect process.stdout() == first + one_lost + next_second
+  })
+}
+
+test "when the input goes quiet, held lines are written, and half a line is kept" with scenarios {
+  with_tool(() => {
+    process = start_command("budget")
+    process.type_text(first + second + next_second[..10])
+    _ = tasks.sleep(1900ms)
+    expect process.stdout() == ""
+    _ = tasks.sleep(200ms)
+    expect process.stdout() == first + one_lost
+
+    process.type_text(next_second[10..])
+    _ = tasks.sleep(2100ms)
+    expect process.stdout() == first + one_lost + next_second
+  })
+}
+
+test "a straggler after a timeout shares the next interval's allowance" with scenarios {
+  with_tool(() => {
+    process = start_command("budget")
+    process.type_text(first)
+    _ = tasks.sleep(3s)
+    process.type_text(second + next_second)
+    process.close_input()
+    expect process.wait_for_exit(1s) == 0
+    expect process.stdout() == first + second + one_lost.replace(":00.000Z", ":01.000Z")
+  })
+}
+
+test "a live stream whose clock is set back gets its full rate again" with scenarios {
+  with_tool(() => {
+    process = start_command("budget")
+    var sent = ""
+    for at in [0, 1, 2, 3, 4, 5, 6, 7, 8, 9, 0, 1, 2, 3, 4, 5, 6, 7] {
+      line = "2027-01-06T10:00:0{at}Z a INFO  a1\n"
+      process.type_text(line)
+      sent.add(line)
+      _ = tasks.sleep(1s)
+    }
+
+    process.close_input()
+    expect process.wait_for_exit(1s) == 0
+    expect process.stdout().ends_with(sent.last_bytes(5 * 32))
+  })
+}
+
+test "a signal writes what's held before it ends the tool" with scenarios {
+  with_tool(() => {
+    process = start_command("budget")
+    process.type_text(first + second)
+    _ = tasks.sleep(100ms)
+    process.signal(:term)
+    expect process.wait_for_exit(1s) == 143
+    expect process.stdout() == first + one_lost
   })
 }

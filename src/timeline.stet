@@ -19,8 +19,9 @@ pub data Ending { idle_before: Count }
 
 // Intervals are numbered from the start of 1970.
 pub type Timeline {
-  interval: Period,
+  pub readonly interval: Period,
   current: Int? = none,
+  latest: Int? = none,  // the interval that the last line belongs to
   idle_before: Count = 0,
   jumps: List<Jump> = [],  // in order, and none ends after `current`
   // How many intervals ahead each service was found to be. Without this, a clock that's always
@@ -71,10 +72,12 @@ pub fn Timeline.observe(edit self, service: [u8], timestamp: Moment) -> Ending? 
     // The first line can be wrong too, so it counts as a jump from before any timestamp.
     @remember(Jump { from: -(1 << 60), to: stated, service })
     @current = stated
+    @latest = stated
     return none
   }
 
   number = @corrected(service, stated, current)
+  @latest = number
   if number == current { return none }
   if number > current {
     idle = number - current - 1
@@ -85,6 +88,14 @@ pub fn Timeline.observe(edit self, service: [u8], timestamp: Moment) -> Ending? 
   mistake = try @jumps.find_where(jump => jump.from < number < jump.to)
   @undo_jump(mistake, number, current, service)
   @move_to(number)
+}
+
+// Ends the open interval without a line to say so. The one after the last line's is opened, so
+// stragglers get no allowance of their own, and a stream whose clock was set back is followed.
+pub fn Timeline.time_out(edit self) -> Ending {
+  next = (@latest else return @finish()) + 1
+  @jumps.retain(jump => jump.to <= next)
+  @move_to(next)
 }
 
 pub fn Timeline.finish(edit self) -> Ending {
