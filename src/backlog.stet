@@ -4,10 +4,12 @@ import ./log_line { Level }
 
 pub type Backlog {
   pub readonly queues: List<LineQueue>,  // one for each Level, in its order
+  pub readonly ceiling: Size,            // No more bytes than this can ever pass.
   pub readonly read_bytes: Int = 0,
   pub readonly passed_bytes: Int = 0,
 }
   claim @queues.size == Level.all.size
+  claim every queue in @queues { queue.ceiling == @ceiling }
   claim @read_bytes == @queues.sum(queue => queue.read.bytes)
   claim @passed_bytes == @queues.sum(queue => queue.passed.bytes)
   // No line passes unless all of the more severe lines do.
@@ -17,15 +19,16 @@ pub type Backlog {
     }
   }
 
-pub fn Backlog.new() -> Backlog {
-  Backlog { queues: List.filled(Level.all.size, LineQueue.new()) }
+pub fn Backlog.new(ceiling: Size) -> Backlog {
+  Backlog { queues: List.filled(Level.all.size, LineQueue(ceiling)), ceiling }
 }
 
-pub fn Backlog.add(edit self, level: Level, span: Span) {
+// Counts the line, and returns whether its text is needed, because it may pass.
+pub fn Backlog.add(edit self, level: Level, span: Span) -> Bool {
   require @queues.all(queue => queue.passed.lines == 0)
 
-  @queues[Int(level)].add(span)
   @read_bytes += span.size
+  @queues[Int(level)].add(span)
 }
 
 pub fn Backlog.is_empty(self) -> Bool { @queues.all(queue => queue.read.lines == 0) }
@@ -33,6 +36,7 @@ pub fn Backlog.is_empty(self) -> Bool { @queues.all(queue => queue.read.lines ==
 pub fn Backlog.is_all_passed(self) -> Bool { @queues.all(queue => queue.is_all_passed()) }
 
 pub fn Backlog.pass_all(edit self) {
+  require @read_bytes <= @ceiling
   claim @is_all_passed()
   claim @read_bytes == old @read_bytes and @passed_bytes == @read_bytes
 

@@ -1,9 +1,9 @@
 import ./line_queue { Tally }
 
 // Each line's start is its position in the list.
-fn backlog_of(lines: [(Level, Size)]) -> Backlog {
-  var backlog = Backlog.new()
-  for start, (level, size) in lines { backlog.add(level, Span { start, size }) }
+fn backlog_of(lines: [(Level, Size)], ceiling: Size = 1000) -> Backlog {
+  var backlog = Backlog(ceiling)
+  for start, (level, size) in lines { _ = backlog.add(level, Span { start, size }) }
   backlog
 }
 
@@ -38,4 +38,26 @@ test "everything can pass at once" {
   backlog.pass_all()
   expect backlog.spend(0) == [0, 1]
   expect backlog.passed_bytes == 12
+}
+
+test "a flood is counted, but little of it is held" {
+  backlog = backlog_of(List.filled(5000, (Level.info, Size(100))))
+  expect backlog.queues[Int(Level.info)].held.size == 11
+  expect backlog.queues[Int(Level.info)].suppressed() == Tally { lines: 5000, bytes: 500_000 }
+}
+
+type SmallSize = Int where 1 <= it <= 12
+
+test "the lines that aren't held would not have passed" (
+  sizes: List<SmallSize>,
+  first: SmallSize,
+  second: SmallSize,
+) {
+  lines = sizes.map(size => (Level.info, Size(size)))
+  var thrifty = backlog_of(lines, ceiling: first + second), roomy = backlog_of(lines, 1 << 40)
+  for bytes in [first, second] {
+    expect thrifty.spend(bytes) == roomy.spend(bytes)
+    thrifty.rewind()
+    roomy.rewind()
+  }
 }

@@ -38,14 +38,17 @@ fn Budget.place_of(edit self, name: [u8]) -> Place {
   team = @teams.size - 1
   place = Place {
     team,
-    member: @teams[team].add_service(Service(name, weight: 1, share: 0, savings_limit: 0)),
+    member: @teams[team].add_service(
+      Service(name, weight: 1, share: 0, savings_limit: 0, allowance: @allowance)
+    ),
   }
 
   @places[name] = place
   place
 }
 
-pub fn Budget.add(edit self, service: [u8], level: Level, span: Span) {
+// Counts the line, and returns whether its text is needed, because it may pass.
+pub fn Budget.add(edit self, service: [u8], level: Level, span: Span) -> Bool {
   place = @place_of(service)
   @teams[place.team].add(place.member, level, span)
 }

@@ -17,7 +17,7 @@ fn budget_of(settings: Str) -> Budget { Budget(parse_config("{company}\n{setting
 // Runs an interval in which each service logs this many bytes, and returns what each passed.
 fn Budget.run(edit self, demands: [(Str, Int)], line_size: Size = 10) -> List<Int> {
   for (name, bytes) in demands {
-    for _ in 0..bytes / line_size { @add(name, :info, Span { start: 0, size: line_size }) }
+    for _ in 0..bytes / line_size { _ = @add(name, :info, Span { start: 0, size: line_size }) }
   }
 
   @decide()

@@ -57,8 +57,8 @@ fn Filter.add_line(edit self, line: [u8]) {
     @last_timestamp = timestamp
   }
 
-  @budget.add(header.service, header.level, Span { start: @held_text.size, size: line.size })
-  @held_text.extend(line)
+  span = Span { start: @held_text.size, size: line.size }
+  if @budget.add(header.service, header.level, span) { @held_text.extend(line) }
 }
 
 // Takes the next piece of the input, which may begin or end in the middle of a line.

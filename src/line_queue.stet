@@ -7,25 +7,54 @@ pub data HeldLine { span: Span, is_passed: Bool }
 pub data Tally { lines: Int = 0, bytes: Int = 0 }
 
 pub type LineQueue {
-  pub readonly held: List<HeldLine> = [],
+  pub readonly ceiling: Size,              // No more bytes than this can ever pass.
+  pub readonly held: List<HeldLine> = [],  // the lines that have a chance to pass
   pub readonly read: Tally = Tally {},
   pub readonly passed: Tally = Tally {},
   cursor: Size = 0,  // Lines before this one have passed, or didn't fit.
+  // The sizes of the shortest lines so far, as few as add up to more than the ceiling.
+  shortest: Heap<Size> = Heap(),
+  shortest_bytes: Int = 0,
 }
-  claim @read.lines == @held.size and @read.bytes == @held.sum(line => line.span.size)
+  claim @held.size <= @read.lines and @shortest_bytes <= @read.bytes
+  claim @held.sum(line => line.span.size) <= @read.bytes
+  // Up to the ceiling, every line is held.
+  claim if @read.bytes <= @ceiling {
+    @read.lines == @held.size and @read.bytes == @held.sum(line => line.span.size)
+  }
   claim @passed.lines == @held.count(line => line.is_passed)
   claim @passed.bytes == @held.sum(line => if line.is_passed { line.span.size } else { 0 })
 
-pub fn LineQueue.new() -> LineQueue { LineQueue {} }
+pub fn LineQueue.new(ceiling: Size) -> LineQueue { LineQueue { ceiling } }
 
 fn Tally.add(edit self, size: Size) {
   @lines += 1
   @bytes += size
 }
 
-pub fn LineQueue.add(edit self, span: Span) {
+fn is_longer(a: Size, b: Size) -> Bool { a > b }
+
+// A line only passes after every earlier one that's no longer. If those alone are over the ceiling,
+// it has no chance.
+fn LineQueue.is_hopeless(self, size: Size) -> Bool {
+  @shortest_bytes > @ceiling and @shortest.peek() is some(longest) and size >= longest
+}
+
+// Counts the line, and returns whether it's held. Most of a flood isn't, so it takes little memory.
+pub fn LineQueue.add(edit self, span: Span) -> Bool {
+  is_held = not @is_hopeless(span.size)
   @read.add(span.size)
+  if not is_held { return false }
+
   @held.push(HeldLine { span, is_passed: false })
+  @shortest.push(span.size, is_longer)
+  @shortest_bytes += span.size
+  while @shortest.peek() is some(longest) and @shortest_bytes - longest > @ceiling {
+    @shortest_bytes -= longest
+    @shortest.pop(is_longer)
+  }
+
+  true
 }
 
 pub fn LineQueue.suppressed(self) -> Tally {
@@ -39,6 +68,7 @@ pub fn LineQueue.suppressed(self) -> Tally {
 pub fn LineQueue.is_all_passed(self) -> Bool { @passed.lines == @read.lines }
 
 pub fn LineQueue.pass_all(edit self) {
+  proved require @read.bytes <= @ceiling
   claim @passed == @read and @read == old @read
 
   for edit line in @held { line.is_passed = true }

@@ -11,7 +11,7 @@ pub type Service {
   pub readonly share: ByteCount,  // what it's sure of in each interval
   pub readonly savings_limit: ByteCount,
   pub readonly saved: ByteCount = 0,
-  pub readonly backlog: Backlog = Backlog.new(),
+  pub readonly backlog: Backlog,
 }
 
 pub fn Service.new(
@@ -19,11 +19,13 @@ pub fn Service.new(
   weight: Weight,
   share: ByteCount,
   savings_limit: ByteCount,
+  allowance: ByteCount,
 ) -> Service {
-  Service { name, weight, share, savings_limit }
+  // At best, it gets all of an interval's allowance and its own savings.
+  Service { name, weight, share, savings_limit, backlog: Backlog(allowance + savings_limit) }
 }
 
-pub fn Service.add(edit self, level: Level, span: Span) { @backlog.add(level, span) }
+pub fn Service.add(edit self, level: Level, span: Span) -> Bool { @backlog.add(level, span) }
 
 // Saves as much of `offered` as there's room for, and returns how much that was.
 fn Service.save(edit self, offered: Size) -> Size {
@@ -71,5 +73,5 @@ pub fn Service.spend_own(edit self) -> Size {
 pub fn Service.rewind(edit self) { @backlog.rewind() }
 
 pub fn Service.clear(edit self) {
-  if not @backlog.is_empty() { @backlog = Backlog.new() }
+  if not @backlog.is_empty() { @backlog = Backlog(@backlog.ceiling) }
 }

@@ -25,7 +25,7 @@ pub fn listed_teams(config: Config) -> List<Team> {
       of_team = Fraction { weight: service.weight, total: team_weight }
       share = portion(config.allowance, of_company, of_team)
       savings_limit = portion(config.burst, of_company, of_team)
-      Service(service.name, service.weight, share, savings_limit)
+      Service(service.name, service.weight, share, savings_limit, config.allowance)
     })
 
     Team(team.weight, services)

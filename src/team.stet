@@ -23,7 +23,7 @@ pub fn Team.add_service(edit self, take service: Service) -> Size {
   @services.size - 1
 }
 
-pub fn Team.add(edit self, member: Size, level: Level, span: Span) {
+pub fn Team.add(edit self, member: Size, level: Level, span: Span) -> Bool {
   @services[member].add(level, span)
 }
 
