@@ -1,0 +1,131 @@
+// Checks the rules in NOTES.md on generated budgets and streams. It only looks at the text that
+// goes in and comes out, and works out each share for itself.
+import ./config { parse_config }
+import ./filter { Filter }
+
+// a and b are in one team, and c in another. x and y aren't listed.
+type Name = a | b | c | x | y
+type Severity = debug | info | error  // from the least to the most
+type SmallWeight = Int where 1 <= it <= 5
+type Rate = Int where 1 <= it <= 1500
+type Burst = Int where 0 <= it <= 1500
+type Padding = Int where 0 <= it <= 150
+type Repeats = Int where 1 <= it <= 8
+type Pause = Int where 1 <= it <= 3
+
+data Settings {
+  rate: Rate,
+  burst: Burst?,
+  first_team: SmallWeight,
+  second_team: SmallWeight,
+  a: SmallWeight,
+  b: SmallWeight,
+  unlisted: SmallWeight?,
+}
+
+fn Settings.text(self) -> Text {
+  var text = "rate {@rate}/s\nteam one {@first_team}\nservice a {@a}\nservice b {@b}\n"
+  text.add("team two {@second_team}\nservice c\n")
+  if @burst is some(bytes) { text.add("burst {bytes}\n") }
+  if @unlisted is some(weight) { text.add("unlisted {weight}\n") }
+  text
+}
+
+fn Settings.is_within_share(self, name: Name, bytes: Int) -> Bool {
+  company = @first_team + @second_team + (@unlisted else 0)
+  match name {
+    :a => bytes * company * (@a + @b) <= @rate * @first_team * @a
+    :b => bytes * company * (@a + @b) <= @rate * @first_team * @b
+    :c => bytes * company <= @rate * @second_team
+    :x | :y => bytes == 0
+  }
+}
+
+data Run { name: Name, severity: Severity, padding: Padding, repeats: Repeats }
+data Interval { pause: Pause, runs: List<Run> }
+data Line { name: Name, severity: Severity, text: Text }
+
+fn timestamp(second: Int) -> Text { "{Moment.from_seconds(second)}" }
+
+// Each line is numbered, so that no two are alike.
+fn lines_of(interval: Interval, second: Int) -> List<Line> {
+  var lines = List<Line>()
+  for run in interval.runs {
+    for _ in 0..run.repeats {
+      header = "{timestamp(second)} {run.name.name} {run.severity.name}"
+      text = "{header} {lines.size}{".".repeat(run.padding)}\n"
+      lines.push(Line { name: run.name, severity: run.severity, text })
+    }
+  }
+
+  lines
+}
+
+fn bytes_of(lines: [Line]) -> Int { lines.sum(line => line.text.size) }
+
+fn expected_notice(second: Int, name: Name, lost: [Line]) -> Text {
+  var notice = "{timestamp(second)} logshare WARN suppressed service={name.name}"
+  notice.add(" lines={lost.size} bytes={bytes_of(lost)}")
+  for severity in Severity.all {
+    count = lost.count(line => line.severity == severity)
+    if count > 0 { notice.add(" {severity.name}={count}") }
+  }
+
+  notice + "\n"
+}
+
+// Checks one interval's output against its input, and returns the bytes that passed.
+fn check_interval(settings: Settings, second: Int, lines: [Line], output: [Text]) -> Int {
+  printed = Set.of(output)
+  passed = lines.filter(line => printed.has(line.text))
+  expect output[..passed.size] == passed.map(line => line.text)
+  if bytes_of(lines) <= settings.rate { expect passed.size == lines.size }
+
+  var notices = List<Text>()
+  for name in Name.all {
+    own = lines.filter(line => line.name == name)
+    lost = own.filter(line => not printed.has(line.text))
+    worst_lost = lost.map(line => Int(line.severity)).max() else continue
+
+    notices.push(expected_notice(second, name, lost))
+    expect not settings.is_within_share(name, bytes_of(own))
+    expect not passed.any(line => line.name == name and Int(line.severity) < worst_lost)
+    if settings.burst is none {
+      unspent = settings.rate - bytes_of(passed)
+      expect lost.all(line => Int(line.severity) < worst_lost or line.text.size > unspent)
+    }
+  }
+
+  expect output[passed.size..].sorted() == notices.sorted()
+  bytes_of(passed)
+}
+
+test "every stream keeps the rules" (settings: Settings, intervals: List<Interval>) {
+  var filter = Filter(parse_config(settings.text())), second = 0
+  var inputs = List<(Int, List<Line>)>()
+  for interval in intervals {
+    second += interval.pause
+    lines = lines_of(interval, second)
+    for line in lines { filter.feed(line.text) }
+    if not lines.is_empty() { inputs.push((second, lines)) }
+  }
+
+  filter.finish()
+  output = filter.take_output().utf8_lossy().lines().map(line => "{line}\n")
+
+  // One bucket for the whole stream, which starts empty, holds at least what all services do.
+  var checked = 0, bucket = 0, previous: Int? = none
+  for (at, lines) in inputs {
+    part = output[checked..].filter(line => line.starts_with(timestamp(at)))
+    expect output[checked..checked + part.size] == part
+    checked += part.size
+
+    idle = at - (previous else at - 1) - 1
+    bucket = min(bucket + idle * settings.rate, settings.burst else 0) + settings.rate
+    bucket -= check_interval(settings, at, lines, part)
+    expect bucket >= 0
+    previous = at
+  }
+
+  expect checked == output.size
+}
