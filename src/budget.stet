@@ -3,10 +3,10 @@
 import ./config { ByteCount, Config }
 import ./line_queue { Span }
 import ./log_line { Level }
-import ./timeline { Count }
 import ./service { Service }
 import ./shares
 import ./team { Team }
+import ./timeline { Count }
 import ./turns { Turns }
 
 data Place { team: Size, member: Size }
@@ -19,6 +19,19 @@ pub type Budget {
   places: Map<List<u8>, Place>,
   turns: Turns = Turns(),
 }
+  claim @unassigned + @teams.sum(team => team.share) == @allowance
+
+// The bytes that have passed in this interval, and all that's saved.
+spec fn Budget.received(self) -> Int { @teams.sum(team => team.received()) }
+
+spec fn Budget.has_its_due(self) -> Bool {
+  every team in @teams { team.has_its_due() }
+}
+
+spec fn Budget.has_same_input(self, other: Budget) -> Bool {
+  @teams.size == other.teams.size
+    and every index in 0..@teams.size { @teams[index].has_same_input(other.teams[index]) }
+}
 
 pub fn Budget.new(config: Config) -> Budget {
   var teams = shares.listed_teams(config), places = Map<List<u8>, Place>()
@@ -27,7 +40,7 @@ pub fn Budget.new(config: Config) -> Budget {
   }
 
   teams.push(shares.unlisted_team(config))
-  unassigned = config.allowance - teams.sum(team => team.share())
+  unassigned = config.allowance - teams.sum(team => team.share)
   Budget { teams, allowance: config.allowance, unassigned, places }
 }
 
@@ -35,31 +48,40 @@ pub fn Budget.new(config: Config) -> Budget {
 fn Budget.place_of(edit self, name: [u8]) -> Place {
   if @places.get(name) is some(place) { return place }
 
+  service = Service(name, weight: 1, share: 0, savings_limit: 0, allowance: @allowance)
   team = @teams.size - 1
-  place = Place {
-    team,
-    member: @teams[team].add_service(
-      Service(name, weight: 1, share: 0, savings_limit: 0, allowance: @allowance)
-    ),
-  }
-
+  place = Place { team, member: @teams[team].add_service(service) }
   @places[name] = place
   place
 }
 
 // Counts the line, and returns whether its text is needed, because it may pass.
 pub fn Budget.add(edit self, service: [u8], level: Level, span: Span) -> Bool {
+  claim @received() == (old self).received()
+
   place = @place_of(service)
   @teams[place.team].add(place.member, level, span)
 }
 
 // Saves the shares of intervals in which nobody logged.
 pub fn Budget.save_idle(edit self, intervals: Count) {
-  for edit team in @teams { team.save_idle(intervals) }
+  claim @received() <= (old self).received() + @allowance * intervals
+
+  spec before = @teams
+  for at, edit team in @teams {
+    invariant @teams[..at].sum(each => each.received())
+      <= before[..at].sum(each => each.received())
+        + before[..at].sum(each => each.share) * intervals
+
+    team.save_idle(intervals)
+  }
 }
 
 // This goes on after the pool is empty, which is when services spend their savings.
 fn Budget.lend_among_teams(edit self, bytes: Size) {
+  claim @received() <= (old self).received() + bytes
+  claim @has_same_input(old self) and if (old self).has_its_due() { @has_its_due() }
+
   for index in 0..@teams.size {
     @teams[index].start_borrowing()
     @turns.join(index)
@@ -75,23 +97,54 @@ fn Budget.lend_among_teams(edit self, bytes: Size) {
 }
 
 pub fn Budget.decide(edit self) {
+  // A service within its own share never loses a line.
+  claim @has_its_due() and @has_same_input(old self)
+
+  // An interval hands out no more than its allowance. Any other bytes that pass were saved before.
+  claim @received() <= (old self).received() + @allowance
+
+  spec before = @teams
+
   // An interval that fits the allowance passes whole, so nobody loses a line to another's saving.
   var spare = @allowance - @teams.sum(team => team.read_bytes())
   if spare >= 0 {
-    for edit team in @teams { spare -= team.pass_all(spare) }
+    prove spare == @allowance - before.sum(each => each.demand())
+    for at, edit team in @teams {
+      invariant spare >= 0
+      invariant @teams[..at].sum(each => each.received())
+          + spare
+          + before.sum(each => each.demand())
+        <= before[..at].sum(each => each.received())
+          + before[..at].sum(each => each.demand())
+          + @allowance
+
+      spare -= team.pass_all(spare)
+    }
+
     return
   }
 
   var pool = @unassigned
-  for edit team in @teams { pool += team.spend_own() }
+  for at, edit team in @teams {
+    invariant @teams[..at].sum(each => each.received()) + pool
+      <= before[..at].sum(each => each.received())
+        + before[..at].sum(each => each.share)
+        + @unassigned
+
+    pool += team.spend_own()
+  }
+
   @lend_among_teams(pool)
 }
 
 // Unlisted services are forgotten, so that names which come and go don't pile up.
 pub fn Budget.clear(edit self) {
-  edit unlisted = @teams[@teams.size - 1]
-  for service in unlisted.services { _ = @places.swap_remove(service.name) }
-  unlisted = Team(unlisted.weight, [], unlisted.common_share)
+  // Only savings carry over to the next interval.
+  claim @received() <= (old @teams).sum(team => team.saved())
 
   for edit team in @teams { team.clear() }
+
+  edit unlisted = @teams[@teams.size - 1]
+  for service in unlisted.services { _ = @places.swap_remove(service.name) }
+  unlisted = Team(unlisted.weight, [], unlisted.share)
 }

@@ -13,6 +13,18 @@ pub type Service {
   pub readonly saved: ByteCount = 0,
   pub readonly backlog: Backlog,
 }
+  claim @saved <= @savings_limit
+
+// The bytes that have come to rest with this service, either spent on lines or saved.
+pub spec fn Service.received(self) -> Int { @backlog.passed_bytes + @saved }
+
+pub spec fn Service.has_its_due(self) -> Bool {
+  if @backlog.read_bytes <= @share { @backlog.is_all_passed() }
+}
+
+pub spec fn Service.has_same_input(self, other: Service) -> Bool {
+  @share == other.share and @backlog.read_bytes == other.backlog.read_bytes
+}
 
 pub fn Service.new(
   name: [u8],
@@ -25,7 +37,10 @@ pub fn Service.new(
   Service { name, weight, share, savings_limit, backlog: Backlog(allowance + savings_limit) }
 }
 
-pub fn Service.add(edit self, level: Level, span: Span) -> Bool { @backlog.add(level, span) }
+pub fn Service.add(edit self, level: Level, span: Span) -> Bool {
+  // allow(slow-guard): it only looks at one count for each level.
+  @backlog.add(level, span)
+}
 
 // Saves as much of `offered` as there's room for, and returns how much that was.
 fn Service.save(edit self, offered: Size) -> Size {
@@ -36,12 +51,17 @@ fn Service.save(edit self, offered: Size) -> Size {
 
 // Saves the shares of intervals in which nobody logged.
 pub fn Service.save_idle(edit self, intervals: Count) {
+  claim @received() <= (old self).received() + @share * intervals
+
   @saved = Int(min(@saved + i128(@share) * intervals, i128(@savings_limit)))
 }
 
 // Passes everything, in an interval that fits the allowance with `spare` bytes left over. Returns
 // how many of those it saved.
 pub fn Service.pass_all(edit self, spare: Size) -> Size {
+  claim @backlog.is_all_passed() and @has_same_input(old self)
+  claim result <= spare and @received() <= (old self).received() + @backlog.read_bytes + result
+
   @backlog.pass_all()
   unused = max(@share - @backlog.read_bytes, 0)
   @save(min(unused, spare))
@@ -49,6 +69,9 @@ pub fn Service.pass_all(edit self, spare: Size) -> Size {
 
 // Passes one more line, and returns what it took from `funds`. Savings pay for what those can't.
 pub fn Service.pass_line(edit self, funds: Size) -> Size? {
+  claim (result else 0) <= funds and @received() == (old self).received() + (result else 0)
+  claim @has_same_input(old self) and if (old self).has_its_due() { @has_its_due() }
+
   size = try @backlog.pass_next(funds + @saved)
   taken = min(size, funds)
   @saved -= size - taken
@@ -59,6 +82,9 @@ pub fn Service.pass_line(edit self, funds: Size) -> Size? {
 // It draws on its savings only for the line in which its share runs out, since borrowing may yet
 // pay for the others.
 pub fn Service.spend_own(edit self) -> Size {
+  claim @has_its_due() and @has_same_input(old self)
+  claim @received() + result <= (old self).received() + @share
+
   var unused: Size = @share
   if @backlog.read_bytes <= @share {
     @backlog.pass_all()
@@ -70,8 +96,15 @@ pub fn Service.spend_own(edit self) -> Size {
   unused - @save(unused)
 }
 
-pub fn Service.rewind(edit self) { @backlog.rewind() }
+pub fn Service.rewind(edit self) {
+  claim @received() == (old self).received()
+  claim @has_same_input(old self) and if (old self).has_its_due() { @has_its_due() }
+
+  @backlog.rewind()
+}
 
 pub fn Service.clear(edit self) {
+  claim @received() == old @saved and @share == old @share
+
   if not @backlog.is_empty() { @backlog = Backlog(@backlog.ceiling) }
 }

@@ -8,6 +8,10 @@ data Fraction { weight: Weight, total: Int } where weight <= total
 
 // Rounds down just once, so that a service never gets a whole byte less than its weights say.
 fn portion(amount: ByteCount, of_company: Fraction, of_team: Fraction) -> ByteCount {
+  claim result * of_company.total * of_team.total <= amount * of_company.weight * of_team.weight
+  claim amount * of_company.weight * of_team.weight
+    < (result + 1) * of_company.total * of_team.total
+
   numerator = i128(amount) * of_company.weight * of_team.weight
   Int(numerator / (i128(of_company.total) * of_team.total))
 }

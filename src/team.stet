@@ -2,48 +2,101 @@
 import ./config { ByteCount, Weight }
 import ./line_queue { Span }
 import ./log_line { Level }
-import ./timeline { Count }
 import ./service { Service }
+import ./timeline { Count }
 import ./turns { Turns }
 
 pub type Team {
   pub readonly weight: Weight,
   pub readonly services: List<Service>,
   pub readonly common_share: ByteCount,  // bytes in each interval that are no one service's
+  pub readonly share: Int,
   turns: Turns = Turns(),
+}
+  claim @share == @common_share + @services.sum(service => service.share)
+
+pub spec fn Team.received(self) -> Int { @services.sum(service => service.received()) }
+
+pub spec fn Team.saved(self) -> Int { @services.sum(service => service.saved) }
+
+pub spec fn Team.demand(self) -> Int { @services.sum(service => service.backlog.read_bytes) }
+
+pub spec fn Team.has_its_due(self) -> Bool {
+  every service in @services { service.has_its_due() }
+}
+
+pub spec fn Team.has_same_input(self, other: Team) -> Bool {
+  @services.size == other.services.size and every member in 0..@services.size {
+    @services[member].has_same_input(other.services[member])
+  }
 }
 
 pub fn Team.new(weight: Weight, take services: List<Service>, common_share: ByteCount = 0) -> Team {
-  Team { weight, services, common_share }
+  share = common_share + services.sum(service => service.share)
+  Team { weight, services, common_share, share }
 }
 
 // Returns the new service's position.
 pub fn Team.add_service(edit self, take service: Service) -> Size {
+  require service.share == 0
+  claim @share == old @share and @received() == (old self).received() + service.received()
+
   @services.push(service)
   @services.size - 1
 }
 
 pub fn Team.add(edit self, member: Size, level: Level, span: Span) -> Bool {
+  claim @share == old @share and @received() == (old self).received()
+
   @services[member].add(level, span)
 }
 
-pub fn Team.share(self) -> Int { @common_share + @services.sum(service => service.share) }
+pub fn Team.read_bytes(self) -> Int {
+  claim result == @demand()
 
-pub fn Team.read_bytes(self) -> Int { @services.sum(service => service.backlog.read_bytes) }
+  @services.sum(service => service.backlog.read_bytes)
+}
 
 pub fn Team.save_idle(edit self, intervals: Count) {
-  for edit service in @services { service.save_idle(intervals) }
+  claim @share == old @share
+  claim @received() <= (old self).received() + @share * intervals
+
+  spec before = @services
+  for at, edit service in @services {
+    invariant @services[..at].sum(each => each.received())
+      <= before[..at].sum(each => each.received())
+        + before[..at].sum(each => each.share) * intervals
+
+    service.save_idle(intervals)
+  }
 }
 
 // Passes everything, and returns how many of the `spare` bytes were saved.
 pub fn Team.pass_all(edit self, spare: Size) -> Size {
+  claim every service in @services { service.backlog.is_all_passed() }
+  claim @has_same_input(old self) and @share == old @share
+  claim result <= spare and @received() <= (old self).received() + (old self).demand() + result
+
   var kept: Size = 0
-  for edit service in @services { kept += service.pass_all(spare - kept) }
+  spec before = @services
+  for at, edit service in @services {
+    invariant @services[..at].sum(each => each.received())
+      <= before[..at].sum(each => each.received())
+        + before[..at].sum(each => each.backlog.read_bytes)
+        + kept
+
+    kept += service.pass_all(spare - kept)
+  }
+
   kept
 }
 
 // Lines up the services that have lines waiting, to borrow from a new pool.
 pub fn Team.start_borrowing(edit self) {
+  claim @received() == (old self).received()
+  claim @has_same_input(old self) and @share == old @share
+  claim if (old self).has_its_due() { @has_its_due() }
+
   @turns.dismiss_all()
   for member in 0..@services.size {
     if not @services[member].backlog.is_all_passed() {
@@ -56,6 +109,10 @@ pub fn Team.start_borrowing(edit self) {
 // Passes one more line if `pool` and a service's savings can pay for it, and returns the bytes
 // that it took from the pool.
 pub fn Team.borrow_line(edit self, pool: Size) -> Size? {
+  claim (result else 0) <= pool and @received() == (old self).received() + (result else 0)
+  claim @has_same_input(old self) and @share == old @share
+  claim if (old self).has_its_due() { @has_its_due() }
+
   while @turns.next() is some(member) {
     if @services[member].pass_line(pool) is some(borrowed) {
       @turns.charge(member, borrowed, @services[member].weight)
@@ -68,14 +125,32 @@ pub fn Team.borrow_line(edit self, pool: Size) -> Size? {
 
 // Spends the team's share, and returns the bytes that it lends to other teams.
 pub fn Team.spend_own(edit self) -> Size {
+  claim @has_its_due() and @has_same_input(old self) and @share == old @share
+  claim @received() + result <= (old self).received() + @share
+
   var pool: Size = @common_share
-  for edit service in @services { pool += service.spend_own() }
+  spec before = @services
+  for at, edit service in @services {
+    invariant @services[..at].sum(each => each.received()) + pool
+      <= before[..at].sum(each => each.received())
+        + before[..at].sum(each => each.share)
+        + @common_share
+
+    pool += service.spend_own()
+  }
 
   @start_borrowing()
-  while pool > 0 and @borrow_line(pool) is some(borrowed) { pool -= borrowed }
+  while pool > 0 and @borrow_line(pool) is some(borrowed) {
+    invariant @received() + pool <= (old self).received() + @share
+
+    pool -= borrowed
+  }
+
   pool
 }
 
 pub fn Team.clear(edit self) {
+  claim @share == old @share and @received() == (old self).saved()
+
   for edit service in @services { service.clear() }
 }
