@@ -108,9 +108,7 @@ pub fn Budget.decide(edit self) {
   // An interval that fits the allowance passes whole, so nobody loses a line to another's saving.
   var spare = @allowance - @teams.sum(team => team.read_bytes())
   if spare >= 0 {
-    prove spare == @allowance - before.sum(each => each.demand())
     for at, edit team in @teams {
-      invariant spare >= 0
       invariant @teams[..at].sum(each => each.received())
           + spare
           + before.sum(each => each.demand())

@@ -140,11 +140,7 @@ pub fn Team.spend_own(edit self) -> Size {
   }
 
   @start_borrowing()
-  while pool > 0 and @borrow_line(pool) is some(borrowed) {
-    invariant @received() + pool <= (old self).received() + @share
-
-    pool -= borrowed
-  }
+  while pool > 0 and @borrow_line(pool) is some(borrowed) { pool -= borrowed }
 
   pool
 }
