@@ -1,4 +1,4 @@
-// logshare CONFIG [FILE]
+// logshare [--shares] CONFIG [FILE]
 //
 // This module reads and writes. All that's decided is decided in filter.stet and below it.
 import cli
@@ -8,13 +8,15 @@ import system
 import tasks
 import ./config { Config, parse_config }
 import ./filter { Filter }
+import ./shares { describe }
 
 // Limits a log stream to a byte rate, which is shared fairly among teams and their services.
 // It reads FILE, or standard input, whose lines look like: TIMESTAMP SERVICE LEVEL MESSAGE
 data Options {
   config: cli.File,       // the rate, the teams and the services
   file: cli.FileOrDash?,  // the log
-}
+  shares: Bool,           // print each service's share, and read no log
+} where not (shares and file is not none), "--shares takes no FILE"
 
 Options is cli.Cli { config as "CONFIG", file as "FILE" }
 
@@ -81,8 +83,13 @@ fn report_error(exit_code: u8, message: Str) -> u8 {
   io.report(exit_code, "logshare: {system.unquoted_line(message)}")
 }
 
-fn run(options: Options) -> u8 {
-  filter_stream(load_config(options.config), options.file) catch failure {
+fn run(options: Options) {
+  config = load_config(options.config)
+  if options.shares { write(describe(config)) } else { filter_stream(config, options.file) }
+}
+
+fn run_and_report(options: Options) -> u8 {
+  run(options) catch failure {
     return match failure {
       :bad_config(message) | :read_failed(message) => report_error(2, message)
       :write_failed(message) => report_error(3, message)
@@ -94,7 +101,8 @@ fn run(options: Options) -> u8 {
 
 fn main() -> u8 {
   options = cli.read<Options>("logshare") catch e { return cli.report(e) }
-  (exit_code, received) = sockets.until_signal([:int, :term, :hup], 5s, () => run(options))
+  (exit_code, received) =
+    sockets.until_signal([:int, :term, :hup], 5s, () => run_and_report(options))
   if received is some(signal) { Signals.exit_with_signal(signal) }
   exit_code
 }

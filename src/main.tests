@@ -27,6 +27,18 @@ test "the log comes from a file or from standard input" with scenarios {
   })
 }
 
+test "--shares shows what the weights come to" with scenarios {
+  with_tool(() => {
+    expect run_command("--shares budget").stdout == """
+      TEAM        SERVICE     BYTES/1s  BURST
+      t           a           32        0
+      (unlisted)  (together)  0         0
+
+      """
+    expect run_command("--shares budget log").exit_code == 2
+  })
+}
+
 fn refusal(message: Str) -> CommandResult {
   CommandResult { exit_code: 2, stderr: "logshare: {message}\n" }
 }

@@ -1,4 +1,5 @@
 // Turns the configured weights into bytes.
+import unicode
 import ./config { ByteCount, Config, Weight }
 import ./service { Service }
 import ./team { Team }
@@ -41,4 +42,19 @@ pub fn unlisted_team(config: Config) -> Team {
   weight = config.unlisted_weight else return Team(1, [])
   of_company = Fraction { weight, total: company_weight(config) }
   Team(weight, [], portion(config.allowance, of_company, Fraction { weight: 1, total: 1 }))
+}
+
+// Shows what each service is sure of in an interval, and the most that it may save.
+pub fn describe(config: Config) -> Text {
+  var rows: List<List<Text>> = [["TEAM", "SERVICE", "BYTES/{config.interval}", "BURST"]]
+  for index, team in listed_teams(config) {
+    listing = config.teams[index]
+    for member, service in team.services {
+      name = listing.services[member].name
+      rows.push([listing.name, name, "{service.share}", "{service.savings_limit}"])
+    }
+  }
+
+  rows.push(["(unlisted)", "(together)", "{unlisted_team(config).share}", "0"])
+  unicode.format_table(rows, [])
 }
