@@ -89,10 +89,13 @@ pub fn Filter.start_timer(edit self, now: MonotonicTime) {
 
 pub fn Filter.time_out(edit self) { @end_interval(@timeline.time_out()) }
 
+// Stops before the input has ended. A line that's only partly read is left out with the rest.
+pub fn Filter.stop(edit self) { @end_interval(@timeline.finish()) }
+
 // Ends the input. A last line with no newline is given one, so that a notice can follow it.
 pub fn Filter.finish(edit self) {
   if not @unfinished_line.is_empty() { @feed("\n") }
-  @end_interval(@timeline.finish())
+  @stop()
 }
 
 pub fn Filter.take_output(edit self) -> List<u8> { replace(edit @output, []) }

@@ -39,14 +39,14 @@ fn write(bytes: [u8]) {
   }
 }
 
-type Event = chunk(List<u8>) | timed_out | ended | failed(io.Error)
+type Event = chunk(List<u8>) | timed_out | ended | signaled | failed(io.Error)
 
 fn next_event(edit reader: io.Reader, deadline: MonotonicTime?) -> Event {
   time_left = if deadline is some(at) { at - Clock.monotonic() } else { forever }
   if time_left <= 0s { return :timed_out }
 
   chunk = tasks.limit_waits(time_left, () => reader.next()) catch e {
-    if tasks.is_canceled() { return :ended }
+    if tasks.is_canceled() { return :signaled }
     return if e.reason is :busy | :canceled and deadline is not none {
       :timed_out
     } else {
@@ -69,12 +69,13 @@ fn filter_stream(config: Config, file: cli.FileOrDash?) {
     match event {
       :chunk(bytes) => filter.feed(bytes)
       :timed_out => filter.time_out()
-      :ended | :failed(_) => filter.finish()
+      :ended => filter.finish()
+      :signaled | :failed(_) => filter.stop()
     }
 
     write(filter.take_output())
     if event is :failed(e) { fail Failure.read_failed("{e}") }
-    if event is :ended { return }
+    if event is :ended | :signaled { return }
     filter.start_timer(Clock.monotonic())
   }
 }

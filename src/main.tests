@@ -120,10 +120,10 @@ test "a live stream whose clock is set back gets its full rate again" with scena
   })
 }
 
-test "a signal writes what's held before it ends the tool" with scenarios {
+test "a signal writes what's held before it ends the tool, but not half a line" with scenarios {
   with_tool(() => {
     process = start_command("budget")
-    process.type_text(first + second)
+    process.type_text(first + second + next_second[..25])
     _ = tasks.sleep(100ms)
     process.signal(:term)
     expect process.wait_for_exit(1s) == 143
