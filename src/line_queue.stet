@@ -42,6 +42,8 @@ fn LineQueue.is_hopeless(self, size: Size) -> Bool {
 
 // Counts the line, and returns whether it's held. Most of a flood isn't, so it takes little memory.
 pub fn LineQueue.add(edit self, span: Span) -> Bool {
+  claim @read.lines == old @read.lines + 1 and @read.bytes == old @read.bytes + span.size
+
   is_held = not @is_hopeless(span.size)
   @read.add(span.size)
   if not is_held { return false }

@@ -129,3 +129,34 @@ test "every stream keeps the rules" (settings: Settings, intervals: List<Interva
 
   expect checked == output.size
 }
+
+// The first and last years that a timestamp can have are among these.
+table Year | text: Str {
+  earliest | "0000"
+  now      | "2027"
+  latest   | "9999"
+}
+
+type Digit = Int where 0 <= it <= 9
+
+test "every line is accounted for, whatever order the timestamps are in" (
+  lines: List<(Name, Year, Digit)>,
+  has_tiny_interval: Bool,
+) {
+  interval = if has_tiny_interval { "us" } else { "s" }
+  var filter =
+    Filter(parse_config("rate 60/{interval}\ninterval 1{interval}\nburst 40\nteam t\nservice a"))
+  for (name, year, second) in lines {
+    filter.feed("{year.text}-01-01T00:00:0{second}Z {name.name} info\n".repeat(2))
+  }
+
+  filter.finish()
+  output = filter.take_output().utf8_lossy().lines().map(line => "{line}")
+  for name in Name.all {
+    passed = output.count(line => line.ends_with(" {name.name} info"))
+    reported = output
+      .filter(line => line.contains(" service={name.name} "))
+      .sum(line => (line.cut_last('=').1 else "").to_int() else panic("a notice ends with a count"))
+    expect passed + reported == 2 * lines.count(line => line.0 == name)
+  }
+}
