@@ -1,0 +1,195 @@
+// Files whose timestamps are out of order, from input to output. Every line is 37 bytes.
+import ./config { parse_config }
+import ./filter { Filter }
+
+fn filtered(settings: Str, input: Str) -> Text {
+  var filter = Filter(parse_config(settings))
+  filter.feed(input)
+  filter.finish()
+  filter.take_output().into_text() else panic("the output isn't UTF-8")
+}
+
+test "a late line doesn't let an interval open twice" {
+  input = """
+    2027-01-06T10:00:00Z api INFO line a
+    2027-01-06T10:00:02Z api INFO line b
+    2027-01-06T10:00:01Z api INFO line c
+    2027-01-06T10:00:02Z api INFO line d
+
+    """
+  expect filtered("rate 40/s", input) == """
+    2027-01-06T10:00:00Z api INFO line a
+    2027-01-06T10:00:02Z api INFO line b
+    2027-01-06T10:00:01Z api INFO line c
+    2027-01-06T10:00:02.000Z logshare WARN suppressed service=api lines=1 bytes=37 info=1
+
+    """
+}
+
+test "a source that's always late gets nothing extra" {
+  input = """
+    2027-01-06T10:00:00Z api INFO line a
+    2027-01-06T10:00:02Z api INFO line b
+    2027-01-06T10:00:01Z api INFO line c
+    2027-01-06T10:00:03Z api INFO line d
+    2027-01-06T10:00:02Z api INFO line e
+    2027-01-06T10:00:04Z api INFO line f
+    2027-01-06T10:00:03Z api INFO line g
+    2027-01-06T10:00:05Z api INFO line h
+    2027-01-06T10:00:04Z api INFO line i
+    2027-01-06T10:00:06Z api INFO line j
+
+    """
+  expect filtered("rate 40/s\nteam shop\nservice api", input) == """
+    2027-01-06T10:00:00Z api INFO line a
+    2027-01-06T10:00:02Z api INFO line b
+    2027-01-06T10:00:01Z api INFO line c
+    2027-01-06T10:00:03Z api INFO line d
+    2027-01-06T10:00:02.000Z logshare WARN suppressed service=api lines=1 bytes=37 info=1
+    2027-01-06T10:00:04Z api INFO line f
+    2027-01-06T10:00:03.000Z logshare WARN suppressed service=api lines=1 bytes=37 info=1
+    2027-01-06T10:00:05Z api INFO line h
+    2027-01-06T10:00:04.000Z logshare WARN suppressed service=api lines=1 bytes=37 info=1
+    2027-01-06T10:00:06Z api INFO line j
+
+    """
+}
+
+test "a service that's late only opens the intervals from before the first line" {
+  input = """
+    2027-01-06T10:00:02Z api INFO line a
+    2027-01-06T10:00:02Z api INFO line b
+    2027-01-06T10:00:00Z etl INFO line c
+    2027-01-06T10:00:03Z api INFO line d
+    2027-01-06T10:00:03Z api INFO line e
+    2027-01-06T10:00:01Z etl INFO line f
+    2027-01-06T10:00:04Z api INFO line g
+    2027-01-06T10:00:04Z api INFO line h
+    2027-01-06T10:00:02Z etl INFO line i
+    2027-01-06T10:00:05Z api INFO line j
+    2027-01-06T10:00:05Z api INFO line k
+    2027-01-06T10:00:03Z etl INFO line l
+
+    """
+  expect filtered("rate 80/s\nteam shop\nservice api\nservice etl", input) == """
+    2027-01-06T10:00:02Z api INFO line a
+    2027-01-06T10:00:02Z api INFO line b
+    2027-01-06T10:00:00Z etl INFO line c
+    2027-01-06T10:00:03Z api INFO line d
+    2027-01-06T10:00:03Z api INFO line e
+    2027-01-06T10:00:01Z etl INFO line f
+    2027-01-06T10:00:04Z api INFO line g
+    2027-01-06T10:00:02Z etl INFO line i
+    2027-01-06T10:00:02.000Z logshare WARN suppressed service=api lines=1 bytes=37 info=1
+    2027-01-06T10:00:05Z api INFO line j
+    2027-01-06T10:00:03Z etl INFO line l
+    2027-01-06T10:00:03.000Z logshare WARN suppressed service=api lines=1 bytes=37 info=1
+
+    """
+}
+
+test "late lines fill a gap, but don't reopen the interval after it" {
+  input = """
+    2027-01-06T10:00:00Z api INFO line a
+    2027-01-06T10:00:03Z api INFO line b
+    2027-01-06T10:00:01Z api INFO line c
+    2027-01-06T10:00:02Z api INFO line d
+    2027-01-06T10:00:03Z api INFO line e
+    2027-01-06T10:00:04Z api INFO line f
+
+    """
+  expect filtered("rate 40/s\nteam shop\nservice api", input) == """
+    2027-01-06T10:00:00Z api INFO line a
+    2027-01-06T10:00:03Z api INFO line b
+    2027-01-06T10:00:01Z api INFO line c
+    2027-01-06T10:00:02Z api INFO line d
+    2027-01-06T10:00:03.000Z logshare WARN suppressed service=api lines=1 bytes=37 info=1
+    2027-01-06T10:00:04Z api INFO line f
+
+    """
+}
+
+test "a service that runs ahead is taken at its word" {
+  input = """
+    2027-01-06T10:00:00Z api INFO line a
+    2027-01-06T10:00:00Z api INFO line b
+    2027-01-06T10:00:30Z etl INFO line c
+    2027-01-06T10:00:01Z api INFO line d
+    2027-01-06T10:00:01Z api INFO line e
+    2027-01-06T10:00:31Z etl INFO line f
+    2027-01-06T10:00:02Z api INFO line g
+    2027-01-06T10:00:02Z api INFO line h
+    2027-01-06T10:00:32Z etl INFO line i
+
+    """
+  expect filtered("rate 80/s\nteam shop\nservice api\nservice etl", input) == input
+}
+
+test "a line from the far future earns no savings" {
+  input = """
+    2027-01-06T10:00:00Z api INFO line a
+    2099-01-06T10:00:00Z api INFO line b
+    2027-01-06T10:00:01Z api INFO line c
+    2027-01-06T10:00:01Z api INFO line d
+    2027-01-06T10:00:02Z api INFO line e
+    2027-01-06T10:00:02Z api INFO line f
+
+    """
+  expect filtered("rate 40/s\nburst 400\nteam shop\nservice api", input) == """
+    2027-01-06T10:00:00Z api INFO line a
+    2099-01-06T10:00:00Z api INFO line b
+    2027-01-06T10:00:01Z api INFO line c
+    2027-01-06T10:00:01.000Z logshare WARN suppressed service=api lines=1 bytes=37 info=1
+    2027-01-06T10:00:02Z api INFO line e
+    2027-01-06T10:00:02.000Z logshare WARN suppressed service=api lines=1 bytes=37 info=1
+
+    """
+}
+
+test "only the empty intervals beyond the latest one are saved" {
+  input = """
+    2027-01-06T10:00:00Z api INFO line a
+    2027-01-06T10:00:10Z api INFO line b
+    2027-01-06T10:00:01Z api INFO line c
+    2027-01-06T10:00:05Z api INFO line d
+    2027-01-06T10:00:05Z api INFO line e
+    2027-01-06T10:00:05Z api INFO line f
+    2027-01-06T10:00:13Z api INFO line g
+    2027-01-06T10:00:13Z api INFO line h
+    2027-01-06T10:00:13Z api INFO line i
+    2027-01-06T10:00:13Z api INFO line j
+
+    """
+  expect filtered("rate 40/s\nburst 400\nteam shop\nservice api", input) == """
+    2027-01-06T10:00:00Z api INFO line a
+    2027-01-06T10:00:10Z api INFO line b
+    2027-01-06T10:00:01Z api INFO line c
+    2027-01-06T10:00:05Z api INFO line d
+    2027-01-06T10:00:05.000Z logshare WARN suppressed service=api lines=2 bytes=74 info=2
+    2027-01-06T10:00:13Z api INFO line g
+    2027-01-06T10:00:13Z api INFO line h
+    2027-01-06T10:00:13Z api INFO line i
+    2027-01-06T10:00:13.000Z logshare WARN suppressed service=api lines=1 bytes=37 info=1
+
+    """
+}
+
+test "empty intervals aren't saved if the next interval is an earlier one" {
+  input = """
+    2027-01-06T10:00:00Z api INFO line a
+    2027-01-06T10:00:04Z api INFO line b
+    2027-01-06T10:00:04Z api INFO line c
+    2027-01-06T10:00:04Z api INFO line d
+    2027-01-06T10:00:01Z api INFO line e
+    2027-01-06T10:00:01Z api INFO line f
+
+    """
+  expect filtered("rate 40/s\nburst 400\nteam shop\nservice api", input) == """
+    2027-01-06T10:00:00Z api INFO line a
+    2027-01-06T10:00:04Z api INFO line b
+    2027-01-06T10:00:04.000Z logshare WARN suppressed service=api lines=2 bytes=74 info=2
+    2027-01-06T10:00:01Z api INFO line e
+    2027-01-06T10:00:01.000Z logshare WARN suppressed service=api lines=1 bytes=37 info=1
+
+    """
+}
