@@ -160,3 +160,47 @@ test "every line is accounted for, whatever order the timestamps are in" (
     expect passed + reported == 2 * lines.count(line => line.0 == name)
   }
 }
+
+// A run of lines with one timestamp, or with none.
+data StampedRun { time: (Year, Digit)?, run: Run }
+
+test "with no burst, a file passes at most one allowance for each interval that it names" (
+  settings: Settings,
+  runs: List<StampedRun>,
+) {
+  var filter = Filter(parse_config(Settings { ..settings, burst: none }.text()))
+  for StampedRun { time, run } in runs {
+    when: Text = if time is some((year, second)) {
+      "{year.text}-01-01T00:00:0{second}Z"
+    } else {
+      ""
+    }
+
+    line = "{when} {run.name.name} {run.severity.name} {".".repeat(run.padding)}\n"
+    filter.feed(line.repeat(run.repeats))
+  }
+
+  filter.finish()
+  passed = filter.take_output()
+    .utf8_lossy()
+    .lines()
+    .filter(line => not line.contains(" logshare "))
+    .sum(line => line.size + 1)
+  intervals = Set.of(runs.filter_map(stamped => stamped.time)).size
+  expect passed <= settings.rate * max(intervals, 1)
+}
+
+// An allowance is one line here, so a line too many breaks the rate, and with one too few the clock
+// has stopped.
+test "in any order, each interval's allowance is handed out just once" (
+  lines: List<(Name, Year, Digit)>,
+) {
+  var filter = Filter(parse_config("rate 28/s"))
+  for (name, year, second) in lines {
+    filter.feed("{year.text}-01-01T00:00:0{second}Z {name.name} info\n")
+  }
+
+  filter.finish()
+  passed = filter.take_output().utf8_lossy().lines().count(line => line.ends_with(" info"))
+  expect passed == Set.of(lines.map(((_, year, second)) => (year, second))).size
+}

@@ -50,3 +50,38 @@ test "a long jump is remembered after many short ones" {
   for step in 0..300 { lines.add(" x{9000 + 2 * step}") }
   expect intervals("{lines} a1 a2").ends_with("x9598 | a1 | a2")
 }
+
+// The rules for a file, worked out from a plain list of the intervals that have been opened.
+fn plain_intervals(seconds: [Int]) -> Text {
+  var opened = List<Int>()
+  for second in seconds { opened.push_unique(second) }
+
+  var parts = List<Text>()
+  for at, second in opened {
+    start = seconds.find(second) else panic("a line opened it")
+    next = opened.get(at + 1)
+    end = if next is some(later) {
+      seconds.find(later) else panic("a line opened it")
+    } else {
+      seconds.size
+    }
+
+    var words = seconds[start..end].map(each => "a{each}")
+    if opened[..at].max() is some(latest) and second > latest + 1 {
+      if not (next is some(following) and following < second) {
+        words.push("+{second - latest - 1}")
+      }
+    }
+
+    parts.push(words.join(" "))
+  }
+
+  parts.join(" | ")
+}
+
+type Second = Int where -3 <= it <= 12
+
+test "a file's intervals and savings agree with a plain list" (lines: List<Second>) {
+  seconds = lines.map(second => Int(second))
+  expect intervals(seconds.map(second => "a{second}").join(" ")) == plain_intervals(seconds)
+}
