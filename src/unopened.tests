@@ -1,0 +1,35 @@
+type Number = Int where -8 <= it <= 8
+
+test "an interval opens the first time, and never again" (numbers: List<Number>) {
+  var unopened = Unopened()
+  for at, number in numbers {
+    expect unopened.open(number) == not numbers[..at].has(number)
+  }
+}
+
+// Opens `count` intervals after `start`, with `gap` unopened ones before each, and returns the
+// last.
+fn Unopened.open_every(edit self, start: Int, gap: Int, count: Int) -> Int {
+  for step in 1..=count { expect @open(start + step * (gap + 1)) }
+  start + count * (gap + 1)
+}
+
+test "the longest runs outlast any number of shorter ones, in bounded memory" {
+  var unopened = Unopened()
+  expect unopened.open(0)
+  middle = unopened.open_every(0, gap: 2, count: 9998)  // With the two ends, that's 10,000 runs.
+  end = unopened.open_every(middle, gap: 1, count: 25_000)
+  expect unopened.runs.size <= 20_002
+
+  for number in 0..middle { expect unopened.open(number) == (number % 3 != 0) }
+  for number in middle..=end by 2 { expect not unopened.open(number) }
+  expect unopened.open(-1) and unopened.open(end + 1)
+}
+
+test "the run that a stream is moving through is kept, even if it's the shortest" {
+  var unopened = Unopened()
+  expect unopened.open(0)
+  now = unopened.open_every(0, gap: 100, count: each(19_997..20_000))
+  expect unopened.open(now + 50)
+  _ = unopened.open_every(now, gap: 1, count: 24)
+}
