@@ -65,7 +65,25 @@ If its lines fit the allowance, they all pass. Otherwise:
 Notices come on top of the rate. Lines are held until their interval ends, which on a pipe is at most
 one interval and one more second after its first line. SIGINT, SIGTERM and SIGHUP write what's held
 before they end the program. It exits with 2 if it can't read its arguments, configuration or input,
-and with 3 if it can't write. NOTES.md has the finer rules, such as those for late timestamps.
+and with 3 if it can't write. NOTES.md has the finer rules.
+
+## Lines that are late or early
+Nobody can tell which clock is right, so timestamps are taken as written, and an interval is opened
+once at most. A line that's stamped in one that has never been opened ends the open interval and
+opens its own, whether that's earlier or later. Any other line counts in the open interval.
+
+Empty intervals are saved only when a line goes beyond the latest interval ever opened, and only
+those between the two. They aren't saved if the next interval to open is earlier than that line's.
+
+On a pipe, a timer also ends a quiet interval, and follows a clock that was set back, at the full
+rate. Only then is an interval opened again.
+
+This has its limits:
+- A clock that's an hour off can add up to an hour's allowance.
+- A line that's early or late can make others share an interval. A service can then lose lines
+  although, by their timestamps, it kept within its share.
+- After a far-future line, a file's empty intervals aren't saved. Nor are a pipe's, except the one
+  that the timer opens.
 
 ## What's proved
 For the lines that are counted in an interval:

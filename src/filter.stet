@@ -53,7 +53,7 @@ fn Filter.end_interval(edit self, ending: Ending) {
 fn Filter.add_line(edit self, line: [u8]) {
   header = parse_header(line)
   if header.timestamp is some(timestamp) {
-    if @timeline.observe(header.service, timestamp) is some(ending) { @end_interval(ending) }
+    if @timeline.observe(timestamp) is some(ending) { @end_interval(ending) }
     @last_timestamp = timestamp
   }
 

@@ -4,7 +4,7 @@ fn intervals(lines: Str) -> Text {
   var timeline = Timeline(1s), parts = List<Text>()
   for line in lines.words() {
     seconds = line[1..].to_int() else panic("{line} has no time")
-    if timeline.observe(line[..1], Moment.from_seconds(seconds)) is some(ending) {
+    if timeline.observe(Moment.from_seconds(seconds)) is some(ending) {
       if ending.idle_before > 0 { parts.push("+{ending.idle_before}") }
       parts.push("|")
     }
@@ -26,7 +26,7 @@ test "a late line doesn't reopen its interval" {
 }
 
 test "a line from the far future neither stops the clock nor earns savings" {
-  expect intervals("a0 x9000 a0 a1 x1 a2 x5") == "a0 | x9000 a0 | a1 x1 | a2 | x5 +2"
+  expect intervals("a0 x9000 a0 a1 x1 a2 x5") == "a0 | x9000 a0 | a1 x1 | a2 | x5"
   expect intervals("x9000 a0 a1 a2") == "x9000 | a0 | a1 | a2"
   expect intervals("x9000 y5000 a0 a1") == "x9000 | y5000 | a0 | a1"
   expect intervals("a0 a9000 a1 a2") == "a0 | a9000 | a1 | a2"
@@ -36,13 +36,14 @@ test "a line from the far past doesn't stop the clock" {
   expect intervals("a9000 x0 a9000 a9001 a9002") == "a9000 | x0 a9000 | a9001 | a9002"
 }
 
-test "a clock that's always ahead opens just one extra interval" {
+test "a clock that's always ahead opens its own intervals, and nobody opens them again" {
   expect intervals("a0 x100 a1 x101 a1 a2 x102 a3 x103 a4")
-    == "a0 | x100 | a1 x101 a1 | a2 x102 | a3 x103 | a4"
+    == "a0 | x100 | a1 | x101 a1 | a2 | x102 | a3 | x103 | a4"
+  expect intervals("a0 x2 a1 x3 a2 x4 a3 x5 a4") == "a0 | x2 | a1 | x3 a2 | x4 a3 | x5 a4"
 }
 
-test "a service whose clock is put right is believed again" {
-  expect intervals("a0 x9 a1 x1 x10") == "a0 | x9 | a1 x1 | x10 +8"
+test "an empty interval before the latest one isn't saved" {
+  expect intervals("a0 x9 a1 x1 x10") == "a0 | x9 | a1 x1 | x10"
 }
 
 test "a long jump is remembered after many short ones" {
