@@ -120,6 +120,20 @@ test "a live stream whose clock is set back gets its full rate again" with scena
   })
 }
 
+test "a pause after a late line doesn't add to a live stream's rate" with scenarios {
+  with_tool(() => {
+    process = start_command("budget")
+    for batch in [[0, 1, 2, 3, 0], [3, 1, 4, 2, 5, 3, 6, 4], [6, 7, 5, 8, 6, 9, 7]] {
+      for at in batch { process.type_text("2027-01-06T10:00:0{at}Z a INFO  a1\n") }
+      _ = tasks.sleep(3s)
+    }
+
+    process.close_input()
+    expect process.wait_for_exit(1s) == 0
+    expect process.stdout().lines().count(line => line.ends_with(" a1")) == 10
+  })
+}
+
 test "a signal writes what's held before it ends the tool, but not half a line" with scenarios {
   with_tool(() => {
     process = start_command("budget")
