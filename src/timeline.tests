@@ -86,3 +86,59 @@ test "a file's intervals and savings agree with a plain list" (lines: List<Secon
   seconds = lines.map(second => Int(second))
   expect intervals(seconds.map(second => "a{second}").join(" ")) == plain_intervals(seconds)
 }
+
+// A source that's just one interval late can't be told from a clock that was set back.
+type Lag = Int where 2 <= it <= 12
+type Wait = Int where 0 <= it <= 3
+
+// Two sources each log a line, in either order, and then the stream may pause until the timer ends.
+data Step { wait: Wait, is_late_first: Bool, pauses: Bool }
+
+// Returns how many intervals these lines open.
+fn Timeline.count_opened(edit self, seconds: [Int]) -> Int {
+  var opened = 0
+  for second in seconds {
+    if @observe(Moment.from_seconds(second)) is not none { opened += 1 }
+  }
+
+  opened
+}
+
+test "a live stream with a late source gets one allowance for each interval" (
+  lag: Lag,
+  steps: List<Step>,
+) {
+  var timeline = Timeline(1s), now = 0, last_pause = -1, allowances = 1
+  for step in steps {
+    now += step.wait
+    allowances += timeline.count_opened(
+      if step.is_late_first { [now - lag, now] } else { [now, now - lag] }
+    )
+
+    // A pause takes time, so the clocks move on between one and the next.
+    if step.pauses and now > last_pause {
+      _ = timeline.time_out()
+      allowances += 1
+      last_pause = now
+    }
+  }
+
+  // With a line in every interval, each has been opened, by a line or by the timer.
+  end = now + 2
+  allowances += timeline.count_opened(List.filled_by(end + lag + 1, back => end - back))
+  expect allowances == end + lag + 1
+}
+
+test "whatever came before, a clock that was set back has its full rate once the timer ends" (
+  before: List<Second>,
+  set_back_to: Second,
+) {
+  var timeline = Timeline(1s)
+  _ = timeline.count_opened((before + [set_back_to]).map(second => Int(second)))
+  _ = timeline.time_out()
+
+  // The timer has opened an interval for the next second, and each later one gets its own.
+  for second in set_back_to + 1..20 {
+    expect timeline.count_opened([second]) == if second == set_back_to + 1 { 0 } else { 1 }
+  }
+}
