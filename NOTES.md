@@ -5,6 +5,10 @@
   doesn't, until the clock passes the latest interval ever opened, which after a far-future line is
   never. A late source looks just like a clock that was set back, so saving them would let it have
   the same intervals saved again after every pause.
+- **How should a pipe tell a late source from a clock that was set back?** Here it's by whether the
+  stream leaps back to where it was. So after a pause, an interval can still open twice for a source
+  that's just one interval late, or that logs alone for a while, or once there has been a far-future
+  line. Ruling that out would leave a clock that was set back with less than the full rate.
 
 ## Rules that always hold
 1. A service within its own share never loses a line. That goes by the lines that are counted in an
@@ -40,7 +44,11 @@
 - The 10,000 longest runs of unopened intervals are always remembered. Shorter ones may count as
   opened, the earliest first if they're equally long.
 - On a pipe, an interval also ends once it has been open for its length, plus that again or one
-  second, whichever is less. The clock then goes on from the last line's timestamp. A regular file
-  is filtered by its timestamps alone.
+  second, whichever is less. The timer then opens the first unopened interval after the last line's.
+  A regular file is filtered by its timestamps alone.
+- After the timer, the clock goes on from the last line's timestamp. Its first step forward counts
+  in the timer's interval, and each later one opens an interval, even one that was opened before.
+  That stops when a line leaps to one of the two latest intervals or beyond, which shows that a
+  source was only late.
 - A size is at most 1PB and a weight at most 1,000,000,000. A team needs a service, and no team or
   service may be listed twice.

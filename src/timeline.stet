@@ -12,6 +12,10 @@ pub type Count = Int where it >= 0
 // now, when it's known that the stream doesn't go back next.
 pub data Ending { idle_before: Count }
 
+// The clock of a live stream since the timer ran out. If it was set back, the intervals after
+// `reached` have been opened before, and have to open again.
+data Followed { reached: Int, has_moved: Bool }
+
 // Intervals are numbered from the start of 1970.
 pub type Timeline {
   pub readonly interval: Period,
@@ -19,10 +23,7 @@ pub type Timeline {
   latest: Int? = none,        // the latest interval that has ever been opened
   last_stamped: Int? = none,  // the interval that the last line was stamped in
   idle_before: Count = 0,
-  // How far a live stream has come since the timer ran out. If its clock was set back, the
-  // intervals after this one have been opened before, and have to open again. A file never has
-  // this.
-  followed: Int? = none,
+  followed: Followed? = none,  // A file never has one.
 }
 
 pub fn Timeline.new(interval: Period) -> Timeline { Timeline { interval } }
@@ -38,36 +39,44 @@ fn Timeline.move_to(edit self, number: Int, latest: Int) -> Ending {
   Ending { idle_before: replace(edit @idle_before, number - latest - 1) }
 }
 
-// Says whether this line moves on the clock that's being followed.
-fn Timeline.follow(edit self, number: Int) -> Bool {
-  if number <= (@followed else return false) { return false }
-  @followed = number
-  true
+// Says whether the clock that's being followed needs a new allowance for this line.
+fn Timeline.follow(edit self, previous: Int, number: Int, latest: Int) -> Bool {
+  Followed { reached, has_moved } = @followed else return false
+  if number <= reached { return false }
+
+  // A leap to where the stream was before shows that a source is late, and no clock was set back.
+  // That's the interval before the latest, if the timer opened the latest.
+  is_back = number > previous + 1 and number >= latest - 1
+  @followed = if is_back { none } else { Followed { reached: number, has_moved: true } }
+
+  // Its first move is into the interval that the timer opened.
+  has_moved and not is_back
 }
 
 // Says whether the open interval ends before this line.
 pub fn Timeline.observe(edit self, timestamp: Moment) -> Ending? {
   number = timestamp.micros().floor_div(@interval.micros())
-  if replace(edit @last_stamped, number) == number { return none }
+  last_stamped = replace(edit @last_stamped, number)
+  if last_stamped == number { return none }
 
   is_new = @unopened.open(number)
-  latest = @latest else {
+  (some(previous), some(latest)) = (last_stamped, @latest) else {
     // Any lines before the first timestamp share its interval.
     @latest = number
     return none
   }
 
-  is_followed = @follow(number)
+  is_followed = @follow(previous, number, latest)
   if is_new or is_followed { @move_to(number, latest) } else { none }
 }
 
-// Ends the open interval without a line to say so. The one after the last line's is opened, so
-// stragglers get no allowance of their own, and a stream whose clock was set back is followed.
+// Ends the open interval without a line to say so. The first unopened one after the last line's
+// takes its place, so stragglers get no allowance of their own. The clock is then followed from
+// that line, in case it was set back.
 pub fn Timeline.time_out(edit self) -> Ending {
   (some(last), some(latest)) = (@last_stamped, @latest) else return @finish()
-  @followed = last + 1
-  _ = @unopened.open(last + 1)
-  @move_to(last + 1, latest)
+  @followed = Followed { reached: last, has_moved: false }
+  @move_to(@unopened.open_next(last), latest)
 }
 
 pub fn Timeline.finish(edit self) -> Ending {

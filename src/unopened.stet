@@ -44,3 +44,11 @@ pub fn Unopened.open(edit self, number: Int) -> Bool {
   if number < last { _ = @runs.put(last, number + 1) }
   true
 }
+
+// Opens the first unopened interval after this one, and returns it.
+pub fn Unopened.open_next(edit self, after: Int) -> Int {
+  (first, _) = @run_from(after + 1)
+  next = max(first, after + 1)
+  _ = @open(next)
+  next
+}

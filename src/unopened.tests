@@ -7,6 +7,12 @@ test "an interval opens the first time, and never again" (numbers: List<Number>)
   }
 }
 
+test "the next interval to open is the first that hasn't been" {
+  var unopened = Unopened()
+  for number in [1, 2, 4] { expect unopened.open(number) }
+  for expected in [3, 5, 6] { expect unopened.open_next(1) == expected }
+}
+
 // Opens `count` intervals after `start`, with `gap` unopened ones before each, and returns the
 // last.
 fn Unopened.open_every(edit self, start: Int, gap: Int, count: Int) -> Int {
