@@ -96,6 +96,13 @@ For the lines that are counted in an interval:
   saves more than its limit. That the shares add up to no more than the allowance is checked at
   startup.
 
-The rest is only tested: reading lines and the configuration, choosing a line's interval and service,
+For timestamps in any order, as long as a pipe's timer hasn't run out:
+- After the first timestamp, a line is found to end the open interval if, and only if, its own is
+  unopened. An interval that has been opened never counts as unopened again.
+- However wrong its timestamp is, a line uses up no interval but its own, while there are at most
+  10,000 runs of unopened ones.
+
+The rest is only tested: reading lines and the configuration, choosing a line's service, giving one
+allowance for each interval that ends, saving empty intervals, the timer, which runs are forgotten,
 lending by weight and without waste, and writing the marked lines in order with their notices. The
 tests check the rules in NOTES.md from input to output, on generated streams and on a million lines.

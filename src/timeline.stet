@@ -25,6 +25,7 @@ pub type Timeline {
   idle_before: Count = 0,
   followed: Followed? = none,  // A file never has one.
 }
+  claim if @last_stamped is some(last) { not @unopened.has(last) and @latest is not none }
 
 pub fn Timeline.new(interval: Period) -> Timeline { Timeline { interval } }
 
@@ -55,6 +56,27 @@ fn Timeline.follow(edit self, previous: Int, number: Int, latest: Int) -> Bool {
 
 // Says whether the open interval ends before this line.
 pub fn Timeline.observe(edit self, timestamp: Moment) -> Ending? {
+  spec own = timestamp.micros().floor_div((old @interval).micros())
+
+  // Unless the timer has run out, a line brings a new allowance just if its interval is unopened.
+  claim if old @followed is none and old @last_stamped is not none {
+    (result is not none) == (old @unopened).has(own)
+  }
+
+  claim if old @followed is none { @followed is none }
+
+  // Its interval then stays opened for good, and it uses up no other, however wrong its clock is.
+  claim not @unopened.has(own)
+  claim every other: Int {
+    if @unopened.has(other) { (old @unopened).has(other) }
+  }
+
+  claim every other: Int {
+    if other != own and (old @unopened).has_room() and (old @unopened).has(other) {
+      @unopened.has(other)
+    }
+  }
+
   number = timestamp.micros().floor_div(@interval.micros())
   last_stamped = replace(edit @last_stamped, number)
   if last_stamped == number { return none }

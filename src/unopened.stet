@@ -10,8 +10,25 @@ const kept_runs = 10_000
 pub type Unopened {
   runs: SortedMap<Int, Int>,  // from each run's last interval to its first
 }
+  claim @runs.is_valid()
+  // No run is empty, and no two overlap.
+  claim every run in @runs.entries() { run.value <= run.key }
+  claim every earlier in @runs.entries() {
+    every later in @runs.entries() {
+      if earlier.key < later.key { earlier.key < later.value }
+    }
+  }
+
+pub spec fn Unopened.has(self, number: Int) -> Bool {
+  @runs.entries().any(run => run.value <= number <= run.key)
+}
+
+// Says whether there are too few runs for any to be forgotten.
+pub spec fn Unopened.has_room(self) -> Bool { @runs.size <= 10_000 }
 
 pub fn Unopened.new() -> Unopened {
+  claim every number in -horizon..=horizon { result.has(number) }
+
   var runs = SortedMap<Int, Int>.new()
   _ = runs.put(horizon, -horizon)
   Unopened { runs }
@@ -19,6 +36,10 @@ pub fn Unopened.new() -> Unopened {
 
 // The first and last intervals of the run that has this one, or else of the next run.
 fn Unopened.run_from(self, number: Int) -> (Int, Int) {
+  claim result.1 >= number
+  claim @runs.entries().any(run => run.value == result.0 and run.key == result.1)
+  claim every run in @runs.entries() { run.key < number or run.key >= result.1 }
+
   var later = @runs.iter().at_least(number)
   run = later.next() else panic("the last run goes beyond any timestamp")
   (run.value, run.key)
@@ -26,6 +47,8 @@ fn Unopened.run_from(self, number: Int) -> (Int, Int) {
 
 // Of runs that are equally long, the earliest go first, since late lines are usually recent.
 fn Unopened.forget_shortest(edit self) {
+  claim every run in @runs.entries() { (old @runs).entries().has(run) }
+
   ranks = @runs.iter().map((last, first) => (last - first, last)).sorted()
   least_kept = ranks[ranks.size - kept_runs]
   @runs.retain((last, first) => (last - first, last) >= least_kept)
@@ -33,13 +56,25 @@ fn Unopened.forget_shortest(edit self) {
 
 // Opens the interval, or returns false if that has been done before.
 pub fn Unopened.open(edit self, number: Int) -> Bool {
+  claim result == (old self).has(number)
+  claim not @has(number)
+  claim every other: Int {
+    if @has(other) { (old self).has(other) }
+  }
+
+  claim every other: Int {
+    if other != number and (old self).has_room() and (old self).has(other) { @has(other) }
+  }
+
   (first, last) = @run_from(number)
   if number < first { return false }
 
   // Runs are forgotten many at a time, to spread the cost. The one that's being split is taken out
   // first, since the stream is moving through it, and its clock would stop if that were forgotten.
   _ = @runs.remove(last)
+  prove every run in @runs.entries() { run.key < first or last < run.value }
   if @runs.size >= 2 * kept_runs { @forget_shortest() }
+  prove every run in @runs.entries() { run.key < first or last < run.value }
   if first < number { _ = @runs.put(number - 1, first) }
   if number < last { _ = @runs.put(last, number + 1) }
   true
@@ -47,6 +82,10 @@ pub fn Unopened.open(edit self, number: Int) -> Bool {
 
 // Opens the first unopened interval after this one, and returns it.
 pub fn Unopened.open_next(edit self, after: Int) -> Int {
+  claim every other: Int {
+    if @has(other) { (old self).has(other) }
+  }
+
   (first, _) = @run_from(after + 1)
   next = max(first, after + 1)
   _ = @open(next)
