@@ -1,5 +1,8 @@
 // These tests run the real main on a simulated machine.
+import clock { FakeClock }
+import system { FakeDisk, FakeEnv, FakeStdin, FakeStdout }
 import tasks
+import unix
 import server/scenarios { CommandResult, run_command, start_command }
 
 const first = "2027-01-06T10:00:00Z a INFO  a1\n"
@@ -8,12 +11,13 @@ const second = "2027-01-06T10:00:00Z a INFO  a2\n"
 const one_lost =
   "2027-01-06T10:00:00.000Z logshare WARN suppressed service=a lines=1 bytes=32 info=1\n"
 
-// The budget is one of those lines in each second.
+const one_line_a_second = "rate 32/s\nteam t\nservice a"
+
 fn with_tool(scene: fn()) {
   scenarios.run(
     main,
     autostart: false,
-    files: [("budget", "rate 32/s\nteam t\nservice a"), ("bad", "\nrate"), ("log", first + second)],
+    files: [("budget", one_line_a_second), ("bad", "\nrate"), ("log", first + second)],
     scene,
   )
 }
@@ -48,6 +52,8 @@ test "a command that can't start says why, and exits with 2" with scenarios {
     expect run_command("nowhere log") == refusal("\"nowhere\": no such file or folder")
     expect run_command("budget nowhere") == refusal("\"nowhere\": no such file or folder")
     expect run_command("bad log") == refusal("bad:2: 'rate' takes one value, with no spaces in it")
+    scenarios.write_file("empty", "")
+    expect run_command("empty log") == refusal("empty: expected a line such as 'rate 64KB/s'")
     expect run_command("").exit_code == 2
     expect run_command("--help").stdout.contains("usage")
   })
@@ -88,6 +94,43 @@ test "when the input goes quiet, held lines are written, and half a line is kept
     process.type_text(next_second[10..])
     _ = tasks.sleep(2100ms)
     expect process.stdout() == first + one_lost + next_second
+  })
+}
+
+test "lines with no timestamp get a new allowance each time that the timer ends" with scenarios {
+  with_tool(() => {
+    line = "  at Cart.add(Cart.java:7)\n"
+    interval = line + "- logshare WARN suppressed service=- lines=1 bytes=27 info=1\n"
+    process = start_command("budget")
+    for count in 1..=2 {
+      process.type_text(line + line)
+      _ = tasks.sleep(2100ms)
+      expect process.stdout() == interval.repeat(count)
+    }
+  })
+}
+
+test "a later line in the same interval doesn't put off the timer" with scenarios {
+  with_tool(() => {
+    process = start_command("budget")
+    process.type_text(first)
+    _ = tasks.sleep(1500ms)
+    process.type_text(second)
+    _ = tasks.sleep(600ms)
+    expect process.stdout() == first + one_lost
+  })
+}
+
+test "the timer waits for an interval, plus that again or one second" with scenarios {
+  (interval, wait) = each((200ms, 400ms), (10s, 11s))
+  with_tool(() => {
+    scenarios.write_file("budget", "rate 1KB/s\ninterval {interval}")
+    process = start_command("budget")
+    process.type_text(first)
+    _ = tasks.sleep(wait - 100ms)
+    expect process.stdout() == ""
+    _ = tasks.sleep(200ms)
+    expect process.stdout() == first
   })
 }
 
@@ -135,12 +178,67 @@ test "a pause after a late line doesn't add to a live stream's rate" with scenar
 }
 
 test "a signal writes what's held before it ends the tool, but not half a line" with scenarios {
+  (signal, exit_code) = each((unix.SignalKind.term, 143), (:int, 130), (:hup, 129))
   with_tool(() => {
     process = start_command("budget")
     process.type_text(first + second + next_second[..25])
     _ = tasks.sleep(100ms)
-    process.signal(:term)
-    expect process.wait_for_exit(1s) == 143
+    process.signal(signal)
+    expect process.wait_for_exit(1s) == exit_code
     expect process.stdout() == first + one_lost
   })
+}
+
+fn disk_with(log: Str) -> FakeDisk {
+  var disk = FakeDisk.new()
+  disk.write_file("budget", one_line_a_second)
+  disk.write_file("log", log)
+  disk
+}
+
+// Fails where the input around it would end.
+type FailingStdin {}
+
+FailingStdin is Stdin {
+  forward read, open_file, stat_file
+
+  fn read_into(self, edit into: [u8]) -> Stdin.read_into {
+    answer = Stdin.read_into(edit into)
+    if answer is :closed { :failed(:other) } else { answer }
+  }
+}
+
+test "a failed read writes what's held, but not half a line, and exits with 2"
+    with Fs, Disk, FileInfo, FileControl = disk_with(""),
+      Env = FakeEnv { arguments: ["budget"] },
+      Stdin = FakeStdin.new(first + second + next_second[..25]),
+      Stdout, Console = FakeStdout.new() {
+  with Stdin = FailingStdin {} { expect run_and_report(cli.read<Options>("logshare")) == 2 }
+  expect Stdout.out.utf8_lossy() == first + one_lost
+}
+
+// These lines take several reads, and an hour passes whenever the clock is read.
+const many_lines = first.repeat(3000)
+
+fn racing_clock() -> FakeClock { FakeClock { step: 3_600_000 } }
+
+test "a regular file is filtered by its timestamps alone, however slow the machine is"
+    with Fs, Disk, FileInfo, FileControl = disk_with(many_lines),
+      Env = FakeEnv { arguments: ["budget", "log"] },
+      Stdin = FakeStdin.new(""),
+      Clock = racing_clock(),
+      Stdout, Console = FakeStdout.new() {
+  expect run_and_report(cli.read<Options>("logshare")) == 0
+  expect Stdout.out.utf8_lossy()
+    == first + one_lost.replace("lines=1 bytes=32 info=1", "lines=2999 bytes=95968 info=2999")
+}
+
+test "on a pipe, the timer ends an interval even while there's more to read"
+    with Fs, Disk, FileInfo, FileControl = disk_with(""),
+      Env = FakeEnv { arguments: ["budget"] },
+      Stdin = FakeStdin.new(many_lines),
+      Clock = racing_clock(),
+      Stdout, Console = FakeStdout.new() {
+  expect run_and_report(cli.read<Options>("logshare")) == 0
+  expect Stdout.out.utf8_lossy().count(first) > 1
 }

@@ -31,6 +31,19 @@ expect_exit 0 "$PROGRAM" budget log
 diff expected out
 cat log | "$PROGRAM" budget | diff expected -
 
+# With an interval this short, a timer would run out between any two reads. A regular file has none,
+# even as standard input.
+printf 'rate 32/us\ninterval 1us\n' > brief
+awk 'BEGIN { for (at = 0; at < 100000; at++) print "2027-01-06T10:00:00Z a ERROR a2" }' > flood
+cat > expected <<'END'
+2027-01-06T10:00:00Z a ERROR a2
+2027-01-06T10:00:00.000Z logshare WARN suppressed service=a lines=99999 bytes=3199968 error=99999
+END
+expect_exit 0 "$PROGRAM" brief flood
+diff expected out
+expect_exit 0 "$PROGRAM" brief < flood
+diff expected out
+
 expect_exit 2 "$PROGRAM" budget missing
 expect_text err 'no such file or folder'
 
