@@ -36,6 +36,17 @@ test "passed lines keep their order, and an interval ends with its notices" {
     """
 }
 
+test "a notice counts the lines of every level" {
+  var input = ""
+  for at, level in ["TRACE", "DEBUG", "INFO ", "WARN ", "ERROR", "FATAL"] {
+    input.add("2027-01-06T10:00:00Z a {level} a1\n".repeat(at + 1))
+  }
+
+  expect filtered_text("rate 1/s", input)
+    == "2027-01-06T10:00:00.000Z logshare WARN suppressed service=a lines=21 bytes=672"
+      + " trace=1 debug=2 info=3 warn=4 error=5 fatal=6\n"
+}
+
 test "a late line is counted in the open interval" {
   input = """
     2027-01-06T10:00:00Z a INFO  a1

@@ -2,132 +2,70 @@
 // goes in and comes out, and works out each share for itself.
 import ./config { parse_config }
 import ./filter { Filter }
+import ./streams { Batch, Interval, Line, Name, Run, Seconds, Settings, bytes_of }
 
-// a and b are in one team, and c in another. x and y aren't listed.
-type Name = a | b | c | x | y
-type Severity = debug | info | error  // from the least to the most
-type SmallWeight = Int where 1 <= it <= 5
-type Rate = Int where 1 <= it <= 1500
-type Burst = Int where 0 <= it <= 1500
-type Padding = Int where 0 <= it <= 150
-type Repeats = Int where 1 <= it <= 8
-type Pause = Int where 1 <= it <= 3
-
-data Settings {
-  rate: Rate,
-  burst: Burst?,
-  first_team: SmallWeight,
-  second_team: SmallWeight,
-  a: SmallWeight,
-  b: SmallWeight,
-  unlisted: SmallWeight?,
-}
-
-fn Settings.text(self) -> Text {
-  var text = "rate {@rate}/s\nteam one {@first_team}\nservice a {@a}\nservice b {@b}\n"
-  text.add("team two {@second_team}\nservice c\n")
-  if @burst is some(bytes) { text.add("burst {bytes}\n") }
-  if @unlisted is some(weight) { text.add("unlisted {weight}\n") }
-  text
-}
-
-fn Settings.is_within_share(self, name: Name, bytes: Int) -> Bool {
-  company = @first_team + @second_team + (@unlisted else 0)
-  match name {
-    :a => bytes * company * (@a + @b) <= @rate * @first_team * @a
-    :b => bytes * company * (@a + @b) <= @rate * @first_team * @b
-    :c => bytes * company <= @rate * @second_team
-    :x | :y => bytes == 0
-  }
-}
-
-data Run { name: Name, severity: Severity, padding: Padding, repeats: Repeats }
-data Interval { pause: Pause, runs: List<Run> }
-data Line { name: Name, severity: Severity, text: Text }
-
-fn timestamp(second: Int) -> Text { "{Moment.from_seconds(second)}" }
-
-// Each line is numbered, so that no two are alike.
-fn lines_of(interval: Interval, second: Int) -> List<Line> {
-  var lines = List<Line>()
-  for run in interval.runs {
-    for _ in 0..run.repeats {
-      header = "{timestamp(second)} {run.name.name} {run.severity.name}"
-      text = "{header} {lines.size}{".".repeat(run.padding)}\n"
-      lines.push(Line { name: run.name, severity: run.severity, text })
-    }
+// The most that a service can save in an interval. If its lines are over its share, that's only
+// what's too little for one of them.
+fn most_saved(settings: Settings, name: Name, lines: [Line]) -> Int {
+  sizes = lines.filter(line => line.name == name).map(line => line.text.size)
+  share = settings.share(name)
+  unused = if sizes.sum() <= share {
+    share - sizes.sum()
+  } else {
+    min(share, (sizes.max() else 0) - 1)
   }
 
-  lines
-}
-
-fn bytes_of(lines: [Line]) -> Int { lines.sum(line => line.text.size) }
-
-fn expected_notice(second: Int, name: Name, lost: [Line]) -> Text {
-  var notice = "{timestamp(second)} logshare WARN suppressed service={name.name}"
-  notice.add(" lines={lost.size} bytes={bytes_of(lost)}")
-  for severity in Severity.all {
-    count = lost.count(line => line.severity == severity)
-    if count > 0 { notice.add(" {severity.name}={count}") }
-  }
-
-  notice + "\n"
+  min(unused, settings.savings_limit(name))
 }
 
 // Checks one interval's output against its input, and returns the bytes that passed.
-fn check_interval(settings: Settings, second: Int, lines: [Line], output: [Text]) -> Int {
+fn check_interval(settings: Settings, interval: Interval, output: [Text]) -> Int {
+  lines = interval.lines
   printed = Set.of(output)
   passed = lines.filter(line => printed.has(line.text))
-  expect output[..passed.size] == passed.map(line => line.text)
+  expect output[..passed.size] == passed.map(line => line.text)  // Rule 5
   if bytes_of(lines) <= settings.rate { expect passed.size == lines.size }
 
+  unlent =
+    settings.rate - bytes_of(passed) - Name.all.sum(name => most_saved(settings, name, lines))
   var notices = List<Text>()
   for name in Name.all {
     own = lines.filter(line => line.name == name)
     lost = own.filter(line => not printed.has(line.text))
     worst_lost = lost.map(line => Int(line.severity)).max() else continue
 
-    notices.push(expected_notice(second, name, lost))
-    expect not settings.is_within_share(name, bytes_of(own))
-    expect not passed.any(line => line.name == name and Int(line.severity) < worst_lost)
-    if settings.burst is none {
-      unspent = settings.rate - bytes_of(passed)
-      expect lost.all(line => Int(line.severity) < worst_lost or line.text.size > unspent)
-    }
+    notices.push(interval.notice(name, lost))
+    expect bytes_of(own) > settings.share(name)                                           // Rule 1
+    expect not passed.any(line => line.name == name and Int(line.severity) < worst_lost)  // Rule 2
+    expect lost.all(line => Int(line.severity) < worst_lost or line.text.size > unlent)   // Rule 6
   }
 
-  expect output[passed.size..].sorted() == notices.sorted()
+  expect output[passed.size..].sorted() == notices.sorted()  // Rule 3
   bytes_of(passed)
 }
 
-test "every stream keeps the rules" (settings: Settings, intervals: List<Interval>) {
-  var filter = Filter(parse_config(settings.text())), second = 0
-  var inputs = List<(Int, List<Line>)>()
-  for interval in intervals {
-    second += interval.pause
-    lines = lines_of(interval, second)
-    for line in lines { filter.feed(line.text) }
-    if not lines.is_empty() { inputs.push((second, lines)) }
-  }
-
-  filter.finish()
-  output = filter.take_output().utf8_lossy().lines().map(line => "{line}\n")
+fn check_stream(settings: Settings, batches: [Batch]) {
+  intervals = streams.intervals_of(streams.lines_of(batches))
+  outputs = streams.outputs_of(settings, intervals)
 
   // One bucket for the whole stream, which starts empty, holds at least what all services do.
-  var checked = 0, bucket = 0, previous: Int? = none
-  for (at, lines) in inputs {
-    part = output[checked..].filter(line => line.starts_with(timestamp(at)))
-    expect output[checked..checked + part.size] == part
-    checked += part.size
-
-    idle = at - (previous else at - 1) - 1
-    bucket = min(bucket + idle * settings.rate, settings.burst else 0) + settings.rate
-    bucket -= check_interval(settings, at, lines, part)
-    expect bucket >= 0
-    previous = at
+  var bucket = 0
+  for at, interval in intervals {
+    saved = min(bucket + interval.idle_before * settings.rate, settings.burst else 0)
+    bucket = saved + settings.rate - check_interval(settings, interval, outputs[at])
+    expect bucket >= 0  // Rules 4 and 7
   }
+}
 
-  expect checked == output.size
+test "every stream in time order keeps the rules" (
+  settings: Settings,
+  batches: List<(Seconds, List<Run>)>,
+) {
+  check_stream(settings, streams.in_time_order(batches))
+}
+
+test "every stream keeps the rules" (settings: Settings, batches: List<Batch>) {
+  check_stream(settings, batches)
 }
 
 // The first and last years that a timestamp can have are among these.
@@ -147,15 +85,15 @@ test "every line is accounted for, whatever order the timestamps are in" (
   var filter =
     Filter(parse_config("rate 60/{interval}\ninterval 1{interval}\nburst 40\nteam t\nservice a"))
   for (name, year, second) in lines {
-    filter.feed("{year.text}-01-01T00:00:0{second}Z {name.name} info\n".repeat(2))
+    filter.feed("{year.text}-01-01T00:00:0{second}Z {name.text} info\n".repeat(2))
   }
 
   filter.finish()
   output = filter.take_output().utf8_lossy().lines().map(line => "{line}")
   for name in Name.all {
-    passed = output.count(line => line.ends_with(" {name.name} info"))
+    passed = output.count(line => line.ends_with(" {name.text} info"))
     reported = output
-      .filter(line => line.contains(" service={name.name} "))
+      .filter(line => line.contains(" service={name.text} "))
       .sum(line => (line.cut_last('=').1 else "").to_int() else panic("a notice ends with a count"))
     expect passed + reported == 2 * lines.count(line => line.0 == name)
   }
@@ -168,7 +106,7 @@ test "with no burst, a file passes at most one allowance for each interval that 
   settings: Settings,
   runs: List<StampedRun>,
 ) {
-  var filter = Filter(parse_config(Settings { ..settings, burst: none }.text()))
+  var filter = Settings { ..settings, burst: none }.new_filter()
   for StampedRun { time, run } in runs {
     when: Text = if time is some((year, second)) {
       "{year.text}-01-01T00:00:0{second}Z"
@@ -176,7 +114,7 @@ test "with no burst, a file passes at most one allowance for each interval that 
       ""
     }
 
-    line = "{when} {run.name.name} {run.severity.name} {".".repeat(run.padding)}\n"
+    line = "{when} {run.name.text} {run.severity.name} {".".repeat(run.padding)}\n"
     filter.feed(line.repeat(run.repeats))
   }
 
@@ -197,7 +135,7 @@ test "in any order, each interval's allowance is handed out just once" (
 ) {
   var filter = Filter(parse_config("rate 28/s"))
   for (name, year, second) in lines {
-    filter.feed("{year.text}-01-01T00:00:0{second}Z {name.name} info\n")
+    filter.feed("{year.text}-01-01T00:00:0{second}Z {name.text} info\n")
   }
 
   filter.finish()
