@@ -152,3 +152,35 @@ test "with no teams, all services are equal" {
   var budget = Budget(parse_config("rate 900/s"))
   expect budget.run([("x", flood), ("y", 100), ("z", flood)]) == [400, 100, 400]
 }
+
+type SmallWeight = Int where 1 <= it <= 9
+
+// Says whether two loans are as their weights are, to within one line.
+fn is_fair(loans: [Int; 2], weights: [SmallWeight; 2], line_size: Int) -> Bool {
+  (loans[0] - line_size) * weights[1] <= loans[1] * weights[0]
+    and (loans[1] - line_size) * weights[0] <= loans[0] * weights[1]
+}
+
+type LineSize = Int where 20 <= it <= 200
+
+// Nearly all of the allowance is an idle team's, so whatever x and y pass is borrowed.
+test "two floods borrow by their weights, to within a line, however long they last" (
+  weights: [SmallWeight; 2],
+  line_size: LineSize,
+  are_teammates: Bool,
+) {
+  borrowers = if are_teammates {
+    "team t\nservice x {weights[0]}\nservice y {weights[1]}"
+  } else {
+    "team t {weights[0]}\nservice x 5\nteam u {weights[1]}\nservice y"
+  }
+
+  var budget = Budget(parse_config("rate 200/s\nteam idle 1000000\nservice idle\n{borrowers}"))
+  var loans = [0, 0]
+  for intervals in 1..=20 {
+    passed = budget.run([("x", 400), ("y", 400)], line_size)
+    loans = [loans[0] + passed[0], loans[1] + passed[1]]
+    expect is_fair(loans, weights, line_size)
+    expect loans.sum() == intervals * (200 - 200 % line_size)
+  }
+}

@@ -1,4 +1,5 @@
-// Generated budgets and streams, for rules.tests. Nothing here calls the filter's own helpers.
+// Generated budgets and streams, for rules.tests and model.tests. Shares, intervals and notices are
+// worked out here without the filter's own code.
 import ./config { parse_config }
 import ./filter { Filter }
 
