@@ -121,6 +121,11 @@ test "an interval that fits the allowance passes whole, and only the rest is sav
   expect budget.savings() == [50, 0, 0, 0]
 }
 
+test "an interval that just fits the allowance passes whole" {
+  var budget = budget_of(burst)
+  expect budget.run([("mail", 1200)]) == [1200]
+}
+
 test "a service borrows before it spends its savings" {
   var budget = budget_of(burst)
   budget.save_idle(2)
@@ -146,6 +151,11 @@ test "unlisted services can be given a share, which they divide equally" {
       ("mail", flood),
     ]) == [120, 120, 480, 240, 240]
   }
+}
+
+test "with no share, unlisted services borrow as a team of weight 1" {
+  var budget = budget_of("")
+  expect budget.run([("new", flood), ("etl", flood)]) == [450, 750]
 }
 
 test "with no teams, all services are equal" {

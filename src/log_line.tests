@@ -13,7 +13,10 @@ test "a level is known by its name, in either case" {
 
 expect level_of("[Warning]") == :warn
 expect level_of("ERR:") == :error
-expect level_of("critical") == :fatal
+
+test "the other words for the worst lines mean fatal" {
+  expect level_of(each("critical", "crit", "alert", "emerg", "panic")) == :fatal
+}
 
 test "a line with no known level is info" {
   expect level_of(each("errors", "notice", "[]")) == :info

@@ -17,3 +17,14 @@ test "the largest rate and weights don't overflow" {
   expect shares_in("rate 1PB/s\nteam a 1000000000\nservice x 1000000000\nservice y 1000000000")
     == [500_000_000_000_000, 500_000_000_000_000]
 }
+
+test "the burst is divided as the rate is, and unlisted services get none of it" {
+  config = parse_config("rate 800/s\nburst 8KB\nunlisted 1\nteam a 3\nservice x 2\nservice y")
+  expect describe(config) == """
+    TEAM        SERVICE     BYTES/1s  BURST
+    a           x           400       4000
+    a           y           200       2000
+    (unlisted)  (together)  200       0
+
+    """
+}
