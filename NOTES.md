@@ -1,6 +1,11 @@
 # Notes
 
 ## Open questions
+- **Should an empty interval that was saved get an allowance again when a late line opens it?** Here
+  it does, since the rules for opening and for saving each say so. Rule 4 then counts that interval
+  twice. With a burst of ten allowances, a file that keeps going 0, 10, 11, 1, 2 … 9 passes 1.8 times
+  the rate. Counting saved intervals as opened would let two far-future lines stop the clock. Taking
+  the extra out of later savings wouldn't, but needs a record of which intervals were saved.
 - **Should a pipe save empty intervals again once the timer has followed its clock back?** Here it
   doesn't, until the clock passes the latest interval ever opened, which after a far-future line is
   never. A late source looks just like a clock that was set back, so saving them would let it have

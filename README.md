@@ -80,6 +80,8 @@ rate. Only then is an interval opened again.
 
 This has its limits:
 - A clock that's an hour off can add up to an hour's allowance.
+- With a burst, an empty interval that was saved counts a second time if a late line then opens it.
+  A stream that keeps doing that can pass nearly twice the rate.
 - A line that's early or late can make others share an interval. A service can then lose lines
   although, by their timestamps, it kept within its share.
 - After a far-future line, a file's empty intervals aren't saved. Nor are a pipe's, except the one

@@ -193,3 +193,16 @@ test "empty intervals aren't saved if the next interval is an earlier one" {
 
     """
 }
+
+// Five lines pass in four seconds. NOTES.md asks whether they should.
+test "an empty interval that was saved still has an allowance when a late line opens it" {
+  input = """
+    2027-01-06T10:00:00Z api INFO line a
+    2027-01-06T10:00:02Z api INFO line b
+    2027-01-06T10:00:02Z api INFO line c
+    2027-01-06T10:00:03Z api INFO line d
+    2027-01-06T10:00:01Z api INFO line e
+
+    """
+  expect filtered("rate 40/s\nburst 400\nteam shop\nservice api", input) == input
+}
