@@ -34,6 +34,17 @@ spec fn Budget.has_same_input(self, other: Budget) -> Bool {
 }
 
 pub fn Budget.new(config: Config) -> Budget {
+  // Every service starts with the share and the savings limit that its weights come to.
+  claim result.allowance == config.allowance and result.teams.size == config.teams.size + 1
+  claim every index, listing in config.teams {
+    shares.is_as_listed(result.teams[index], listing, config)
+  }
+
+  claim shares.is_for_unlisted(result.teams[config.teams.size], config)
+
+  // Together, they can't save more than the burst.
+  claim result.teams.sum(team => team.savings_limit()) <= config.burst
+
   var teams = shares.listed_teams(config), places = Map<List<u8>, Place>()
   for index, team in teams {
     for member, service in team.services { places[service.name] = Place { team: index, member } }

@@ -1,8 +1,43 @@
 // Turns the configured weights into bytes.
+part proofs/shares
+
 import unicode
-import ./config { ByteCount, Config, Weight }
+import ./config { ByteCount, Config, TeamConfig, Weight }
 import ./service { Service }
 import ./team { Team }
+
+// Says whether `bytes` is `amount * weight / total`, rounded down.
+spec fn is_portion(bytes: Int, amount: Int, weight: Int, total: Int) -> Bool {
+  bytes * total <= amount * weight < (bytes + 1) * total
+}
+
+spec fn all_weights(config: Config) -> Int {
+  config.teams.sum(team => team.weight) + (config.unlisted_weight else 0)
+}
+
+// A service's part of the rate and of the burst is its team's part of the company, times its own
+// part of its team.
+pub spec fn is_as_listed(team: Team, listing: TeamConfig, config: Config) -> Bool {
+  total = all_weights(config) * listing.services.sum(service => service.weight)
+  team.weight == listing.weight
+    and team.common_share == 0
+    and team.services.size == listing.services.size
+    and every member, service in team.services {
+      weight = listing.weight * listing.services[member].weight
+      service.name == listing.services[member].name.bytes
+        and service.weight == listing.services[member].weight
+        and is_portion(service.share, config.allowance, weight, total)
+        and is_portion(service.savings_limit, config.burst, weight, total)
+    }
+}
+
+pub spec fn is_for_unlisted(team: Team, config: Config) -> Bool {
+  if config.unlisted_weight is some(weight) {
+    team.weight == weight and is_portion(team.share, config.allowance, weight, all_weights(config))
+  } else {
+    team.weight == 1 and team.share == 0
+  }
+}
 
 // A weight, out of the sum of it and its neighbors' weights.
 data Fraction { weight: Weight, total: Int } where weight <= total
@@ -22,6 +57,12 @@ fn company_weight(config: Config) -> Int {
 }
 
 pub fn listed_teams(config: Config) -> List<Team> {
+  claim result.size == config.teams.size
+  claim every index, team in result { is_as_listed(team, config.teams[index], config) }
+  claim result.sum(team => team.savings_limit()) <= config.burst by {
+    limits_fit_burst(result, config)
+  }
+
   total = company_weight(config)
   config.teams.map(team => {
     of_company = Fraction { weight: team.weight, total }
@@ -39,6 +80,8 @@ pub fn listed_teams(config: Config) -> List<Team> {
 
 // The team of services that the configuration doesn't list. With no weight, it can only borrow.
 pub fn unlisted_team(config: Config) -> Team {
+  claim is_for_unlisted(result, config) and result.services.is_empty()
+
   weight = config.unlisted_weight else return Team(1, [])
   of_company = Fraction { weight, total: company_weight(config) }
   Team(weight, [], portion(config.allowance, of_company, Fraction { weight: 1, total: 1 }))

@@ -19,6 +19,8 @@ pub spec fn Team.received(self) -> Int { @services.sum(service => service.receiv
 
 pub spec fn Team.saved(self) -> Int { @services.sum(service => service.saved) }
 
+pub spec fn Team.savings_limit(self) -> Int { @services.sum(service => service.savings_limit) }
+
 pub spec fn Team.demand(self) -> Int { @services.sum(service => service.backlog.read_bytes) }
 
 pub spec fn Team.has_its_due(self) -> Bool {
