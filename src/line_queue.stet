@@ -25,6 +25,13 @@ pub type LineQueue {
   claim @passed.lines == @held.count(line => line.is_passed)
   claim @passed.bytes == @held.sum(line => if line.is_passed { line.span.size } else { 0 })
 
+// What was read and isn't marked to pass.
+pub spec fn LineQueue.lost_lines(self) -> Int { @read.lines - @held.count(line => line.is_passed) }
+
+pub spec fn LineQueue.lost_bytes(self) -> Int {
+  @read.bytes - @held.sum(line => if line.is_passed { line.span.size } else { 0 })
+}
+
 pub fn LineQueue.new(ceiling: Size) -> LineQueue { LineQueue { ceiling } }
 
 fn Tally.add(edit self, size: Size) {
