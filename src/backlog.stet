@@ -1,5 +1,5 @@
 // One service's lines in one interval. It lets them pass from the most severe to the least.
-import ./line_queue { LineQueue, Span }
+import ./line_queue { LineQueue, Span, Tally }
 import ./log_line { Level }
 
 pub type Backlog {
@@ -19,13 +19,36 @@ pub type Backlog {
     }
   }
 
+// What has been counted at each level, and where the held lines are. Passing lines doesn't change
+// it.
+pub spec fn Backlog.input(self) -> [(Tally, List<Span>)] {
+  @queues.map(queue => (queue.read, queue.spans()))
+}
+
+pub spec fn Backlog.times_held(self, span: Span) -> Int {
+  claim if @is_empty() { result == 0 }
+
+  @input().sum(((_, spans)) => spans.count_of(span))
+}
+
+pub spec fn Backlog.times_marked(self, span: Span) -> Int {
+  claim 0 <= result <= @times_held(span)
+
+  @queues.sum(queue => queue.marked_spans().count_of(span))
+}
+
 pub fn Backlog.new(ceiling: Size) -> Backlog {
+  claim result.is_empty() and result.passed_bytes == 0
+
   Backlog { queues: List.filled(Level.all.size, LineQueue(ceiling)), ceiling }
 }
 
 // Counts the line, and returns whether its text is needed, because it may pass.
 pub fn Backlog.add(edit self, level: Level, span: Span) -> Bool {
   require @queues.all(queue => queue.passed.lines == 0)
+  claim every other: Span {
+    @times_held(other) == (old self).times_held(other) + Int(result and other == span)
+  }
 
   @read_bytes += span.size
   @queues[Int(level)].add(span)
@@ -37,7 +60,7 @@ pub fn Backlog.is_all_passed(self) -> Bool { @queues.all(queue => queue.is_all_p
 
 pub fn Backlog.pass_all(edit self) {
   require @read_bytes <= @ceiling
-  claim @is_all_passed()
+  claim @is_all_passed() and @input() == (old self).input()
   claim @read_bytes == old @read_bytes and @passed_bytes == @read_bytes
 
   for edit queue in @queues { queue.pass_all() }
@@ -47,7 +70,7 @@ pub fn Backlog.pass_all(edit self) {
 // Passes the earliest line that fits in `room`, of the most severe that are waiting, and returns
 // its size. As with a LineQueue, rewind whenever there's more room than before.
 pub fn Backlog.pass_next(edit self, room: Int) -> Size? {
-  claim @read_bytes == old @read_bytes
+  claim @read_bytes == old @read_bytes and @input() == (old self).input()
   claim @passed_bytes == old @passed_bytes + (result else 0)
   claim if result is some(size) { size <= room }
   claim if old @is_all_passed() { @is_all_passed() }
@@ -59,15 +82,24 @@ pub fn Backlog.pass_next(edit self, room: Int) -> Size? {
 }
 
 pub fn Backlog.rewind(edit self) {
+  claim @input() == (old self).input()
+
   for edit queue in @queues { queue.rewind() }
 }
 
 pub fn Backlog.passed_spans(self) -> List<Span> {
+  claim every span: Span { result.count_of(span) == @times_marked(span) }
+  claim result.sum(span => span.size) == @passed_bytes
+
   var spans = List<Span>()
-  for queue in @queues {
-    for line in queue.held {
-      if line.is_passed { spans.push(line.span) }
+  for at, queue in @queues {
+    invariant every span: Span {
+      spans.count_of(span) == @queues[..at].sum(each => each.marked_spans().count_of(span))
     }
+
+    invariant spans.sum(span => span.size) == @queues[..at].sum(each => each.passed.bytes)
+
+    queue.list_passed(edit spans)
   }
 
   spans

@@ -24,11 +24,21 @@ pub type Budget {
 // The bytes that have passed in this interval, and all that's saved.
 spec fn Budget.received(self) -> Int { @teams.sum(team => team.received()) }
 
-spec fn Budget.has_its_due(self) -> Bool {
+pub spec fn Budget.passed_bytes(self) -> Int { @teams.sum(team => team.passed_bytes()) }
+
+pub spec fn Budget.times_held(self, span: Span) -> Int { @teams.sum(team => team.times_held(span)) }
+
+pub spec fn Budget.times_marked(self, span: Span) -> Int {
+  claim 0 <= result <= @times_held(span)
+
+  @teams.sum(team => team.times_marked(span))
+}
+
+pub spec fn Budget.has_its_due(self) -> Bool {
   every team in @teams { team.has_its_due() }
 }
 
-spec fn Budget.has_same_input(self, other: Budget) -> Bool {
+pub spec fn Budget.has_same_input(self, other: Budget) -> Bool {
   @teams.size == other.teams.size
     and every index in 0..@teams.size { @teams[index].has_same_input(other.teams[index]) }
 }
@@ -44,6 +54,7 @@ pub fn Budget.new(config: Config) -> Budget {
 
   // Together, they can't save more than the burst.
   claim result.teams.sum(team => team.savings_limit()) <= config.burst
+  claim every span: Span { result.times_held(span) == 0 }
 
   var teams = shares.listed_teams(config), places = Map<List<u8>, Place>()
   for index, team in teams {
@@ -57,6 +68,9 @@ pub fn Budget.new(config: Config) -> Budget {
 
 // A service that isn't listed is given a place, but no share of its own.
 fn Budget.place_of(edit self, name: [u8]) -> Place {
+  claim @received() == (old self).received()
+  claim every span: Span { @times_held(span) == (old self).times_held(span) }
+
   if @places.get(name) is some(place) { return place }
 
   service = Service(name, weight: 1, share: 0, savings_limit: 0, allowance: @allowance)
@@ -69,6 +83,9 @@ fn Budget.place_of(edit self, name: [u8]) -> Place {
 // Counts the line, and returns whether its text is needed, because it may pass.
 pub fn Budget.add(edit self, service: [u8], level: Level, span: Span) -> Bool {
   claim @received() == (old self).received()
+  claim every other: Span {
+    @times_held(other) == (old self).times_held(other) + Int(result and other == span)
+  }
 
   place = @place_of(service)
   @teams[place.team].add(place.member, level, span)
@@ -77,6 +94,7 @@ pub fn Budget.add(edit self, service: [u8], level: Level, span: Span) -> Bool {
 // Saves the shares of intervals in which nobody logged.
 pub fn Budget.save_idle(edit self, intervals: Count) {
   claim @received() <= (old self).received() + @allowance * intervals
+  claim @has_same_input(old self)
 
   spec before = @teams
   for at, edit team in @teams {
@@ -146,10 +164,30 @@ pub fn Budget.decide(edit self) {
   @lend_among_teams(pool)
 }
 
+// Returns where the lines that pass are, in their order.
+pub fn Budget.passed_spans(self) -> List<Span> {
+  claim every span: Span { result.count_of(span) == @times_marked(span) }
+  claim result.sum(span => span.size) == @passed_bytes()
+  claim result.sorted((a, b) => a.start < b.start)
+
+  var spans = List<Span>()
+  for at, team in @teams {
+    invariant every span: Span {
+      spans.count_of(span) == @teams[..at].sum(each => each.times_marked(span))
+    }
+
+    team.list_passed(edit spans)
+  }
+
+  spans.sort_by_int(span => span.start)
+  spans
+}
+
 // Unlisted services are forgotten, so that names which come and go don't pile up.
 pub fn Budget.clear(edit self) {
   // Only savings carry over to the next interval.
   claim @received() <= (old @teams).sum(team => team.saved())
+  claim every span: Span { @times_held(span) == 0 }
 
   for edit team in @teams { team.clear() }
 

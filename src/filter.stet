@@ -4,7 +4,7 @@ import ./budget { Budget }
 import ./config { Config }
 import ./line_queue { Span }
 import ./log_line { parse_header }
-import ./notice { notice }
+import ./notice { notices }
 import ./timeline { Ending, Timeline }
 
 const max_grace = 1s
@@ -28,22 +28,11 @@ fn Filter.end_interval(edit self, ending: Ending) {
   if ending.idle_before > 0 { @budget.save_idle(ending.idle_before) }
   @budget.decide()
 
-  var passed = List<Span>(), notices = List<u8>()
-  for team in @budget.teams {
-    for service in team.services {
-      passed.append(service.backlog.passed_spans())
-      if not service.backlog.is_all_passed() {
-        notices.append(notice(@last_timestamp, service.name, service.backlog))
-      }
-    }
-  }
-
-  passed.sort_by_int(span => span.start)
-  for span in passed {
+  for span in @budget.passed_spans() {
     @output.extend(@held_text[span.start..span.start + span.size])
   }
 
-  @output.append(notices)
+  @output.append(notices(@last_timestamp, @budget))
 
   @budget.clear()
   @held_text.clear()

@@ -32,6 +32,15 @@ pub spec fn LineQueue.lost_bytes(self) -> Int {
   @read.bytes - @held.sum(line => if line.is_passed { line.span.size } else { 0 })
 }
 
+pub spec fn LineQueue.spans(self) -> [Span] { @held.map(line => line.span) }
+
+pub spec fn LineQueue.marked_spans(self) -> [Span] {
+  claim every span: Span { result.count_of(span) <= @spans().count_of(span) }
+  claim result.sum(span => span.size) == @passed.bytes
+
+  @held.filter(line => line.is_passed).map(line => line.span)
+}
+
 pub fn LineQueue.new(ceiling: Size) -> LineQueue { LineQueue { ceiling } }
 
 fn Tally.add(edit self, size: Size) {
@@ -50,6 +59,7 @@ fn LineQueue.is_hopeless(self, size: Size) -> Bool {
 // Counts the line, and returns whether it's held. Most of a flood isn't, so it takes little memory.
 pub fn LineQueue.add(edit self, span: Span) -> Bool {
   claim @read.lines == old @read.lines + 1 and @read.bytes == old @read.bytes + span.size
+  claim @spans() == if result { (old self).spans() + [span] } else { (old self).spans() }
 
   is_held = not @is_hopeless(span.size)
   @read.add(span.size)
@@ -78,7 +88,7 @@ pub fn LineQueue.is_all_passed(self) -> Bool { @passed.lines == @read.lines }
 
 pub fn LineQueue.pass_all(edit self) {
   proved require @read.bytes <= @ceiling
-  claim @passed == @read and @read == old @read
+  claim @passed == @read and @read == old @read and @spans() == (old self).spans()
 
   for edit line in @held { line.is_passed = true }
   @passed = @read
@@ -87,7 +97,7 @@ pub fn LineQueue.pass_all(edit self) {
 // Passes the earliest waiting line that fits in `room`, and returns its size. A line that doesn't
 // fit isn't tried again until `rewind`, so rewind whenever there's more room than before.
 pub fn LineQueue.pass_next(edit self, room: Int) -> Size? {
-  claim @read == old @read
+  claim @read == old @read and @spans() == (old self).spans()
   claim if result is some(size) {
     size <= room and @passed.bytes == old @passed.bytes + size and @passed.lines > old @passed.lines
   } else {
@@ -109,3 +119,11 @@ pub fn LineQueue.pass_next(edit self, room: Int) -> Size? {
 }
 
 pub fn LineQueue.rewind(edit self) { @cursor = 0 }
+
+pub fn LineQueue.list_passed(self, edit spans: List<Span>) {
+  claim spans == old spans + @marked_spans()
+
+  for line in @held {
+    if line.is_passed { spans.push(line.span) }
+  }
+}

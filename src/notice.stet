@@ -1,7 +1,10 @@
-// Words the line that says what a service lost in an interval.
+// Words the lines that say what each service lost in an interval.
 import time
 import ./backlog { Backlog }
+import ./budget { Budget }
 import ./log_line { Level }
+import ./service { Service }
+import ./team { Team }
 
 spec fn level_count(backlog: Backlog, level: Level) -> [u8] {
   lost = backlog.queues[Int(level)].lost_lines()
@@ -9,7 +12,7 @@ spec fn level_count(backlog: Backlog, level: Level) -> [u8] {
 }
 
 // A notice counts every line that was read and isn't marked to pass.
-pub spec fn notice_text(timestamp: Moment?, service: [u8], backlog: Backlog) -> [u8] {
+spec fn notice_text(timestamp: Moment?, service: [u8], backlog: Backlog) -> [u8] {
   when = if timestamp is some(moment) { time.format(moment).bytes } else { "-".bytes }
   when
     + " logshare WARN suppressed service=".bytes
@@ -23,7 +26,7 @@ pub spec fn notice_text(timestamp: Moment?, service: [u8], backlog: Backlog) -> 
 }
 
 // A notice has the form of any other log line, so whatever reads the output can parse it.
-pub fn notice(timestamp: Moment?, service: [u8], backlog: Backlog) -> List<u8> {
+fn notice(timestamp: Moment?, service: [u8], backlog: Backlog) -> List<u8> {
   claim result == notice_text(timestamp, service, backlog)
 
   var lines = 0, bytes = 0, by_level = ""
@@ -44,4 +47,39 @@ pub fn notice(timestamp: Moment?, service: [u8], backlog: Backlog) -> List<u8> {
     service,
     " lines={lines} bytes={bytes}{by_level}\n",
   ])
+}
+
+spec fn notice_if_due(timestamp: Moment?, service: Service) -> [u8] {
+  has_lost = service.backlog.queues.any(queue => queue.lost_lines() != 0)
+  if has_lost { notice_text(timestamp, service.name, service.backlog) } else { [] }
+}
+
+spec fn team_notices(timestamp: Moment?, team: Team) -> [u8] {
+  team.services.flat_map(service => notice_if_due(timestamp, service))
+}
+
+// There's one notice for each service that lost a line, and none for any other.
+pub spec fn due_notices(timestamp: Moment?, budget: Budget) -> [u8] {
+  budget.teams.flat_map(team => team_notices(timestamp, team))
+}
+
+pub fn notices(timestamp: Moment?, budget: Budget) -> List<u8> {
+  claim result == due_notices(timestamp, budget)
+
+  var text = List<u8>()
+  for index, team in budget.teams {
+    invariant text == budget.teams[..index].flat_map(each => team_notices(timestamp, each))
+
+    spec before = text
+    for member, service in team.services {
+      invariant text
+        == before + team.services[..member].flat_map(each => notice_if_due(timestamp, each))
+
+      if not service.backlog.is_all_passed() {
+        text.append(notice(timestamp, service.name, service.backlog))
+      }
+    }
+  }
+
+  text
 }

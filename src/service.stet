@@ -23,7 +23,12 @@ pub spec fn Service.has_its_due(self) -> Bool {
 }
 
 pub spec fn Service.has_same_input(self, other: Service) -> Bool {
-  @share == other.share and @backlog.read_bytes == other.backlog.read_bytes
+  @name == other.name
+    and @weight == other.weight
+    and @share == other.share
+    and @savings_limit == other.savings_limit
+    and @backlog.read_bytes == other.backlog.read_bytes
+    and @backlog.input() == other.backlog.input()
 }
 
 pub fn Service.new(
@@ -52,6 +57,7 @@ fn Service.save(edit self, offered: Size) -> Size {
 // Saves the shares of intervals in which nobody logged.
 pub fn Service.save_idle(edit self, intervals: Count) {
   claim @received() <= (old self).received() + @share * intervals
+  claim @has_same_input(old self)
 
   @saved = Int(min(@saved + i128(@share) * intervals, i128(@savings_limit)))
 }
@@ -105,6 +111,7 @@ pub fn Service.rewind(edit self) {
 
 pub fn Service.clear(edit self) {
   claim @received() == old @saved and @share == old @share
+  claim every span: Span { @backlog.times_held(span) == 0 }
 
   if not @backlog.is_empty() { @backlog = Backlog(@backlog.ceiling) }
 }

@@ -59,6 +59,7 @@ fn company_weight(config: Config) -> Int {
 pub fn listed_teams(config: Config) -> List<Team> {
   claim result.size == config.teams.size
   claim every index, team in result { is_as_listed(team, config.teams[index], config) }
+  claim every team in result { team.is_empty() and team.received() == 0 }
   claim result.sum(team => team.savings_limit()) <= config.burst by {
     limits_fit_burst(result, config)
   }

@@ -23,6 +23,26 @@ pub spec fn Team.savings_limit(self) -> Int { @services.sum(service => service.s
 
 pub spec fn Team.demand(self) -> Int { @services.sum(service => service.backlog.read_bytes) }
 
+pub spec fn Team.passed_bytes(self) -> Int {
+  @services.sum(service => service.backlog.passed_bytes)
+}
+
+pub spec fn Team.is_empty(self) -> Bool {
+  every service in @services { service.backlog.is_empty() }
+}
+
+pub spec fn Team.times_held(self, span: Span) -> Int {
+  claim if @is_empty() { result == 0 }
+
+  @services.sum(service => service.backlog.times_held(span))
+}
+
+pub spec fn Team.times_marked(self, span: Span) -> Int {
+  claim 0 <= result <= @times_held(span)
+
+  @services.sum(service => service.backlog.times_marked(span))
+}
+
 pub spec fn Team.has_its_due(self) -> Bool {
   every service in @services { service.has_its_due() }
 }
@@ -42,6 +62,9 @@ pub fn Team.new(weight: Weight, take services: List<Service>, common_share: Byte
 pub fn Team.add_service(edit self, take service: Service) -> Size {
   require service.share == 0
   claim @share == old @share and @received() == (old self).received() + service.received()
+  claim every span: Span {
+    @times_held(span) == (old self).times_held(span) + service.backlog.times_held(span)
+  }
 
   @services.push(service)
   @services.size - 1
@@ -49,6 +72,9 @@ pub fn Team.add_service(edit self, take service: Service) -> Size {
 
 pub fn Team.add(edit self, member: Size, level: Level, span: Span) -> Bool {
   claim @share == old @share and @received() == (old self).received()
+  claim every other: Span {
+    @times_held(other) == (old self).times_held(other) + Int(result and other == span)
+  }
 
   @services[member].add(level, span)
 }
@@ -60,7 +86,7 @@ pub fn Team.read_bytes(self) -> Int {
 }
 
 pub fn Team.save_idle(edit self, intervals: Count) {
-  claim @share == old @share
+  claim @has_same_input(old self) and @share == old @share
   claim @received() <= (old self).received() + @share * intervals
 
   spec before = @services
@@ -147,8 +173,26 @@ pub fn Team.spend_own(edit self) -> Size {
   pool
 }
 
+pub fn Team.list_passed(self, edit spans: List<Span>) {
+  claim every span: Span {
+    spans.count_of(span) == (old spans).count_of(span) + @times_marked(span)
+  }
+
+  claim spans.sum(span => span.size) == (old spans).sum(span => span.size) + @passed_bytes()
+
+  for at, service in @services {
+    invariant every span: Span {
+      spans.count_of(span)
+        == (old spans).count_of(span) + @services[..at].sum(each => each.backlog.times_marked(span))
+    }
+
+    spans.append(service.backlog.passed_spans())
+  }
+}
+
 pub fn Team.clear(edit self) {
   claim @share == old @share and @received() == (old self).saved()
+  claim every span: Span { @times_held(span) == 0 }
 
   for edit service in @services { service.clear() }
 }
