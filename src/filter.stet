@@ -1,13 +1,17 @@
 // The whole filter, as bytes in and bytes out. It holds an interval's lines until the interval
 // ends, since an error at its end can take the place of a debug line at its start.
+part proofs/filter
+
 import ./budget { Budget }
 import ./config { Config }
 import ./line_queue { Span }
 import ./log_line { parse_header }
-import ./notice { notices }
+import ./notice { due_notices, notices }
 import ./timeline { Ending, Timeline }
 
 const max_grace = 1s
+
+data InputLine { span: Span, text: List<u8> }
 
 pub type Filter {
   budget: Budget,
@@ -17,29 +21,79 @@ pub type Filter {
   last_timestamp: Moment? = none,
   pub readonly deadline: MonotonicTime? = none,
   output: List<u8> = [],
+  held_lines: ProofOnly<List<InputLine>> = proof_only([]),  // as they came in
+}
+  // The budget holds each of those lines once, and its span points at its own text.
+  claim every span: Span {
+    @budget.times_held(span) == @held_lines.count(line => line.span == span)
+  }
+  claim every line in @held_lines {
+    line.span.start < @held_text.size
+      and text_at(@held_text, line.span) == line.text
+      and line.span.start + line.span.size <= @held_text.size
+  }
+  claim @held_lines.strictly_sorted((a, b) => a.span.start < b.span.start)
+
+spec fn text_at(text: [u8], span: Span) -> [u8] {
+  if span.start + span.size <= text.size { text[span.start..span.start + span.size] } else { [] }
+}
+
+spec fn marked_text(lines: [InputLine], decided: Budget) -> [u8] {
+  lines.filter(line => decided.times_marked(line.span) > 0).flat_map(line => line.text)
+}
+
+// Says whether `decided` is a decision on the lines that `before` held, and all that's been written
+// since is the lines that it marks, unchanged, once and in order, and then its notices.
+spec fn Filter.has_written(self, before: Filter, decided: Budget) -> Bool {
+  decided.has_same_input(before.budget)
+    and decided.has_its_due()
+    and @output
+      == before.output
+        + marked_text(before.held_lines, decided)
+        + due_notices(before.last_timestamp, decided)
 }
 
 pub fn Filter.new(config: Config) -> Filter {
   Filter { budget: Budget(config), timeline: Timeline(config.interval) }
 }
 
-// Writes the lines that pass in their order, and then the notices.
-fn Filter.end_interval(edit self, ending: Ending) {
-  if ending.idle_before > 0 { @budget.save_idle(ending.idle_before) }
-  @budget.decide()
+fn Filter.write_passed(edit self) {
+  claim @output == old @output + marked_text(@held_lines, @budget)
+  claim @output.size == old @output.size + @budget.passed_bytes()
 
-  for span in @budget.passed_spans() {
+  spans = @budget.passed_spans()
+  for at, span in spans {
+    invariant @output == old @output + spans[..at].flat_map(each => text_at(@held_text, each))
+    invariant @output.size == old @output.size + spans[..at].sum(each => each.size)
+
     @output.extend(@held_text[span.start..span.start + span.size])
   }
 
+  proof spans_give_marked_text(self, spans)
+}
+
+// Writes the lines that pass in their order, and then the notices.
+fn Filter.end_interval(edit self, ending: Ending) {
+  claim any decided: Budget { @has_written(old self, decided) }
+  claim @held_lines == []
+
+  if ending.idle_before > 0 { @budget.save_idle(ending.idle_before) }
+  @budget.decide()
+
+  @write_passed()
   @output.append(notices(@last_timestamp, @budget))
 
+  spec decided = @budget
   @budget.clear()
   @held_text.clear()
+  @held_lines = proof_only([])
   @deadline = none
+  prove @has_written(old self, decided)
 }
 
 fn Filter.add_line(edit self, line: [u8]) {
+  proved require line.size > 0
+
   header = parse_header(line)
   if header.timestamp is some(timestamp) {
     if @timeline.observe(timestamp) is some(ending) { @end_interval(ending) }
@@ -47,7 +101,10 @@ fn Filter.add_line(edit self, line: [u8]) {
   }
 
   span = Span { start: @held_text.size, size: line.size }
-  if @budget.add(header.service, header.level, span) { @held_text.extend(line) }
+  if @budget.add(header.service, header.level, span) {
+    @held_text.extend(line)
+    @held_lines = proof_only(@held_lines + [InputLine { span, text: line }])
+  }
 }
 
 // Takes the next piece of the input, which may begin or end in the middle of a line.
@@ -76,10 +133,18 @@ pub fn Filter.start_timer(edit self, now: MonotonicTime) {
   }
 }
 
-pub fn Filter.time_out(edit self) { @end_interval(@timeline.time_out()) }
+pub fn Filter.time_out(edit self) {
+  claim any decided: Budget { @has_written(old self, decided) }
+
+  @end_interval(@timeline.time_out())
+}
 
 // Stops before the input has ended. A line that's only partly read is left out with the rest.
-pub fn Filter.stop(edit self) { @end_interval(@timeline.finish()) }
+pub fn Filter.stop(edit self) {
+  claim any decided: Budget { @has_written(old self, decided) }
+
+  @end_interval(@timeline.finish())
+}
 
 // Ends the input. A last line with no newline is given one, so that a notice can follow it.
 pub fn Filter.finish(edit self) {
