@@ -25,6 +25,8 @@ pub spec fn Backlog.input(self) -> [(Tally, List<Span>)] {
   @queues.map(queue => (queue.read, queue.spans()))
 }
 
+pub spec fn Backlog.counted(self, level: Level) -> Tally { @queues[Int(level)].read }
+
 pub spec fn Backlog.times_held(self, span: Span) -> Int {
   claim if @is_empty() { result == 0 }
 
@@ -46,6 +48,10 @@ pub fn Backlog.new(ceiling: Size) -> Backlog {
 // Counts the line, and returns whether its text is needed, because it may pass.
 pub fn Backlog.add(edit self, level: Level, span: Span) -> Bool {
   require @queues.all(queue => queue.passed.lines == 0)
+  claim every other: Level {
+    @counted(other).has_more((old self).counted(other), Int(other == level), span.size)
+  }
+
   claim every other: Span {
     @times_held(other) == (old self).times_held(other) + Int(result and other == span)
   }

@@ -1,7 +1,7 @@
 // Decides which of an interval's lines pass. For each interval, `add` its lines, `decide`, read
 // the outcome in `teams`, and `clear`.
 import ./config { ByteCount, Config }
-import ./line_queue { Span }
+import ./line_queue { Span, Tally }
 import ./log_line { Level }
 import ./service { Service }
 import ./shares
@@ -18,15 +18,63 @@ pub type Budget {
   unassigned: Size,  // what was left of the allowance when the shares were rounded down
   places: Map<List<u8>, Place>,
   turns: Turns = Turns(),
+  pub readonly config: ProofOnly<Config>,
 }
   claim @unassigned + @teams.sum(team => team.share) == @allowance
+  // Every service always has the share and the savings limit that its weights come to.
+  claim @allowance == @config.allowance and @teams.size == @config.teams.size + 1
+  claim every index, listing in @config.teams {
+    shares.is_as_listed(@teams[index], listing, @config)
+  }
+  claim shares.is_for_unlisted(@teams[@config.teams.size], @config)
+  // A name leads to a service with that name, and a listed name never to an unlisted one.
+  claim every name, place in @places {
+    place.team < @teams.size
+      and place.member < @teams[place.team].services.size
+      and @teams[place.team].services[place.member].name == name
+  }
+  claim every index, team in @teams {
+    every service in team.services {
+      @places.get(service.name) is some(place)
+        and (place.team < @config.teams.size) == (index < @config.teams.size)
+    }
+  }
+
+// What has been counted in this interval for the service with this name.
+pub spec fn Budget.counted(self, name: [u8], level: Level) -> Tally {
+  claim if @is_empty() { result == Tally {} }
+
+  place = @places.get(name) else return Tally {}
+  @teams[place.team].services[place.member].backlog.counted(level)
+}
 
 // The bytes that have passed in this interval, and all that's saved.
-spec fn Budget.received(self) -> Int { @teams.sum(team => team.received()) }
+pub spec fn Budget.received(self) -> Int { @teams.sum(team => team.received()) }
+
+pub spec fn Budget.saved(self) -> Int {
+  // No more is ever saved than the burst.
+  claim 0 <= result <= @config.burst by {
+    shares.limits_fit_burst(@teams[..@config.teams.size], @config)
+    prove @teams[@config.teams.size].savings_limit() == 0
+    prove every team in @teams { team.saved() <= team.savings_limit() }
+  }
+
+  claim result + @passed_bytes() == @received()
+
+  @teams.sum(team => team.saved())
+}
+
+pub spec fn Budget.is_empty(self) -> Bool {
+  every team in @teams { team.is_empty() }
+}
 
 pub spec fn Budget.passed_bytes(self) -> Int { @teams.sum(team => team.passed_bytes()) }
 
-pub spec fn Budget.times_held(self, span: Span) -> Int { @teams.sum(team => team.times_held(span)) }
+pub spec fn Budget.times_held(self, span: Span) -> Int {
+  claim if @is_empty() { result == 0 }
+
+  @teams.sum(team => team.times_held(span))
+}
 
 pub spec fn Budget.times_marked(self, span: Span) -> Int {
   claim 0 <= result <= @times_held(span)
@@ -39,22 +87,16 @@ pub spec fn Budget.has_its_due(self) -> Bool {
 }
 
 pub spec fn Budget.has_same_input(self, other: Budget) -> Bool {
+  claim every span: Span {
+    if result { @times_held(span) == other.times_held(span) }
+  }
+
   @teams.size == other.teams.size
     and every index in 0..@teams.size { @teams[index].has_same_input(other.teams[index]) }
 }
 
 pub fn Budget.new(config: Config) -> Budget {
-  // Every service starts with the share and the savings limit that its weights come to.
-  claim result.allowance == config.allowance and result.teams.size == config.teams.size + 1
-  claim every index, listing in config.teams {
-    shares.is_as_listed(result.teams[index], listing, config)
-  }
-
-  claim shares.is_for_unlisted(result.teams[config.teams.size], config)
-
-  // Together, they can't save more than the burst.
-  claim result.teams.sum(team => team.savings_limit()) <= config.burst
-  claim every span: Span { result.times_held(span) == 0 }
+  claim result.config == config and result.is_empty() and result.received() == 0
 
   var teams = shares.listed_teams(config), places = Map<List<u8>, Place>()
   for index, team in teams {
@@ -63,11 +105,16 @@ pub fn Budget.new(config: Config) -> Budget {
 
   teams.push(shares.unlisted_team(config))
   unassigned = config.allowance - teams.sum(team => team.share)
-  Budget { teams, allowance: config.allowance, unassigned, places }
+  Budget { teams, allowance: config.allowance, unassigned, places, config: proof_only(config) }
 }
 
 // A service that isn't listed is given a place, but no share of its own.
 fn Budget.place_of(edit self, name: [u8]) -> Place {
+  claim @places.get(name) == result
+  claim every other: List<u8> {
+    every level: Level { @counted(other, level) == (old self).counted(other, level) }
+  }
+
   claim @received() == (old self).received()
   claim every span: Span { @times_held(span) == (old self).times_held(span) }
 
@@ -82,6 +129,17 @@ fn Budget.place_of(edit self, name: [u8]) -> Place {
 
 // Counts the line, and returns whether its text is needed, because it may pass.
 pub fn Budget.add(edit self, service: [u8], level: Level, span: Span) -> Bool {
+  // It's counted for its own service and level, and for no other.
+  claim every name: List<u8> {
+    every other: Level {
+      @counted(name, other).has_more(
+        (old self).counted(name, other),
+        Int(name == service and other == level),
+        span.size,
+      )
+    }
+  }
+
   claim @received() == (old self).received()
   claim every other: Span {
     @times_held(other) == (old self).times_held(other) + Int(result and other == span)
@@ -186,12 +244,19 @@ pub fn Budget.passed_spans(self) -> List<Span> {
 // Unlisted services are forgotten, so that names which come and go don't pile up.
 pub fn Budget.clear(edit self) {
   // Only savings carry over to the next interval.
-  claim @received() <= (old @teams).sum(team => team.saved())
-  claim every span: Span { @times_held(span) == 0 }
+  claim @received() <= (old self).saved() and @is_empty()
 
   for edit team in @teams { team.clear() }
 
   edit unlisted = @teams[@teams.size - 1]
-  for service in unlisted.services { _ = @places.swap_remove(service.name) }
+  for at, service in unlisted.services {
+    invariant every name: List<u8> {
+      is_gone = unlisted.services[..at].any(each => each.name == name)
+      @places.get(name) == if is_gone { none } else { (old @places).get(name) }
+    }
+
+    _ = @places.swap_remove(service.name)
+  }
+
   unlisted = Team(unlisted.weight, [], unlisted.share)
 }

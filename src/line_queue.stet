@@ -18,6 +18,7 @@ pub type LineQueue {
 }
   claim @held.size <= @read.lines and @shortest_bytes <= @read.bytes
   claim @held.sum(line => line.span.size) <= @read.bytes
+  claim if @read.lines == 0 { @read.bytes == 0 }
   // Up to the ceiling, every line is held.
   claim if @read.bytes <= @ceiling {
     @read.lines == @held.size and @read.bytes == @held.sum(line => line.span.size)
@@ -42,6 +43,11 @@ pub spec fn LineQueue.marked_spans(self) -> [Span] {
 }
 
 pub fn LineQueue.new(ceiling: Size) -> LineQueue { LineQueue { ceiling } }
+
+// Says whether this is `before` with so many more lines of this size.
+pub spec fn Tally.has_more(self, before: Tally, lines: Int, size: Int) -> Bool {
+  @lines == before.lines + lines and @bytes == before.bytes + lines * size
+}
 
 fn Tally.add(edit self, size: Size) {
   @lines += 1

@@ -22,11 +22,15 @@ pub spec fn Service.has_its_due(self) -> Bool {
   if @backlog.read_bytes <= @share { @backlog.is_all_passed() }
 }
 
-pub spec fn Service.has_same_input(self, other: Service) -> Bool {
+pub spec fn Service.has_same_terms(self, other: Service) -> Bool {
   @name == other.name
     and @weight == other.weight
     and @share == other.share
     and @savings_limit == other.savings_limit
+}
+
+pub spec fn Service.has_same_input(self, other: Service) -> Bool {
+  @has_same_terms(other)
     and @backlog.read_bytes == other.backlog.read_bytes
     and @backlog.input() == other.backlog.input()
 }
@@ -111,7 +115,7 @@ pub fn Service.rewind(edit self) {
 
 pub fn Service.clear(edit self) {
   claim @received() == old @saved and @share == old @share
-  claim every span: Span { @backlog.times_held(span) == 0 }
+  claim @backlog.is_empty()
 
   if not @backlog.is_empty() { @backlog = Backlog(@backlog.ceiling) }
 }

@@ -32,6 +32,10 @@ pub spec fn is_as_listed(team: Team, listing: TeamConfig, config: Config) -> Boo
 }
 
 pub spec fn is_for_unlisted(team: Team, config: Config) -> Bool {
+  if team.services.any(service => service.weight != 1 or service.savings_limit != 0) {
+    return false
+  }
+
   if config.unlisted_weight is some(weight) {
     team.weight == weight and is_portion(team.share, config.allowance, weight, all_weights(config))
   } else {
@@ -60,9 +64,6 @@ pub fn listed_teams(config: Config) -> List<Team> {
   claim result.size == config.teams.size
   claim every index, team in result { is_as_listed(team, config.teams[index], config) }
   claim every team in result { team.is_empty() and team.received() == 0 }
-  claim result.sum(team => team.savings_limit()) <= config.burst by {
-    limits_fit_burst(result, config)
-  }
 
   total = company_weight(config)
   config.teams.map(team => {

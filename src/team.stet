@@ -192,7 +192,8 @@ pub fn Team.list_passed(self, edit spans: List<Span>) {
 
 pub fn Team.clear(edit self) {
   claim @share == old @share and @received() == (old self).saved()
-  claim every span: Span { @times_held(span) == 0 }
+  claim @is_empty() and @services.size == old @services.size
+  claim every member, service in @services { service.has_same_terms((old @services)[member]) }
 
   for edit service in @services { service.clear() }
 }

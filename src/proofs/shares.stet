@@ -26,7 +26,7 @@ proof fn limits_fit_team(team: Team, listing: TeamConfig, config: Config) {
   )
 }
 
-proof fn limits_fit_burst(teams: [Team], config: Config) {
+pub proof fn limits_fit_burst(teams: [Team], config: Config) {
   require teams.size == config.teams.size
   require every index, team in teams { is_as_listed(team, config.teams[index], config) }
   claim teams.sum(team => team.savings_limit()) <= config.burst
