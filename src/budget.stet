@@ -68,7 +68,11 @@ pub spec fn Budget.is_empty(self) -> Bool {
   every team in @teams { team.is_empty() }
 }
 
-pub spec fn Budget.passed_bytes(self) -> Int { @teams.sum(team => team.passed_bytes()) }
+pub spec fn Budget.passed_bytes(self) -> Int {
+  claim if @is_empty() { result == 0 }
+
+  @teams.sum(team => team.passed_bytes())
+}
 
 pub spec fn Budget.times_held(self, span: Span) -> Int {
   claim if @is_empty() { result == 0 }
@@ -115,7 +119,7 @@ fn Budget.place_of(edit self, name: [u8]) -> Place {
     every level: Level { @counted(other, level) == (old self).counted(other, level) }
   }
 
-  claim @received() == (old self).received()
+  claim @received() == (old self).received() and @passed_bytes() == (old self).passed_bytes()
   claim every span: Span { @times_held(span) == (old self).times_held(span) }
 
   if @places.get(name) is some(place) { return place }
@@ -140,7 +144,7 @@ pub fn Budget.add(edit self, service: [u8], level: Level, span: Span) -> Bool {
     }
   }
 
-  claim @received() == (old self).received()
+  claim @received() == (old self).received() and @passed_bytes() == (old self).passed_bytes()
   claim every other: Span {
     @times_held(other) == (old self).times_held(other) + Int(result and other == span)
   }
@@ -152,7 +156,7 @@ pub fn Budget.add(edit self, service: [u8], level: Level, span: Span) -> Bool {
 // Saves the shares of intervals in which nobody logged.
 pub fn Budget.save_idle(edit self, intervals: Count) {
   claim @received() <= (old self).received() + @allowance * intervals
-  claim @has_same_input(old self)
+  claim @has_same_input(old self) and @passed_bytes() == (old self).passed_bytes()
 
   spec before = @teams
   for at, edit team in @teams {

@@ -4,6 +4,7 @@ part proofs/filter
 
 import ./budget { Budget }
 import ./config { Config }
+import ./history { History, named_intervals, skipped_intervals }
 import ./line_queue { Span }
 import ./log_line { parse_header }
 import ./notice { due_notices, notices }
@@ -22,6 +23,7 @@ pub type Filter {
   pub readonly deadline: MonotonicTime? = none,
   output: List<u8> = [],
   held_lines: ProofOnly<List<InputLine>> = proof_only([]),  // as they came in
+  history: ProofOnly<History> = proof_only(History {}),
 }
   // The budget holds each of those lines once, and its span points at its own text.
   claim every span: Span {
@@ -33,6 +35,13 @@ pub type Filter {
       and line.span.start + line.span.size <= @held_text.size
   }
   claim @held_lines.strictly_sorted((a, b) => a.span.start < b.span.start)
+  // No more bytes have passed than the intervals so far have allowed.
+  claim @budget.passed_bytes() == 0
+  claim @history.passed_bytes + @budget.received()
+    <= @budget.allowance * (@history.ended + @history.idle)
+  claim @history.passed_bytes <= (@budget.allowance + @budget.config.burst) * @history.ended
+  claim @timeline.interval == @budget.config.interval
+  claim if @history.is_file { @timeline.keeps_to(@history) }
 
 spec fn text_at(text: [u8], span: Span) -> [u8] {
   if span.start + span.size <= text.size { text[span.start..span.start + span.size] } else { [] }
@@ -47,6 +56,8 @@ spec fn marked_text(lines: [InputLine], decided: Budget) -> [u8] {
 spec fn Filter.has_written(self, before: Filter, decided: Budget) -> Bool {
   decided.has_same_input(before.budget)
     and decided.has_its_due()
+    and @history.passed_bytes
+      == before.history.passed_bytes + marked_text(before.held_lines, decided).size
     and @output
       == before.output
         + marked_text(before.held_lines, decided)
@@ -54,36 +65,37 @@ spec fn Filter.has_written(self, before: Filter, decided: Budget) -> Bool {
 }
 
 pub fn Filter.new(config: Config) -> Filter {
+  claim result.budget.config == config and result.history == History {}
+
   Filter { budget: Budget(config), timeline: Timeline(config.interval) }
 }
 
-fn Filter.write_passed(edit self) {
-  claim @output == old @output + marked_text(@held_lines, @budget)
-  claim @output.size == old @output.size + @budget.passed_bytes()
+fn write_spans(edit output: List<u8>, text: [u8], spans: [Span]) {
+  claim output == old output + spans.flat_map(span => text_at(text, span))
+  claim output.size == old output.size + spans.sum(span => span.size)
 
-  spans = @budget.passed_spans()
-  for at, span in spans {
-    invariant @output == old @output + spans[..at].flat_map(each => text_at(@held_text, each))
-    invariant @output.size == old @output.size + spans[..at].sum(each => each.size)
-
-    @output.extend(@held_text[span.start..span.start + span.size])
-  }
-
-  proof spans_give_marked_text(self, spans)
+  for span in spans { output.extend(text[span.start..span.start + span.size]) }
 }
 
 // Writes the lines that pass in their order, and then the notices.
 fn Filter.end_interval(edit self, ending: Ending) {
+  proved require if @history.is_file { @timeline.keeps_to(@history.after(ending, passed_bytes: 0)) }
   claim any decided: Budget { @has_written(old self, decided) }
-  claim @held_lines == []
+  claim @history == (old @history).after(ending, @history.passed_bytes - old @history.passed_bytes)
+  claim @held_lines == [] and @budget.is_empty()
 
   if ending.idle_before > 0 { @budget.save_idle(ending.idle_before) }
+  prove @budget.received() == @budget.saved()
   @budget.decide()
-
-  @write_passed()
-  @output.append(notices(@last_timestamp, @budget))
-
   spec decided = @budget
+  prove decided.passed_bytes() + decided.saved() <= decided.allowance + decided.config.burst
+
+  passed = @budget.passed_spans()
+  proof spans_give_marked_text(old self, decided, passed)
+  write_spans(edit @output, @held_text, passed)
+  @output.append(notices(@last_timestamp, @budget))
+  @history = proof_only(@history.after(ending, decided.passed_bytes()))
+
   @budget.clear()
   @held_text.clear()
   @held_lines = proof_only([])
@@ -96,7 +108,10 @@ fn Filter.add_line(edit self, line: [u8]) {
 
   header = parse_header(line)
   if header.timestamp is some(timestamp) {
-    if @timeline.observe(timestamp) is some(ending) { @end_interval(ending) }
+    ending = @timeline.observe(timestamp)
+    spec stamp = timestamp.micros().floor_div(@budget.config.interval.micros())
+    @history = proof_only(History { ..@history, stamps: @history.stamps + [stamp] })
+    if ending is some(ended) { @end_interval(ended) }
     @last_timestamp = timestamp
   }
 
@@ -136,6 +151,7 @@ pub fn Filter.start_timer(edit self, now: MonotonicTime) {
 pub fn Filter.time_out(edit self) {
   claim any decided: Budget { @has_written(old self, decided) }
 
+  @history = proof_only(History { ..@history, is_file: false })
   @end_interval(@timeline.time_out())
 }
 
@@ -143,6 +159,16 @@ pub fn Filter.time_out(edit self) {
 pub fn Filter.stop(edit self) {
   claim any decided: Budget { @has_written(old self, decided) }
 
+  // A file passes at most one allowance for each interval that it names or skips. With no burst,
+  // those that it skips don't count.
+  spec allowance = (old @budget).config.allowance
+  spec stamps = (old @history).stamps
+  claim if old @history.is_file {
+    @history.passed_bytes <= allowance * (named_intervals(stamps) + skipped_intervals(stamps))
+      and @history.passed_bytes <= (allowance + @budget.config.burst) * named_intervals(stamps)
+  }
+
+  @history = proof_only(History { ..@history, is_file: false })
   @end_interval(@timeline.finish())
 }
 

@@ -24,6 +24,8 @@ pub spec fn Team.savings_limit(self) -> Int { @services.sum(service => service.s
 pub spec fn Team.demand(self) -> Int { @services.sum(service => service.backlog.read_bytes) }
 
 pub spec fn Team.passed_bytes(self) -> Int {
+  claim if @is_empty() { result == 0 }
+
   @services.sum(service => service.backlog.passed_bytes)
 }
 
@@ -88,6 +90,7 @@ pub fn Team.read_bytes(self) -> Int {
 pub fn Team.save_idle(edit self, intervals: Count) {
   claim @has_same_input(old self) and @share == old @share
   claim @received() <= (old self).received() + @share * intervals
+  claim @passed_bytes() == (old self).passed_bytes()
 
   spec before = @services
   for at, edit service in @services {

@@ -4,7 +4,8 @@
 // its own interval if that has never been opened, and otherwise joins the open one. So no allowance
 // is handed out twice, and a line dated 2099 uses up no interval but its own.
 import ./config { Period }
-import ./unopened { Unopened }
+import ./history { History, latest_of, named_intervals, skipped_intervals }
+import ./unopened { Unopened, horizon }
 
 pub type Count = Int where it >= 0
 
@@ -26,6 +27,18 @@ pub type Timeline {
   followed: Followed? = none,  // A file never has one.
 }
   claim if @last_stamped is some(last) { not @unopened.has(last) and @latest is not none }
+
+// Says whether a file has had no more intervals, ended or saved, than its timestamps allow.
+pub spec fn Timeline.keeps_to(self, history: History) -> Bool {
+  stamps = history.stamps
+  @followed is none
+    and @last_stamped == stamps.last()
+    and (stamps.is_empty() or (@latest is some(latest) and latest == latest_of(stamps)))
+    and @unopened.has_all_after(if stamps.is_empty() { -horizon } else { latest_of(stamps) })
+    and history.ended < named_intervals(stamps)
+    and history.idle + @idle_before <= skipped_intervals(stamps)
+    and every stamp in stamps { not @unopened.has(stamp) }
+}
 
 pub fn Timeline.new(interval: Period) -> Timeline { Timeline { interval } }
 
@@ -64,6 +77,20 @@ pub fn Timeline.observe(edit self, timestamp: Moment) -> Ending? {
   }
 
   claim if old @followed is none { @followed is none }
+  claim if old @last_stamped is none {
+    result is none and @latest == own and @idle_before == old @idle_before
+  }
+
+  claim @last_stamped == own
+
+  // Only the empty intervals between the latest one and this line's can be saved.
+  claim if old @last_stamped is some(last)
+      and old @latest is some(latest)
+      and last <= latest
+      and (old @unopened).has_all_after(latest) {
+    @latest == max(latest, own)
+      and @idle_before + (result?.idle_before else 0) <= old @idle_before + max(own - latest - 1, 0)
+  }
 
   // Its interval then stays opened for good, and it uses up no other, however wrong its clock is.
   claim not @unopened.has(own)
@@ -75,6 +102,10 @@ pub fn Timeline.observe(edit self, timestamp: Moment) -> Ending? {
     if other != own and (old @unopened).has_room() and (old @unopened).has(other) {
       @unopened.has(other)
     }
+  }
+
+  claim every later in own..horizon {
+    if (old @unopened).has_all_after(later) { @unopened.has_all_after(later) }
   }
 
   number = timestamp.micros().floor_div(@interval.micros())

@@ -2,7 +2,7 @@
 import sorted { SortedMap }
 
 // No timestamp comes near this, so the runs at the two ends are always the longest.
-const horizon = 1 << 60
+pub const horizon = 1 << 60
 
 // This many of the longest runs are always remembered. Shorter ones may count as opened.
 const kept_runs = 10_000
@@ -23,11 +23,16 @@ pub spec fn Unopened.has(self, number: Int) -> Bool {
   @runs.entries().any(run => run.value <= number <= run.key)
 }
 
+pub spec fn Unopened.has_all_after(self, number: Int) -> Bool {
+  @runs.get(horizon) is some(first) and first <= number + 1
+}
+
 // Says whether there are too few runs for any to be forgotten.
 pub spec fn Unopened.has_room(self) -> Bool { @runs.size <= 10_000 }
 
 pub fn Unopened.new() -> Unopened {
   claim every number in -horizon..=horizon { result.has(number) }
+  claim result.has_all_after(-horizon)
 
   var runs = SortedMap<Int, Int>.new()
   _ = runs.put(horizon, -horizon)
@@ -48,10 +53,11 @@ fn Unopened.run_from(self, number: Int) -> (Int, Int) {
 // Of runs that are equally long, the earliest go first, since late lines are usually recent.
 fn Unopened.forget_shortest(edit self) {
   claim every run in @runs.entries() { (old @runs).entries().has(run) }
+  claim @runs.get(horizon) == (old @runs).get(horizon)
 
   ranks = @runs.iter().map((last, first) => (last - first, last)).sorted()
   least_kept = ranks[ranks.size - kept_runs]
-  @runs.retain((last, first) => (last - first, last) >= least_kept)
+  @runs.retain((last, first) => last == horizon or (last - first, last) >= least_kept)
 }
 
 // Opens the interval, or returns false if that has been done before.
@@ -64,6 +70,11 @@ pub fn Unopened.open(edit self, number: Int) -> Bool {
 
   claim every other: Int {
     if other != number and (old self).has_room() and (old self).has(other) { @has(other) }
+  }
+
+  // However many runs there are, the last one is never forgotten.
+  claim every later in number..horizon {
+    if (old self).has_all_after(later) { @has_all_after(later) }
   }
 
   (first, last) = @run_from(number)

@@ -36,17 +36,18 @@ proof fn sorted_choice_keeps_order(chosen: [Span], all: [Span]) {
   same_members_sorted(chosen, all.filter(span => chosen.count_of(span) > 0), starts_before)
 }
 
-proof fn spans_give_marked_text(filter: Filter, spans: [Span]) {
-  require every span: Span { spans.count_of(span) == filter.budget.times_marked(span) }
+proof fn spans_give_marked_text(filter: Filter, decided: Budget, spans: [Span]) {
+  require decided.has_same_input(filter.budget)
+  require every span: Span { spans.count_of(span) == decided.times_marked(span) }
   require spans.sorted((a, b) => a.start < b.start)
   claim spans.flat_map(span => text_at(filter.held_text, span))
-    == marked_text(filter.held_lines, filter.budget)
+    == marked_text(filter.held_lines, decided)
 
   held = filter.held_lines.map(line => line.span)
-  marked = filter.held_lines.filter(line => filter.budget.times_marked(line.span) > 0)
-  prove every span: Span { held.count_of(span) == filter.budget.times_held(span) }
+  marked = filter.held_lines.filter(line => decided.times_marked(line.span) > 0)
+  prove every span: Span { held.count_of(span) == decided.times_held(span) }
   sorted_choice_keeps_order(spans, held)
-  prove spans == held.filter(span => filter.budget.times_marked(span) > 0)
+  prove spans == held.filter(span => decided.times_marked(span) > 0)
   prove spans == marked.map(line => line.span)
   prove every line in marked { text_at(filter.held_text, line.span) == line.text }
   flat_map_same(spans, span => text_at(filter.held_text, span), marked, line => line.text)

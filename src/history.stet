@@ -1,0 +1,53 @@
+// What a filter has done since it started, and how much a file's timestamps allow. Only proofs use
+// this, so it takes no time or memory.
+import ./timeline { Ending }
+
+pub spec data History {
+  stamps: List<Int> = [],  // the number of the interval that each timestamp was in
+  ended: Int = 0,          // intervals
+  idle: Int = 0,           // empty intervals whose shares were saved
+  passed_bytes: Int = 0,   // all of the output but its notices
+  is_file: Bool = true,    // Only lines have ended intervals so far.
+}
+
+pub spec fn History.after(self, ending: Ending, passed_bytes: Int) -> History {
+  History {
+    ..self,
+    ended: @ended + 1,
+    idle: @idle + ending.idle_before,
+    passed_bytes: @passed_bytes + passed_bytes,
+  }
+}
+
+// The number of distinct intervals, or one if there are none.
+pub spec fn named_intervals(stamps: [Int]) -> Int {
+  claim result >= 1
+
+  if stamps.size <= 1 { return 1 }
+  earlier = stamps[..stamps.size - 1]
+  named_intervals(earlier) + Int(not earlier.has(stamps[stamps.size - 1]))
+}
+
+pub spec fn latest_of(stamps: [Int]) -> Int {
+  claim every stamp in stamps { stamp <= result }
+  claim stamps.is_empty() or stamps.has(result)
+
+  last = stamps.last() else return 0
+  if stamps.size == 1 { last } else { max(latest_of(stamps[..stamps.size - 1]), last) }
+}
+
+// The number of intervals that lines leapt over, when they went beyond all the lines before them.
+pub spec fn skipped_intervals(stamps: [Int]) -> Int {
+  if stamps.size <= 1 { return 0 }
+  earlier = stamps[..stamps.size - 1]
+  skipped_intervals(earlier) + max(stamps[stamps.size - 1] - latest_of(earlier) - 1, 0)
+}
+
+// In time order, those two come to just the intervals from the first line's to the last's.
+pub proof fn time_order_counts_each_once(stamps: [Int]) {
+  require stamps.size > 0, stamps.sorted((a, b) => a < b)
+  claim named_intervals(stamps) + skipped_intervals(stamps)
+    == stamps[stamps.size - 1] - stamps[0] + 1
+
+  if stamps.size > 1 { time_order_counts_each_once(stamps[..stamps.size - 1]) }
+}
