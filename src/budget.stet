@@ -48,6 +48,22 @@ pub spec fn Budget.counted(self, name: [u8], level: Level) -> Tally {
   @teams[place.team].services[place.member].backlog.counted(level)
 }
 
+// Says whether a line has been counted for this service and level, and for no other.
+pub spec fn Budget.has_one_more(
+  self,
+  before: Budget,
+  service: [u8],
+  level: Level,
+  size: Int,
+) -> Bool {
+  every name: List<u8> {
+    every other: Level {
+      lines = Int(name == service and other == level)
+      @counted(name, other).has_more(before.counted(name, other), lines, size)
+    }
+  }
+}
+
 // The bytes that have passed in this interval, and all that's saved.
 pub spec fn Budget.received(self) -> Int { @teams.sum(team => team.received()) }
 
@@ -133,17 +149,7 @@ fn Budget.place_of(edit self, name: [u8]) -> Place {
 
 // Counts the line, and returns whether its text is needed, because it may pass.
 pub fn Budget.add(edit self, service: [u8], level: Level, span: Span) -> Bool {
-  // It's counted for its own service and level, and for no other.
-  claim every name: List<u8> {
-    every other: Level {
-      @counted(name, other).has_more(
-        (old self).counted(name, other),
-        Int(name == service and other == level),
-        span.size,
-      )
-    }
-  }
-
+  claim @has_one_more(old self, service, level, span.size)
   claim @received() == (old self).received() and @passed_bytes() == (old self).passed_bytes()
   claim every other: Span {
     @times_held(other) == (old self).times_held(other) + Int(result and other == span)

@@ -6,7 +6,7 @@ import ./budget { Budget }
 import ./config { Config }
 import ./history { History, named_intervals, skipped_intervals }
 import ./line_queue { Span }
-import ./log_line { parse_header }
+import ./log_line { Header, parse_header }
 import ./notice { due_notices, notices }
 import ./timeline { Ending, Timeline }
 
@@ -25,7 +25,8 @@ pub type Filter {
   held_lines: ProofOnly<List<InputLine>> = proof_only([]),  // as they came in
   history: ProofOnly<History> = proof_only(History {}),
 }
-  // The budget holds each of those lines once, and its span points at its own text.
+  claim not @unfinished_line.has('\n')
+  // The budget holds each of the held lines once, and its span points at its own text.
   claim every span: Span {
     @budget.times_held(span) == @held_lines.count(line => line.span == span)
   }
@@ -103,17 +104,14 @@ fn Filter.end_interval(edit self, ending: Ending) {
   prove @has_written(old self, decided)
 }
 
-fn Filter.add_line(edit self, line: [u8]) {
+// Counts the line in the open interval, and keeps its text if it may pass.
+fn Filter.hold(edit self, header: Header, line: [u8]) {
   proved require line.size > 0
-
-  header = parse_header(line)
-  if header.timestamp is some(timestamp) {
-    ending = @timeline.observe(timestamp)
-    spec stamp = timestamp.micros().floor_div(@budget.config.interval.micros())
-    @history = proof_only(History { ..@history, stamps: @history.stamps + [stamp] })
-    if ending is some(ended) { @end_interval(ended) }
-    @last_timestamp = timestamp
-  }
+  claim @budget.has_one_more(old @budget, header.service, header.level, line.size)
+  claim @held_lines == old @held_lines
+    or (@held_lines.last() is some(last)
+      and last.text == line
+      and @held_lines == old @held_lines + [last])
 
   span = Span { start: @held_text.size, size: line.size }
   if @budget.add(header.service, header.level, span) {
@@ -122,10 +120,58 @@ fn Filter.add_line(edit self, line: [u8]) {
   }
 }
 
+// Ends the open interval, if a line with this timestamp opens another.
+fn Filter.advance(edit self, timestamp: Moment) {
+  spec stamp = timestamp.micros().floor_div((old @budget).config.interval.micros())
+  spec earlier = (old @history).stamps
+  claim @history.stamps == earlier + [stamp] and @last_timestamp == timestamp
+  claim @history.input == old @history.input and @history.is_file == old @history.is_file
+  claim if @history.ended == old @history.ended {
+    @output == old @output and identical(@budget, old @budget) and @held_lines == old @held_lines
+  } else {
+    @budget.is_empty() and any decided: Budget { @has_written(old self, decided) }
+  }
+
+  // Whatever came before, a file's clock goes on when a line is later than all the others.
+  claim if @history.is_file and earlier.size > 0 and earlier.all(other => other < stamp) {
+    @history.ended == old @history.ended + 1
+  }
+
+  ending = @timeline.observe(timestamp)
+  @history = proof_only(History { ..@history, stamps: earlier + [stamp] })
+  if ending is some(ended) { @end_interval(ended) }
+  @last_timestamp = timestamp
+}
+
+fn Filter.add_line(edit self, line: [u8]) {
+  proved require line.last() == '\n' and not line[..line.size - 1].has('\n')
+  claim @history.input == old @history.input + line and @history.is_file == old @history.is_file
+
+  // Every line is counted once, by its own header, and after its timestamp has been seen.
+  claim Filter.hold.calls.size == 1
+  claim before Filter.hold(_, header, text) {
+    text == line
+      and header == parse_header(line)
+      and if header.timestamp is some(timestamp) { Filter.advance(_, timestamp) called }
+  }
+
+  header = parse_header(line)
+  if header.timestamp is some(timestamp) { @advance(timestamp) }
+  @hold(header, line)
+  @history = proof_only(History { ..@history, input: @history.input + line })
+}
+
 // Takes the next piece of the input, which may begin or end in the middle of a line.
 pub fn Filter.feed(edit self, chunk: [u8]) {
+  // Wherever the input is cut, no byte of it is left out or counted twice.
+  claim @history.input + @unfinished_line == old @history.input + old @unfinished_line + chunk
+  claim @history.is_file == old @history.is_file
+
   var rest = chunk
   while rest.find('\n') is some(newline) {
+    invariant @history.input + @unfinished_line + rest
+      == old @history.input + old @unfinished_line + chunk
+
     if @unfinished_line.is_empty() {
       @add_line(rest[..=newline])
     } else {
@@ -174,8 +220,15 @@ pub fn Filter.stop(edit self) {
 
 // Ends the input. A last line with no newline is given one, so that a notice can follow it.
 pub fn Filter.finish(edit self) {
+  claim @unfinished_line.is_empty()
+    and (old @history.input + old @unfinished_line).is_prefix_of(@history.input)
+
   if not @unfinished_line.is_empty() { @feed("\n") }
   @stop()
 }
 
-pub fn Filter.take_output(edit self) -> List<u8> { replace(edit @output, []) }
+pub fn Filter.take_output(edit self) -> List<u8> {
+  claim result == old @output and @output.is_empty()
+
+  replace(edit @output, [])
+}

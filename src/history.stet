@@ -3,6 +3,7 @@
 import ./timeline { Ending }
 
 pub spec data History {
+  input: List<u8> = [],    // the lines that have been counted
   stamps: List<Int> = [],  // the number of the interval that each timestamp was in
   ended: Int = 0,          // intervals
   idle: Int = 0,           // empty intervals whose shares were saved

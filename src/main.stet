@@ -33,6 +33,8 @@ fn load_config(file: cli.File) -> Config {
 
 // A signal doesn't interrupt this, since the lines have already been counted as passed.
 fn write(bytes: [u8]) {
+  claim if succeeds and not bytes.is_empty() { io.write_stdout(bytes) returned _ }
+
   if bytes.is_empty() { return }
   tasks.uncanceled(forever, () => io.write_stdout(bytes)) catch e {
     fail Failure.write_failed("the output is incomplete: {e}")
@@ -57,8 +59,17 @@ fn next_event(edit reader: io.Reader, deadline: MonotonicTime?) -> Event {
   if chunk is some(bytes) { :chunk(bytes) } else { :ended }
 }
 
-// However the input ends, the lines that are held are decided and written first.
 fn filter_stream(config: Config, file: cli.FileOrDash?) {
+  // However the input ends, the lines that are held are decided and written first.
+  claim after Filter.feed(_, _) returned _ { Filter.stop called or write failed _ }
+  claim after Filter.stop(_) returned _ { Filter.take_output called }
+  claim after Filter.take_output(_) returned output { write(output) called }
+
+  // Only input that has no size, such as a pipe, has a timer.
+  claim before Filter.time_out(_) {
+    any io.reader_or_stdin(_) returned opened { opened.size() is none }
+  }
+
   var reader = io.reader_or_stdin(file?.path()) catch e { fail Failure.read_failed("{e}") }
   var filter = Filter(config)
 

@@ -83,12 +83,13 @@ pub fn Timeline.observe(edit self, timestamp: Moment) -> Ending? {
 
   claim @last_stamped == own
 
-  // Only the empty intervals between the latest one and this line's can be saved.
+  // A line beyond the latest interval always opens its own, and only those between can be saved.
   claim if old @last_stamped is some(last)
       and old @latest is some(latest)
       and last <= latest
       and (old @unopened).has_all_after(latest) {
     @latest == max(latest, own)
+      and (own <= latest or result is not none)
       and @idle_before + (result?.idle_before else 0) <= old @idle_before + max(own - latest - 1, 0)
   }
 
