@@ -174,23 +174,44 @@ pub fn Budget.save_idle(edit self, intervals: Count) {
   }
 }
 
+// Passes one more line in some team, and returns the bytes that it took from `pool`.
+fn Budget.lend_line(edit self, pool: Size) -> Size? {
+  claim (result else 0) <= pool and @received() == (old self).received() + (result else 0)
+  claim @has_same_input(old self) and if (old self).has_its_due() { @has_its_due() }
+
+  // The team that gets the loan is the one whose turn it is, and is charged by its own weight.
+  claim if result is some(loan) {
+    any index in 0..@teams.size {
+      @teams[index].received() == (old @teams)[index].received() + loan
+        and @turns.has_charged(old @turns, index, loan, @teams[index].weight)
+    }
+  }
+
+  while @turns.next() is some(index) {
+    if @teams[index].borrow_line(pool) is some(borrowed) {
+      @turns.charge(index, borrowed, @teams[index].weight)
+      return borrowed
+    }
+  }
+
+  none
+}
+
 // This goes on after the pool is empty, which is when services spend their savings.
 fn Budget.lend_among_teams(edit self, bytes: Size) {
   claim @received() <= (old self).received() + bytes
   claim @has_same_input(old self) and if (old self).has_its_due() { @has_its_due() }
 
+  @turns.dismiss_all()
   for index in 0..@teams.size {
+    invariant every other: Size { @turns.is_waiting(other) == (other < index) }
+
     @teams[index].start_borrowing()
     @turns.join(index)
   }
 
   var pool = bytes
-  while @turns.next() is some(index) {
-    if @teams[index].borrow_line(pool) is some(borrowed) {
-      @turns.charge(index, borrowed, @teams[index].weight)
-      pool -= borrowed
-    }
-  }
+  while @lend_line(pool) is some(borrowed) { pool -= borrowed }
 }
 
 pub fn Budget.decide(edit self) {

@@ -130,6 +130,10 @@ pub fn Team.start_borrowing(edit self) {
 
   @turns.dismiss_all()
   for member in 0..@services.size {
+    invariant every other: Size {
+      if @turns.is_waiting(other) { other < member }
+    }
+
     if not @services[member].backlog.is_all_passed() {
       @services[member].rewind()
       @turns.join(member)
@@ -143,6 +147,14 @@ pub fn Team.borrow_line(edit self, pool: Size) -> Size? {
   claim (result else 0) <= pool and @received() == (old self).received() + (result else 0)
   claim @has_same_input(old self) and @share == old @share
   claim if (old self).has_its_due() { @has_its_due() }
+
+  // The service that gets the loan is the one whose turn it is, and is charged by its own weight.
+  claim if result is some(loan) {
+    any member in 0..@services.size {
+      @services[member].received() == (old @services)[member].received() + loan
+        and @turns.has_charged(old @turns, member, loan, @services[member].weight)
+    }
+  }
 
   while @turns.next() is some(member) {
     if @services[member].pass_line(pool) is some(borrowed) {
