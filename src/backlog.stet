@@ -39,6 +39,21 @@ pub spec fn Backlog.times_marked(self, span: Span) -> Int {
   @queues.sum(queue => queue.marked_spans().count_of(span))
 }
 
+// Says whether each held line that's waiting is too long for `room`, or is behind a more severe
+// one.
+pub spec fn Backlog.is_stuck(self, room: Int) -> Bool {
+  every level, queue in @queues {
+    queue.is_stuck(room)
+      or any higher in level + 1..@queues.size { not @queues[higher].is_all_passed() }
+  }
+}
+
+pub spec fn Backlog.is_ready(self, room: Int) -> Bool {
+  every queue in @queues { queue.is_ready(room) }
+}
+
+pub spec fn Backlog.is_rewound(self) -> Bool { @queues.all(queue => queue.is_rewound()) }
+
 pub fn Backlog.new(ceiling: Size) -> Backlog {
   claim result.is_empty() and result.passed_bytes == 0
 
@@ -80,6 +95,7 @@ pub fn Backlog.pass_next(edit self, room: Int) -> Size? {
   claim @passed_bytes == old @passed_bytes + (result else 0)
   claim if result is some(size) { size <= room }
   claim if old @is_all_passed() { @is_all_passed() }
+  claim if (old self).is_ready(room) { @is_ready(room) and (result is not none or @is_stuck(room)) }
 
   level = try @queues.find_last_where(queue => not queue.is_all_passed())
   size = try @queues[level].pass_next(room)
@@ -88,7 +104,7 @@ pub fn Backlog.pass_next(edit self, room: Int) -> Size? {
 }
 
 pub fn Backlog.rewind(edit self) {
-  claim @input() == (old self).input()
+  claim @input() == (old self).input() and @is_rewound()
 
   for edit queue in @queues { queue.rewind() }
 }

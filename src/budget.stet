@@ -115,6 +115,16 @@ pub spec fn Budget.has_same_input(self, other: Budget) -> Bool {
     and every index in 0..@teams.size { @teams[index].has_same_input(other.teams[index]) }
 }
 
+pub spec fn Budget.is_stuck(self, pool: Int) -> Bool {
+  every team in @teams { team.is_stuck(pool) }
+}
+
+spec fn Budget.is_ready(self, pool: Int) -> Bool {
+  every index, team in @teams {
+    team.is_ready(pool) and (@turns.is_waiting(index) or team.is_stuck(pool))
+  }
+}
+
 pub fn Budget.new(config: Config) -> Budget {
   claim result.config == config and result.is_empty() and result.received() == 0
 
@@ -178,6 +188,9 @@ pub fn Budget.save_idle(edit self, intervals: Count) {
 fn Budget.lend_line(edit self, pool: Size) -> Size? {
   claim (result else 0) <= pool and @received() == (old self).received() + (result else 0)
   claim @has_same_input(old self) and if (old self).has_its_due() { @has_its_due() }
+  claim if (old self).is_ready(pool) {
+    @is_ready(pool - (result else 0)) and (result is not none or @is_stuck(pool))
+  }
 
   // The team that gets the loan is the one whose turn it is, and is charged by its own weight.
   claim if result is some(loan) {
@@ -201,6 +214,7 @@ fn Budget.lend_line(edit self, pool: Size) -> Size? {
 fn Budget.lend_among_teams(edit self, bytes: Size) {
   claim @received() <= (old self).received() + bytes
   claim @has_same_input(old self) and if (old self).has_its_due() { @has_its_due() }
+  claim @is_stuck((old self).received() + bytes - @received())
 
   @turns.dismiss_all()
   for index in 0..@teams.size {
@@ -211,7 +225,11 @@ fn Budget.lend_among_teams(edit self, bytes: Size) {
   }
 
   var pool = bytes
-  while @lend_line(pool) is some(borrowed) { pool -= borrowed }
+  while @lend_line(pool) is some(borrowed) {
+    invariant @is_ready(pool) and @received() + pool == (old self).received() + bytes
+
+    pool -= borrowed
+  }
 }
 
 pub fn Budget.decide(edit self) {
@@ -220,6 +238,9 @@ pub fn Budget.decide(edit self) {
 
   // An interval hands out no more than its allowance. Any other bytes that pass were saved before.
   claim @received() <= (old self).received() + @allowance
+
+  // What's neither passed nor saved is too little for any service's next line.
+  claim @is_stuck((old self).saved() + @allowance - @received())
 
   spec before = @teams
 
@@ -246,6 +267,9 @@ pub fn Budget.decide(edit self) {
       <= before[..at].sum(each => each.received())
         + before[..at].sum(each => each.share)
         + @unassigned
+
+    invariant @teams[..at].sum(each => each.received()) + pool
+      >= before[..at].sum(each => each.saved()) + before[..at].sum(each => each.share) + @unassigned
 
     pool += team.spend_own()
   }

@@ -42,6 +42,22 @@ pub spec fn LineQueue.marked_spans(self) -> [Span] {
   @held.filter(line => line.is_passed).map(line => line.span)
 }
 
+// Says whether no held line that's still waiting would fit in `room`.
+pub spec fn LineQueue.is_stuck(self, room: Int) -> Bool {
+  claim if @is_all_passed() { result }
+
+  every line in @held { line.is_passed or line.span.size > room }
+}
+
+// The same, for just the lines that won't be tried again.
+pub spec fn LineQueue.is_ready(self, room: Int) -> Bool {
+  claim if @is_all_passed() { result }
+
+  every at, line in @held { at >= @cursor or line.is_passed or line.span.size > room }
+}
+
+pub spec fn LineQueue.is_rewound(self) -> Bool { @cursor == 0 }
+
 pub fn LineQueue.new(ceiling: Size) -> LineQueue { LineQueue { ceiling } }
 
 // Says whether this is `before` with so many more lines of this size.
@@ -109,6 +125,8 @@ pub fn LineQueue.pass_next(edit self, room: Int) -> Size? {
   } else {
     @passed == old @passed
   }
+
+  claim if (old self).is_ready(room) { @is_ready(room) and (result is not none or @is_stuck(room)) }
 
   while @cursor < @held.size {
     at = @cursor

@@ -35,6 +35,11 @@ pub spec fn Service.has_same_input(self, other: Service) -> Bool {
     and @backlog.input() == other.backlog.input()
 }
 
+// Says whether `funds` and its savings together can't pay for another line.
+pub spec fn Service.is_stuck(self, funds: Int) -> Bool { @backlog.is_stuck(funds + @saved) }
+
+pub spec fn Service.is_ready(self, funds: Int) -> Bool { @backlog.is_ready(funds + @saved) }
+
 pub fn Service.new(
   name: [u8],
   weight: Weight,
@@ -81,6 +86,9 @@ pub fn Service.pass_all(edit self, spare: Size) -> Size {
 pub fn Service.pass_line(edit self, funds: Size) -> Size? {
   claim (result else 0) <= funds and @received() == (old self).received() + (result else 0)
   claim @has_same_input(old self) and if (old self).has_its_due() { @has_its_due() }
+  claim if (old self).is_ready(funds) {
+    @is_ready(funds - (result else 0)) and (result is not none or @is_stuck(funds))
+  }
 
   size = try @backlog.pass_next(funds + @saved)
   taken = min(size, funds)
@@ -94,6 +102,7 @@ pub fn Service.pass_line(edit self, funds: Size) -> Size? {
 pub fn Service.spend_own(edit self) -> Size {
   claim @has_its_due() and @has_same_input(old self)
   claim @received() + result <= (old self).received() + @share
+  claim @received() + result >= old @saved + @share
 
   var unused: Size = @share
   if @backlog.read_bytes <= @share {
@@ -109,6 +118,7 @@ pub fn Service.spend_own(edit self) -> Size {
 pub fn Service.rewind(edit self) {
   claim @received() == (old self).received()
   claim @has_same_input(old self) and if (old self).has_its_due() { @has_its_due() }
+  claim @backlog.is_rewound()
 
   @backlog.rewind()
 }

@@ -55,6 +55,17 @@ pub spec fn Team.has_same_input(self, other: Team) -> Bool {
   }
 }
 
+pub spec fn Team.is_stuck(self, pool: Int) -> Bool {
+  every service in @services { service.is_stuck(pool) }
+}
+
+// Says whether every line that `pool` could pay for is still to be tried.
+pub spec fn Team.is_ready(self, pool: Int) -> Bool {
+  every member, service in @services {
+    service.is_ready(pool) and (@turns.is_waiting(member) or service.is_stuck(pool))
+  }
+}
+
 pub fn Team.new(weight: Weight, take services: List<Service>, common_share: ByteCount = 0) -> Team {
   share = common_share + services.sum(service => service.share)
   Team { weight, services, common_share, share }
@@ -127,11 +138,17 @@ pub fn Team.start_borrowing(edit self) {
   claim @received() == (old self).received()
   claim @has_same_input(old self) and @share == old @share
   claim if (old self).has_its_due() { @has_its_due() }
+  claim every pool: Size { @is_ready(pool) }
 
   @turns.dismiss_all()
   for member in 0..@services.size {
     invariant every other: Size {
       if @turns.is_waiting(other) { other < member }
+    }
+
+    invariant every other in 0..member {
+      backlog = @services[other].backlog
+      backlog.is_all_passed() or (backlog.is_rewound() and @turns.is_waiting(other))
     }
 
     if not @services[member].backlog.is_all_passed() {
@@ -147,6 +164,9 @@ pub fn Team.borrow_line(edit self, pool: Size) -> Size? {
   claim (result else 0) <= pool and @received() == (old self).received() + (result else 0)
   claim @has_same_input(old self) and @share == old @share
   claim if (old self).has_its_due() { @has_its_due() }
+  claim if (old self).is_ready(pool) {
+    @is_ready(pool - (result else 0)) and (result is not none or @is_stuck(pool))
+  }
 
   // The service that gets the loan is the one whose turn it is, and is charged by its own weight.
   claim if result is some(loan) {
@@ -170,6 +190,7 @@ pub fn Team.borrow_line(edit self, pool: Size) -> Size? {
 pub fn Team.spend_own(edit self) -> Size {
   claim @has_its_due() and @has_same_input(old self) and @share == old @share
   claim @received() + result <= (old self).received() + @share
+  claim @received() + result >= (old self).saved() + @share
 
   var pool: Size = @common_share
   spec before = @services
@@ -178,6 +199,9 @@ pub fn Team.spend_own(edit self) -> Size {
       <= before[..at].sum(each => each.received())
         + before[..at].sum(each => each.share)
         + @common_share
+
+    invariant @services[..at].sum(each => each.received()) + pool
+      >= before[..at].sum(each => each.saved) + before[..at].sum(each => each.share) + @common_share
 
     pool += service.spend_own()
   }
