@@ -149,6 +149,7 @@ fn Filter.add_line(edit self, line: [u8]) {
 
   // Every line is counted once, by its own header, and after its timestamp has been seen.
   claim Filter.hold.calls.size == 1
+  claim before Filter.advance(_, timestamp) { parse_header(line).timestamp == timestamp }
   claim before Filter.hold(_, header, text) {
     text == line
       and header == parse_header(line)

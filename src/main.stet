@@ -65,6 +65,11 @@ fn filter_stream(config: Config, file: cli.FileOrDash?) {
   claim after Filter.stop(_) returned _ { Filter.take_output called }
   claim after Filter.take_output(_) returned output { write(output) called }
 
+  // All that's read goes to one filter, which is only stopped at the end.
+  claim after next_event(_, _) returned :chunk(bytes) { Filter.feed(_, bytes) called }
+  claim Filter.new.calls.size <= 1
+  claim before Filter.feed(_, _) { not Filter.stop called }
+
   // Only input that has no size, such as a pipe, has a timer.
   claim before Filter.time_out(_) {
     any io.reader_or_stdin(_) returned opened { opened.size() is none }
