@@ -115,10 +115,6 @@ pub fn Backlog.passed_spans(self) -> List<Span> {
 
   var spans = List<Span>()
   for at, queue in @queues {
-    invariant every span: Span {
-      spans.count_of(span) == @queues[..at].sum(each => each.marked_spans().count_of(span))
-    }
-
     invariant spans.sum(span => span.size) == @queues[..at].sum(each => each.passed.bytes)
 
     queue.list_passed(edit spans)

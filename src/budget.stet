@@ -239,7 +239,7 @@ pub fn Budget.decide(edit self) {
   // An interval hands out no more than its allowance. Any other bytes that pass were saved before.
   claim @received() <= (old self).received() + @allowance
 
-  // What's neither passed nor saved is too little for any service's next line.
+  // What's neither passed nor saved is too little for any service's next held line.
   claim @is_stuck((old self).saved() + @allowance - @received())
 
   spec before = @teams

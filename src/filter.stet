@@ -12,6 +12,7 @@ import ./timeline { Ending, Timeline }
 
 const max_grace = 1s
 
+// A held line as it came in, which only proofs keep.
 data InputLine { span: Span, text: List<u8> }
 
 pub type Filter {
@@ -22,7 +23,7 @@ pub type Filter {
   last_timestamp: Moment? = none,
   pub readonly deadline: MonotonicTime? = none,
   output: List<u8> = [],
-  held_lines: ProofOnly<List<InputLine>> = proof_only([]),  // as they came in
+  held_lines: ProofOnly<List<InputLine>> = proof_only([]),
   history: ProofOnly<History> = proof_only(History {}),
 }
   claim not @unfinished_line.has('\n')
@@ -89,7 +90,6 @@ fn Filter.end_interval(edit self, ending: Ending) {
   prove @budget.received() == @budget.saved()
   @budget.decide()
   spec decided = @budget
-  prove decided.passed_bytes() + decided.saved() <= decided.allowance + decided.config.burst
 
   passed = @budget.passed_spans()
   proof spans_give_marked_text(old self, decided, passed)
@@ -170,6 +170,7 @@ pub fn Filter.feed(edit self, chunk: [u8]) {
 
   var rest = chunk
   while rest.find('\n') is some(newline) {
+    // Each byte has been counted, is in the unfinished line, or is still to come.
     invariant @history.input + @unfinished_line + rest
       == old @history.input + old @unfinished_line + chunk
 

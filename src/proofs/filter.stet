@@ -13,10 +13,6 @@ proof fn held_once(spans: [Span], span: Span) {
 proof fn twice_counts_two(spans: [Span], first: Int, second: Int) {
   require 0 <= first < second < spans.size
   claim if spans[first] == spans[second] { spans.count_of(spans[first]) >= 2 }
-
-  prove spans == spans[..second] + spans[second..]
-  prove spans[..second].count_of(spans[first]) >= 1
-  prove spans[second..].count_of(spans[second]) >= 1
 }
 
 proof fn sorted_choice_keeps_order(chosen: [Span], all: [Span]) {
@@ -47,8 +43,6 @@ proof fn spans_give_marked_text(filter: Filter, decided: Budget, spans: [Span]) 
   marked = filter.held_lines.filter(line => decided.times_marked(line.span) > 0)
   prove every span: Span { held.count_of(span) == decided.times_held(span) }
   sorted_choice_keeps_order(spans, held)
-  prove spans == held.filter(span => decided.times_marked(span) > 0)
   prove spans == marked.map(line => line.span)
-  prove every line in marked { text_at(filter.held_text, line.span) == line.text }
   flat_map_same(spans, span => text_at(filter.held_text, span), marked, line => line.text)
 }

@@ -15,9 +15,6 @@ proof fn limits_fit_team(team: Team, listing: TeamConfig, config: Config) {
 
   limits = team.services.map(service => Int(service.savings_limit))
   weights = listing.services.map(service => Int(service.weight))
-  prove weights.sum() == listing.services.sum(service => service.weight)
-  prove limits.sum() == team.savings_limit()
-  prove limits.size == 0 or weights.sum() > 0
   portions_add_up(
     limits,
     weights,
@@ -39,8 +36,5 @@ pub proof fn limits_fit_burst(teams: [Team], config: Config) {
     limits_fit_team(teams[at], config.teams[at], config)
   }
 
-  prove weights.sum() <= all_weights(config)
-  prove limits.size == 0 or weights.sum() > 0
   portions_add_up(limits, weights, config.burst, all_weights(config))
-  prove limits.sum() <= config.burst
 }
