@@ -88,23 +88,51 @@ This has its limits:
   that the timer opens.
 
 ## What's proved
-For the lines that are counted in an interval:
-- A service whose lines fit its share has all of them marked to pass. The formula for a share is
-  proved to be exact to the byte. Giving it the right weights is only tested.
-- No line is marked to pass unless all of that service's more severe lines are.
-- At each level, the lines marked to pass and the count of suppressed ones add up to the lines that
-  were counted, and so do their bytes.
-- What passes, plus what's saved, grows by no more than the allowance in each interval, and no service
-  saves more than its limit. That the shares add up to no more than the allowance is checked at
-  startup.
+These hold for any input, in a run that doesn't crash. The numbers are those of the rules in NOTES.md.
 
-For timestamps in any order, as long as a pipe's timer hasn't run out:
+From the input to the output:
+- However the input is cut into reads, each whole line is counted once, for the service and the level
+  that were read from it. Reading those, and its timestamp, is only tested.
+- An interval writes just the lines that were chosen to pass, unchanged, once and in order (5). Then
+  it writes one notice for each service that lost any. A notice's lines, bytes and counts by level
+  are exactly what was counted and not chosen (3).
+- However the input ends, even by a signal or a failed read, the held lines are decided and written,
+  unless a write fails. The timer never ends an interval of a file whose size is known. That a
+  regular file's size is known is only tested.
+
+For the lines that are counted in an interval:
+- A listed service's share, and its part of the burst, are what its own weight and its team's come
+  to, rounded down to a byte. If its lines fit its share, they all pass (1).
+- No line passes unless all of that service's more severe lines do (2).
+- Each loan goes to a waiting team, and a waiting service in it, with the least debt. That debt then
+  grows by the loan over the borrower's own weight. That this keeps to the weights in the long run
+  is only tested, and so is that teammates borrow first.
+- The bytes that are neither passed nor saved are too few for any held line that's lost, unless its
+  service lost a more severe one (6). Most of a flood isn't held. That those lines couldn't have
+  passed either is only tested.
+
+Across intervals:
+- No more bytes have passed than one allowance for each interval that has ended, and one for each
+  empty one that was saved. All services together never have more saved than the burst (4). These
+  are upper bounds. That a service does save what it may is only tested.
+- In any order, a file passes at most one allowance for each distinct interval among its timestamps,
+  or one if it has none, plus one for each interval that a line leapt over as it went beyond all the
+  lines before it. In time order, that's one for each interval from the first line's to the last's.
+  With no burst, those that were leapt over don't count (7). On a pipe, this holds until the timer
+  first runs out. After that, how many intervals end or are saved is only tested.
+
+For timestamps in any order, as long as a pipe's timer hasn't run out (8):
 - After the first timestamp, a line is found to end the open interval if, and only if, its own is
   unopened. An interval that has been opened never counts as unopened again.
 - However wrong its timestamp is, a line uses up no interval but its own, while there are at most
-  10,000 runs of unopened ones.
+  10,000 runs of unopened ones. Which runs are forgotten after that is only tested, but a line in an
+  interval later than all before it always opens its own.
 
-The rest is only tested: reading lines and the configuration, choosing a line's service, giving one
-allowance for each interval that ends, saving empty intervals, the timer, which runs are forgotten,
-lending by weight and without waste, and writing the marked lines in order with their notices. The
-tests check the rules in NOTES.md from input to output, on generated streams and on a million lines.
+That the shares add up to no more than the allowance is checked at startup. Indexes and overflows are
+checked as the program runs.
+
+The rest is only tested: reading the configuration, which includes refusing a service that's listed
+twice, `--shares`, when the timer runs out, the exit codes, and how little of a flood is held. On
+generated budgets and files, in any order, src/rules.tests checks the rules from input to output, and
+src/model.tests compares the whole output with a slow, plain version's. The scripts in test/ run the
+built program on a million lines and on a live pipe.
