@@ -11,7 +11,7 @@ pub type Backlog {
   claim @queues.size == Level.all.size
   claim every queue in @queues { queue.ceiling == @ceiling }
   claim @read_bytes == @queues.sum(queue => queue.read.bytes)
-  claim @passed_bytes == @queues.sum(queue => queue.passed.bytes)
+  claim @passed_bytes == @queues.sum(queue => queue.passed.bytes) and @passed_bytes >= 0
   // No line passes unless all of the more severe lines do.
   claim every lower in 0..@queues.size {
     every higher in lower + 1..@queues.size {

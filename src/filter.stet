@@ -166,6 +166,7 @@ fn Filter.add_line(edit self, line: [u8]) {
 pub fn Filter.feed(edit self, chunk: [u8]) {
   // Wherever the input is cut, no byte of it is left out or counted twice.
   claim @history.input + @unfinished_line == old @history.input + old @unfinished_line + chunk
+  claim if chunk.last() == '\n' { @unfinished_line.is_empty() }
   claim @history.is_file == old @history.is_file
 
   var rest = chunk

@@ -109,12 +109,7 @@ pub fn Service.spend_own(edit self) -> Size {
     @backlog.pass_all()
     unused -= @backlog.read_bytes
   } else {
-    while unused > 0 and @pass_line(unused) is some(taken) {
-      // What leaves the share is received. Without this, the proof needs a long search.
-      invariant @received() + unused == (old self).received() + @share
-
-      unused -= taken
-    }
+    while unused > 0 and @pass_line(unused) is some(taken) { unused -= taken }
   }
 
   unused - @save(unused)
