@@ -105,3 +105,21 @@ test "little of a flood's text is kept, and none once its interval has ended" {
   filter.feed("2027-01-06T10:00:01Z a INFO  a2\n")
   expect filter.held_text.size == 32
 }
+
+test "a quiet unlisted service keeps its lines within its part of the reserved share" {
+  noise = "2027-01-06T10:00:00Z noisy DEBUG {".".repeat(936)}\n"
+  error = "2027-01-06T10:00:00Z quiet ERROR disk full\n"
+  expect filtered_text("rate 1000/s\nunlisted 1", noise + noise + error)
+    == error
+      + "2027-01-06T10:00:00.000Z logshare WARN suppressed service=noisy lines=2 bytes=1940 debug=2\n"
+}
+
+test "unlisted services that log first don't use up the part of one that logs last" {
+  var input = ""
+  for name in ["a", "b", "c"] {
+    input.add("2027-01-06T10:00:00Z {name} DEBUG {".".repeat(20)}\n")
+  }
+
+  error = "2027-01-06T10:00:00Z d ERROR d1\n"
+  expect filtered_text("rate 150/s\nunlisted 1", input + error).contains(error)
+}
