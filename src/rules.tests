@@ -2,7 +2,7 @@
 // goes in and comes out, and works out each share for itself.
 import ./config { parse_config }
 import ./filter { Filter }
-import ./streams { Batch, Interval, Line, Name, Run, Seconds, Settings, bytes_of }
+import ./streams { Batch, Interval, Line, Name, Rate, Run, Seconds, Settings, bytes_of }
 
 // The most that a service can save in an interval. If its lines are over its share, that's only
 // what's too little for one of them.
@@ -35,7 +35,7 @@ fn check_interval(settings: Settings, interval: Interval, output: [Text]) -> Int
     worst_lost = lost.map(line => Int(line.severity)).max() else continue
 
     notices.push(interval.notice(name, lost))
-    expect bytes_of(own) > settings.share(name)                                           // Rule 1
+    expect bytes_of(own) > settings.share_among(name, lines)                              // Rule 1
     expect not passed.any(line => line.name == name and Int(line.severity) < worst_lost)  // Rule 2
     expect lost.all(line => Int(line.severity) < worst_lost or line.text.size > unlent)   // Rule 6
   }
@@ -65,6 +65,12 @@ test "every stream in time order keeps the rules" (
 }
 
 test "every stream keeps the rules" (settings: Settings, batches: List<Batch>) {
+  check_stream(settings, batches)
+}
+
+// Few generated budgets list nobody, which is when the most services divide the reserved share.
+test "every stream keeps the rules when no service is listed" (rate: Rate, batches: List<Batch>) {
+  settings = Settings { rate, burst: none, team_weights: [1; 3], listings: [none; 6], unlisted: 1 }
   check_stream(settings, batches)
 }
 

@@ -18,8 +18,8 @@ pub type Service {
 // The bytes that have come to rest with this service, either spent on lines or saved.
 pub spec fn Service.received(self) -> Int { @backlog.passed_bytes + @saved }
 
-pub spec fn Service.has_its_due(self) -> Bool {
-  if @backlog.read_bytes <= @share { @backlog.is_all_passed() }
+pub spec fn Service.has_its_due(self, common_part: Int) -> Bool {
+  if @backlog.read_bytes <= @share + common_part { @backlog.is_all_passed() }
 }
 
 pub spec fn Service.has_same_terms(self, other: Service) -> Bool {
@@ -85,7 +85,7 @@ pub fn Service.pass_all(edit self, spare: Size) -> Size {
 // Passes one more line, and returns what it took from `funds`. Savings pay for what those can't.
 pub fn Service.pass_line(edit self, funds: Size) -> Size? {
   claim (result else 0) <= funds and @received() == (old self).received() + (result else 0)
-  claim @has_same_input(old self) and if (old self).has_its_due() { @has_its_due() }
+  claim @has_same_input(old self) and if (old @backlog).is_all_passed() { @backlog.is_all_passed() }
   claim if (old self).is_ready(funds) {
     @is_ready(funds - (result else 0)) and (result is not none or @is_stuck(funds))
   }
@@ -100,7 +100,7 @@ pub fn Service.pass_line(edit self, funds: Size) -> Size? {
 // It draws on its savings only for the line in which its share runs out, since borrowing may yet
 // pay for the others.
 pub fn Service.spend_own(edit self) -> Size {
-  claim @has_its_due() and @has_same_input(old self)
+  claim @has_its_due(common_part: 0) and @has_same_input(old self)
   claim @received() + result <= (old self).received() + @share
   claim @received() + result >= old @saved + @share
 
@@ -117,7 +117,7 @@ pub fn Service.spend_own(edit self) -> Size {
 
 pub fn Service.rewind(edit self) {
   claim @received() == (old self).received()
-  claim @has_same_input(old self) and if (old self).has_its_due() { @has_its_due() }
+  claim @has_same_input(old self) and if (old @backlog).is_all_passed() { @backlog.is_all_passed() }
   claim @backlog.is_rewound()
 
   @backlog.rewind()

@@ -37,7 +37,9 @@ pub spec fn is_for_unlisted(team: Team, config: Config) -> Bool {
   }
 
   if config.unlisted_weight is some(weight) {
-    team.weight == weight and is_portion(team.share, config.allowance, weight, all_weights(config))
+    team.weight == weight
+      and team.common_share == team.share
+      and is_portion(team.share, config.allowance, weight, all_weights(config))
   } else {
     team.weight == 1 and team.share == 0
   }

@@ -54,6 +54,17 @@ fn Settings.part_of(self, amount: Int, name: Name) -> Int {
 
 pub fn Settings.share(self, name: Name) -> Int { @part_of(@rate, name) }
 
+pub fn Settings.reserved(self) -> Int {
+  if @unlisted is some(weight) { @rate * weight / @company_weight() } else { 0 }
+}
+
+// What a service is sure of in an interval with these lines, some of which are its own.
+pub fn Settings.share_among(self, name: Name, lines: [Line]) -> Int {
+  if @listing(name) is not none { return @share(name) }
+  names = Set.of(lines.map(line => line.name))
+  @reserved() / names.count(other => @listing(other) is none)
+}
+
 pub fn Settings.savings_limit(self, name: Name) -> Int { @part_of(@burst else 0, name) }
 
 pub fn Settings.new_filter(self) -> Filter {

@@ -9,7 +9,7 @@ import ./turns { Turns }
 pub type Team {
   pub readonly weight: Weight,
   pub readonly services: List<Service>,
-  pub readonly common_share: ByteCount,  // bytes in each interval that are no one service's
+  pub readonly common_share: ByteCount,  // bytes in each interval that its services divide equally
   pub readonly share: Int,
   turns: Turns = Turns(),
 }
@@ -45,8 +45,9 @@ pub spec fn Team.times_marked(self, span: Span) -> Int {
   @services.sum(service => service.backlog.times_marked(span))
 }
 
+// A service is sure of its own share, and of an equal part of the common one.
 pub spec fn Team.has_its_due(self) -> Bool {
-  every service in @services { service.has_its_due() }
+  every service in @services { service.has_its_due(@common_share / @services.size) }
 }
 
 pub spec fn Team.has_same_input(self, other: Team) -> Bool {
