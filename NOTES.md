@@ -45,8 +45,8 @@
 - In an interval that fits the allowance, only the spare bytes are saved, by the services that
   didn't use their shares, in the order in which they're listed.
 - Without `unlisted`, the unlisted services borrow as a team of weight 1.
-- What an unlisted service has borrowed is forgotten when the interval ends. So if there's only ever
-  room for one of their lines, it goes to whichever of them logs first in each interval.
+- What an unlisted service has borrowed is forgotten when the interval ends. So beyond their equal
+  parts of `unlisted`, those that log first in each interval borrow first.
 - Lines that come before the first timestamp share its interval.
 - The 10,000 longest runs of unopened intervals are always remembered. Shorter ones may count as
   opened, the earliest first if they're equally long.

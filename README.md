@@ -51,7 +51,7 @@ no timestamp is charged to a service called `-`.
 | `burst 1MB` | The most that all services together may save. It's divided as the rate is. The default is 0. |
 | `team NAME [WEIGHT]` | A team. A weight is a whole number, and is 1 if it's left out. |
 | `service NAME [WEIGHT]` | A service of the team above it. |
-| `unlisted WEIGHT` | Reserves a team's share for the services that aren't listed, which divide it equally. Without it, they can only borrow. |
+| `unlisted WEIGHT` | Reserves a team's share for the services that aren't listed, which is divided equally among those that log in an interval. Without it, they can only borrow. |
 
 A word that starts with `#` begins a comment.
 
@@ -102,7 +102,8 @@ From the input to the output:
 
 For the lines that are counted in an interval:
 - A listed service's share, and its part of the burst, are what its own weight and its team's come
-  to, rounded down to a byte. If its lines fit its share, they all pass (1).
+  to, rounded down to a byte. An unlisted one's share is an equal part of what `unlisted` reserves.
+  If a service's lines fit its share, they all pass (1).
 - No line passes unless all of that service's more severe lines do (2).
 - Each loan goes to a waiting team, and a waiting service in it, with the least debt. That debt then
   grows by the loan over the borrower's own weight. That this keeps to the weights in the long run

@@ -138,7 +138,7 @@ pub fn Budget.new(config: Config) -> Budget {
   Budget { teams, allowance: config.allowance, unassigned, places, config: proof_only(config) }
 }
 
-// A service that isn't listed is given a place, but no share of its own.
+// A service that isn't listed is given a place, and no share but its part of that team's.
 fn Budget.place_of(edit self, name: [u8]) -> Place {
   claim @places.get(name) == result
   claim every other: List<u8> {

@@ -72,18 +72,18 @@ fn Model.lend(edit self, team: Int, pool: Int) -> Int? {
   loan
 }
 
-fn Model.divide(edit self) {
+fn Model.divide(edit self, lines: [Line]) {
   var company_pool: Int = @settings.rate
   for team in 0..=unlisted {
     var pool = 0
-    if team == unlisted and @settings.unlisted is some(weight) {
-      pool = @settings.rate * weight / @settings.company_weight()
+    if team == unlisted {
+      pool = @settings.reserved()
       company_pool -= pool
     }
 
     for name in copy @members[team] {
-      var funds = @settings.share(name)
-      company_pool -= funds
+      var funds = @settings.share_among(name, lines)
+      if team == unlisted { pool -= funds } else { company_pool -= funds }
       while funds > 0 and @pass(name, funds) is some(spent) { funds -= spent }
       pool += funds - @save(name, funds)
     }
@@ -120,7 +120,7 @@ fn Model.output_for(edit self, interval: Interval) -> List<Text> {
       spare -= @save(name, unused.clamp(0, spare))
     }
   } else {
-    @divide()
+    @divide(interval.lines)
   }
 
   lost_texts = Set.of(@waiting.map(line => line.text))

@@ -96,16 +96,16 @@ pub fn Service.pass_line(edit self, funds: Size) -> Size? {
   taken
 }
 
-// Spends the service's share, saves what it may of the rest, and returns the bytes that it lends.
-// It draws on its savings only for the line in which its share runs out, since borrowing may yet
-// pay for the others.
-pub fn Service.spend_own(edit self) -> Size {
-  claim @has_its_due(common_part: 0) and @has_same_input(old self)
-  claim @received() + result <= (old self).received() + @share
-  claim @received() + result >= old @saved + @share
+// Spends the service's share and its part of its team's common one, saves what it may of the rest,
+// and returns the bytes that it lends. It draws on its savings only for the line in which its share
+// runs out, since borrowing may yet pay for the others.
+pub fn Service.spend_own(edit self, common_part: ByteCount) -> Size {
+  claim @has_its_due(common_part) and @has_same_input(old self)
+  claim @received() + result <= (old self).received() + @share + common_part
+  claim @received() + result >= old @saved + @share + common_part
 
-  var unused: Size = @share
-  if @backlog.read_bytes <= @share {
+  var unused: Size = @share + common_part
+  if @backlog.read_bytes <= unused {
     @backlog.pass_all()
     unused -= @backlog.read_bytes
   } else {

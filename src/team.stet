@@ -193,18 +193,25 @@ pub fn Team.spend_own(edit self) -> Size {
   claim @received() + result <= (old self).received() + @share
   claim @received() + result >= (old self).saved() + @share
 
-  var pool: Size = @common_share
+  if @services.is_empty() { return @common_share }
+
+  common_part = @common_share / @services.size
+  var pool: Size = @common_share % @services.size
   spec before = @services
   for at, edit service in @services {
     invariant @services[..at].sum(each => each.received()) + pool
       <= before[..at].sum(each => each.received())
         + before[..at].sum(each => each.share)
         + @common_share
+        - common_part * (before.size - at)
 
     invariant @services[..at].sum(each => each.received()) + pool
-      >= before[..at].sum(each => each.saved) + before[..at].sum(each => each.share) + @common_share
+      >= before[..at].sum(each => each.saved)
+        + before[..at].sum(each => each.share)
+        + @common_share
+        - common_part * (before.size - at)
 
-    pool += service.spend_own()
+    pool += service.spend_own(common_part)
   }
 
   @start_borrowing()
