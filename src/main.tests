@@ -1,5 +1,6 @@
 // These tests run the real main on a simulated machine.
 import clock { FakeClock }
+import sockets
 import system { FakeDisk, FakeEnv, FakeStdin, FakeStdout }
 import tasks
 import unix
@@ -215,6 +216,34 @@ test "a failed read writes what's held, but not half a line, and exits with 2"
       Stdout, Console = FakeStdout.new() {
   with Stdin = FailingStdin {} { expect run_and_report(cli.read<Options>("logshare")) == 2 }
   expect Stdout.out.utf8_lossy() == first + one_lost
+}
+
+// Takes this long to accept each write.
+type SlowStdout { delay: Duration }
+
+SlowStdout is Stdout {
+  forward write, flush
+
+  fn write_unbuffered(self, data: [u8], more_ms: Int) -> Stdout.write_unbuffered {
+    if tasks.sleep(@delay) is not :woke { return :failed(:other) }
+    Stdout.write_unbuffered(data, more_ms)
+  }
+}
+
+type Wait = Int where 1 <= it <= 100_000  // seconds
+
+test "whenever a signal comes, and however slow the reader is, every line read is accounted for" (
+  write_takes: Wait,
+  signal_after: Wait,
+)
+    with Fs, Disk, FileInfo, FileControl = disk_with(first + second + next_second),
+      Env = FakeEnv { arguments: ["budget", "log"] },
+      Stdin = FakeStdin.new(""),
+      Signals = sockets.FakeSignals.new(),
+      Stdout, Console = FakeStdout.new() {
+  Signals.after(Duration.from_seconds(signal_after), each(unix.SignalKind.term, :int, :hup))
+  with Stdout = SlowStdout { delay: Duration.from_seconds(write_takes) } { _ = main() }
+  expect Stdout.out.utf8_lossy() == first + one_lost + next_second
 }
 
 // These lines take several reads, and an hour passes whenever the clock is read.
