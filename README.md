@@ -64,8 +64,9 @@ If its lines fit the allowance, they all pass. Otherwise:
 
 Notices come on top of the rate. Lines are held until their interval ends, which on a pipe is at most
 one interval and one more second after its first line. SIGINT, SIGTERM and SIGHUP write what's held
-before they end the program. It exits with 2 if it can't read its arguments, configuration or input,
-and with 3 if it can't write. NOTES.md has the finer rules.
+before they end the program, however long the output's reader takes. SIGKILL doesn't, and a second
+Ctrl-C may not. It exits with 2 if it can't read its arguments, configuration or input, and with 3
+if it can't write. NOTES.md has the finer rules.
 
 ## Lines that are late or early
 Nobody can tell which clock is right, so timestamps are taken as written, and an interval is opened

@@ -118,8 +118,10 @@ fn run_and_report(options: Options) -> u8 {
 
 fn main() -> u8 {
   options = cli.read<Options>("logshare") catch e { return cli.report(e) }
+
+  // After a signal, the held lines wait for the output's reader, however slow it is.
   (exit_code, received) =
-    sockets.until_signal([:int, :term, :hup], 5s, () => run_and_report(options))
+    sockets.until_signal([:int, :term, :hup], forever, () => run_and_report(options))
   if received is some(signal) { Signals.exit_with_signal(signal) }
   exit_code
 }
