@@ -123,3 +123,19 @@ test "unlisted services that log first don't use up the part of one that logs la
   error = "2027-01-06T10:00:00Z d ERROR d1\n"
   expect filtered_text("rate 150/s\nunlisted 1", input + error).contains(error)
 }
+
+test "a timestamp may have a space in place of its T" {
+  input = """
+    2027-01-06 10:00:00Z a INFO  a1
+    2027-01-06 10:00:01Z a INFO  a2
+
+    """
+  expect filtered_text("rate 32/s\nteam t\nservice a", input) == input
+}
+
+test "a file's first line is its own service's, even after a byte-order mark" {
+  error = "\u{feff}2027-01-06T10:00:00Z a ERROR a1\n"
+  flood = "2027-01-06T10:00:00Z b DEBUG b1\n".repeat(9)
+  expect filtered_text("rate 96/s\nteam t\nservice a 37\nservice b 59", error + flood)
+    .starts_with(error)
+}
