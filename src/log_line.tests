@@ -5,6 +5,17 @@ test "a line starts with a timestamp, a service and a level" {
     == Header { timestamp: Moment.from_ms(5250), service: "cart", level: :error }
 }
 
+type Second = Int where 0 <= it <= 250_000_000_000
+
+test "a header is read back, however its timestamp is written" (second: Second, level: Level) {
+  moment = Moment.from_seconds(second)
+  (ahead, zone) = each((0s, "Z"), (0s, "z"), (330m, "+05:30"), (-8h, "-08:00"))
+  local = time.format(moment + ahead)
+  written = "{local[..10]}{each("T", "t", " ")}{local[11..19]}{each("", ".000000000")}{zone}"
+  expect parse_header("{each("", "\u{feff}")}{written} cart {level.name} no stock\n")
+    == Header { timestamp: moment, service: "cart", level }
+}
+
 test "a level is known by its name, in either case" {
   level = each(Level.all)
   expect level_of(level.name) == level
@@ -25,7 +36,14 @@ test "a line with no known level is info" {
 }
 
 test "a line with no timestamp belongs to the unknown service" {
-  line = each("\n", "  at Cart.add(Cart.java:7)\n", "2027-02-30T00:00:00Z cart ERROR hello\n")
+  line = each(
+    "\n",
+    "  at Cart.add(Cart.java:7)\n",
+    "2027-02-30T00:00:00Z cart ERROR hello\n",
+    "2027-01-06\n",
+    "2027-01-06 cart ERROR hello\n",
+    "2027-01-06 10:00:00 cart ERROR hello\n",
+  )
   expect parse_header(line) == Header { timestamp: none, service: "-", level: :info }
 }
 
