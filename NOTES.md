@@ -33,6 +33,7 @@
   cut short by a signal or a failed read is left out, like the input after it.
 - A line with no timestamp, such as one from a stack trace, isn't charged to the line before it,
   which in a combined stream may be another service's. `service -` gives such lines a share.
+- A byte-order mark may come before a timestamp. It stays in the line, and counts in its size.
 - A level may be written as `[ERROR]` or `ERROR:`. `warning` is warn, `err` is error, and `critical`,
   `crit`, `alert`, `emerg` and `panic` are fatal.
 - A line that's too long for what's left doesn't hold back shorter ones of its level.

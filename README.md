@@ -39,9 +39,10 @@ goes ahead of its debug lines:
     2027-01-06T10:00:00.600Z logshare WARN suppressed service=etl lines=2 bytes=78 debug=2
 
 ## The input
-A line is `TIMESTAMP SERVICE LEVEL MESSAGE`, with an RFC 3339 timestamp. The levels are trace, debug,
-info, warn, error and fatal, in either case. A line with no known level counts as info, and one with
-no timestamp is charged to a service called `-`.
+A line is `TIMESTAMP SERVICE LEVEL MESSAGE`, with an RFC 3339 timestamp. That needs a `Z` or an
+offset, and may have a space in place of its `T`. The levels are trace, debug, info, warn, error and
+fatal, in either case. A line with no known level counts as info, and one with no timestamp is
+charged to a service called `-`.
 
 ## The configuration
 | Line | Meaning |

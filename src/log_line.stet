@@ -37,11 +37,22 @@ fn parse_level(word: [u8]) -> Level? {
   none
 }
 
+const byte_order_mark = "\u{feff}"
+const date_size = "2027-01-06".size
+
 // Every line has a header, so that every line is counted somewhere, however damaged it is.
 pub fn parse_header(line: [u8]) -> Header {
-  var words = line.words()
-  timestamp = time.parse(words.next() else "")
-    else return Header { timestamp: none, service: unknown_service, level: :info }
+  var words = (line.strip_prefix(byte_order_mark) else line).words()
+  first = words.next() else "".bytes
+
+  // RFC 3339 allows a space between the date and the time.
+  parsed = if first.size == date_size {
+    time.parse(concat([first, " ", words.next() else ""]))
+  } else {
+    time.parse(first)
+  }
+
+  timestamp = parsed else return Header { timestamp: none, service: unknown_service, level: :info }
 
   service = words.next() else unknown_service.bytes
   level = parse_level(words.next() else "") else :info
