@@ -194,3 +194,31 @@ test "two floods borrow by their weights, to within a line, however long they la
     expect loans.sum() == intervals * (200 - 200 % line_size)
   }
 }
+
+// Runs an interval in which each service floods with lines of its own size, and returns the bytes
+// that the last of them passed.
+fn Budget.run_floods(edit self, line_sizes: [(Str, Size)]) -> Int {
+  for (name, size) in line_sizes {
+    for _ in 0..=@allowance / size { _ = @add(name, :info, Span { start: 0, size }) }
+  }
+
+  @decide()
+  (last, _) = line_sizes[line_sizes.size - 1]
+  place = @places.get(last.bytes) else panic("{last} has no place")
+  passed = @teams[place.team].services[place.member].backlog.passed_bytes
+  @clear()
+  passed
+}
+
+const idle_lender = "rate 1000/s\nteam idle 1000000\nservice idle"
+
+test "a service with long lines gets a loan, though its teammates' debts are level with its own" {
+  var budget = Budget(parse_config("{idle_lender}\nteam t\nservice y\nservice z\nservice x"))
+  _ = budget.run([("idle", 240), ("y", flood), ("z", flood)], line_size: 240)
+  var passed = 0
+  for _ in 0..100 {
+    passed += budget.run_floods([("y", 240), ("z", 240), ("x", 800)])
+  }
+
+  expect passed > 0
+}
