@@ -222,3 +222,33 @@ test "a service with long lines gets a loan, though its teammates' debts are lev
 
   expect passed > 0
 }
+
+type Floods = Int where 1 <= it <= 4
+type ShortLine = Int where 100 <= it <= 500
+type LongLine = Int where 100 <= it <= 999
+
+test "a flood whose line fits what's lent keeps getting loans, whoever else floods" (
+  others: Floods,
+  short: ShortLine,
+  long: LongLine,
+  first_lent: LongLine,
+  are_teammates: Bool,
+) {
+  floods = ["a", "b", "c", "d"][..others].map(name => (name, Size(short))) + [("x", Size(long))]
+  var text = "{idle_lender}\n"
+  for at, (name, _) in floods {
+    if at == 0 or not are_teammates { text.add("team {name}\n") }
+    text.add("service {name}\n")
+  }
+
+  // Less is lent at first, which leaves the debts uneven.
+  var budget = Budget(parse_config(text))
+  _ = budget.add("idle", :info, Span { start: 0, size: 1000 - first_lent })
+  _ = budget.run_floods(floods)
+
+  for _ in 0..3 {
+    var passed = 0
+    for _ in 0..20 { passed += budget.run_floods(floods) }
+    expect passed > 0
+  }
+}
