@@ -45,6 +45,8 @@
 - A service also draws on its savings for the one line in which its share or a loan runs out.
 - In an interval that fits the allowance, only the spare bytes are saved, by the services that
   didn't use their shares, in the order in which they're listed.
+- A team or service whose line doesn't fit what's left to lend keeps its place in the queue, but
+  isn't paid back for the loans that it missed. So long lines get less than their weight.
 - Without `unlisted`, the unlisted services borrow as a team of weight 1.
 - What an unlisted service has borrowed is forgotten when the interval ends. So beyond their equal
   parts of `unlisted`, those that log first in each interval borrow first.

@@ -107,9 +107,10 @@ For the lines that are counted in an interval:
   to, rounded down to a byte. An unlisted one's share is an equal part of what `unlisted` reserves.
   If a service's lines fit its share, they all pass (1).
 - No line passes unless all of that service's more severe lines do (2).
-- Each loan goes to a waiting team, and a waiting service in it, with the least debt. That debt then
-  grows by the loan over the borrower's own weight. That this keeps to the weights in the long run
-  is only tested, and so is that teammates borrow first.
+- Each loan goes to a waiting team, and a waiting service in it, with the least debt. That debt is
+  raised to where the last loan began, and grows by the loan over the borrower's own weight. That
+  this keeps to the weights in the long run is only tested, with lines of one size. So are that long
+  lines aren't shut out, and that teammates borrow first.
 - The bytes that are neither passed nor saved are too few for any held line that's lost, unless its
   service lost a more severe one (6). Most of a flood isn't held. That those lines couldn't have
   passed either is only tested.

@@ -5,11 +5,11 @@ import ./streams { Batch, Interval, Line, Name, Run, Seconds, Settings, bytes_of
 // Those who borrow from one pool, and what each has borrowed for its weight.
 type Borrowers { debts: Map<Int, Int> = Map(), least_debt: Int = 0 }
 
-fn Borrowers.debt(self, borrower: Int) -> Int { max(@debts.get(borrower) else 0, @least_debt) }
+fn Borrowers.debt(self, borrower: Int) -> Int { @debts.get(borrower) else 0 }
 
 fn Borrowers.charge(edit self, borrower: Int, bytes: Int, weight: Int) {
   if bytes == 0 { return }
-  @least_debt = @debt(borrower)
+  @least_debt = max(@debt(borrower), @least_debt)
   @debts[borrower] = @least_debt + (bytes << 32) / weight
 }
 

@@ -13,16 +13,15 @@ data Turn { debt: i128, member: Size }
 
 pub type Turns {
   debts: List<i128> = [],  // by member
-  // The debt of the member that borrowed last. Nobody joins with less, or a member that has been
-  // quiet for a day could shut the others out until it had caught up.
+  // The debt that the last loan was added to. No loan is added to less, or a member that has been
+  // quiet for a day could shut the others out until it had caught up. It keeps its lower debt until
+  // it gets a loan, so that it stays ahead of them if its line doesn't fit.
   least_debt: i128 = 0,
   waiting: Heap<Turn> = Heap(),
 }
   claim is_heap(@waiting.items(), goes_before)
   claim every turn in @waiting.items() {
-    @debts.get(turn.member) == turn.debt
-      and turn.debt >= @least_debt
-      and @waiting.items().count_of(turn) == 1
+    @debts.get(turn.member) == turn.debt and @waiting.items().count_of(turn) == 1
   }
 
 pub spec fn Turns.debt(self, member: Int) -> Int { @debts.get(member) else 0 }
@@ -35,7 +34,7 @@ pub spec fn Turns.is_idle(self) -> Bool { @waiting.size == 0 }
 
 // Says whether the member has left the queue, and nobody in it has borrowed less for their weight.
 pub spec fn Turns.has_the_turn(self, member: Size) -> Bool {
-  not @is_waiting(member) and @debt(member) >= @least_debt and every other: Size {
+  not @is_waiting(member) and every other: Size {
     if @is_waiting(other) { @debt(member) <= @debt(other) }
   }
 }
@@ -49,8 +48,10 @@ pub spec fn Turns.has_charged(
   bytes: Int,
   weight: Weight,
 ) -> Bool {
-  every other: Size {
-    @debt(other) - before.debt(other) == (if other == member { (bytes << 32) / weight } else { 0 })
+  start: Int = max(before.debt(member), Int(before.least_debt))
+  charged = start + (bytes << 32) / weight
+  @least_debt == (if bytes > 0 { start } else { before.least_debt }) and every other: Size {
+    @debt(other) == (if other == member and bytes > 0 { charged } else { before.debt(other) })
       and if @is_waiting(other) { before.debt(member) <= before.debt(other) }
   }
 }
@@ -65,13 +66,9 @@ pub fn Turns.join(edit self, member: Size) {
     @is_waiting(other) == (other == member or (old self).is_waiting(other))
   }
 
-  claim every other: Size {
-    before = (old self).debt(other)
-    @debt(other) == if other == member { max(before, @least_debt) } else { before }
-  }
+  claim every other: Size { @debt(other) == (old self).debt(other) }
 
   @debts.grow_to(member + 1, 0)
-  @debts[member] = max(@debts[member], @least_debt)
   @waiting.push(Turn { debt: @debts[member], member }, goes_before)
 }
 
@@ -97,8 +94,11 @@ pub fn Turns.charge(edit self, member: Size, bytes: Size, weight: Weight) {
     @is_waiting(other) == (other == member or (old self).is_waiting(other))
   }
 
-  if bytes > 0 { @least_debt = @debts[member] }
-  @debts[member] += i128(bytes) * debt_per_byte / weight
+  if bytes > 0 {
+    @least_debt = max(@least_debt, @debts[member])
+    @debts[member] = @least_debt + i128(bytes) * debt_per_byte / weight
+  }
+
   @join(member)
 }
 
