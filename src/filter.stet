@@ -146,6 +146,7 @@ fn Filter.advance(edit self, timestamp: Moment) {
 fn Filter.add_line(edit self, line: [u8]) {
   proved require line.last() == '\n' and not line[..line.size - 1].has('\n')
   claim @history.input == old @history.input + line and @history.is_file == old @history.is_file
+  claim (old @output).is_prefix_of(@output)
 
   // Every line is counted once, by its own header, and after its timestamp has been seen.
   claim Filter.hold.calls.size == 1
@@ -169,11 +170,15 @@ pub fn Filter.feed(edit self, chunk: [u8]) {
   claim if chunk.last() == '\n' { @unfinished_line.is_empty() }
   claim @history.is_file == old @history.is_file
 
+  // Nothing that an interval has written is taken back.
+  claim (old @output).is_prefix_of(@output)
+
   var rest = chunk
   while rest.find('\n') is some(newline) {
     // Each byte has been counted, is in the unfinished line, or is still to come.
     invariant @history.input + @unfinished_line + rest
       == old @history.input + old @unfinished_line + chunk
+    invariant (old @output).is_prefix_of(@output)
 
     if @unfinished_line.is_empty() {
       @add_line(rest[..=newline])
@@ -225,6 +230,7 @@ pub fn Filter.stop(edit self) {
 pub fn Filter.finish(edit self) {
   claim @unfinished_line.is_empty()
     and (old @history.input + old @unfinished_line).is_prefix_of(@history.input)
+  claim (old @output).is_prefix_of(@output)
 
   if not @unfinished_line.is_empty() { @feed("\n") }
   @stop()

@@ -44,6 +44,11 @@ fn write(bytes: [u8]) {
 type Event = chunk(List<u8>) | timed_out | ended | signaled | failed(io.Error)
 
 fn next_event(edit reader: io.Reader, deadline: MonotonicTime?) -> Event {
+  // Whatever is read is passed on whole.
+  claim every bytes: List<u8> {
+    if io.Reader.next(_) returned some(bytes) { result == :chunk(bytes) }
+  }
+
   time_left = if deadline is some(at) { at - Clock.monotonic() } else { forever }
   if time_left <= 0s { return :timed_out }
 
