@@ -1,6 +1,17 @@
 # Notes
 
 ## Open questions
+- **Should lines that come after a pipe's timer get what their own interval left unspent?** Here they
+  share the next interval's allowance. So a lone service at 80% of the rate, in time order, lost 15
+  of 320 lines because its writer buffered 4KB at a time. Giving them the rest would stop that, but
+  an interval would then be decided in two parts, and rule 2 wouldn't hold across them.
+- **Should unlisted services be protected from each other without `unlisted`?** Here they only borrow,
+  and the first to log goes first. With just `rate 1000/s`, a flood of 900-byte lines costs a quiet
+  service two of its three 100-byte errors every second. `unlisted 1` stops that. It could be the
+  default when there are no teams, or their debts could be kept, which takes memory for each name.
+- **Should a notice be cut short, or notices for made-up names be merged?** Here each name gets one,
+  in full. With lines such as `TIMESTAMP {"id":1,…}`, the JSON is the name, and 5.5MB in gave 6MB out
+  at 1KB/s. Merging them would keep the output small, but rule 3 would only hold for them together.
 - **Should an empty interval that was saved get an allowance again when a late line opens it?** Here
   it does, since the rules for opening and for saving each say so. Rule 4 then counts that interval
   twice. With a burst of ten allowances, a file that keeps going 0, 10, 11, 1, 2 … 9 passes 1.8 times
@@ -14,6 +25,11 @@
   stream leaps back to where it was. So after a pause, an interval can still open twice for a source
   that's just one interval late, or that logs alone for a while, or once there has been a far-future
   line. Ruling that out would leave a clock that was set back with less than the full rate.
+- **Should a pipe with no timestamps get the full rate?** Here it gets one allowance each time that
+  the timer runs out, which by default is half the rate. The timer could skip its grace for them.
+- **Is there a largest line, or a most services, to plan for?** Here a line is held whole, even if it
+  can't pass, so one of 1GB takes 2GB of memory. Each interval also visits every listed service, so
+  432,000 one-line intervals take 4 seconds with 200 services, and 50 with 2,000.
 
 ## Rules that always hold
 1. A service within its own share never loses a line. That goes by the lines that are counted in an
@@ -36,7 +52,8 @@
 - A byte-order mark may come before a timestamp. It stays in the line, and counts in its size.
 - A level may be written as `[ERROR]` or `ERROR:`. `warning` is warn, `err` is error, and `critical`,
   `crit`, `alert`, `emerg` and `panic` are fatal.
-- A line that's too long for what's left doesn't hold back shorter ones of its level.
+- A line that's too long for what's left doesn't hold back shorter ones of its level. It does hold
+  back its service's less severe lines, even if it's longer than the allowance and could never pass.
 - A source that makes up a new service name for every line gets a notice for every line that it
   loses, and those come on top of the rate.
 - A notice has the timestamp of the last line that had one, or `-` if none has yet.

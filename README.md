@@ -85,7 +85,10 @@ This has its limits:
 - With a burst, an empty interval that was saved counts a second time if a late line then opens it.
   A stream that keeps doing that can pass nearly twice the rate.
 - A line that's early or late can make others share an interval. A service can then lose lines
-  although, by their timestamps, it kept within its share.
+  although, by their timestamps, it kept within its share. If two logs of the same period are joined
+  end to end, nearly all of the second shares one interval, so merge them by time first.
+- On a pipe, lines are late if their writer buffers them for longer than the timer waits, even
+  though they're in order. Have it flush each line.
 - After a far-future line, a file's empty intervals aren't saved. Nor are a pipe's, except the one
   that the timer opens.
 
@@ -99,18 +102,20 @@ From the input to the output:
   it writes one notice for each service that lost any. A notice's lines, bytes and counts by level
   are exactly what was counted and not chosen (3).
 - However the input ends, even by a signal or a failed read, the held lines are decided and written,
-  unless a write fails. The timer never ends an interval of a file whose size is known. That a
-  regular file's size is known is only tested.
+  unless a write fails. That a signal leaves the program time for this is only tested.
+- The timer never ends an interval of a file whose size is known. That a regular file's size is
+  known is only tested.
 
 For the lines that are counted in an interval:
 - A listed service's share, and its part of the burst, are what its own weight and its team's come
   to, rounded down to a byte. An unlisted one's share is an equal part of what `unlisted` reserves.
   If a service's lines fit its share, they all pass (1).
-- No line passes unless all of that service's more severe lines do (2).
+- No line passes unless all of that service's more severe lines do (2). The order of the levels is
+  only tested.
 - Each loan goes to a waiting team, and a waiting service in it, with the least debt. That debt is
   raised to where the last loan began, and grows by the loan over the borrower's own weight. That
-  this keeps to the weights in the long run is only tested, with lines of one size. So are that long
-  lines aren't shut out, and that teammates borrow first.
+  this keeps to the weights in the long run is only tested, with lines of one size. It's also only
+  tested that long lines get loans too, and that teammates borrow first.
 - The bytes that are neither passed nor saved are too few for any held line that's lost, unless its
   service lost a more severe one (6). Most of a flood isn't held. That those lines couldn't have
   passed either is only tested.
@@ -139,4 +144,4 @@ The rest is only tested: reading the configuration, which includes refusing a se
 twice, `--shares`, when the timer runs out, the exit codes, and how little of a flood is held. On
 generated budgets and files, in any order, src/rules.tests checks the rules from input to output, and
 src/model.tests compares the whole output with a slow, plain version's. The scripts in test/ run the
-built program on a million lines and on a live pipe.
+built program on a million lines, on a live pipe, and with a reader that has stalled.
