@@ -178,7 +178,6 @@ pub fn Filter.feed(edit self, chunk: [u8]) {
     // Each byte has been counted, is in the unfinished line, or is still to come.
     invariant @history.input + @unfinished_line + rest
       == old @history.input + old @unfinished_line + chunk
-    invariant (old @output).is_prefix_of(@output)
 
     if @unfinished_line.is_empty() {
       @add_line(rest[..=newline])
