@@ -206,3 +206,99 @@ test "an empty interval that was saved still has an allowance when a late line o
     """
   expect filtered("rate 40/s\nburst 400\nteam shop\nservice api", input) == input
 }
+
+test "later saving makes up for saved intervals that late lines opened" {
+  input = """
+    2027-01-06T10:00:00Z api INFO line a
+    2027-01-06T10:00:03Z api INFO line b
+    2027-01-06T10:00:03Z api INFO line c
+    2027-01-06T10:00:03Z api INFO line d
+    2027-01-06T10:00:04Z api INFO line e
+    2027-01-06T10:00:01Z api INFO line f
+    2027-01-06T10:00:02Z api INFO line g
+    2027-01-06T10:00:07Z api INFO line h
+    2027-01-06T10:00:07Z api INFO line i
+    2027-01-06T10:00:07Z api INFO line j
+
+    """
+  expect filtered("rate 40/s\nburst 400\nteam shop\nservice api", input) == """
+    2027-01-06T10:00:00Z api INFO line a
+    2027-01-06T10:00:03Z api INFO line b
+    2027-01-06T10:00:03Z api INFO line c
+    2027-01-06T10:00:03Z api INFO line d
+    2027-01-06T10:00:04Z api INFO line e
+    2027-01-06T10:00:01Z api INFO line f
+    2027-01-06T10:00:02Z api INFO line g
+    2027-01-06T10:00:07Z api INFO line h
+    2027-01-06T10:00:07.000Z logshare WARN suppressed service=api lines=2 bytes=74 info=2
+
+    """
+}
+
+test "empty intervals are saved again once the late ones are made up for" {
+  input = """
+    2027-01-06T10:00:00Z api INFO line a
+    2027-01-06T10:00:03Z api INFO line b
+    2027-01-06T10:00:03Z api INFO line c
+    2027-01-06T10:00:03Z api INFO line d
+    2027-01-06T10:00:04Z api INFO line e
+    2027-01-06T10:00:01Z api INFO line f
+    2027-01-06T10:00:02Z api INFO line g
+    2027-01-06T10:00:08Z api INFO line h
+    2027-01-06T10:00:08Z api INFO line i
+    2027-01-06T10:00:08Z api INFO line j
+    2027-01-06T10:00:08Z api INFO line k
+
+    """
+  expect filtered("rate 40/s\nburst 400\nteam shop\nservice api", input) == """
+    2027-01-06T10:00:00Z api INFO line a
+    2027-01-06T10:00:03Z api INFO line b
+    2027-01-06T10:00:03Z api INFO line c
+    2027-01-06T10:00:03Z api INFO line d
+    2027-01-06T10:00:04Z api INFO line e
+    2027-01-06T10:00:01Z api INFO line f
+    2027-01-06T10:00:02Z api INFO line g
+    2027-01-06T10:00:08Z api INFO line h
+    2027-01-06T10:00:08Z api INFO line i
+    2027-01-06T10:00:08.000Z logshare WARN suppressed service=api lines=2 bytes=74 info=2
+
+    """
+}
+
+test "late lines from before the first timestamp take nothing from later savings" {
+  input = """
+    2027-01-06T10:00:05Z api INFO line a
+    2027-01-06T10:00:01Z api INFO line b
+    2027-01-06T10:00:02Z api INFO line c
+    2027-01-06T10:00:08Z api INFO line d
+    2027-01-06T10:00:08Z api INFO line e
+    2027-01-06T10:00:08Z api INFO line f
+    2027-01-06T10:00:08Z api INFO line g
+
+    """
+  expect filtered("rate 40/s\nburst 400\nteam shop\nservice api", input) == """
+    2027-01-06T10:00:05Z api INFO line a
+    2027-01-06T10:00:01Z api INFO line b
+    2027-01-06T10:00:02Z api INFO line c
+    2027-01-06T10:00:08Z api INFO line d
+    2027-01-06T10:00:08Z api INFO line e
+    2027-01-06T10:00:08Z api INFO line f
+    2027-01-06T10:00:08.000Z logshare WARN suppressed service=api lines=1 bytes=37 info=1
+
+    """
+}
+
+test "a noisy source that's shipped every ten seconds doesn't gain on the rate" {
+  var input = ""
+  for start in 0..600 by 10 {
+    live = [4, 4, 4, 4, 4, 5]
+    shipped = List.filled_by(20, at => at / 2)
+    for second in live + shipped {
+      input.add("{Moment.from_seconds(start + second)} api INFO ab\n")
+    }
+  }
+
+  // Nothing comes after the last shipment, to make up for the four saved intervals that it opened.
+  output = filtered("rate 37/s\nburst 400\nteam shop\nservice api", input)
+  expect output.count(" INFO ab") == 600 + 4
+}
