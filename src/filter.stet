@@ -42,6 +42,7 @@ pub type Filter {
   claim @history.passed_bytes + @budget.received()
     <= @budget.allowance * (@history.ended + @history.idle)
   claim @history.passed_bytes <= (@budget.allowance + @budget.config.burst) * @history.ended
+  claim @history.idle <= @timeline.ledger.saved
   claim @timeline.interval == @budget.config.interval
   claim if @history.is_file { @timeline.keeps_to(@history) }
 
@@ -82,6 +83,7 @@ fn write_spans(edit output: List<u8>, text: [u8], spans: [Span]) {
 // Writes the lines that pass in their order, and then the notices.
 fn Filter.end_interval(edit self, ending: Ending) {
   proved require if @history.is_file { @timeline.keeps_to(@history.after(ending, passed_bytes: 0)) }
+  proved require @history.idle + ending.idle_before <= @timeline.ledger.saved
   claim any decided: Budget { @has_written(old self, decided) }
   claim @history == (old @history).after(ending, @history.passed_bytes - old @history.passed_bytes)
   claim @held_lines == [] and @budget.is_empty()

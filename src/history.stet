@@ -1,4 +1,4 @@
-// What a filter has done since it started, and how much a file's timestamps allow. Only proofs use
+// What a filter has done since it started, and how much its timestamps allow. Only proofs use
 // this, so it takes no time or memory.
 import ./timeline { Ending }
 
@@ -18,6 +18,26 @@ pub spec fn History.after(self, ending: Ending, passed_bytes: Int) -> History {
     idle: @idle + ending.idle_before,
     passed_bytes: @passed_bytes + passed_bytes,
   }
+}
+
+// The intervals that have been opened, in that order, and the number of empty ones that were saved.
+pub spec data Ledger { opened: List<Int> = [], saved: Int = 0 }
+
+pub spec fn Ledger.with_opened(self, number: Int) -> Ledger {
+  Ledger { ..self, opened: @opened + [number] }
+}
+
+// The span runs from the first interval to the latest. An interval in it counts once if it has been
+// opened, and once if it has been saved.
+pub spec fn Ledger.counted(self) -> Int {
+  first = @opened.first() else return 0
+  @opened.count(number => number >= first) + @saved
+}
+
+// Says whether saving so many empty intervals would keep that count within the span's length.
+pub spec fn Ledger.may_save(self, idle: Int) -> Bool {
+  idle == 0
+    or (@opened.first() is some(first) and @counted() + idle <= latest_of(@opened) - first + 1)
 }
 
 // The number of distinct intervals, or one if there are none.

@@ -146,7 +146,12 @@ pub fn intervals_of(lines: [Line]) -> List<Interval> {
   for at, second in opened {
     latest = opened[..at].max() else continue
     goes_back = opened.get(at + 1) is some(next) and next < second
-    if second > latest and not goes_back { intervals[at].idle_before = second - latest - 1 }
+    if second < latest or goes_back { continue }
+
+    counted =
+      opened[..=at].count(each => each >= opened[0]) + intervals.sum(each => each.idle_before)
+    room = second - opened[0] + 1 - counted
+    intervals[at].idle_before = room.clamp(0, second - latest - 1)
   }
 
   intervals

@@ -4,7 +4,7 @@
 // its own interval if that has never been opened, and otherwise joins the open one. So no allowance
 // is handed out twice, and a line dated 2099 uses up no interval but its own.
 import ./config { Period }
-import ./history { History, latest_of, named_intervals, skipped_intervals }
+import ./history { History, Ledger, latest_of, named_intervals, skipped_intervals }
 import ./unopened { Unopened, horizon }
 
 pub type Count = Int where it >= 0
@@ -25,8 +25,16 @@ pub type Timeline {
   last_stamped: Int? = none,  // the interval that the last line was stamped in
   idle_before: Count = 0,
   followed: Followed? = none,  // A file never has one.
+  pub readonly ledger: ProofOnly<Ledger> = proof_only(Ledger {}),
 }
   claim if @last_stamped is some(last) { not @unopened.has(last) and @latest is not none }
+  // Saving empty intervals never takes the count of opened and saved ones beyond the span's length.
+  claim @ledger.may_save(@idle_before)
+
+// Says whether the ledger had room for this many more empty intervals, and now counts them.
+spec fn Timeline.has_saved(self, before: Timeline, idle: Int) -> Bool {
+  before.ledger.may_save(idle) and @ledger.saved == before.ledger.saved + idle
+}
 
 // Says whether a file has had no more intervals, ended or saved, than its timestamps allow.
 pub spec fn Timeline.keeps_to(self, history: History) -> Bool {
@@ -43,14 +51,18 @@ pub spec fn Timeline.keeps_to(self, history: History) -> Bool {
 pub fn Timeline.new(interval: Period) -> Timeline { Timeline { interval } }
 
 // Ends the open interval, for this one to take its place.
-fn Timeline.move_to(edit self, number: Int, latest: Int) -> Ending {
+fn Timeline.move_to(edit self, number: Int, latest: Int, is_new: Bool) -> Ending {
   if number <= latest {
     @idle_before = 0
+    if is_new { @ledger = proof_only(@ledger.with_opened(number)) }
     return Ending { idle_before: 0 }
   }
 
+  ending = @finish()
   @latest = number
-  Ending { idle_before: replace(edit @idle_before, number - latest - 1) }
+  @ledger = proof_only(@ledger.with_opened(number))
+  @idle_before = number - latest - 1
+  ending
 }
 
 // Says whether the clock that's being followed needs a new allowance for this line.
@@ -82,6 +94,10 @@ pub fn Timeline.observe(edit self, timestamp: Moment) -> Ending? {
   }
 
   claim @last_stamped == own
+
+  // The ledger has each interval that a line opens, and each empty one that's saved.
+  claim @has_saved(old self, result?.idle_before else 0)
+  claim if (old @unopened).has(own) { @ledger.opened == (old @ledger).opened + [own] }
 
   // A line beyond the latest interval always opens its own, and only those between can be saved.
   claim if old @last_stamped is some(last)
@@ -117,22 +133,33 @@ pub fn Timeline.observe(edit self, timestamp: Moment) -> Ending? {
   (some(previous), some(latest)) = (last_stamped, @latest) else {
     // Any lines before the first timestamp share its interval.
     @latest = number
+    @ledger = proof_only(@ledger.with_opened(number))
     return none
   }
 
   is_followed = @follow(previous, number, latest)
-  if is_new or is_followed { @move_to(number, latest) } else { none }
+  if is_new or is_followed { @move_to(number, latest, is_new) } else { none }
 }
 
 // Ends the open interval without a line to say so. The first unopened one after the last line's
 // takes its place, so stragglers get no allowance of their own. The clock is then followed from
 // that line, in case it was set back.
 pub fn Timeline.time_out(edit self) -> Ending {
+  claim @has_saved(old self, result.idle_before)
+  claim if old @last_stamped is some(last) {
+    @ledger.opened.last() is some(next)
+      and next > last
+      and @ledger.opened == (old @ledger).opened + [next]
+  }
+
   (some(last), some(latest)) = (@last_stamped, @latest) else return @finish()
   @followed = Followed { reached: last, has_moved: false }
-  @move_to(@unopened.open_next(last), latest)
+  @move_to(@unopened.open_next(last), latest, is_new: true)
 }
 
 pub fn Timeline.finish(edit self) -> Ending {
+  claim @has_saved(old self, result.idle_before)
+
+  @ledger = proof_only(Ledger { ..@ledger, saved: @ledger.saved + @idle_before })
   Ending { idle_before: replace(edit @idle_before, 0) }
 }

@@ -52,12 +52,20 @@ test "a long jump is remembered after many short ones" {
   expect intervals("{lines} a1 a2").ends_with("x9598 | a1 | a2")
 }
 
+// How many of the empty intervals keep the count of opened and saved ones within the span's length.
+fn savable(opened: [Int], saved: Int, empty: Int) -> Int {
+  first = opened[0]
+  latest = opened.max() else first
+  counted = opened.count(second => first <= second <= latest) + saved
+  (latest - first + 1 - counted).clamp(0, empty)
+}
+
 // The rules for a file, worked out from a plain list of the intervals that have been opened.
 fn plain_intervals(seconds: [Int]) -> Text {
   var opened = List<Int>()
   for second in seconds { opened.push_unique(second) }
 
-  var parts = List<Text>()
+  var parts = List<Text>(), saved = 0
   for at, second in opened {
     start = seconds.find(second) else panic("a line opened it")
     next = opened.get(at + 1)
@@ -70,7 +78,9 @@ fn plain_intervals(seconds: [Int]) -> Text {
     var words = seconds[start..end].map(each => "a{each}")
     if opened[..at].max() is some(latest) and second > latest + 1 {
       if not (next is some(following) and following < second) {
-        words.push("+{second - latest - 1}")
+        idle = savable(opened[..=at], saved, empty: second - latest - 1)
+        if idle > 0 { words.push("+{idle}") }
+        saved += idle
       }
     }
 
@@ -141,4 +151,39 @@ test "whatever came before, a clock that was set back has its full rate once the
   for second in set_back_to + 1..20 {
     expect timeline.count_opened([second]) == if second == set_back_to + 1 { 0 } else { 1 }
   }
+}
+
+type Event = line(Second) | late_line(Lag) | leap(Lag) | time_out
+
+test "a live stream saves as many empty intervals as its span has room for, and no more" (
+  events: List<Event>,
+) {
+  var timeline = Timeline(1s), opened: List<Int> = [0], last = 0, empty = 0, saved = 0
+  _ = timeline.observe(Moment.epoch())
+  for event in events {
+    latest = opened.max() else 0
+    var next = match event {
+      :line(second) => Int(second)
+      :late_line(lag) => latest - lag
+      :leap(lag) => latest + lag
+      :time_out => last + 1
+    }
+
+    var ending: Ending? = none
+    if event is :time_out {
+      while opened.has(next) { next += 1 }
+      ending = timeline.time_out()
+    } else {
+      last = next
+      ending = timeline.observe(Moment.from_seconds(next))
+    }
+
+    Ending { idle_before } = ending else continue
+    expect idle_before == if next > latest { savable(opened, saved, empty) } else { 0 }
+    saved += idle_before
+    empty = max(next - latest - 1, 0)
+    opened.push_unique(next)
+  }
+
+  expect timeline.finish().idle_before == savable(opened, saved, empty)
 }
