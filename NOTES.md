@@ -12,11 +12,6 @@
 - **Should a notice be cut short, or notices for made-up names be merged?** Here each name gets one,
   in full. With lines such as `TIMESTAMP {"id":1,…}`, the JSON is the name, and 5.5MB in gave 6MB out
   at 1KB/s. Merging them would keep the output small, but rule 3 would only hold for them together.
-- **Should an empty interval that was saved get an allowance again when a late line opens it?** Here
-  it does, since the rules for opening and for saving each say so. Rule 4 then counts that interval
-  twice. With a burst of ten allowances, a file that keeps going 0, 10, 11, 1, 2 … 9 passes 1.8 times
-  the rate. Counting saved intervals as opened would let two far-future lines stop the clock. Taking
-  the extra out of later savings wouldn't, but needs a record of which intervals were saved.
 - **Should a pipe save empty intervals again once the timer has followed its clock back?** Here it
   doesn't, until the clock passes the latest interval ever opened, which after a far-future line is
   never. A late source looks just like a clock that was set back, so saving them would let it have
@@ -43,6 +38,7 @@
 7. With no burst, a file passes at most one allowance for each distinct interval among its
    timestamps, whatever their order. A file with no timestamps gets one.
 8. One line from the far future or past never stops the clock.
+9. Saving empty intervals never takes the count of opened and saved ones beyond the span's length.
 
 ## Other rules
 - A line's size includes its line ending. A last line with no newline is given one. A line that's
@@ -69,7 +65,10 @@
   parts of `unlisted`, those that log first in each interval borrow first.
 - Lines that come before the first timestamp share its interval.
 - The 10,000 longest runs of unopened intervals are always remembered. Shorter ones may count as
-  opened, the earliest first if they're equally long.
+  opened, the earliest first if they're equally long. Those that are forgotten add nothing to rule
+  9's count, even if a pipe's clock is then followed through them.
+- For rule 9, an interval that the timer opens counts as opened, and one that's opened again still
+  counts once. The span and the count are taken as an interval ends, before the next one opens.
 - On a pipe, an interval also ends once it has been open for its length, plus that again or one
   second, whichever is less. The timer then opens the first unopened interval after the last line's.
   A regular file is filtered by its timestamps alone.

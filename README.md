@@ -77,13 +77,19 @@ opens its own, whether that's earlier or later. Any other line counts in the ope
 Empty intervals are saved only when a line goes beyond the latest interval ever opened, and only
 those between the two. They aren't saved if the next interval to open is earlier than that line's.
 
+A late line gets a full allowance even if its interval was saved, and later saving makes up for it.
+The span runs from the first timestamp's interval to the latest ever opened. Count the intervals in
+it that have been opened, and add the empty ones that have been saved, even if the savings were
+full. Only as many are saved as keep that count within the span's length, which may be none.
+
 On a pipe, a timer also ends a quiet interval, and follows a clock that was set back, at the full
 rate. Only then is an interval opened again.
 
 This has its limits:
 - A clock that's an hour off can add up to an hour's allowance.
-- With a burst, an empty interval that was saved counts a second time if a late line then opens it.
-  A stream that keeps doing that can pass nearly twice the rate.
+- Bytes that have passed can't be taken back. With a burst, late lines that open saved intervals put
+  a stream ahead of the rate, by up to an allowance for each, until as many empty intervals have
+  gone unsaved. If none come, it stays ahead. At worst, that's nearly twice what the span allows.
 - A line that's early or late can make others share an interval. A service can then lose lines
   although, by their timestamps, it kept within its share. If two logs of the same period are joined
   end to end, nearly all of the second shares one interval, so merge them by time first.
@@ -128,7 +134,9 @@ Across intervals:
   or one if it has none, plus one for each interval that a line leapt over as it went beyond all the
   lines before it. In time order, that's one for each interval from the first line's to the last's.
   With no burst, those that were leapt over don't count (7). On a pipe, this holds until the timer
-  first runs out. After that, how many intervals end or are saved is only tested.
+  first runs out. After that, how many intervals end is only tested.
+- On a file or a pipe, saving empty intervals never takes the count of opened and saved ones beyond
+  the span's length (9). That as many are saved as fit is only tested.
 
 For timestamps in any order, as long as a pipe's timer hasn't run out (8):
 - After the first timestamp, a line is found to end the open interval if, and only if, its own is

@@ -194,7 +194,7 @@ test "empty intervals aren't saved if the next interval is an earlier one" {
     """
 }
 
-// Five lines pass in four seconds. NOTES.md asks whether they should.
+// Five lines pass in four seconds, since bytes that have passed can't be taken back.
 test "an empty interval that was saved still has an allowance when a late line opens it" {
   input = """
     2027-01-06T10:00:00Z api INFO line a

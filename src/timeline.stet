@@ -2,7 +2,8 @@
 //
 // Nobody can tell which source's clock is right, so timestamps are taken as written. A line opens
 // its own interval if that has never been opened, and otherwise joins the open one. So no allowance
-// is handed out twice, and a line dated 2099 uses up no interval but its own.
+// is handed out twice, and a line dated 2099 uses up no interval but its own. A late line may
+// open an interval that was saved while it was empty, and later saving makes up for that.
 import ./config { Period }
 import ./history { History, Ledger, latest_of, named_intervals, skipped_intervals }
 import ./unopened { Unopened, horizon }
@@ -21,13 +22,23 @@ data Followed { reached: Int, has_moved: Bool }
 pub type Timeline {
   pub readonly interval: Period,
   unopened: Unopened = Unopened(),
+  first: Int = 0,             // the first timestamp's interval, once there has been one
   latest: Int? = none,        // the latest interval that has ever been opened
+  counted: Int = 0,           // those from `first` on that were opened, plus those that were saved
   last_stamped: Int? = none,  // the interval that the last line was stamped in
   idle_before: Count = 0,
   followed: Followed? = none,  // A file never has one.
   pub readonly ledger: ProofOnly<Ledger> = proof_only(Ledger {}),
 }
   claim if @last_stamped is some(last) { not @unopened.has(last) and @latest is not none }
+  claim @counted == @ledger.counted()
+  claim if @last_stamped is none {
+    @ledger == Ledger {}
+  } else {
+    @ledger.opened.first() == @first
+      and @latest is some(latest)
+      and latest == latest_of(@ledger.opened)
+  }
   // Saving empty intervals never takes the count of opened and saved ones beyond the span's length.
   claim @ledger.may_save(@idle_before)
 
@@ -52,16 +63,26 @@ pub fn Timeline.new(interval: Period) -> Timeline { Timeline { interval } }
 
 // Ends the open interval, for this one to take its place.
 fn Timeline.move_to(edit self, number: Int, latest: Int, is_new: Bool) -> Ending {
+  proved require @last_stamped is not none and @latest == latest
+
   if number <= latest {
     @idle_before = 0
-    if is_new { @ledger = proof_only(@ledger.with_opened(number)) }
+    if is_new {
+      @ledger = proof_only(@ledger.with_opened(number))
+      if number >= @first { @counted += 1 }
+    }
+
     return Ending { idle_before: 0 }
   }
 
   ending = @finish()
   @latest = number
   @ledger = proof_only(@ledger.with_opened(number))
-  @idle_before = number - latest - 1
+  @counted += 1
+
+  // Nothing else is counted until this interval ends, so the room for saving is already known.
+  room = number - @first + 1 - @counted
+  @idle_before = room.clamp(0, number - latest - 1)
   ending
 }
 
@@ -132,8 +153,10 @@ pub fn Timeline.observe(edit self, timestamp: Moment) -> Ending? {
   is_new = @unopened.open(number)
   (some(previous), some(latest)) = (last_stamped, @latest) else {
     // Any lines before the first timestamp share its interval.
+    @first = number
     @latest = number
     @ledger = proof_only(@ledger.with_opened(number))
+    @counted = 1
     return none
   }
 
@@ -161,5 +184,6 @@ pub fn Timeline.finish(edit self) -> Ending {
   claim @has_saved(old self, result.idle_before)
 
   @ledger = proof_only(Ledger { ..@ledger, saved: @ledger.saved + @idle_before })
+  @counted += @idle_before
   Ending { idle_before: replace(edit @idle_before, 0) }
 }
