@@ -139,3 +139,11 @@ test "a file's first line is its own service's, even after a byte-order mark" {
   expect filtered_text("rate 96/s\nteam t\nservice a 37\nservice b 59", error + flood)
     .starts_with(error)
 }
+
+test "with no teams, a noisy service doesn't cost a quiet one its errors" {
+  noise = "2027-01-06T10:00:00Z etl DEBUG row {".".repeat(114)}\n"
+  errors = "2027-01-06T10:00:00Z api ERROR disk full\n2027-01-06T10:00:00Z api ERROR disk gone\n"
+  expect filtered_text("rate 200/s", noise + errors)
+    == errors
+      + "2027-01-06T10:00:00.000Z logshare WARN suppressed service=etl lines=1 bytes=150 debug=1\n"
+}

@@ -28,3 +28,11 @@ test "the burst is divided as the rate is, and unlisted services get none of it"
 
     """
 }
+
+test "with no teams, the whole allowance is reserved for the unlisted services" {
+  expect describe(parse_config("rate 1000/s")) == """
+    TEAM        SERVICE     BYTES/1s  BURST
+    (unlisted)  (together)  1000      0
+
+    """
+}
