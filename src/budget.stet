@@ -103,6 +103,14 @@ pub spec fn Budget.times_marked(self, span: Span) -> Int {
 }
 
 pub spec fn Budget.has_its_due(self) -> Bool {
+  // With no teams, a service within an equal part of the whole allowance never loses a line.
+  claim if result and @config.teams.is_empty() {
+    services = @teams[0].services
+    every service in services {
+      service.backlog.read_bytes > @allowance / services.size or service.backlog.is_all_passed()
+    }
+  }
+
   every team in @teams { team.has_its_due() }
 }
 

@@ -2,7 +2,9 @@
 // goes in and comes out, and works out each share for itself.
 import ./config { parse_config }
 import ./filter { Filter }
-import ./streams { Batch, Interval, Line, Name, Rate, Run, Seconds, Settings, bytes_of }
+import ./streams {
+  Batch, Interval, Line, Name, Rate, Run, Seconds, Settings, SmallWeight, bytes_of,
+}
 
 // The most that a service can save in an interval. If its lines are over its share, that's only
 // what's too little for one of them.
@@ -70,7 +72,8 @@ test "every stream keeps the rules" (settings: Settings, batches: List<Batch>) {
 
 // Few generated budgets list nobody, which is when the most services divide the reserved share.
 test "every stream keeps the rules when no service is listed" (rate: Rate, batches: List<Batch>) {
-  settings = Settings { rate, burst: none, team_weights: [1; 3], listings: [none; 6], unlisted: 1 }
+  unlisted: SmallWeight? = each(none, 1)
+  settings = Settings { rate, burst: none, team_weights: [1; 3], listings: [none; 6], unlisted }
   check_stream(settings, batches)
 }
 

@@ -55,6 +55,7 @@ fn Settings.part_of(self, amount: Int, name: Name) -> Int {
 pub fn Settings.share(self, name: Name) -> Int { @part_of(@rate, name) }
 
 pub fn Settings.reserved(self) -> Int {
+  if @listings.all(listing => listing is none) { return @rate }
   if @unlisted is some(weight) { @rate * weight / @company_weight() } else { 0 }
 }
 
