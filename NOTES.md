@@ -5,10 +5,6 @@
   share the next interval's allowance. So a lone service at 80% of the rate, in time order, lost 15
   of 320 lines because its writer buffered 4KB at a time. Giving them the rest would stop that, but
   an interval would then be decided in two parts, and rule 2 wouldn't hold across them.
-- **Should unlisted services be protected from each other without `unlisted`?** Here they only borrow,
-  and the first to log goes first. With just `rate 1000/s`, a flood of 900-byte lines costs a quiet
-  service two of its three 100-byte errors every second. `unlisted 1` stops that. It could be the
-  default when there are no teams, or their debts could be kept, which takes memory for each name.
 - **Should a notice be cut short, or notices for made-up names be merged?** Here each name gets one,
   in full. With lines such as `TIMESTAMP {"id":1,…}`, the JSON is the name, and 5.5MB in gave 6MB out
   at 1KB/s. Merging them would keep the output small, but rule 3 would only hold for them together.
@@ -28,7 +24,8 @@
 
 ## Rules that always hold
 1. A service within its own share never loses a line. That goes by the lines that are counted in an
-   interval, whatever they're stamped.
+   interval, whatever they're stamped. With no teams, its share is an equal part of the allowance,
+   among those that log in the interval.
 2. Within an interval, a service loses its debug lines before any of its errors.
 3. Passed lines plus reported suppressions equal the lines read, for every service.
 4. No more bytes pass than the intervals so far have allowed, and no more is saved than the burst.
@@ -60,7 +57,7 @@
   didn't use their shares, in the order in which they're listed.
 - A team or service whose line doesn't fit what's left to lend keeps its place in the queue, but
   isn't paid back for the loans that it missed. So long lines get less than their weight.
-- Without `unlisted`, the unlisted services borrow as a team of weight 1.
+- With teams and no `unlisted`, the unlisted services borrow as a team of weight 1.
 - What an unlisted service has borrowed is forgotten when the interval ends. So beyond their equal
   parts of `unlisted`, those that log first in each interval borrow first.
 - Lines that come before the first timestamp share its interval.

@@ -52,7 +52,7 @@ charged to a service called `-`.
 | `burst 1MB` | The most that all services together may save. It's divided as the rate is. The default is 0. |
 | `team NAME [WEIGHT]` | A team. A weight is a whole number, and is 1 if it's left out. |
 | `service NAME [WEIGHT]` | A service of the team above it. |
-| `unlisted WEIGHT` | Reserves a team's share for the services that aren't listed, which is divided equally among those that log in an interval. Without it, they can only borrow. |
+| `unlisted WEIGHT` | Reserves a team's share for the services that aren't listed, which is divided equally among those that log in an interval. With no teams, the default is 1. With teams and no `unlisted`, they can only borrow. |
 
 A word that starts with `#` begins a comment.
 
@@ -114,8 +114,9 @@ From the input to the output:
 
 For the lines that are counted in an interval:
 - A listed service's share, and its part of the burst, are what its own weight and its team's come
-  to, rounded down to a byte. An unlisted one's share is an equal part of what `unlisted` reserves.
-  If a service's lines fit its share, they all pass (1).
+  to, rounded down to a byte. An unlisted one's share is an equal part of what `unlisted` reserves,
+  which with no teams is the whole allowance. If a service's lines fit its share, they all pass (1).
+  That there's a part only for those that log in the interval is only tested.
 - No line passes unless all of that service's more severe lines do (2). The order of the levels is
   only tested.
 - Each loan goes to a waiting team, and a waiting service in it, with the least debt. That debt is

@@ -17,7 +17,7 @@ pub data Config {
   burst: ByteCount,      // the most that all services together may save
   teams: List<TeamConfig>,
   unlisted_weight: Weight?,  // of the services that no team lists, if they have a share
-}
+} where not teams.is_empty() or unlisted_weight is not none
 
 pub data ConfigError { line_number: Int?, message: Text }
 
@@ -134,13 +134,14 @@ fn Draft.finish(take self) -> Config {
     fail file_error("the team '{empty.name}' has no services")
   }
 
-  Config {
-    interval,
-    allowance,
-    burst: @burst else 0,
-    teams: @teams,
-    unlisted_weight: @unlisted_weight,
+  // With no teams, every service is unlisted, and needs a share to be safe from the others.
+  unlisted_weight: Weight? = if @teams.is_empty() {
+    @unlisted_weight else 1
+  } else {
+    @unlisted_weight
   }
+
+  Config { interval, allowance, burst: @burst else 0, teams: @teams, unlisted_weight }
 }
 
 pub fn parse_config(text: Str) -> Config {
