@@ -147,3 +147,52 @@ test "with no teams, a noisy service doesn't cost a quiet one its errors" {
     == errors
       + "2027-01-06T10:00:00.000Z logshare WARN suppressed service=etl lines=1 bytes=150 debug=1\n"
 }
+
+test "lines of JSON are charged to the unknown service, and pass unchanged" {
+  input = """
+    2027-01-06T10:00:00Z \{"id":1,"msg":"cart opened"}
+    2027-01-06T10:00:00Z \{"id":2,"msg":"cart opened"}
+    2027-01-06T10:00:00Z \{"id":3,"msg":"cart opened"}
+    2027-01-06T10:00:00Z \{"id":4,"msg":"cart opened"}
+    2027-01-06T10:00:01Z \{"id":5,"msg":"cart opened"}
+
+    """
+  expect filtered_text("rate 100/s", input) == """
+    2027-01-06T10:00:00Z \{"id":1,"msg":"cart opened"}
+    2027-01-06T10:00:00Z \{"id":2,"msg":"cart opened"}
+    2027-01-06T10:00:00.000Z logshare WARN suppressed service=- lines=2 bytes=100 info=2
+    2027-01-06T10:00:01Z \{"id":5,"msg":"cart opened"}
+
+    """
+}
+
+test "a listed service's name may begin with a brace" {
+  input = """
+    2027-01-06T10:00:00Z \{etl} INFO line a
+    2027-01-06T10:00:00Z \{job} INFO line b
+    2027-01-06T10:00:00Z \{api} INFO line c
+    2027-01-06T10:00:00Z \{api} INFO line d
+
+    """
+  expect filtered_text("rate 80/s\nteam shop\nservice \{api}\nservice -", input) == """
+    2027-01-06T10:00:00Z \{etl} INFO line a
+    2027-01-06T10:00:00Z \{api} INFO line c
+    2027-01-06T10:00:00.000Z logshare WARN suppressed service=\{api} lines=1 bytes=39 info=1
+    2027-01-06T10:00:00.000Z logshare WARN suppressed service=- lines=1 bytes=39 info=1
+
+    """
+}
+
+test "a word of more than 255 bytes isn't a name, but its line keeps its level" {
+  input = """
+    2027-01-06T10:00:00Z {"a".repeat(255)} INFO x
+    2027-01-06T10:00:00Z {"b".repeat(256)} ERROR x
+    2027-01-06T10:00:00Z {"c".repeat(256)} DEBUG x
+
+    """
+  expect filtered_text("rate 100/s", input) == """
+    2027-01-06T10:00:00.000Z logshare WARN suppressed service={"a".repeat(255)} lines=1 bytes=284 info=1
+    2027-01-06T10:00:00.000Z logshare WARN suppressed service=- lines=2 bytes=572 debug=1 error=1
+
+    """
+}
