@@ -39,6 +39,18 @@ pub type Budget {
         and (place.team < @config.teams.size) == (index < @config.teams.size)
     }
   }
+  // So no message or overlong word becomes a service, to be copied into a notice.
+  claim every name, _ in @places { is_service_name(name, @config) }
+
+spec fn is_service_name(word: [u8], config: Config) -> Bool {
+  (word.first() != '{' and word.size <= 255)
+    or config.teams.any(team => team.services.any(service => service.name.bytes == word))
+}
+
+// The service that's charged for a line with this word after its timestamp.
+pub spec fn charged_service(word: [u8], config: Config) -> [u8] {
+  if is_service_name(word, config) { word } else { "-".bytes }
+}
 
 // What has been counted in this interval for the service with this name.
 pub spec fn Budget.counted(self, name: [u8], level: Level) -> Tally {
@@ -167,7 +179,7 @@ fn Budget.place_of(edit self, name: [u8]) -> Place {
 
 // Counts the line, and returns whether its text is needed, because it may pass.
 pub fn Budget.add(edit self, service: [u8], level: Level, span: Span) -> Bool {
-  claim @has_one_more(old self, service, level, span.size)
+  claim @has_one_more(old self, charged_service(service, @config), level, span.size)
   claim @received() == (old self).received() and @passed_bytes() == (old self).passed_bytes()
   claim every other: Span {
     @times_held(other) == (old self).times_held(other) + Int(result and other == span)

@@ -2,7 +2,7 @@
 // ends, since an error at its end can take the place of a debug line at its start.
 part proofs/filter
 
-import ./budget { Budget }
+import ./budget { Budget, charged_service }
 import ./config { Config }
 import ./history { History, named_intervals, skipped_intervals }
 import ./line_queue { Span }
@@ -109,7 +109,8 @@ fn Filter.end_interval(edit self, ending: Ending) {
 // Counts the line in the open interval, and keeps its text if it may pass.
 fn Filter.hold(edit self, header: Header, line: [u8]) {
   proved require line.size > 0
-  claim @budget.has_one_more(old @budget, header.service, header.level, line.size)
+  spec service = charged_service(header.service, (old @budget).config)
+  claim @budget.has_one_more(old @budget, service, header.level, line.size)
   claim @held_lines == old @held_lines
     or (@held_lines.last() is some(last)
       and last.text == line

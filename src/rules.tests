@@ -86,6 +86,13 @@ table Year | text: Str {
 
 type Digit = Int where 0 <= it <= 9
 
+// Adds up a service's notices, if all of its lines have one level.
+fn reported_for(service: Str, output: [Text]) -> Int {
+  output
+    .filter(line => line.contains(" service={service} "))
+    .sum(line => (line.cut_last('=').1 else "").to_int() else panic("a notice ends with a count"))
+}
+
 test "every line is accounted for, whatever order the timestamps are in" (
   lines: List<(Name, Year, Digit)>,
   has_tiny_interval: Bool,
@@ -101,10 +108,41 @@ test "every line is accounted for, whatever order the timestamps are in" (
   output = filter.take_output().utf8_lossy().lines().map(line => "{line}")
   for name in Name.all {
     passed = output.count(line => line.ends_with(" {name.text} info"))
-    reported = output
-      .filter(line => line.contains(" service={name.text} "))
-      .sum(line => (line.cut_last('=').1 else "").to_int() else panic("a notice ends with a count"))
-    expect passed + reported == 2 * lines.count(line => line.0 == name)
+    expect passed + reported_for(name.text, output) == 2 * lines.count(line => line.0 == name)
+  }
+}
+
+// What may follow a timestamp. The last two are 255 and 256 bytes long.
+table Word | text: Text            | is_name: Bool {
+  plain    | "api"                 | true
+  unknown  | "-"                   | true
+  array    | "[\{}]"               | true
+  brace    | "\{"                  | false
+  json     | "\{\"id\":1}"         | false
+  longest  | "é".repeat(127) + "a" | true
+  too_long | "é".repeat(128)       | false
+}
+
+test "every line is accounted for under its own name, or under - if it has none" (
+  rate: Rate,
+  listed: List<Word>,
+  lines: List<(Word, Digit)>,
+) {
+  var settings = "rate {rate}/s\n"
+  for word in Set.of(listed) { settings.add("team {word.name}\nservice {word.text}\n") }
+
+  var filter = Filter(parse_config(settings))
+  for (word, second) in lines {
+    filter.feed("2027-01-06T10:00:0{second}Z {word.text} info\n")
+  }
+
+  filter.finish()
+  output = filter.take_output().utf8_lossy().lines().map(line => "{line}")
+  names = Word.all.filter(word => word.is_name or listed.has(word))
+  for name in Word.all {
+    charged = Word.all.filter(word => name == if names.has(word) { word } else { Word.unknown })
+    passed = charged.sum(word => output.count(line => line.ends_with(" {word.text} info")))
+    expect passed + reported_for(name.text, output) == lines.count(line => charged.has(line.0))
   }
 }
 
