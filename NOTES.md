@@ -5,9 +5,6 @@
   share the next interval's allowance. So a lone service at 80% of the rate, in time order, lost 15
   of 320 lines because its writer buffered 4KB at a time. Giving them the rest would stop that, but
   an interval would then be decided in two parts, and rule 2 wouldn't hold across them.
-- **Should a notice be cut short, or notices for made-up names be merged?** Here each name gets one,
-  in full. With lines such as `TIMESTAMP {"id":1,…}`, the JSON is the name, and 5.5MB in gave 6MB out
-  at 1KB/s. Merging them would keep the output small, but rule 3 would only hold for them together.
 - **Should a pipe save empty intervals again once the timer has followed its clock back?** Here it
   doesn't, until the clock passes the latest interval ever opened, which after a far-future line is
   never. A late source looks just like a clock that was set back, so saving them would let it have
@@ -27,7 +24,7 @@
    interval, whatever they're stamped. With no teams, its share is an equal part of the allowance,
    among those that log in the interval.
 2. Within an interval, a service loses its debug lines before any of its errors.
-3. Passed lines plus reported suppressions equal the lines read, for every service.
+3. Passed lines plus reported suppressions equal the lines read, for every service, including `-`.
 4. No more bytes pass than the intervals so far have allowed, and no more is saved than the burst.
 5. Lines come out unchanged, once, and in the order in which they came in.
 6. A line isn't lost while there are bytes to lend that would pay for it, unless its service has
@@ -48,7 +45,7 @@
 - A line that's too long for what's left doesn't hold back shorter ones of its level. It does hold
   back its service's less severe lines, even if it's longer than the allowance and could never pass.
 - A source that makes up a new service name for every line gets a notice for every line that it
-  loses, and those come on top of the rate.
+  loses, with the name in full, and those come on top of the rate.
 - A notice has the timestamp of the last line that had one, or `-` if none has yet.
 - Intervals are counted from the start of 1970, in UTC. Allowances and shares are rounded down.
 - Savings start empty, and only listed services have them.

@@ -42,7 +42,8 @@ goes ahead of its debug lines:
 A line is `TIMESTAMP SERVICE LEVEL MESSAGE`, with an RFC 3339 timestamp. That needs a `Z` or an
 offset, and may have a space in place of its `T`. The levels are trace, debug, info, warn, error and
 fatal, in either case. A line with no known level counts as info, and one with no timestamp is
-charged to a service called `-`.
+charged to a service called `-`. So is one whose SERVICE begins with `{`, as JSON does, or is longer
+than 255 bytes, unless that's a listed service. It keeps its timestamp and its level.
 
 ## The configuration
 | Line | Meaning |
@@ -103,7 +104,8 @@ These hold for any input, in a run that doesn't crash. The numbers are those of 
 
 From the input to the output:
 - However the input is cut into reads, each whole line is counted once, for the service and the level
-  that were read from it. Reading those, and its timestamp, is only tested.
+  that were read from it. Reading those, and its timestamp, is only tested. A word that begins with
+  `{` or is over 255 bytes counts for `-`, unless it's listed.
 - An interval writes just the lines that were chosen to pass, unchanged, once and in order (5). Then
   it writes one notice for each service that lost any. A notice's lines, bytes and counts by level
   are exactly what was counted and not chosen (3).

@@ -2,7 +2,7 @@
 // the outcome in `teams`, and `clear`.
 import ./config { ByteCount, Config }
 import ./line_queue { Span, Tally }
-import ./log_line { Level }
+import ./log_line { Level, looks_like_name, unknown_service }
 import ./service { Service }
 import ./shares
 import ./team { Team }
@@ -158,8 +158,17 @@ pub fn Budget.new(config: Config) -> Budget {
   Budget { teams, allowance: config.allowance, unassigned, places, config: proof_only(config) }
 }
 
+// Only a listed service can have a place under a word that doesn't look like a name.
+fn Budget.charged_name(self, word: [u8]) -> [u8] {
+  from word
+  claim result == charged_service(word, @config)
+
+  if looks_like_name(word) or @places.has(word) { word } else { unknown_service }
+}
+
 // A service that isn't listed is given a place, and no share but its part of that team's.
 fn Budget.place_of(edit self, name: [u8]) -> Place {
+  proved require is_service_name(name, @config)
   claim @places.get(name) == result
   claim every other: List<u8> {
     every level: Level { @counted(other, level) == (old self).counted(other, level) }
@@ -185,7 +194,7 @@ pub fn Budget.add(edit self, service: [u8], level: Level, span: Span) -> Bool {
     @times_held(other) == (old self).times_held(other) + Int(result and other == span)
   }
 
-  place = @place_of(service)
+  place = @place_of(@charged_name(service))
   @teams[place.team].add(place.member, level, span)
 }
 

@@ -8,7 +8,12 @@ pub type Level = trace | debug | info | warn | error | fatal
 pub data Header { timestamp: Moment?, service: [u8], level: Level }
 
 // The service that's charged for a line which doesn't name one.
-const unknown_service = "-"
+pub const unknown_service = "-"
+
+const max_name_size = 255
+
+// A line that names no service has its message where the name would be, and that's often JSON.
+pub fn looks_like_name(word: [u8]) -> Bool { word.size <= max_name_size and word.first() != '{' }
 
 const level_words: List<(Text, Level)> = [
   ("trace", :trace),
