@@ -111,6 +111,28 @@ test "lines with no timestamp get a new allowance each time that the timer ends"
   })
 }
 
+const unstamped = ".".repeat(99) + "\n"
+
+// Sends so many 100-byte lines with no timestamp, and returns the output.
+fn send_unstamped(lines: Int, gap: Duration) -> Text {
+  process = start_command("budget")
+  for _ in 0..lines {
+    process.type_text(unstamped)
+    _ = tasks.sleep(gap)
+  }
+
+  process.close_input()
+  expect process.wait_for_exit(1s) == 0
+  process.stdout()
+}
+
+test "a pipe with no timestamps loses no line below the rate" with scenarios {
+  with_tool(() => {
+    scenarios.write_file("budget", "rate 1000/s")
+    expect send_unstamped(160, gap: 125ms).count(unstamped) == 160
+  })
+}
+
 test "a later line in the same interval doesn't put off the timer" with scenarios {
   with_tool(() => {
     process = start_command("budget")
