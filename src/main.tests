@@ -1,5 +1,6 @@
 // These tests run the real main on a simulated machine.
 import clock { FakeClock }
+import sim
 import sockets
 import system { FakeDisk, FakeEnv, FakeStdin, FakeStdout }
 import tasks
@@ -130,6 +131,45 @@ test "a pipe with no timestamps loses no line below the rate" with scenarios {
   with_tool(() => {
     scenarios.write_file("budget", "rate 1000/s")
     expect send_unstamped(160, gap: 125ms).count(unstamped) == 160
+  })
+}
+
+type Tenths = Int where 1 <= it <= 30  // of a second
+type Lines = Int where 1 <= it <= 5
+
+test "a steady pipe with no timestamps passes all that the rate allows, and no more" (
+  interval: Tenths,
+  gap: Tenths,
+  allowance: Lines,
+) with scenarios {
+  // A line can come just as an interval ends, and a delay would decide which one it's in.
+  sim.set_max_delay(0ms)
+  with_tool(() => {
+    length = 100ms * interval
+    scenarios.write_file("budget", "rate {100 * allowance}/{length}\ninterval {length}")
+
+    // It lasts for ten intervals.
+    sent = (10 * interval).ceil_div(gap)
+    expect send_unstamped(sent, 100ms * gap).count(unstamped) == min(sent, 10 * allowance)
+  })
+}
+
+test "the timer only waits for stragglers once there has been a timestamp" with scenarios {
+  (earlier, later, wait) = each(("", "", 1s), (first, "", 2s), ("", first, 2s))
+  with_tool(() => {
+    scenarios.write_file("budget", "rate 1KB/s")
+    process = start_command("budget")
+    process.type_text(unstamped + earlier)
+    _ = tasks.sleep(5500ms)
+
+    // After that pause, an interval opens with its first line.
+    process.type_text(unstamped)
+    _ = tasks.sleep(300ms)
+    process.type_text(later)
+    _ = tasks.sleep(wait - 400ms)
+    expect process.stdout() == unstamped + earlier
+    _ = tasks.sleep(200ms)
+    expect process.stdout() == unstamped + earlier + unstamped + later
   })
 }
 
@@ -282,6 +322,17 @@ test "a regular file is filtered by its timestamps alone, however slow the machi
   expect run_and_report(cli.read<Options>("logshare")) == 0
   expect Stdout.out.utf8_lossy()
     == first + one_lost.replace("lines=1 bytes=32 info=1", "lines=2999 bytes=95968 info=2999")
+}
+
+test "a regular file with no timestamps gets one allowance, however slow the machine is"
+    with Fs, Disk, FileInfo, FileControl =
+        disk_with("no timestamp in these 32 bytes.\n".repeat(3000)),
+      Env = FakeEnv { arguments: ["budget", "log"] },
+      Stdin = FakeStdin.new(""),
+      Clock = racing_clock(),
+      Stdout, Console = FakeStdout.new() {
+  expect run_and_report(cli.read<Options>("logshare")) == 0
+  expect Stdout.out.utf8_lossy().count("no timestamp") == 1
 }
 
 test "on a pipe, the timer ends an interval even while there's more to read"
