@@ -13,8 +13,6 @@
   stream leaps back to where it was. So after a pause, an interval can still open twice for a source
   that's just one interval late, or that logs alone for a while, or once there has been a far-future
   line. Ruling that out would leave a clock that was set back with less than the full rate.
-- **Should a pipe with no timestamps get the full rate?** Here it gets one allowance each time that
-  the timer runs out, which by default is half the rate. The timer could skip its grace for them.
 - **Is there a largest line, or a most services, to plan for?** Here a line is held whole, even if it
   can't pass, so one of 1GB takes 2GB of memory. Each interval also visits every listed service, so
   432,000 one-line intervals take 4 seconds with 200 services, and 50 with 2,000.
@@ -63,9 +61,11 @@
   9's count, even if a pipe's clock is then followed through them.
 - For rule 9, an interval that the timer opens counts as opened, and one that's opened again still
   counts once. The span and the count are taken as an interval ends, before the next one opens.
-- On a pipe, an interval also ends once it has been open for its length, plus that again or one
-  second, whichever is less. The timer then opens the first unopened interval after the last line's.
-  A regular file is filtered by its timestamps alone.
+- Until a pipe has had a timestamp, each interval opens as the one before it ends. After an empty
+  one, the next opens with its first line.
+- From the first timestamp on, the timer runs from an interval's first line, for its length plus
+  that again or one second, whichever is less. It then opens the first unopened interval after the
+  last line's. A regular file is filtered by its timestamps alone.
 - After the timer, the clock goes on from the last line's timestamp. Its first step forward counts
   in the timer's interval, and each later one opens an interval, even one that was opened before.
   That stops when a line leaps to one of the two latest intervals or beyond, which shows that a

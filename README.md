@@ -84,7 +84,9 @@ it that have been opened, and add the empty ones that have been saved, even if t
 full. Only as many are saved as keep that count within the span's length, which may be none.
 
 On a pipe, a timer also ends a quiet interval, and follows a clock that was set back, at the full
-rate. Only then is an interval opened again.
+rate. Only then is an interval opened again. Until a pipe has had a timestamp, an interval ends once
+it has been open for its length, so a steady flood gets the full rate, and no more. A regular file
+with no timestamps gets one allowance.
 
 This has its limits:
 - A clock that's an hour off can add up to an hour's allowance.

@@ -21,7 +21,8 @@ pub type Filter {
   unfinished_line: List<u8> = [],
   held_text: List<u8> = [],  // The budget's spans point into this.
   last_timestamp: Moment? = none,
-  pub readonly deadline: MonotonicTime? = none,
+  held_since: MonotonicTime? = none,     // when the open interval's first line was held
+  last_deadline: MonotonicTime? = none,  // the last that ran out
   output: List<u8> = [],
   held_lines: ProofOnly<List<InputLine>> = proof_only([]),
   history: ProofOnly<History> = proof_only(History {}),
@@ -102,7 +103,7 @@ fn Filter.end_interval(edit self, ending: Ending) {
   @budget.clear()
   @held_text.clear()
   @held_lines = proof_only([])
-  @deadline = none
+  @held_since = none
   prove @has_written(old self, decided)
 }
 
@@ -195,18 +196,28 @@ pub fn Filter.feed(edit self, chunk: [u8]) {
   @unfinished_line.extend(rest)
 }
 
-// In a live stream, the line that would end an interval may be a long time coming. So an interval
-// also ends once it has been open for its length, and a little more for lines that are on the way.
 // Call this after writing, so that a slow reader of the output doesn't use up that time.
 pub fn Filter.start_timer(edit self, now: MonotonicTime) {
-  if @deadline is none and not @held_text.is_empty() {
-    @deadline = now + @timeline.interval + min(@timeline.interval, max_grace)
-  }
+  if @held_since is none and not @held_text.is_empty() { @held_since = now }
+}
+
+// In a live stream, the line that would end an interval may be a long time coming. So an interval
+// also ends once it has been open for its length, and a little more for lines that are on the way.
+pub fn Filter.deadline(self) -> MonotonicTime? {
+  since = try @held_since
+  length = @timeline.interval
+  if @last_timestamp is not none { return since + length + min(length, max_grace) }
+
+  // With no timestamps, no line can be late. Each interval opens as the one before it ends, since
+  // waiting for its first line would cost a steady stream some of the rate.
+  if @last_deadline is some(opened) and since < opened + length { return opened + length }
+  since + length
 }
 
 pub fn Filter.time_out(edit self) {
   claim any decided: Budget { @has_written(old self, decided) }
 
+  @last_deadline = @deadline()
   @history = proof_only(History { ..@history, is_file: false })
   @end_interval(@timeline.time_out())
 }

@@ -86,7 +86,7 @@ fn filter_stream(config: Config, file: cli.FileOrDash?) {
   // A regular file has no deadlines, so it gives the same output on a machine of any speed.
   is_live = reader.size() is none
   loop {
-    event = next_event(edit reader, if is_live { filter.deadline } else { none })
+    event = next_event(edit reader, if is_live { filter.deadline() } else { none })
     match event {
       :chunk(bytes) => filter.feed(bytes)
       :timed_out => filter.time_out()
