@@ -1,21 +1,7 @@
 # Notes
 
 ## Open questions
-- **Should lines that come after a pipe's timer get what their own interval left unspent?** Here they
-  share the next interval's allowance. So a lone service at 80% of the rate, in time order, lost 15
-  of 320 lines because its writer buffered 4KB at a time. Giving them the rest would stop that, but
-  an interval would then be decided in two parts, and rule 2 wouldn't hold across them.
-- **Should a pipe save empty intervals again once the timer has followed its clock back?** Here it
-  doesn't, until the clock passes the latest interval ever opened, which after a far-future line is
-  never. A late source looks just like a clock that was set back, so saving them would let it have
-  the same intervals saved again after every pause.
-- **How should a pipe tell a late source from a clock that was set back?** Here it's by whether the
-  stream leaps back to where it was. So after a pause, an interval can still open twice for a source
-  that's just one interval late, or that logs alone for a while, or once there has been a far-future
-  line. Ruling that out would leave a clock that was set back with less than the full rate.
-- **Is there a largest line, or a most services, to plan for?** Here a line is held whole, even if it
-  can't pass, so one of 1GB takes 2GB of memory. Each interval also visits every listed service, so
-  432,000 one-line intervals take 4 seconds with 200 services, and 50 with 2,000.
+None.
 
 ## Rules that always hold
 1. A service within its own share never loses a line. That goes by the lines that are counted in an

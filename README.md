@@ -96,10 +96,22 @@ This has its limits:
 - A line that's early or late can make others share an interval. A service can then lose lines
   although, by their timestamps, it kept within its share. If two logs of the same period are joined
   end to end, nearly all of the second shares one interval, so merge them by time first.
-- On a pipe, lines are late if their writer buffers them for longer than the timer waits, even
-  though they're in order. Have it flush each line.
+- Lines that come after a pipe's timer share the next interval, and don't get what their own left
+  unspent. So a service within its share can lose lines if its writer buffers them for longer than
+  the timer waits, even though they're in order. Have it flush each line.
+- A pipe whose clock went back saves no empty intervals until it passes the latest ever opened.
 - After a far-future line, a file's empty intervals aren't saved. Nor are a pipe's, except the one
   that the timer opens.
+- A late source is told from a clock that was set back only by whether the stream leaps back to
+  where it was. So after a pause, an interval can open twice for a source that's just one interval
+  late, or that logs alone for a while, or once there has been a far-future line.
+
+## Time and memory
+There's no largest line and no most services, but each has its cost:
+- A line is held whole, even if it can't pass, so one of 1GB takes 2GB of memory.
+- Each interval visits every listed service. 432,000 one-line intervals take about 4 seconds with
+  200 services, and 50 with 2,000.
+- An unlisted service takes about 1KB until its interval ends, so a million names in one take 1.1GB.
 
 ## What's proved
 These hold for any input, in a run that doesn't crash. The numbers are those of the rules in NOTES.md.
