@@ -17,6 +17,7 @@ None.
    timestamps, whatever their order. A file with no timestamps gets one.
 8. One line from the far future or past never stops the clock.
 9. Saving empty intervals never takes the count of opened and saved ones beyond the span's length.
+   The span runs from the first timestamp's interval to the latest ever opened, both included.
 
 ## Other rules
 - A line's size includes its line ending. A last line with no newline is given one. A line that's

@@ -39,7 +39,7 @@ pub type Budget {
         and (place.team < @config.teams.size) == (index < @config.teams.size)
     }
   }
-  // So no message or overlong word becomes a service, to be copied into a notice.
+  // No JSON or overlong word becomes a service, and so is copied into a notice, unless it's listed.
   claim every name, _ in @places { is_service_name(name, @config) }
 
 spec fn is_service_name(word: [u8], config: Config) -> Bool {

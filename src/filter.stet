@@ -196,7 +196,7 @@ pub fn Filter.feed(edit self, chunk: [u8]) {
   @unfinished_line.extend(rest)
 }
 
-// Call this after writing, so that a slow reader of the output doesn't use up that time.
+// Call this after writing, so that a slow reader of the output doesn't use up the timer's wait.
 pub fn Filter.start_timer(edit self, now: MonotonicTime) {
   if @held_since is none and not @held_text.is_empty() { @held_since = now }
 }
