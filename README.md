@@ -153,7 +153,8 @@ Across intervals:
   With no burst, those that were leapt over don't count (7). On a pipe, this holds until the timer
   first runs out. After that, how many intervals end is only tested.
 - On a file or a pipe, saving empty intervals never takes the count of opened and saved ones beyond
-  the span's length (9). That as many are saved as fit is only tested.
+  the span's length (9). That as many are saved as fit is only tested. The count leaves out unopened
+  runs that were forgotten, even if a pipe's clock is then followed through them.
 
 For timestamps in any order, as long as a pipe's timer hasn't run out (8):
 - After the first timestamp, a line is found to end the open interval if, and only if, its own is
