@@ -16,8 +16,12 @@ None.
 7. With no burst, a file passes at most one allowance for each distinct interval among its
    timestamps, whatever their order. A file with no timestamps gets one.
 8. One line from the far future or past never stops the clock.
-9. Saving empty intervals never takes the count of opened and saved ones beyond the span's length.
-   The span runs from the first timestamp's interval to the latest ever opened, both included.
+9. Saving empty intervals never takes the count of decided and saved ones beyond the span's length.
+   The span runs from the first interval decided to the latest decided, both included.
+10. If every line of a file has a timestamp, and none is more than the wait before that of any line
+    above it, the same lines pass as if the file were sorted by interval, keeping its order within
+    each, and filtered with no wait.
+11. The wait doesn't change the output for a file that's in time order.
 
 ## Other rules
 - A line's size includes its line ending. A last line with no newline is given one. A line that's
@@ -31,7 +35,9 @@ None.
   back its service's less severe lines, even if it's longer than the allowance and could never pass.
 - A source that makes up a new service name for every line gets a notice for every line that it
   loses, with the name in full, and those come on top of the rate.
-- A notice has the timestamp of the last line that had one, or `-` if none has yet.
+- A notice has the last timestamp that was read up to its place, or `-` if there was none.
+- A line with no timestamp is never counted in `late=`. One that's stamped later than the interval
+  that it counts in is.
 - Intervals are counted from the start of 1970, in UTC. Allowances and shares are rounded down.
 - Savings start empty, and only listed services have them.
 - A service also draws on its savings for the one line in which its share or a loan runs out.
@@ -44,18 +50,23 @@ None.
   parts of `unlisted`, those that log first in each interval borrow first.
 - Lines that come before the first timestamp share its interval.
 - The 10,000 longest runs of unopened intervals are always remembered. Shorter ones may count as
-  opened, the earliest first if they're equally long. Those that are forgotten add nothing to rule
-  9's count, even if a pipe's clock is then followed through them.
-- For rule 9, an interval that the timer opens counts as opened, and one that's opened again still
-  counts once. The span and the count are taken as an interval ends, before the next one opens.
+  opened, the earliest first if they're equally long, but no run is forgotten while it's within the
+  wait of the interval that's being opened. Those that are forgotten may add nothing to rule 9's
+  count, even if a pipe's clock is then followed through them.
+- For rule 9, an interval that the timer opens counts like any other, and one that's opened again
+  still counts once. The span and the count include the interval that's being decided.
 - Until a pipe has had a timestamp, each interval opens as the one before it ends. After an empty
   one, the next opens with its first line.
-- From the first timestamp on, the timer runs from an interval's first line, for its length plus
-  that again or one second, whichever is less. It then opens the first unopened interval after the
-  last line's. A regular file is filtered by its timestamps alone.
+- From the first timestamp on, an interval's timer runs from its first line, for its length, plus
+  that again or one second, whichever is less, plus the wait. If it leaves no interval open, it
+  opens the first unopened one after the last line's. A regular file is filtered by its timestamps
+  alone.
+- The timers stand still while the output is being written, so a slow reader makes no line late.
+- With a wait, an interval that the timer ends always has the empty ones before it saved, as far as
+  rule 9 allows. With no wait, it doesn't if the timer opens an earlier one.
 - After the timer, the clock goes on from the last line's timestamp. Its first step forward counts
   in the timer's interval, and each later one opens an interval, even one that was opened before.
   That stops when a line leaps to one of the two latest intervals or beyond, which shows that a
-  source was only late.
+  source was only late. With a wait, a step into an interval that's still open just counts in it.
 - A size is at most 1PB and a weight at most 1,000,000,000. A team needs a service, and no team or
   service may be listed twice.
