@@ -1,9 +1,9 @@
 import ./line_queue { Tally }
 
-// Each line's start is its position in the list.
+// A line's position is its index in the list.
 fn backlog_of(lines: [(Level, Size)], ceiling: Size = 1000) -> Backlog {
   var backlog = Backlog(ceiling)
-  for start, (level, size) in lines { _ = backlog.add(level, Span { start, size }) }
+  for start, (level, size) in lines { _ = backlog.add(level, Span { position: start, size }) }
   backlog
 }
 
@@ -11,7 +11,7 @@ fn backlog_of(lines: [(Level, Size)], ceiling: Size = 1000) -> Backlog {
 fn Backlog.spend(edit self, bytes: Int) -> List<Int> {
   var room = bytes
   while @pass_next(room) is some(size) { room -= size }
-  @passed_spans().map(span => Int(span.start)).sorted()
+  @passed_spans().map(span => Int(span.position)).sorted()
 }
 
 test "severe lines pass first, and then the earliest" {

@@ -310,7 +310,7 @@ pub fn Budget.decide(edit self) {
 pub fn Budget.passed_spans(self) -> List<Span> {
   claim every span: Span { result.count_of(span) == @times_marked(span) }
   claim result.sum(span => span.size) == @passed_bytes()
-  claim result.sorted((a, b) => a.start < b.start)
+  claim result.sorted((a, b) => a.position < b.position)
 
   var spans = List<Span>()
   for at, team in @teams {
@@ -321,7 +321,7 @@ pub fn Budget.passed_spans(self) -> List<Span> {
     team.list_passed(edit spans)
   }
 
-  spans.sort_by_int(span => span.start)
+  spans.sort_by_int(span => span.position)
   spans
 }
 

@@ -17,7 +17,7 @@ fn budget_of(settings: Str) -> Budget { Budget(parse_config("{company}\n{setting
 // Runs an interval in which each service logs this many bytes, and returns what each passed.
 fn Budget.run(edit self, demands: [(Str, Int)], line_size: Size = 10) -> List<Int> {
   for (name, bytes) in demands {
-    for _ in 0..bytes / line_size { _ = @add(name, :info, Span { start: 0, size: line_size }) }
+    for _ in 0..bytes / line_size { _ = @add(name, :info, Span { position: 0, size: line_size }) }
   }
 
   @decide()
@@ -199,7 +199,7 @@ test "two floods borrow by their weights, to within a line, however long they la
 // that the last of them passed.
 fn Budget.run_floods(edit self, line_sizes: [(Str, Size)]) -> Int {
   for (name, size) in line_sizes {
-    for _ in 0..=@allowance / size { _ = @add(name, :info, Span { start: 0, size }) }
+    for _ in 0..=@allowance / size { _ = @add(name, :info, Span { position: 0, size }) }
   }
 
   @decide()
@@ -243,7 +243,7 @@ test "a flood whose line fits what's lent keeps getting loans, whoever else floo
 
   // Less is lent at first, which leaves the debts uneven.
   var budget = Budget(parse_config(text))
-  _ = budget.add("idle", :info, Span { start: 0, size: 1000 - first_lent })
+  _ = budget.add("idle", :info, Span { position: 0, size: 1000 - first_lent })
   _ = budget.run_floods(floods)
 
   for _ in 0..3 {

@@ -33,11 +33,11 @@ pub type Filter {
     @budget.times_held(span) == @held_lines.count(line => line.span == span)
   }
   claim every line in @held_lines {
-    line.span.start < @held_text.size
+    line.span.position < @held_text.size
       and text_at(@held_text, line.span) == line.text
-      and line.span.start + line.span.size <= @held_text.size
+      and line.span.position + line.span.size <= @held_text.size
   }
-  claim @held_lines.strictly_sorted((a, b) => a.span.start < b.span.start)
+  claim @held_lines.strictly_sorted((a, b) => a.span.position < b.span.position)
   // No more bytes have passed than the intervals so far have allowed.
   claim @budget.passed_bytes() == 0
   claim @history.passed_bytes + @budget.received()
@@ -48,7 +48,11 @@ pub type Filter {
   claim if @history.is_file { @timeline.keeps_to(@history) }
 
 spec fn text_at(text: [u8], span: Span) -> [u8] {
-  if span.start + span.size <= text.size { text[span.start..span.start + span.size] } else { [] }
+  if span.position + span.size <= text.size {
+    text[span.position..span.position + span.size]
+  } else {
+    []
+  }
 }
 
 spec fn marked_text(lines: [InputLine], decided: Budget) -> [u8] {
@@ -78,7 +82,9 @@ fn write_spans(edit output: List<u8>, text: [u8], spans: [Span]) {
   claim output == old output + spans.flat_map(span => text_at(text, span))
   claim output.size == old output.size + spans.sum(span => span.size)
 
-  for span in spans { output.extend(text[span.start..span.start + span.size]) }
+  for span in spans {
+    output.extend(text[span.position..span.position + span.size])
+  }
 }
 
 // Writes the lines that pass in their order, and then the notices.
@@ -117,7 +123,7 @@ fn Filter.hold(edit self, header: Header, line: [u8]) {
       and last.text == line
       and @held_lines == old @held_lines + [last])
 
-  span = Span { start: @held_text.size, size: line.size }
+  span = Span { position: @held_text.size, size: line.size }
   if @budget.add(header.service, header.level, span) {
     @held_text.extend(line)
     @held_lines = proof_only(@held_lines + [InputLine { span, text: line }])

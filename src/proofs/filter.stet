@@ -1,7 +1,7 @@
 // Why sorting the marked spans puts their lines back in the order in which they came in.
 part of filter
 
-spec fn starts_before(a: Span, b: Span) -> Bool { a.start < b.start }
+spec fn starts_before(a: Span, b: Span) -> Bool { a.position < b.position }
 
 proof fn held_once(spans: [Span], span: Span) {
   require spans.strictly_sorted(starts_before)
@@ -35,7 +35,7 @@ proof fn sorted_choice_keeps_order(chosen: [Span], all: [Span]) {
 proof fn spans_give_marked_text(filter: Filter, decided: Budget, spans: [Span]) {
   require decided.has_same_input(filter.budget)
   require every span: Span { spans.count_of(span) == decided.times_marked(span) }
-  require spans.sorted((a, b) => a.start < b.start)
+  require spans.sorted((a, b) => a.position < b.position)
   claim spans.flat_map(span => text_at(filter.held_text, span))
     == marked_text(filter.held_lines, decided)
 

@@ -1,0 +1,147 @@
+// Keeps the held lines in their input order, and writes each one as soon as it and all before it
+// have been decided. A line's position is the number of lines that were held before it.
+import ./line_queue { Span }
+
+// A waiting line has the number of the interval that it's counted in.
+pub type Fate = waiting(Int) | passed | lost
+
+// An interval's notices, and the number in the input of the line that they come after.
+pub data Notices { line_number: Int, text: List<u8> }
+
+// Its notices are those whose place is after this line, and before the next one that's held.
+data Slot { size: Size, fate: Fate, notices: List<Notices> = [] }
+
+// The same with its text, which only proofs keep.
+pub spec data SpooledLine { text: List<u8>, fate: Fate, notices: List<Notices> = [] }
+
+pub type Spool {
+  pub readonly start: Size = 0,  // the position of the first line that hasn't been written
+  slots: Deque<Slot> = Deque(),  // for the lines from there on
+  text: List<u8> = [],           // ends with those lines
+  text_start: Size = 0,
+  pub readonly output: List<u8> = [],
+  pub readonly lines: ProofOnly<List<SpooledLine>> = proof_only([]),  // all that were ever held
+  taken: ProofOnly<List<u8>> = proof_only([]),
+}
+  claim @lines.size == @start + @slots.size and @text_start <= @text.size
+  claim every at, slot in @slots.items() { slot.stands_for(@lines[@start + at]) }
+  claim @text[@text_start..] == @lines[@start..].flat_map(line => line.text)
+  // The output so far is for just the lines before `start`, once each and in order.
+  claim @taken + @output == @lines[..@start].flat_map(line => line.printed())
+  claim every line in @lines[..@start] { line.fate is not :waiting(_) }
+
+spec fn Slot.stands_for(self, line: SpooledLine) -> Bool {
+  @size == line.text.size and @fate == line.fate and @notices == line.notices
+}
+
+fn in_input_order(notices: [Notices]) -> List<u8> {
+  notices.sorted_by(each => each.line_number).flat_map(each => each.text)
+}
+
+spec fn SpooledLine.printed(self) -> [u8] {
+  text = if @fate is :passed { @text[..] } else { [] }
+  if 0 < @notices.size <= Size.max_items() { text + in_input_order(@notices) } else { text }
+}
+
+// All of the output but its notices, including what's still to be written.
+pub spec fn Spool.passed_bytes(self) -> Int {
+  @lines.sum(line => if line.fate is :passed { line.text.size } else { 0 })
+}
+
+pub spec fn Spool.is_waiting(self, span: Span, interval: Int) -> Bool {
+  @lines.get(span.position) is some(line)
+    and line.fate == :waiting(interval)
+    and line.text.size == span.size
+}
+
+pub spec fn Spool.is_up_to_date(self) -> Bool {
+  @start == @lines.size or @lines[@start].fate is :waiting(_)
+}
+
+pub fn Spool.new() -> Spool { Spool {} }
+
+// The position that the next line to be held will have.
+pub fn Spool.end(self) -> Size { @start + @slots.size }
+
+pub fn Spool.hold(edit self, text: [u8], interval: Int) {
+  claim @lines == old @lines + [SpooledLine { text, fate: :waiting(interval) }]
+
+  @slots.push_back(Slot { size: text.size, fate: :waiting(interval) })
+  @text.extend(text)
+  @lines = proof_only(@lines + [SpooledLine { text, fate: :waiting(interval) }])
+}
+
+// Adds notices after the line at this position, which can't have been written yet.
+pub fn Spool.add_notices(edit self, position: Size, take notices: Notices) {
+  require @start <= position < @end()
+  spec line = (old @lines)[position]
+  claim @lines == (old @lines).with_item_at(position, SpooledLine {
+    ..line,
+    notices: line.notices + [notices],
+  })
+
+  @lines = proof_only(
+    @lines.with_item_at(position, SpooledLine { ..line, notices: line.notices + [notices] })
+  )
+  @slots[position - @start].notices.push(notices)
+}
+
+// Gives these lines a fate. None of them can have been written yet.
+pub fn Spool.mark(edit self, spans: [Span], fate: Fate) {
+  claim @lines.size == old @lines.size
+  claim every position, line in old @lines {
+    is_marked = spans.any(span => span.position == position)
+    @lines[position] == if is_marked { SpooledLine { ..line, fate } } else { line }
+  }
+
+  claim if fate is :lost { @passed_bytes() <= (old self).passed_bytes() }
+  claim if spans.all(span => (old @lines).get(span.position)?.text.size == span.size) {
+    @passed_bytes() <= (old self).passed_bytes() + spans.sum(span => span.size)
+  }
+
+  for span in spans { @mark_line(span.position, fate) }
+}
+
+fn Spool.mark_line(edit self, position: Size, fate: Fate) {
+  require @start <= position < @end()
+  spec line = (old @lines)[position]
+  claim @lines == (old @lines).with_item_at(position, SpooledLine { ..line, fate })
+
+  @lines = proof_only(@lines.with_item_at(position, SpooledLine { ..line, fate }))
+  @slots[position - @start].fate = fate
+}
+
+fn Spool.write_first(edit self) {
+  proved require not @is_up_to_date()
+  claim (old @output).is_prefix_of(@output)
+
+  slot = @slots.pop_front() else panic("a line has been decided")
+  spec line = @lines[@start]
+  prove @lines[@start..] == [line] + @lines[@start + 1..]
+  prove @lines[..@start + 1] == @lines[..@start] + [line]
+  if slot.fate is :passed { @output.extend(@text[@text_start..@text_start + slot.size]) }
+  if not slot.notices.is_empty() { @output.append(in_input_order(slot.notices)) }
+  prove @output == old @output + line.printed()
+  @text_start += slot.size
+  @start += 1
+}
+
+// Writes the lines before the first that's waiting.
+pub fn Spool.write_decided(edit self) {
+  claim @is_up_to_date() and (old @output).is_prefix_of(@output)
+
+  while @slots.first() is some(first) and first.fate is not :waiting(_) { @write_first() }
+
+  // Text is only moved once as much has been written, which spreads the cost.
+  if 2 * @text_start >= @text.size {
+    @text.remove_range(0, @text_start)
+    @text_start = 0
+  }
+}
+
+pub fn Spool.take_output(edit self) -> List<u8> {
+  claim result == old @output and @output.is_empty()
+
+  @taken = proof_only(@taken + @output)
+  replace(edit @output, [])
+}

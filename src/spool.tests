@@ -1,0 +1,38 @@
+// Holds a line of one letter for each of these, all for interval 0.
+fn spool_of(letters: Str) -> Spool {
+  var spool = Spool()
+  for letter in letters.bytes { spool.hold([letter], 0) }
+  spool
+}
+
+// Decides one line, and returns what that lets out.
+fn Spool.decide(edit self, position: Size, fate: Fate) -> Text {
+  @mark([Span { position, size: 1 }], fate)
+  @write_decided()
+  @take_output().utf8_lossy()
+}
+
+test "a line is written once it and all before it have been decided" {
+  var spool = spool_of("abcd")
+  expect spool.decide(1, :passed) == ""
+  expect spool.decide(0, :passed) == "ab"
+  expect spool.decide(3, :passed) == ""
+  expect spool.decide(2, :lost) == "d"
+}
+
+test "notices follow their line, even a lost one, in the order of their places" {
+  var spool = spool_of("ab")
+  spool.add_notices(0, Notices { line_number: 9, text: copy "Y".bytes })
+  spool.add_notices(0, Notices { line_number: 4, text: copy "X".bytes })
+  expect spool.decide(1, :passed) == ""
+  expect spool.decide(0, :lost) == "XYb"
+}
+
+test "written text isn't kept, even if some line is always waiting" {
+  var spool = spool_of("abc")
+  for position in 0..100 {
+    spool.hold("x", 0)
+    _ = spool.decide(position, :passed)
+    expect spool.text.size < 6
+  }
+}
