@@ -1,5 +1,6 @@
-// Decides which of an interval's lines pass. For each interval, `add` its lines, `decide`, read
+// Decides which of an interval's lines pass. For each interval, `load` its backlogs, `decide`, read
 // the outcome in `teams`, and `clear`.
+import ./backlog { Backlog }
 import ./config { ByteCount, Config }
 import ./line_queue { Span, Tally }
 import ./log_line { Level, looks_like_name, unknown_service }
@@ -42,7 +43,7 @@ pub type Budget {
   // No JSON or overlong word becomes a service, and so is copied into a notice, unless it's listed.
   claim every name, _ in @places { is_service_name(name, @config) }
 
-spec fn is_service_name(word: [u8], config: Config) -> Bool {
+pub spec fn is_service_name(word: [u8], config: Config) -> Bool {
   (word.first() != '{' and word.size <= 255)
     or config.teams.any(team => team.services.any(service => service.name.bytes == word))
 }
@@ -58,22 +59,6 @@ pub spec fn Budget.counted(self, name: [u8], level: Level) -> Tally {
 
   place = @places.get(name) else return Tally {}
   @teams[place.team].services[place.member].backlog.counted(level)
-}
-
-// Says whether a line has been counted for this service and level, and for no other.
-pub spec fn Budget.has_one_more(
-  self,
-  before: Budget,
-  service: [u8],
-  level: Level,
-  size: Int,
-) -> Bool {
-  every name: List<u8> {
-    every other: Level {
-      lines = Int(name == service and other == level)
-      @counted(name, other).has_more(before.counted(name, other), lines, size)
-    }
-  }
 }
 
 // The bytes that have passed in this interval, and all that's saved.
@@ -159,11 +144,19 @@ pub fn Budget.new(config: Config) -> Budget {
 }
 
 // Only a listed service can have a place under a word that doesn't look like a name.
-fn Budget.charged_name(self, word: [u8]) -> [u8] {
+pub fn Budget.charged_name(self, word: [u8]) -> [u8] {
   from word
   claim result == charged_service(word, @config)
 
   if looks_like_name(word) or @places.has(word) { word } else { unknown_service }
+}
+
+// Somewhere to count this service's lines until their interval is decided.
+pub fn Budget.new_backlog(self, name: [u8]) -> Backlog {
+  claim result.is_empty() and result.passed_bytes == 0
+
+  place = @places.get(name) else return Backlog(@allowance)
+  Backlog(@teams[place.team].services[place.member].backlog.ceiling)
 }
 
 // A service that isn't listed is given a place, and no share but its part of that team's.
@@ -186,16 +179,28 @@ fn Budget.place_of(edit self, name: [u8]) -> Place {
   place
 }
 
-// Counts the line, and returns whether its text is needed, because it may pass.
-pub fn Budget.add(edit self, service: [u8], level: Level, span: Span) -> Bool {
-  claim @has_one_more(old self, charged_service(service, @config), level, span.size)
-  claim @received() == (old self).received() and @passed_bytes() == (old self).passed_bytes()
-  claim every other: Span {
-    @times_held(other) == (old self).times_held(other) + Int(result and other == span)
+// Gives a service all of its lines in this interval.
+pub fn Budget.load(edit self, name: [u8], take backlog: Backlog) {
+  proved require is_service_name(name, @config) and backlog.passed_bytes == 0
+  proved require every level: Level { @counted(name, level) == Tally {} }
+  claim every other: List<u8> {
+    every level: Level {
+      @counted(other, level)
+        == if other == name {
+          (old backlog).counted(level)
+        } else {
+          (old self).counted(other, level)
+        }
+    }
   }
 
-  place = @place_of(@charged_name(service))
-  @teams[place.team].add(place.member, level, span)
+  claim @received() == (old self).received() and @passed_bytes() == (old self).passed_bytes()
+  claim every span: Span {
+    @times_held(span) == (old self).times_held(span) + (old backlog).times_held(span)
+  }
+
+  place = @place_of(name)
+  @teams[place.team].load(place.member, backlog)
 }
 
 // Saves the shares of intervals in which nobody logged.
@@ -306,11 +311,10 @@ pub fn Budget.decide(edit self) {
   @lend_among_teams(pool)
 }
 
-// Returns where the lines that pass are, in their order.
+// Returns where the lines that pass are.
 pub fn Budget.passed_spans(self) -> List<Span> {
   claim every span: Span { result.count_of(span) == @times_marked(span) }
   claim result.sum(span => span.size) == @passed_bytes()
-  claim result.sorted((a, b) => a.position < b.position)
 
   var spans = List<Span>()
   for at, team in @teams {
@@ -321,7 +325,6 @@ pub fn Budget.passed_spans(self) -> List<Span> {
     team.list_passed(edit spans)
   }
 
-  spans.sort_by_int(span => span.position)
   spans
 }
 

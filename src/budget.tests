@@ -14,12 +14,15 @@ const company = """
 
 fn budget_of(settings: Str) -> Budget { Budget(parse_config("{company}\n{settings}")) }
 
+fn Budget.load_lines(edit self, name: Str, lines: Int, size: Size) {
+  var backlog = @new_backlog(name)
+  for _ in 0..lines { _ = backlog.add(:info, Span { position: 0, size }) }
+  @load(name, backlog)
+}
+
 // Runs an interval in which each service logs this many bytes, and returns what each passed.
 fn Budget.run(edit self, demands: [(Str, Int)], line_size: Size = 10) -> List<Int> {
-  for (name, bytes) in demands {
-    for _ in 0..bytes / line_size { _ = @add(name, :info, Span { position: 0, size: line_size }) }
-  }
-
+  for (name, bytes) in demands { @load_lines(name, bytes / line_size, line_size) }
   @decide()
   passed = demands.map(((name, _)) => {
     place = @places.get(name.bytes) else panic("{name} has no place")
@@ -198,10 +201,7 @@ test "two floods borrow by their weights, to within a line, however long they la
 // Runs an interval in which each service floods with lines of its own size, and returns the bytes
 // that the last of them passed.
 fn Budget.run_floods(edit self, line_sizes: [(Str, Size)]) -> Int {
-  for (name, size) in line_sizes {
-    for _ in 0..=@allowance / size { _ = @add(name, :info, Span { position: 0, size }) }
-  }
-
+  for (name, size) in line_sizes { @load_lines(name, @allowance / size + 1, size) }
   @decide()
   (last, _) = line_sizes[line_sizes.size - 1]
   place = @places.get(last.bytes) else panic("{last} has no place")
@@ -243,7 +243,7 @@ test "a flood whose line fits what's lent keeps getting loans, whoever else floo
 
   // Less is lent at first, which leaves the debts uneven.
   var budget = Budget(parse_config(text))
-  _ = budget.add("idle", :info, Span { position: 0, size: 1000 - first_lent })
+  budget.load_lines("idle", 1, 1000 - first_lent)
   _ = budget.run_floods(floods)
 
   for _ in 0..3 {

@@ -101,9 +101,9 @@ test "a line from the far future costs nobody a line" {
 test "little of a flood's text is kept, and none once its interval has ended" {
   var filter = Filter(parse_config(two_services))
   filter.feed("2027-01-06T10:00:00Z a INFO  a1\n".repeat(1000))
-  expect filter.held_text.size == 5 * 32
+  expect filter.pending.spool.text.size == 5 * 32
   filter.feed("2027-01-06T10:00:01Z a INFO  a2\n")
-  expect filter.held_text.size == 32
+  expect filter.pending.spool.text.size == 32
 }
 
 test "a quiet unlisted service keeps its lines within its part of the reserved share" {

@@ -5,19 +5,14 @@ import ./timeline { Ending }
 pub spec data History {
   input: List<u8> = [],    // the lines that have been counted
   stamps: List<Int> = [],  // the number of the interval that each timestamp was in
-  ended: Int = 0,          // intervals
-  idle: Int = 0,           // empty intervals whose shares were saved
-  passed_bytes: Int = 0,   // all of the output but its notices
   is_file: Bool = true,    // Only lines have ended intervals so far.
 }
 
-pub spec fn History.after(self, ending: Ending, passed_bytes: Int) -> History {
-  History {
-    ..self,
-    ended: @ended + 1,
-    idle: @idle + ending.idle_before,
-    passed_bytes: @passed_bytes + passed_bytes,
-  }
+// The intervals that have ended, and the empty ones whose shares were saved.
+pub spec data Totals { ended: Int = 0, idle: Int = 0 }
+
+pub spec fn Totals.after(self, ending: Ending) -> Totals {
+  Totals { ended: @ended + 1, idle: @idle + ending.idle_before }
 }
 
 // The intervals that have been opened, in that order, and the number of empty ones that were saved.

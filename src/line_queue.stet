@@ -1,6 +1,6 @@
 // The lines that one service logged at one level in one interval, and which of them have passed.
 
-// Where a line is in the interval's text. Its size includes its line ending.
+// Where a line is in the spool. Its size includes its line ending.
 pub data Span { position: Size, size: Size }
 
 pub data HeldLine { span: Span, is_passed: Bool }

@@ -1,8 +1,6 @@
 // One service's part of the budget, and the lines that it's waiting to spend it on.
 import ./backlog { Backlog }
 import ./config { ByteCount, Weight }
-import ./line_queue { Span }
-import ./log_line { Level }
 import ./timeline { Count }
 
 pub type Service {
@@ -51,10 +49,7 @@ pub fn Service.new(
   Service { name, weight, share, savings_limit, backlog: Backlog(allowance + savings_limit) }
 }
 
-pub fn Service.add(edit self, level: Level, span: Span) -> Bool {
-  // allow(slow-guard): it only looks at one count for each level.
-  @backlog.add(level, span)
-}
+pub fn Service.load(edit self, take backlog: Backlog) { @backlog = backlog }
 
 // Saves as much of `offered` as there's room for, and returns how much that was.
 fn Service.save(edit self, offered: Size) -> Size {

@@ -15,9 +15,9 @@ data Slot { size: Size, fate: Fate, notices: List<Notices> = [] }
 pub spec data SpooledLine { text: List<u8>, fate: Fate, notices: List<Notices> = [] }
 
 pub type Spool {
-  pub readonly start: Size = 0,  // the position of the first line that hasn't been written
-  slots: Deque<Slot> = Deque(),  // for the lines from there on
-  text: List<u8> = [],           // ends with those lines
+  pub readonly start: Size = 0,      // the position of the first line that hasn't been written
+  slots: Deque<Slot> = Deque(),      // for the lines from there on
+  pub readonly text: List<u8> = [],  // ends with those lines
   text_start: Size = 0,
   pub readonly output: List<u8> = [],
   pub readonly lines: ProofOnly<List<SpooledLine>> = proof_only([]),  // all that were ever held
@@ -41,6 +41,14 @@ fn in_input_order(notices: [Notices]) -> List<u8> {
 spec fn SpooledLine.printed(self) -> [u8] {
   text = if @fate is :passed { @text[..] } else { [] }
   if 0 < @notices.size <= Size.max_items() { text + in_input_order(@notices) } else { text }
+}
+
+// Says whether the line has the notices that it had before, and these too.
+pub spec fn SpooledLine.has_added(self, before: SpooledLine, line_number: Int, text: [u8]) -> Bool {
+  @notices.last() is some(last)
+    and last.line_number == line_number
+    and last.text == text
+    and @notices == before.notices + [last]
 }
 
 // All of the output but its notices, including what's still to be written.

@@ -1,7 +1,7 @@
 // A team's services, which lend to each other before they lend to other teams.
+import ./backlog { Backlog }
 import ./config { ByteCount, Weight }
 import ./line_queue { Span }
-import ./log_line { Level }
 import ./service { Service }
 import ./timeline { Count }
 import ./turns { Turns }
@@ -84,13 +84,15 @@ pub fn Team.add_service(edit self, take service: Service) -> Size {
   @services.size - 1
 }
 
-pub fn Team.add(edit self, member: Size, level: Level, span: Span) -> Bool {
+pub fn Team.load(edit self, member: Size, take backlog: Backlog) {
+  proved require member < @services.size and @services[member].backlog.is_empty()
+  proved require backlog.passed_bytes == 0
   claim @share == old @share and @received() == (old self).received()
-  claim every other: Span {
-    @times_held(other) == (old self).times_held(other) + Int(result and other == span)
+  claim every span: Span {
+    @times_held(span) == (old self).times_held(span) + (old backlog).times_held(span)
   }
 
-  @services[member].add(level, span)
+  @services[member].load(backlog)
 }
 
 pub fn Team.read_bytes(self) -> Int {

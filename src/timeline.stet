@@ -5,7 +5,7 @@
 // is handed out twice, and a line dated 2099 uses up no interval but its own. A late line may
 // open an interval that was saved while it was empty, and later saving makes up for that.
 import ./config { Period }
-import ./history { History, Ledger, latest_of, named_intervals, skipped_intervals }
+import ./history { History, Ledger, Totals, latest_of, named_intervals, skipped_intervals }
 import ./unopened { Unopened, horizon }
 
 pub type Count = Int where it >= 0
@@ -48,14 +48,14 @@ spec fn Timeline.has_saved(self, before: Timeline, idle: Int) -> Bool {
 }
 
 // Says whether a file has had no more intervals, ended or saved, than its timestamps allow.
-pub spec fn Timeline.keeps_to(self, history: History) -> Bool {
+pub spec fn Timeline.keeps_to(self, history: History, totals: Totals) -> Bool {
   stamps = history.stamps
   @followed is none
     and @last_stamped == stamps.last()
     and (stamps.is_empty() or (@latest is some(latest) and latest == latest_of(stamps)))
     and @unopened.has_all_after(if stamps.is_empty() { -horizon } else { latest_of(stamps) })
-    and history.ended < named_intervals(stamps)
-    and history.idle + @idle_before <= skipped_intervals(stamps)
+    and totals.ended < named_intervals(stamps)
+    and totals.idle + @idle_before <= skipped_intervals(stamps)
     and every stamp in stamps { not @unopened.has(stamp) }
 }
 

@@ -1,0 +1,151 @@
+// The lines that have been read and not yet written. They're held until their interval ends, since
+// an error at its end can take the place of a debug line at its start.
+import ./budget { Budget, charged_service }
+import ./config { Config }
+import ./history { Totals }
+import ./interval { Interval, Place }
+import ./line_queue { Span }
+import ./log_line { Header, Level }
+import ./notice { due_notices, notices }
+import ./spool { Fate, Notices, Spool, SpooledLine }
+import ./timeline { Ending }
+
+pub type Pending {
+  pub readonly budget: Budget,
+  pub readonly intervals: Map<Int, Interval> = Map(),  // the open ones that have lines
+  pub readonly spool: Spool = Spool(),
+  pub readonly lines_read: Int = 0,
+  pub readonly last_timestamp: Moment? = none,
+  pub readonly totals: ProofOnly<Totals> = proof_only(Totals {}),
+}
+  claim @budget.is_empty() and @spool.is_up_to_date()
+  claim every _, interval in @intervals { interval.has_only_services(@budget.config) }
+  // Each interval holds the lines that are waiting for it, once each, and no others.
+  claim every number: Int {
+    every span: Span {
+      @held(number).count_of(span) == Int(@spool.is_waiting(span, number))
+    }
+  }
+  // No more bytes have passed than the intervals so far have allowed.
+  claim @spool.passed_bytes() + @budget.saved()
+    <= @budget.allowance * (@totals.ended + @totals.idle)
+  claim @spool.passed_bytes() <= (@budget.allowance + @budget.config.burst) * @totals.ended
+
+spec fn Pending.held(self, number: Int) -> [Span] {
+  if @intervals.get(number) is some(interval) { interval.held[..] } else { [] }
+}
+
+pub spec fn Pending.interval(self, number: Int) -> Interval {
+  @intervals.get(number) else Interval()
+}
+
+// Says whether `decided` is a decision on just the lines that were counted in the interval.
+spec fn is_decision_on(decided: Budget, interval: Interval) -> Bool {
+  decided.has_its_due() and every name: List<u8> {
+    every level: Level {
+      decided.counted(name, level) == interval.counted(name, level)
+    }
+  }
+}
+
+// Says whether all that has changed in the spool is that the interval's lines have passed if
+// `decided` marks them and are lost if it doesn't, and that its notices are at its last line's
+// place.
+spec fn Pending.has_applied(self, before: Pending, number: Int, decided: Budget) -> Bool {
+  place = before.interval(number).last_place
+  due = due_notices(place.timestamp, decided)
+  @spool.lines.size == before.spool.lines.size
+    and (due.is_empty() or 0 < place.held <= @spool.lines.size)
+    and (every span: Span {
+      decided.times_held(span) == Int(before.spool.is_waiting(span, number))
+    })
+    and every position, line in before.spool.lines {
+      now = @spool.lines[position]
+      is_marked = decided.times_marked(Span { position, size: line.text.size }) > 0
+      fate: Fate = if line.fate != :waiting(number) {
+        line.fate
+      } else if is_marked {
+        :passed
+      } else {
+        :lost
+      }
+
+      now.text == line.text
+        and now.fate == fate
+        and if position + 1 == place.held and not due.is_empty() {
+          now.has_added(line, place.line_number, due)
+        } else {
+          now.notices == line.notices
+        }
+    }
+}
+
+pub fn Pending.new(config: Config) -> Pending {
+  claim result.budget.config == config and result.totals == Totals {}
+  claim result.intervals.is_empty()
+
+  Pending { budget: Budget(config) }
+}
+
+// Counts the line in the interval with this number, and keeps its text if it may pass.
+pub fn Pending.add(edit self, number: Int, header: Header, line: [u8]) {
+  spec service = charged_service(header.service, (old @budget).config)
+  claim @interval(number)
+    .has_one_more((old self).interval(number), service, header.level, line.size)
+  claim every other: Int {
+    other == number or identical(@intervals.get(other), (old @intervals).get(other))
+  }
+
+  claim @spool.lines == old @spool.lines
+    or @spool.lines == old @spool.lines + [SpooledLine { text: line, fate: :waiting(number) }]
+  claim @spool.output == old @spool.output
+
+  // The interval's notices now belong just after this line.
+  claim @lines_read == old @lines_read + 1
+  claim @last_timestamp == (header.timestamp else old @last_timestamp)
+  claim @interval(number).last_place
+    == Place { line_number: @lines_read, held: @spool.end(), timestamp: @last_timestamp }
+
+  @lines_read += 1
+  @last_timestamp = header.timestamp else @last_timestamp
+  place = Place { line_number: @lines_read, held: @spool.end(), timestamp: @last_timestamp }
+  edit interval = @intervals.get_or_insert_by(number, () => Interval())
+  if interval.add(@budget, header, line.size, place) { @spool.hold(line, number) }
+}
+
+// Decides an interval, and writes all that was only waiting for that.
+pub fn Pending.end(edit self, number: Int, ending: Ending) {
+  claim any decided: Budget {
+    is_decision_on(decided, (old self).interval(number)) and @has_applied(old self, number, decided)
+  }
+
+  claim not @intervals.has(number) and every other: Int {
+    other == number or identical(@intervals.get(other), (old @intervals).get(other))
+  }
+
+  claim @totals == (old @totals).after(ending)
+  claim (old @spool.output).is_prefix_of(@spool.output)
+
+  interval = @intervals.swap_remove(number) else Interval()
+  place = copy interval.last_place
+  held = interval.load_into(edit @budget)
+  if ending.idle_before > 0 { @budget.save_idle(ending.idle_before) }
+  @budget.decide()
+
+  @spool.mark(held, :lost)
+  @spool.mark(@budget.passed_spans(), :passed)
+  text = notices(place.timestamp, @budget)
+  if not text.is_empty() {
+    @spool.add_notices(place.held - 1, Notices { line_number: place.line_number, text })
+  }
+
+  @spool.write_decided()
+  @budget.clear()
+  @totals = proof_only(@totals.after(ending))
+}
+
+pub fn Pending.take_output(edit self) -> List<u8> {
+  claim result == old @spool.output and @spool.output.is_empty()
+
+  @spool.take_output()
+}
