@@ -2,12 +2,12 @@
 // the outcome in `teams`, and `clear`.
 import ./backlog { Backlog }
 import ./config { ByteCount, Config }
+import ./gaps { Count }
 import ./line_queue { Span, Tally }
 import ./log_line { Level, looks_like_name, unknown_service }
 import ./service { Service }
 import ./shares
 import ./team { Team }
-import ./timeline { Count }
 import ./turns { Turns }
 
 data Place { team: Size, member: Size }

@@ -7,12 +7,14 @@ pub type ByteCount = Int where 0 <= it <= 1_000_000_000_000_000
 pub type Weight = Int where 1 <= it <= 1_000_000_000
 
 pub type Period = Duration where it > 0s
+pub type Delay = Duration where it >= 0s
 
 pub data ServiceConfig { name: Text, weight: Weight }
 pub data TeamConfig { name: Text, weight: Weight, services: List<ServiceConfig> }
 
 pub data Config {
   interval: Period,
+  wait: Delay,           // for late lines
   allowance: ByteCount,  // for each interval
   burst: ByteCount,      // the most that all services together may save
   teams: List<TeamConfig>,
@@ -30,6 +32,7 @@ type Rate { bytes: ByteCount, per: Period }
 type Draft {
   rate: Rate? = none,
   interval: Period? = none,
+  wait: Delay? = none,
   burst: ByteCount? = none,
   unlisted_weight: Weight? = none,
   teams: List<TeamConfig> = [],
@@ -44,11 +47,17 @@ fn parse_bytes(word: Str) -> ByteCount {
   ByteCount.of(size) else fail Mistake { message: "a size can't be more than 1PB" }
 }
 
-fn parse_period(word: Str) -> Period {
-  duration = time.parse_duration(word)
+fn parse_time(word: Str) -> Duration {
+  time.parse_duration(word)
     else fail Mistake { message: "expected a time such as 500ms, 10s or 1m, but found '{word}'" }
+}
 
-  Period.of(duration) else fail Mistake { message: "a time has to be more than 0" }
+fn parse_period(word: Str) -> Period {
+  Period.of(parse_time(word)) else fail Mistake { message: "a time has to be more than 0" }
+}
+
+fn parse_wait(word: Str) -> Delay {
+  Delay.of(parse_time(word)) else fail Mistake { message: "a wait can't be negative" }
 }
 
 // Reads 64KB/s or 1MB/10s.
@@ -100,13 +109,14 @@ fn Draft.add_line(edit self, words: [Str]) {
     [] => {}
     ["rate", rate] => set_once(edit @rate, "rate", parse_rate(rate))
     ["interval", period] => set_once(edit @interval, "interval", parse_period(period))
+    ["wait", wait] => set_once(edit @wait, "wait", parse_wait(wait))
     ["burst", size] => set_once(edit @burst, "burst", parse_bytes(size))
     ["unlisted", weight] => set_once(edit @unlisted_weight, "unlisted", parse_weight(weight))
     ["team", name] => @add_team(name, 1)
     ["team", name, weight] => @add_team(name, parse_weight(weight))
     ["service", name] => @add_service(name, 1)
     ["service", name, weight] => @add_service(name, parse_weight(weight))
-    ["rate" | "interval" | "burst" | "unlisted", ..] => fail Mistake {
+    ["rate" | "interval" | "wait" | "burst" | "unlisted", ..] => fail Mistake {
       message: "'{words[0]}' takes one value, with no spaces in it",
     }
     ["team" | "service", ..] => fail Mistake {
@@ -141,7 +151,14 @@ fn Draft.finish(take self) -> Config {
     @unlisted_weight
   }
 
-  Config { interval, allowance, burst: @burst else 0, teams: @teams, unlisted_weight }
+  Config {
+    interval,
+    wait: @wait else 0s,
+    allowance,
+    burst: @burst else 0,
+    teams: @teams,
+    unlisted_weight,
+  }
 }
 
 pub fn parse_config(text: Str) -> Config {

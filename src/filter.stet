@@ -1,9 +1,10 @@
 // The whole filter, as bytes in and bytes out.
 import ./config { Config }
-import ./history { History, named_intervals, skipped_intervals }
+import ./history { Totals, History, named_intervals, skipped_intervals }
 import ./log_line { parse_header }
 import ./pending { Pending }
-import ./timeline { Ending, Timeline }
+import ./timeline { Timeline }
+import ./window { Ending }
 
 const max_grace = 1s
 
@@ -11,48 +12,43 @@ pub type Filter {
   pending: Pending,
   timeline: Timeline,
   unfinished_line: List<u8> = [],
-  held_since: MonotonicTime? = none,     // when the open interval's first line was held
-  last_deadline: MonotonicTime? = none,  // the last that ran out
-  history: ProofOnly<History> = proof_only(History {}),
+  held_since: MonotonicTime? = none,            // when the open interval's first line was held
+  last_deadline: MonotonicTime? = none,         // the last that ran out
+  input: ProofOnly<List<u8>> = proof_only([]),  // the lines that have been counted
 }
   claim not @unfinished_line.has('\n')
-  claim @pending.totals.idle <= @timeline.ledger.saved
   claim @timeline.interval == @pending.budget.config.interval
-  claim if @history.is_file { @timeline.keeps_to(@history, @pending.totals) }
+  // Every interval that has lines is open, and only those that the timeline ended were decided.
+  claim every index, _ in @pending.intervals { @timeline.is_open(@timeline.first + index) }
+  claim @pending.totals
+    == Totals { ended: @timeline.history.ended, idle: @timeline.window.gaps.ledger.saved }
 
 spec fn Filter.output(self) -> [u8] { @pending.spool.output }
 
 pub fn Filter.new(config: Config) -> Filter {
-  claim result.pending.budget.config == config and result.history == History {}
+  claim result.pending.budget.config == config and result.timeline.history == History {}
 
-  Filter { pending: Pending(config), timeline: Timeline(config.interval) }
+  Filter { pending: Pending(config), timeline: Timeline(config.interval, config.wait) }
 }
 
-fn Filter.end_interval(edit self, ending: Ending) {
-  @pending.end(0, ending)
-  @held_since = none
+// Pending numbers its intervals from the first timestamp's, so that earlier lines can count in
+// that.
+fn end_intervals(edit pending: Pending, endings: [Ending], first: Int) {
+  for ending in endings { pending.end(ending.number - first, ending.idle_before) }
 }
 
-// Ends the open interval, if a line with this timestamp opens another.
+// Moves to the interval that a line with this timestamp counts in, and decides those that it ends.
 fn Filter.advance(edit self, timestamp: Moment) {
-  spec stamp = timestamp.micros().floor_div((old @timeline).interval.micros())
-  spec earlier = (old @history).stamps
-  claim @history.stamps == earlier + [stamp]
-  claim @history.input == old @history.input and @history.is_file == old @history.is_file
+  endings = @timeline.observe(timestamp)
+  if endings.is_empty() { return }
 
-  // Whatever came before, a file's clock goes on when a line is later than all the others.
-  claim if @history.is_file and earlier.size > 0 and earlier.all(other => other < stamp) {
-    @pending.totals.ended == old @pending.totals.ended + 1
-  }
-
-  ending = @timeline.observe(timestamp)
-  @history = proof_only(History { ..@history, stamps: earlier + [stamp] })
-  if ending is some(ended) { @end_interval(ended) }
+  end_intervals(edit @pending, endings, @timeline.first)
+  @held_since = none
 }
 
 fn Filter.add_line(edit self, line: [u8]) {
   proved require line.last() == '\n' and not line[..line.size - 1].has('\n')
-  claim @history.input == old @history.input + line and @history.is_file == old @history.is_file
+  claim @input == old @input + line and @timeline.history.is_file == old @timeline.history.is_file
   claim (old self).output().is_prefix_of(@output())
 
   // Every line is counted once, by its own header, and after its timestamp has been seen.
@@ -66,16 +62,16 @@ fn Filter.add_line(edit self, line: [u8]) {
 
   header = parse_header(line)
   if header.timestamp is some(timestamp) { @advance(timestamp) }
-  @pending.add(0, header, line)
-  @history = proof_only(History { ..@history, input: @history.input + line })
+  @pending.add(@timeline.current - @timeline.first, header, line)
+  @input = proof_only(@input + line)
 }
 
 // Takes the next piece of the input, which may begin or end in the middle of a line.
 pub fn Filter.feed(edit self, chunk: [u8]) {
   // Wherever the input is cut, no byte of it is left out or counted twice.
-  claim @history.input + @unfinished_line == old @history.input + old @unfinished_line + chunk
+  claim @input + @unfinished_line == old @input + old @unfinished_line + chunk
   claim if chunk.last() == '\n' { @unfinished_line.is_empty() }
-  claim @history.is_file == old @history.is_file
+  claim @timeline.history.is_file == old @timeline.history.is_file
 
   // Nothing that an interval has written is taken back.
   claim (old self).output().is_prefix_of(@output())
@@ -83,8 +79,7 @@ pub fn Filter.feed(edit self, chunk: [u8]) {
   var rest = chunk
   while rest.find('\n') is some(newline) {
     // Each byte has been counted, is in the unfinished line, or is still to come.
-    invariant @history.input + @unfinished_line + rest
-      == old @history.input + old @unfinished_line + chunk
+    invariant @input + @unfinished_line + rest == old @input + old @unfinished_line + chunk
 
     if @unfinished_line.is_empty() {
       @add_line(rest[..=newline])
@@ -119,31 +114,30 @@ pub fn Filter.deadline(self) -> MonotonicTime? {
 
 pub fn Filter.time_out(edit self) {
   @last_deadline = @deadline()
-  @history = proof_only(History { ..@history, is_file: false })
-  @end_interval(@timeline.time_out())
+  end_intervals(edit @pending, @timeline.time_out(), @timeline.first)
+  @held_since = none
 }
 
 // Stops before the input has ended. A line that's only partly read is left out with the rest.
 pub fn Filter.stop(edit self) {
-  // A file passes at most one allowance for each interval that it names or skips. With no burst,
-  // those that it skips don't count.
+  // A file passes at most one allowance for each interval that it names or skips, which includes
+  // those within the wait before its first line. With no burst, only those that it names count.
   spec allowance = (old @pending).budget.config.allowance
-  spec stamps = (old @history).stamps
-  claim if old @history.is_file {
+  spec stamps = (old @timeline).history.stamps
+  claim if old @timeline.history.is_file {
     @pending.spool.passed_bytes()
-        <= allowance * (named_intervals(stamps) + skipped_intervals(stamps))
+        <= allowance
+          * (named_intervals(stamps) + skipped_intervals(stamps) + @timeline.window.reach)
       and @pending.spool.passed_bytes()
         <= (allowance + @pending.budget.config.burst) * named_intervals(stamps)
   }
 
-  @history = proof_only(History { ..@history, is_file: false })
-  @end_interval(@timeline.finish())
+  end_intervals(edit @pending, @timeline.finish(), @timeline.first)
 }
 
 // Ends the input. A last line with no newline is given one, so that a notice can follow it.
 pub fn Filter.finish(edit self) {
-  claim @unfinished_line.is_empty()
-    and (old @history.input + old @unfinished_line).is_prefix_of(@history.input)
+  claim @unfinished_line.is_empty() and (old @input + old @unfinished_line).is_prefix_of(@input)
   claim (old self).output().is_prefix_of(@output())
 
   if not @unfinished_line.is_empty() { @feed("\n") }

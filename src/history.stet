@@ -1,38 +1,30 @@
 // What a filter has done since it started, and how much its timestamps allow. Only proofs use
 // this, so it takes no time or memory.
-import ./timeline { Ending }
 
 pub spec data History {
-  input: List<u8> = [],    // the lines that have been counted
   stamps: List<Int> = [],  // the number of the interval that each timestamp was in
+  ended: Int = 0,          // intervals
   is_file: Bool = true,    // Only lines have ended intervals so far.
 }
 
 // The intervals that have ended, and the empty ones whose shares were saved.
 pub spec data Totals { ended: Int = 0, idle: Int = 0 }
 
-pub spec fn Totals.after(self, ending: Ending) -> Totals {
-  Totals { ended: @ended + 1, idle: @idle + ending.idle_before }
-}
-
-// The intervals that have been opened, in that order, and the number of empty ones that were saved.
-pub spec data Ledger { opened: List<Int> = [], saved: Int = 0 }
-
-pub spec fn Ledger.with_opened(self, number: Int) -> Ledger {
-  Ledger { ..self, opened: @opened + [number] }
-}
+// The intervals that have been decided, in that order, and the number of empty ones that were
+// saved.
+pub spec data Ledger { decided: List<Int> = [], saved: Int = 0 }
 
 // The span runs from the first interval to the latest. An interval in it counts once if it has been
-// opened, and once if it has been saved.
+// decided, and once if it has been saved.
 pub spec fn Ledger.counted(self) -> Int {
-  first = @opened.first() else return 0
-  @opened.count(number => number >= first) + @saved
+  first = @decided.first() else return 0
+  @decided.count(number => number >= first) + @saved
 }
 
 // Says whether saving so many empty intervals would keep that count within the span's length.
 pub spec fn Ledger.may_save(self, idle: Int) -> Bool {
   idle == 0
-    or (@opened.first() is some(first) and @counted() + idle <= latest_of(@opened) - first + 1)
+    or (@decided.first() is some(first) and @counted() + idle <= latest_of(@decided) - first + 1)
 }
 
 // The number of distinct intervals, or one if there are none.

@@ -2,13 +2,13 @@
 // an error at its end can take the place of a debug line at its start.
 import ./budget { Budget, charged_service }
 import ./config { Config }
+import ./gaps { Count }
 import ./history { Totals }
 import ./interval { Interval, Place }
 import ./line_queue { Span }
 import ./log_line { Header, Level }
 import ./notice { due_notices, notices }
 import ./spool { Fate, Notices, Spool, SpooledLine }
-import ./timeline { Ending }
 
 pub type Pending {
   pub readonly budget: Budget,
@@ -114,7 +114,7 @@ pub fn Pending.add(edit self, number: Int, header: Header, line: [u8]) {
 }
 
 // Decides an interval, and writes all that was only waiting for that.
-pub fn Pending.end(edit self, number: Int, ending: Ending) {
+pub fn Pending.end(edit self, number: Int, idle_before: Count) {
   claim any decided: Budget {
     is_decision_on(decided, (old self).interval(number)) and @has_applied(old self, number, decided)
   }
@@ -123,13 +123,13 @@ pub fn Pending.end(edit self, number: Int, ending: Ending) {
     other == number or identical(@intervals.get(other), (old @intervals).get(other))
   }
 
-  claim @totals == (old @totals).after(ending)
+  claim @totals == Totals { ended: old @totals.ended + 1, idle: old @totals.idle + idle_before }
   claim (old @spool.output).is_prefix_of(@spool.output)
 
   interval = @intervals.swap_remove(number) else Interval()
   place = copy interval.last_place
   held = interval.load_into(edit @budget)
-  if ending.idle_before > 0 { @budget.save_idle(ending.idle_before) }
+  if idle_before > 0 { @budget.save_idle(idle_before) }
   @budget.decide()
 
   @spool.mark(held, :lost)
@@ -141,7 +141,7 @@ pub fn Pending.end(edit self, number: Int, ending: Ending) {
 
   @spool.write_decided()
   @budget.clear()
-  @totals = proof_only(@totals.after(ending))
+  @totals = proof_only(Totals { ended: @totals.ended + 1, idle: @totals.idle + idle_before })
 }
 
 pub fn Pending.take_output(edit self) -> List<u8> {

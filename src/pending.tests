@@ -21,7 +21,7 @@ fn pending_with(lines: [(Int, Str)]) -> Pending {
 }
 
 fn Pending.output_after(edit self, number: Int) -> Text {
-  @end(number, Ending { idle_before: 0 })
+  @end(number, idle_before: 0)
   @take_output().utf8_lossy()
 }
 

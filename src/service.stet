@@ -1,7 +1,7 @@
 // One service's part of the budget, and the lines that it's waiting to spend it on.
 import ./backlog { Backlog }
 import ./config { ByteCount, Weight }
-import ./timeline { Count }
+import ./gaps { Count }
 
 pub type Service {
   pub readonly name: List<u8>,

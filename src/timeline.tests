@@ -1,10 +1,10 @@
 // Takes lines such as "a5", for one from service a at 5 seconds. Puts a bar between intervals, and
 // shows the number of empty intervals that were saved before one as "+2".
 fn intervals(lines: Str) -> Text {
-  var timeline = Timeline(1s), parts = List<Text>()
+  var timeline = Timeline(1s, 0s), parts = List<Text>()
   for line in lines.words() {
     seconds = line[1..].to_int() else panic("{line} has no time")
-    if timeline.observe(Moment.from_seconds(seconds)) is some(ending) {
+    for ending in timeline.observe(Moment.from_seconds(seconds)) {
       if ending.idle_before > 0 { parts.push("+{ending.idle_before}") }
       parts.push("|")
     }
@@ -12,7 +12,7 @@ fn intervals(lines: Str) -> Text {
     parts.push(line)
   }
 
-  idle = timeline.finish().idle_before
+  idle = timeline.finish()[0].idle_before
   if idle > 0 { parts.push("+{idle}") }
   parts.join(" ")
 }
@@ -107,9 +107,7 @@ data Step { wait: Wait, is_late_first: Bool, pauses: Bool }
 // Returns how many intervals these lines open.
 fn Timeline.count_opened(edit self, seconds: [Int]) -> Int {
   var opened = 0
-  for second in seconds {
-    if @observe(Moment.from_seconds(second)) is not none { opened += 1 }
-  }
+  for second in seconds { opened += @observe(Moment.from_seconds(second)).size }
 
   opened
 }
@@ -118,7 +116,7 @@ test "a live stream with a late source gets one allowance for each interval" (
   lag: Lag,
   steps: List<Step>,
 ) {
-  var timeline = Timeline(1s), now = 0, last_pause = -1, allowances = 1
+  var timeline = Timeline(1s, 0s), now = 0, last_pause = -1, allowances = 1
   for step in steps {
     now += step.wait
     allowances += timeline.count_opened(
@@ -143,7 +141,7 @@ test "whatever came before, a clock that was set back has its full rate once the
   before: List<Second>,
   set_back_to: Second,
 ) {
-  var timeline = Timeline(1s)
+  var timeline = Timeline(1s, 0s)
   _ = timeline.count_opened((before + [set_back_to]).map(second => Int(second)))
   _ = timeline.time_out()
 
@@ -158,7 +156,7 @@ type Event = line(Second) | late_line(Lag) | leap(Lag) | time_out
 test "a live stream saves as many empty intervals as its span has room for, and no more" (
   events: List<Event>,
 ) {
-  var timeline = Timeline(1s), opened: List<Int> = [0], last = 0, empty = 0, saved = 0
+  var timeline = Timeline(1s, 0s), opened: List<Int> = [0], last = 0, empty = 0, saved = 0
   _ = timeline.observe(Moment.epoch())
   for event in events {
     latest = opened.max() else 0
@@ -169,21 +167,22 @@ test "a live stream saves as many empty intervals as its span has room for, and 
       :time_out => last + 1
     }
 
-    var ending: Ending? = none
+    var endings = List<Ending>()
     if event is :time_out {
       while opened.has(next) { next += 1 }
-      ending = timeline.time_out()
+      endings = timeline.time_out()
     } else {
       last = next
-      ending = timeline.observe(Moment.from_seconds(next))
+      endings = timeline.observe(Moment.from_seconds(next))
     }
 
-    Ending { idle_before } = ending else continue
+    expect endings.size <= 1
+    Ending { idle_before, .. } = endings.first() else continue
     expect idle_before == if next > latest { savable(opened, saved, empty) } else { 0 }
     saved += idle_before
     empty = max(next - latest - 1, 0)
     opened.push_unique(next)
   }
 
-  expect timeline.finish().idle_before == savable(opened, saved, empty)
+  expect timeline.finish()[0].idle_before == savable(opened, saved, empty)
 }

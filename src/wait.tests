@@ -1,0 +1,104 @@
+// Files that are filtered with a wait, from input to output.
+import ./config { parse_config }
+import ./filter { Filter }
+
+fn filtered(settings: Str, input: Str) -> Text {
+  var filter = Filter(parse_config(settings))
+  filter.feed(input)
+  filter.finish()
+  filter.take_output().into_text() else panic("the output isn't UTF-8")
+}
+
+test "two logs that are joined end to end keep their lines" {
+  input = """
+    2027-01-06T10:00:00Z etl INFO line a
+    2027-01-06T10:00:01Z etl INFO line b
+    2027-01-06T10:00:02Z etl INFO line c
+    2027-01-06T10:00:00Z api INFO line d
+    2027-01-06T10:00:01Z api INFO line e
+    2027-01-06T10:00:02Z api INFO line f
+
+    """
+  expect filtered("rate 80/s\nwait 2s\nteam shop\nservice api\nservice etl", input) == input
+}
+
+test "a late error takes the place of a debug line in its own interval" {
+  input = """
+    2027-01-06T10:00:00Z api DEBUG line a
+    2027-01-06T10:00:00Z api DEBUG line b
+    2027-01-06T10:00:01Z api DEBUG line c
+    2027-01-06T10:00:00Z api ERROR line d
+    2027-01-06T10:00:01Z api DEBUG line e
+    2027-01-06T10:00:02Z api DEBUG line f
+
+    """
+  expect filtered("rate 80/s\nwait 1s\nteam shop\nservice api", input) == """
+    2027-01-06T10:00:00Z api DEBUG line a
+    2027-01-06T10:00:01Z api DEBUG line c
+    2027-01-06T10:00:00Z api ERROR line d
+    2027-01-06T10:00:00.000Z logshare WARN suppressed service=api lines=1 bytes=38 debug=1
+    2027-01-06T10:00:01Z api DEBUG line e
+    2027-01-06T10:00:02Z api DEBUG line f
+
+    """
+}
+
+test "notices come after their interval's last line, and a stack trace follows a late line" {
+  input = """
+    2027-01-06T10:00:00Z api INFO line a
+    2027-01-06T10:00:01Z api INFO line b
+    2027-01-06T10:00:01Z api INFO line c
+    2027-01-06T10:00:00Z api INFO line d
+      at frame 1
+    2027-01-06T10:00:02Z api INFO line e
+
+    """
+  expect filtered("rate 40/s\nwait 1s\nteam shop\nservice api", input) == """
+    2027-01-06T10:00:00Z api INFO line a
+    2027-01-06T10:00:01Z api INFO line b
+    2027-01-06T10:00:01.000Z logshare WARN suppressed service=api lines=1 bytes=37 info=1
+    2027-01-06T10:00:00.000Z logshare WARN suppressed service=api lines=1 bytes=37 info=1
+    2027-01-06T10:00:00.000Z logshare WARN suppressed service=- lines=1 bytes=13 info=1
+    2027-01-06T10:00:02Z api INFO line e
+
+    """
+}
+
+test "empty intervals are saved in the order of time, and not of the input" {
+  input = """
+    2027-01-06T10:00:03Z api INFO line a
+    2027-01-06T10:00:03Z api INFO line b
+    2027-01-06T10:00:03Z api INFO line c
+    2027-01-06T10:00:00Z api INFO line d
+    2027-01-06T10:00:01Z api INFO line e
+
+    """
+  expect filtered("rate 40/s\nburst 400\nwait 5s\nteam shop\nservice api", input) == """
+    2027-01-06T10:00:03Z api INFO line a
+    2027-01-06T10:00:03Z api INFO line b
+    2027-01-06T10:00:03.000Z logshare WARN suppressed service=api lines=1 bytes=37 info=1
+    2027-01-06T10:00:00Z api INFO line d
+    2027-01-06T10:00:01Z api INFO line e
+
+    """
+}
+
+test "a wait of 0s changes nothing" {
+  input = """
+    2027-01-06T10:00:00Z etl INFO line a
+    2027-01-06T10:00:01Z etl INFO line b
+    2027-01-06T10:00:02Z etl INFO line c
+    2027-01-06T10:00:00Z api INFO line d
+    2027-01-06T10:00:01Z api INFO line e
+    2027-01-06T10:00:02Z api INFO line f
+
+    """
+  expect filtered("rate 80/s\nwait 0s\nteam shop\nservice api\nservice etl", input) == """
+    2027-01-06T10:00:00Z etl INFO line a
+    2027-01-06T10:00:01Z etl INFO line b
+    2027-01-06T10:00:02Z etl INFO line c
+    2027-01-06T10:00:00Z api INFO line d
+    2027-01-06T10:00:02.000Z logshare WARN suppressed service=api lines=2 bytes=74 info=2
+
+    """
+}
