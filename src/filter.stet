@@ -54,7 +54,7 @@ fn Filter.add_line(edit self, line: [u8]) {
   // Every line is counted once, by its own header, and after its timestamp has been seen.
   claim Pending.add.calls.size == 1
   claim before Filter.advance(_, timestamp) { parse_header(line).timestamp == timestamp }
-  claim before Pending.add(_, _, header, text) {
+  claim before Pending.add(_, _, header, text, _) {
     text == line
       and header == parse_header(line)
       and if header.timestamp is some(timestamp) { Filter.advance(_, timestamp) called }
@@ -62,7 +62,8 @@ fn Filter.add_line(edit self, line: [u8]) {
 
   header = parse_header(line)
   if header.timestamp is some(timestamp) { @advance(timestamp) }
-  @pending.add(@timeline.current - @timeline.first, header, line)
+  is_late = header.timestamp is not none and @timeline.has_missed()
+  @pending.add(@timeline.current - @timeline.first, header, line, is_late)
   @input = proof_only(@input + line)
 }
 

@@ -5,6 +5,7 @@ import ./budget { Budget, charged_service, is_service_name }
 import ./config { Config }
 import ./line_queue { Span, Tally }
 import ./log_line { Header, Level }
+import ./notice { LateCounts }
 
 // Where a line is in the input.
 pub data Place {
@@ -16,6 +17,7 @@ pub data Place {
 pub type Interval {
   pub readonly backlogs: Map<List<u8>, Backlog> = Map(),  // in the order of their first lines
   pub readonly held: List<Span> = [],
+  pub readonly late: LateCounts = Map(),
   pub readonly last_place: Place = Place {},
 }
   claim every _, backlog in @backlogs { backlog.passed_bytes == 0 }
@@ -71,8 +73,19 @@ pub fn Interval.add(edit self, budget: Budget, header: Header, size: Size, place
   is_held
 }
 
-// Hands the lines to an empty budget, to be decided, and returns those that are held.
-pub fn Interval.load_into(take self, edit budget: Budget) -> List<Span> {
+// Notes that a line with this word after its timestamp was stamped in another interval.
+pub fn Interval.count_late(edit self, budget: Budget, word: [u8]) {
+  claim every name: List<u8> {
+    (@late.get(name) else 0)
+      == ((old @late).get(name) else 0) + Int(name == charged_service(word, budget.config))
+  }
+
+  @late.get_or_insert(budget.charged_name(word), 0) += 1
+}
+
+// Hands the lines to an empty budget, to be decided, and returns those that are held, with the
+// counts of late ones.
+pub fn Interval.load_into(take self, edit budget: Budget) -> (List<Span>, LateCounts) {
   proved require budget.is_empty() and @has_only_services(budget.config)
   claim every name: List<u8> {
     every level: Level {
@@ -80,12 +93,12 @@ pub fn Interval.load_into(take self, edit budget: Budget) -> List<Span> {
     }
   }
 
-  claim result == old @held
-    and every span: Span { budget.times_held(span) == result.count_of(span) }
+  claim result.0 == old @held and identical(result.1, old @late)
+  claim every span: Span { budget.times_held(span) == result.0.count_of(span) }
   claim budget.received() == (old budget).received() and budget.passed_bytes() == 0
   claim budget.config == old budget.config
 
-  Interval { backlogs, held, .. } = take self
+  Interval { backlogs, held, late, .. } = take self
   for name, backlog in take backlogs { budget.load(name, backlog) }
-  held
+  (held, late)
 }

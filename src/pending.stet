@@ -53,7 +53,7 @@ spec fn is_decision_on(decided: Budget, interval: Interval) -> Bool {
 // place.
 spec fn Pending.has_applied(self, before: Pending, number: Int, decided: Budget) -> Bool {
   place = before.interval(number).last_place
-  due = due_notices(place.timestamp, decided)
+  due = due_notices(place.timestamp, decided, before.interval(number).late)
   @spool.lines.size == before.spool.lines.size
     and (due.is_empty() or 0 < place.held <= @spool.lines.size)
     and (every span: Span {
@@ -88,7 +88,7 @@ pub fn Pending.new(config: Config) -> Pending {
 }
 
 // Counts the line in the interval with this number, and keeps its text if it may pass.
-pub fn Pending.add(edit self, number: Int, header: Header, line: [u8]) {
+pub fn Pending.add(edit self, number: Int, header: Header, line: [u8], is_late: Bool = false) {
   spec service = charged_service(header.service, (old @budget).config)
   claim @interval(number)
     .has_one_more((old self).interval(number), service, header.level, line.size)
@@ -100,6 +100,11 @@ pub fn Pending.add(edit self, number: Int, header: Header, line: [u8]) {
     or @spool.lines == old @spool.lines + [SpooledLine { text: line, fate: :waiting(number) }]
   claim @spool.output == old @spool.output
 
+  claim every name: List<u8> {
+    (@interval(number).late.get(name) else 0)
+      == ((old self).interval(number).late.get(name) else 0) + Int(is_late and name == service)
+  }
+
   // The interval's notices now belong just after this line.
   claim @lines_read == old @lines_read + 1
   claim @last_timestamp == (header.timestamp else old @last_timestamp)
@@ -110,6 +115,7 @@ pub fn Pending.add(edit self, number: Int, header: Header, line: [u8]) {
   @last_timestamp = header.timestamp else @last_timestamp
   place = Place { line_number: @lines_read, held: @spool.end(), timestamp: @last_timestamp }
   edit interval = @intervals.get_or_insert_by(number, () => Interval())
+  if is_late { interval.count_late(@budget, header.service) }
   if interval.add(@budget, header, line.size, place) { @spool.hold(line, number) }
 }
 
@@ -128,13 +134,13 @@ pub fn Pending.end(edit self, number: Int, idle_before: Count) {
 
   interval = @intervals.swap_remove(number) else Interval()
   place = copy interval.last_place
-  held = interval.load_into(edit @budget)
+  (held, late) = interval.load_into(edit @budget)
   if idle_before > 0 { @budget.save_idle(idle_before) }
   @budget.decide()
 
   @spool.mark(held, :lost)
   @spool.mark(@budget.passed_spans(), :passed)
-  text = notices(place.timestamp, @budget)
+  text = notices(place.timestamp, @budget, late)
   if not text.is_empty() {
     @spool.add_notices(place.held - 1, Notices { line_number: place.line_number, text })
   }

@@ -36,6 +36,9 @@ pub fn Timeline.new(interval: Period, wait: Delay) -> Timeline {
   Timeline { interval, window: Window(wait.micros().ceil_div(interval.micros())) }
 }
 
+// Says whether the last timestamp is outside the interval that its line counts in, despite a wait.
+pub fn Timeline.has_missed(self) -> Bool { @window.reach > 0 and @last_stamped != @current }
+
 fn Timeline.move_to(edit self, number: Int, latest: Int, is_new: Bool) -> List<Ending> {
   @current = number
   @latest = max(latest, number)

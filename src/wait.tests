@@ -102,3 +102,62 @@ test "a wait of 0s changes nothing" {
 
     """
 }
+
+test "a wait is rounded up, and a line beyond it is reported as late" {
+  input = """
+    2027-01-06T10:00:00Z api INFO line a
+    2027-01-06T10:00:01Z api INFO line b
+    2027-01-06T10:00:03Z api INFO line c
+    2027-01-06T10:00:01Z api INFO line d
+    2027-01-06T10:00:00Z api INFO line e
+    2027-01-06T10:00:03Z api INFO line f
+
+    """
+  expect filtered("rate 80/s\nwait 1500ms\nteam shop\nservice api", input) == """
+    2027-01-06T10:00:00Z api INFO line a
+    2027-01-06T10:00:01Z api INFO line b
+    2027-01-06T10:00:03Z api INFO line c
+    2027-01-06T10:00:01Z api INFO line d
+    2027-01-06T10:00:00.000Z logshare WARN suppressed service=api lines=1 bytes=37 info=1 late=1
+    2027-01-06T10:00:03Z api INFO line f
+
+    """
+}
+
+test "a line from the far future ends the open intervals early" {
+  input = """
+    2027-01-06T10:00:00Z api INFO line a
+    2099-01-01T00:00:00Z api INFO line b
+    2027-01-06T10:00:00Z api INFO line c
+    2027-01-06T10:00:01Z api INFO line d
+    2027-01-06T10:00:02Z api INFO line e
+    2027-01-06T10:00:01Z api WARN line f
+
+    """
+  expect filtered("rate 40/s\nwait 2s\nteam shop\nservice api", input) == """
+    2027-01-06T10:00:00Z api INFO line a
+    2099-01-01T00:00:00Z api INFO line b
+    2027-01-06T10:00:00.000Z logshare WARN suppressed service=api lines=1 bytes=37 info=1 late=1
+    2027-01-06T10:00:02Z api INFO line e
+    2027-01-06T10:00:01Z api WARN line f
+    2027-01-06T10:00:01.000Z logshare WARN suppressed service=api lines=1 bytes=37 info=1
+
+    """
+}
+
+test "late lines are counted whether they pass or not, but lines with no timestamp aren't" {
+  input = """
+    2027-01-06T10:00:00Z - INFO line a
+    2027-01-06T10:00:05Z - INFO line b
+    2027-01-06T10:00:00Z - ERROR line c
+      at frame 1
+    2027-01-06T10:00:00Z \{} INFO line d
+
+    """
+  expect filtered("rate 40/s\nwait 1s", input) == """
+    2027-01-06T10:00:00Z - INFO line a
+    2027-01-06T10:00:00Z - ERROR line c
+    2027-01-06T10:00:00.000Z logshare WARN suppressed service=- lines=3 bytes=84 info=3 late=2
+
+    """
+}
