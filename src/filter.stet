@@ -1,9 +1,10 @@
 // The whole filter, as bytes in and bytes out.
-import ./config { Config }
+import ./config { Config, Delay }
 import ./history { Totals, History, named_intervals, skipped_intervals }
 import ./log_line { parse_header }
 import ./pending { Pending }
 import ./timeline { Timeline }
+import ./timers { Timers }
 import ./window { Ending }
 
 const max_grace = 1s
@@ -12,7 +13,8 @@ pub type Filter {
   pending: Pending,
   timeline: Timeline,
   unfinished_line: List<u8> = [],
-  held_since: MonotonicTime? = none,            // when the open interval's first line was held
+  wait: Delay,
+  timers: Timers = Timers(),
   last_deadline: MonotonicTime? = none,         // the last that ran out
   input: ProofOnly<List<u8>> = proof_only([]),  // the lines that have been counted
 }
@@ -28,7 +30,11 @@ spec fn Filter.output(self) -> [u8] { @pending.spool.output }
 pub fn Filter.new(config: Config) -> Filter {
   claim result.pending.budget.config == config and result.timeline.history == History {}
 
-  Filter { pending: Pending(config), timeline: Timeline(config.interval, config.wait) }
+  Filter {
+    pending: Pending(config),
+    timeline: Timeline(config.interval, config.wait),
+    wait: config.wait,
+  }
 }
 
 // Pending numbers its intervals from the first timestamp's, so that earlier lines can count in
@@ -40,10 +46,7 @@ fn end_intervals(edit pending: Pending, endings: [Ending], first: Int) {
 // Moves to the interval that a line with this timestamp counts in, and decides those that it ends.
 fn Filter.advance(edit self, timestamp: Moment) {
   endings = @timeline.observe(timestamp)
-  if endings.is_empty() { return }
-
   end_intervals(edit @pending, endings, @timeline.first)
-  @held_since = none
 }
 
 fn Filter.add_line(edit self, line: [u8]) {
@@ -95,17 +98,20 @@ pub fn Filter.feed(edit self, chunk: [u8]) {
   @unfinished_line.extend(rest)
 }
 
-// Call this after writing, so that a slow reader of the output doesn't use up the timer's wait.
-pub fn Filter.start_timer(edit self, now: MonotonicTime) {
-  if @held_since is none and not @pending.intervals.is_empty() { @held_since = now }
+// Call this after writing. The timers stand still for as long as that took, so that a slow reader
+// of the output doesn't use up their wait.
+pub fn Filter.run_timers(edit self, write_began: MonotonicTime, now: MonotonicTime) {
+  @timers.pause(now - write_began)
+  @timers.update(@pending.spool.start, @pending.spool.end(), now)
 }
 
 // In a live stream, the line that would end an interval may be a long time coming. So an interval
-// also ends once it has been open for its length, and a little more for lines that are on the way.
+// also ends once it has been open for its length, a little more for lines that are on the way, and
+// the wait.
 pub fn Filter.deadline(self) -> MonotonicTime? {
-  since = try @held_since
+  since = try @timers.earliest()
   length = @timeline.interval
-  if @pending.last_timestamp is not none { return since + length + min(length, max_grace) }
+  if @pending.last_timestamp is not none { return since + length + min(length, max_grace) + @wait }
 
   // With no timestamps, no line can be late. Each interval opens as the one before it ends, since
   // waiting for its first line would cost a steady stream some of the rate.
@@ -115,8 +121,8 @@ pub fn Filter.deadline(self) -> MonotonicTime? {
 
 pub fn Filter.time_out(edit self) {
   @last_deadline = @deadline()
-  end_intervals(edit @pending, @timeline.time_out(), @timeline.first)
-  @held_since = none
+  index = @pending.spool.awaited() else panic("a timer only runs while a line is waiting")
+  end_intervals(edit @pending, @timeline.time_out(@timeline.first + index), @timeline.first)
 }
 
 // Stops before the input has ended. A line that's only partly read is left out with the rest.

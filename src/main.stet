@@ -94,10 +94,11 @@ fn filter_stream(config: Config, file: cli.FileOrDash?) {
       :signaled | :failed(_) => filter.stop()
     }
 
+    write_began = Clock.monotonic()
     write(filter.take_output())
     if event is :failed(e) { fail Failure.read_failed("{e}") }
     if event is :ended | :signaled { return }
-    filter.start_timer(Clock.monotonic())
+    filter.run_timers(write_began, Clock.monotonic())
   }
 }
 

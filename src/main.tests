@@ -240,6 +240,116 @@ test "a pause after a late line doesn't add to a live stream's rate" with scenar
   })
 }
 
+fn line_at(seconds: Int) -> Text { "{Moment.from_seconds(seconds)} a INFO ab\n" }  // 35 bytes
+
+// Sends eight 100-byte lines for each second of a minute, five seconds' worth at a time.
+fn lines_kept_of_batches(wait: Duration, offset_ms: Int) -> Int {
+  scenarios.write_file("budget", "rate 1000/s\nwait {wait}")
+  process = start_command("budget")
+  for start in 0..60 by 5 {
+    _ = tasks.sleep(5s)
+    for at in 0..40 {
+      process.type_text(
+        "{Moment.from_ms(offset_ms + 1000 * start + 125 * at)} a INFO {".".repeat(67)}\n"
+      )
+    }
+  }
+
+  process.close_input()
+  expect process.wait_for_exit(1s) == 0
+  process.stdout().lines().count(line => line.size == 99)
+}
+
+test "with a wait, a service that delivers its lines every five seconds loses none" with scenarios {
+  with_tool(() => {
+    expect lines_kept_of_batches(wait: 6s, offset_ms: each(0, 500, 875)) == 480
+    expect lines_kept_of_batches(wait: 0s, offset_ms: 500) < 480
+  })
+}
+
+test "each interval has its own timer, which also ends the earlier ones" with scenarios {
+  with_tool(() => {
+    scenarios.write_file("budget", "rate 1KB/s\nwait 5s")
+    process = start_command("budget")
+    for seconds in [2, 1, 3] {
+      process.type_text(line_at(seconds))
+      _ = tasks.sleep(2s)
+    }
+
+    // The timers run out at 7, 9 and 11 seconds.
+    for (pause, written) in [(900ms, 0), (200ms, 2), (3800ms, 2), (200ms, 3)] {
+      _ = tasks.sleep(pause)
+      expect process.stdout() == [2, 1, 3][..written].map(seconds => line_at(seconds)).join("")
+    }
+  })
+}
+
+test "after a timer, a line that has no open interval counts in the latest one" with scenarios {
+  with_tool(() => {
+    scenarios.write_file("budget", "rate 35/s\nwait 5s")
+    process = start_command("budget")
+    process.type_text(line_at(0))
+    _ = tasks.sleep(4s)
+    process.type_text(line_at(2) + line_at(1) + line_at(0))
+    _ = tasks.sleep(4s)
+    process.type_text(line_at(0).replace("INFO", "WARN"))
+    process.close_input()
+    expect process.wait_for_exit(1s) == 0
+
+    lost = "1970-01-01T00:00:00.000Z logshare WARN suppressed service=a lines=1 bytes=35 info=1"
+    expect process.stdout()
+      == line_at(0)
+        + line_at(1)
+        + "{lost}\n"
+        + line_at(0).replace("INFO", "WARN")
+        + "{lost} late=1\n"
+  })
+}
+
+test "the wait adds nothing before the first timestamp" with scenarios {
+  (later, wait) = each(("", 1s), (first, 7s))
+  with_tool(() => {
+    scenarios.write_file("budget", "rate 1KB/s\nwait 5s")
+    process = start_command("budget")
+    process.type_text(unstamped)
+    _ = tasks.sleep(300ms)
+    process.type_text(later)
+    _ = tasks.sleep(wait - 400ms)
+    expect process.stdout() == ""
+    _ = tasks.sleep(200ms)
+    expect process.stdout() == unstamped + later
+  })
+}
+
+test "with a wait too, a clock that's set back gets its full rate again" with scenarios {
+  with_tool(() => {
+    scenarios.write_file("budget", "rate 35/s\nwait 3s")
+    process = start_command("budget")
+    lines = List.filled_by(50, at => line_at(at % 30))
+    for line in lines {
+      process.type_text(line)
+      _ = tasks.sleep(1s)
+    }
+
+    process.close_input()
+    expect process.wait_for_exit(1s) == 0
+    expect process.stdout().ends_with(lines.last_items(12).join(""))
+  })
+}
+
+test "a signal ends all open intervals, however long the wait is" with scenarios {
+  with_tool(() => {
+    scenarios.write_file("budget", "{one_line_a_second}\nwait {each("1h", "36000y")}")
+    process = start_command("budget")
+    process.type_text(next_second + first + second)
+    _ = tasks.sleep(1m)
+    expect process.stdout() == ""
+    process.signal(:term)
+    expect process.wait_for_exit(1s) == 143
+    expect process.stdout() == next_second + first + one_lost
+  })
+}
+
 test "a signal writes what's held before it ends the tool, but not half a line" with scenarios {
   (signal, exit_code) = each((unix.SignalKind.term, 143), (:int, 130), (:hup, 129))
   with_tool(() => {
@@ -290,6 +400,26 @@ SlowStdout is Stdout {
     if tasks.sleep(@delay) is not :woke { return :failed(:other) }
     Stdout.write_unbuffered(data, more_ms)
   }
+}
+
+const flood = line_at(1).repeat(3000)
+
+test "a slow reader of the output doesn't make a pipe's lines late"
+    with Fs, Disk, FileInfo, FileControl = disk_with(""),
+      Env = FakeEnv { arguments: ["waiting"] },
+      Stdin = FakeStdin.new(line_at(0) + flood + line_at(2) + flood),
+      Stdout, Console = FakeStdout.new() {
+  // Interval 0 is written while 1 is open, and has several reads behind it and several to come.
+  io.save("waiting", "rate 35/s\nwait 1s")
+  with Stdout = SlowStdout { delay: 1m } {
+    expect run_and_report(cli.read<Options>("logshare")) == 0
+  }
+
+  expect Stdout.out.utf8_lossy()
+    == line_at(0)
+      + line_at(1)
+      + line_at(2)
+      + "1970-01-01T00:00:01.000Z logshare WARN suppressed service=a lines=5999 bytes=209965 info=5999\n"
 }
 
 type Wait = Int where 1 <= it <= 100_000  // seconds

@@ -71,6 +71,11 @@ pub fn Spool.new() -> Spool { Spool {} }
 // The position that the next line to be held will have.
 pub fn Spool.end(self) -> Size { @start + @slots.size }
 
+// The interval that the output is waiting for.
+pub fn Spool.awaited(self) -> Int? {
+  if @slots.first()?.fate is some(:waiting(interval)) { interval } else { none }
+}
+
 pub fn Spool.hold(edit self, text: [u8], interval: Int) {
   claim @lines == old @lines + [SpooledLine { text, fate: :waiting(interval) }]
 

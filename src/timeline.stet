@@ -101,13 +101,24 @@ pub fn Timeline.observe(edit self, timestamp: Moment) -> List<Ending> {
   if is_new or is_followed { @move_to(number, latest, is_new) } else { [] }
 }
 
-// Ends the open interval without a line to say so. The first unopened one after the last line's
-// takes its place, so stragglers get no allowance of their own. The clock is then followed from
-// that line, in case it was set back.
-pub fn Timeline.time_out(edit self) -> List<Ending> {
+// Ends an open interval and all earlier ones, without a line to say so. If none is left, the first
+// unopened one after the last line's opens, so stragglers get no allowance of their own. The clock
+// is then followed from that line, in case it was set back.
+pub fn Timeline.time_out(edit self, number: Int) -> List<Ending> {
   (some(last), some(latest)) = (@last_stamped, @latest) else return @finish()
+
+  // With no wait, it's left for the next interval to end, which saves nothing if that's earlier.
+  var endings = List<Ending>()
+  if @window.reach > 0 {
+    endings = @window.end_through(number)
+    if @window.latest() is some(still_open) {
+      if @current <= number { @current = still_open }
+      return endings
+    }
+  }
+
   @followed = Followed { reached: last, has_moved: false }
-  @move_to(@unopened.open_next(last), latest, is_new: true)
+  endings + @move_to(@unopened.open_next(last), latest, is_new: true)
 }
 
 pub fn Timeline.finish(edit self) -> List<Ending> {

@@ -125,7 +125,7 @@ test "a live stream with a late source gets one allowance for each interval" (
 
     // A pause takes time, so the clocks move on between one and the next.
     if step.pauses and now > last_pause {
-      _ = timeline.time_out()
+      _ = timeline.time_out(timeline.current)
       allowances += 1
       last_pause = now
     }
@@ -143,7 +143,7 @@ test "whatever came before, a clock that was set back has its full rate once the
 ) {
   var timeline = Timeline(1s, 0s)
   _ = timeline.count_opened((before + [set_back_to]).map(second => Int(second)))
-  _ = timeline.time_out()
+  _ = timeline.time_out(timeline.current)
 
   // The timer has opened an interval for the next second, and each later one gets its own.
   for second in set_back_to + 1..20 {
@@ -170,7 +170,7 @@ test "a live stream saves as many empty intervals as its span has room for, and 
     var endings = List<Ending>()
     if event is :time_out {
       while opened.has(next) { next += 1 }
-      endings = timeline.time_out()
+      endings = timeline.time_out(timeline.current)
     } else {
       last = next
       endings = timeline.observe(Moment.from_seconds(next))

@@ -15,6 +15,8 @@ pub type Window {
 
 pub fn Window.new(reach: Count) -> Window { Window { reach } }
 
+pub fn Window.latest(self) -> Int? { @intervals.last()?.key }
+
 fn Window.first_after(self, number: Int) -> Int? {
   var later = @intervals.iter().greater_than(number)
   later.next()?.key
