@@ -18,7 +18,7 @@ data Followed { reached: Int, has_moved: Bool }
 pub type Timeline {
   pub readonly interval: Period,
   pub readonly window: Window,
-  unopened: Unopened = Unopened(),
+  unopened: Unopened,
   pub readonly first: Int = 0,    // the first timestamp's interval
   pub readonly current: Int = 0,  // the interval that the last line counts in
   latest: Int? = none,            // the latest interval that has ever been opened
@@ -33,7 +33,8 @@ pub spec fn Timeline.is_open(self, number: Int) -> Bool {
 }
 
 pub fn Timeline.new(interval: Period, wait: Delay) -> Timeline {
-  Timeline { interval, window: Window(wait.micros().ceil_div(interval.micros())) }
+  reach = wait.micros().ceil_div(interval.micros())
+  Timeline { interval, window: Window(reach), unopened: Unopened(reach) }
 }
 
 // Says whether the last timestamp is outside the interval that its line counts in, despite a wait.

@@ -1,5 +1,6 @@
 // The intervals that have never been opened, kept as runs of consecutive numbers.
 import sorted { SortedMap }
+import ./gaps { Count }
 
 // No timestamp comes near this, so the runs at the two ends are always the longest.
 pub const horizon = 1 << 60
@@ -9,6 +10,8 @@ const kept_runs = 10_000
 
 pub type Unopened {
   runs: SortedMap<Int, Int>,  // from each run's last interval to its first
+  // No run is forgotten while it's this near the interval that's opened.
+  pub readonly reach: Count,
 }
   claim @runs.is_valid()
   // No run is empty, and no two overlap.
@@ -30,13 +33,13 @@ pub spec fn Unopened.has_all_after(self, number: Int) -> Bool {
 // Says whether there are too few runs for any to be forgotten.
 pub spec fn Unopened.has_room(self) -> Bool { @runs.size <= 10_000 }
 
-pub fn Unopened.new() -> Unopened {
+pub fn Unopened.new(reach: Count = 0) -> Unopened {
   claim every number in -horizon..=horizon { result.has(number) }
-  claim result.has_all_after(-horizon)
+  claim result.has_all_after(-horizon) and result.reach == reach
 
   var runs = SortedMap<Int, Int>.new()
   _ = runs.put(horizon, -horizon)
-  Unopened { runs }
+  Unopened { runs, reach }
 }
 
 // The first and last intervals of the run that has this one, or else of the next run.
@@ -51,13 +54,20 @@ fn Unopened.run_from(self, number: Int) -> (Int, Int) {
 }
 
 // Of runs that are equally long, the earliest go first, since late lines are usually recent.
-fn Unopened.forget_shortest(edit self) {
+fn Unopened.forget_shortest(edit self, opened: Int) {
   claim every run in @runs.entries() { (old @runs).entries().has(run) }
   claim @runs.get(horizon) == (old @runs).get(horizon)
+  claim every run in (old @runs).entries() {
+    if run.value <= opened + @reach and opened - @reach <= run.key { @runs.entries().has(run) }
+  }
 
   ranks = @runs.iter().map((last, first) => (last - first, last)).sorted()
   least_kept = ranks[ranks.size - kept_runs]
-  @runs.retain((last, first) => last == horizon or (last - first, last) >= least_kept)
+  (near_first, near_last) = (opened - @reach, opened + @reach)
+  @runs.retain((last, first) => {
+    is_near = first <= near_last and near_first <= last
+    is_near or last == horizon or (last - first, last) >= least_kept
+  })
 }
 
 // Opens the interval, or returns false if that has been done before.
@@ -72,7 +82,11 @@ pub fn Unopened.open(edit self, number: Int) -> Bool {
     if other != number and (old self).has_room() and (old self).has(other) { @has(other) }
   }
 
-  // However many runs there are, the last one is never forgotten.
+  // However many runs there are, neither those within reach nor the last one are forgotten.
+  claim every other in number - @reach..=number + @reach {
+    if other != number and (old self).has(other) { @has(other) }
+  }
+
   claim every later in number..horizon {
     if (old self).has_all_after(later) { @has_all_after(later) }
   }
@@ -84,7 +98,7 @@ pub fn Unopened.open(edit self, number: Int) -> Bool {
   // first, since the stream is moving through it, and its clock would stop if that were forgotten.
   _ = @runs.remove(last)
   prove every run in @runs.entries() { run.key < first or last < run.value }
-  if @runs.size >= 2 * kept_runs { @forget_shortest() }
+  if @runs.size >= 2 * (kept_runs + @reach) { @forget_shortest(number) }
   prove every run in @runs.entries() { run.key < first or last < run.value }
   if first < number { _ = @runs.put(number - 1, first) }
   if number < last { _ = @runs.put(last, number + 1) }

@@ -39,3 +39,17 @@ test "the run that a stream is moving through is kept, even if it's the shortest
   expect unopened.open(now + 50)
   _ = unopened.open_every(now, gap: 1, count: 24)
 }
+
+test "the shortest runs aren't forgotten while they're within reach" {
+  var unopened = Unopened(reach: 20), last = 0
+  expect unopened.open(0)
+  last = unopened.open_every(last, gap: 5, count: kept_runs)
+
+  // Every other interval is left, and every other one of those is opened as late as can be.
+  for step in 1..=3 * kept_runs {
+    expect unopened.open(last + 4 * step) and unopened.open(last + 4 * step - 2)
+    if step > 5 { expect unopened.open(last + 4 * step - 19) }
+  }
+
+  expect unopened.runs.size < 3 * kept_runs
+}

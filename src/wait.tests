@@ -161,3 +161,16 @@ test "late lines are counted whether they pass or not, but lines with no timesta
 
     """
 }
+
+test "a line within the wait opens its own interval, however many gaps came before" {
+  // The long gaps fill all the room for remembering unopened intervals, and then the short ones are
+  // left for a while.
+  var input = ""
+  for step in 0..10_500 {
+    input.add("{Moment.from_seconds(10 * step - 105_000)} a INFO ab\n")
+  }
+
+  for step in 0..10_500 { input.add("{Moment.from_seconds(2 * step)} a INFO ab\n") }
+  for step in 0..10_500 { input.add("{Moment.from_seconds(2 * step + 1)} a INFO ab\n") }
+  expect filtered("rate 35/s\nwait 6h", input).count(" a INFO ") == 3 * 10_500
+}
