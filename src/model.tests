@@ -1,6 +1,6 @@
 // A slow, plain version of README.md's "How an interval is decided". The rules leave room for many
 // outputs, and this says which one is right. It holds every line, and has no cursors or heaps.
-import ./streams { Batch, Interval, Line, Name, Run, Seconds, Settings, bytes_of }
+import ./streams { Batch, Halves, Interval, Line, Name, Run, Seconds, Settings, bytes_of }
 
 // Those who borrow from one pool, and what each has borrowed for its weight.
 type Borrowers { debts: Map<Int, Int> = Map(), least_debt: Int = 0 }
@@ -150,4 +150,32 @@ test "a stream in time order gives the plain model's output" (
 
 test "any stream gives the plain model's output" (settings: Settings, batches: List<Batch>) {
   compare_with_model(settings, batches)
+}
+
+test "with any wait, the plain model's output is written, each line as soon as it can be" (
+  settings: Settings,
+  wait: Halves,
+  batches: List<Batch>,
+) {
+  lines = streams.lines_of(batches)
+  var model = Model { settings }
+  var due = List.filled(lines.size, List<Text>()), decided_by = List.filled(lines.size, 0)
+  for decision in streams.decisions_of(lines, wait) {
+    output = model.output_for(decision.interval)
+    for at in decision.places {
+      decided_by[at] = decision.ended_by
+      if output.has(lines[at].text) { due[at].push(lines[at].text) }
+    }
+
+    last = decision.places.last() else continue
+    due[last].append(output.filter(text => text.contains(" logshare ")))
+  }
+
+  var filter = settings.new_filter(wait), written = 0
+  for at in 0..=lines.size {
+    if lines.get(at) is some(line) { filter.feed(line.text) } else { filter.finish() }
+    ready = decided_by.find_where(ended_by => ended_by > at) else lines.size
+    expect streams.lines_from(edit filter) == due[written..ready].join([])
+    written = ready
+  }
 }

@@ -3,7 +3,7 @@
 import ./config { parse_config }
 import ./filter { Filter }
 import ./streams {
-  Batch, Interval, Line, Name, Rate, Run, Seconds, Settings, SmallWeight, bytes_of,
+  Batch, Halves, Interval, Line, Name, Rate, Run, Seconds, Settings, SmallWeight, bytes_of,
 }
 
 // The most that a service can save in an interval. If its lines are over its share, that's only
@@ -152,8 +152,9 @@ data StampedRun { time: (Year, Digit)?, run: Run }
 test "with no burst, a file passes at most one allowance for each interval that it names" (
   settings: Settings,
   runs: List<StampedRun>,
+  wait: Halves,
 ) {
-  var filter = Settings { ..settings, burst: none }.new_filter()
+  var filter = Settings { ..settings, burst: none }.new_filter(wait)
   for StampedRun { time, run } in runs {
     when: Text = if time is some((year, second)) {
       "{year.text}-01-01T00:00:0{second}Z"
@@ -179,8 +180,9 @@ test "with no burst, a file passes at most one allowance for each interval that 
 // has stopped.
 test "in any order, each interval's allowance is handed out just once" (
   lines: List<(Name, Year, Digit)>,
+  wait: Digit,
 ) {
-  var filter = Filter(parse_config("rate 28/s"))
+  var filter = Filter(parse_config("rate 28/s\nwait {wait}s"))
   for (name, year, second) in lines {
     filter.feed("{year.text}-01-01T00:00:0{second}Z {name.text} info\n")
   }
@@ -188,4 +190,119 @@ test "in any order, each interval's allowance is handed out just once" (
   filter.finish()
   passed = filter.take_output().utf8_lossy().lines().count(line => line.ends_with(" info"))
   expect passed == Set.of(lines.map(((_, year, second)) => (year, second))).size
+}
+
+fn output_of(settings: Settings, wait: Halves, lines: [Line]) -> List<Text> {
+  var filter = settings.new_filter(wait)
+  for line in lines { filter.feed(line.text) }
+  filter.finish()
+  streams.lines_from(edit filter)
+}
+
+fn without_notices(output: [Text]) -> List<Text> {
+  output.filter(text => not text.contains(" logshare "))
+}
+
+test "the wait changes nothing for a file in time order" (
+  settings: Settings,
+  wait: Halves,
+  batches: List<(Seconds, List<Run>)>,
+) {
+  lines = streams.lines_of(streams.in_time_order(batches))
+  expect output_of(settings, wait, lines) == output_of(settings, 0, lines)  // Rule 11
+}
+
+// Lines with timestamps, and when each arrives, which is never more than the wait after it's
+// logged.
+fn delayed(batches: [(Seconds, List<Run>)], delays: [Halves], wait: Halves) -> List<(Int, Line)> {
+  var arrivals = List<(Int, Line)>()
+  for at, line in streams.lines_of(streams.in_time_order(batches)) {
+    second = line.second else continue
+    delay = if delays.is_empty() { 0 } else { delays[at % delays.size] % (wait + 1) }
+    arrivals.push((2 * second + delay, line))
+  }
+
+  arrivals.sorted_by(((halves, _)) => halves)
+}
+
+// The lines that would pass if these were sorted by interval, in the order that they have here.
+fn passed_if_sorted(settings: Settings, lines: [Line]) -> List<Text> {
+  passed = Set.of(output_of(settings, 0, lines.sorted_by(line => line.second else 0)))
+  lines.map(line => line.text).filter(text => passed.has(text))
+}
+
+test "if no line is later than the wait, the same lines pass as if the file were sorted" (
+  settings: Settings,
+  wait: Halves,
+  batches: List<(Seconds, List<Run>)>,
+  delays: List<Halves>,
+) {
+  lines = delayed(batches, delays, wait).map(((_, line)) => line)
+
+  // Rule 10
+  expect without_notices(output_of(settings, wait, lines)) == passed_if_sorted(settings, lines)
+}
+
+// Runs a pipe whose lines arrive so many half seconds after its start. No line may be held for
+// longer than an interval, a second and the wait.
+fn piped(settings: Settings, wait: Halves, arrivals: [(Int, Line)]) -> List<Text> {
+  start = Clock.monotonic()
+  arrived = Map.of(arrivals, ((halves, line)) => (line.text, start + 500ms * halves))
+  var filter = settings.new_filter(wait), output = List<Text>(), next = 0
+  while next < arrivals.size or filter.deadline() is not none {
+    arrival = arrivals.get(next).map(((halves, _)) => start + 500ms * halves)
+    now = [arrival, filter.deadline()].filter_map(time => time).min() else panic("one is left")
+    if now == filter.deadline() {
+      filter.time_out()
+    } else {
+      filter.feed(arrivals[next].1.text)
+      next += 1
+    }
+
+    for text in streams.lines_from(edit filter) {
+      if arrived.get(text) is some(since) { expect now - since <= 2s + 500ms * wait }
+      output.push(text)
+    }
+
+    filter.run_timers(now, now)
+  }
+
+  output
+}
+
+// With a burst, a pipe can differ, since its timer opens intervals that a file would only save.
+test "on a pipe with no burst, delays within the wait don't change which lines pass" (
+  any_settings: Settings,
+  wait: Halves,
+  batches: List<(Seconds, List<Run>)>,
+  delays: List<Halves>,
+) {
+  settings = Settings { ..any_settings, burst: none }
+  arrivals = delayed(batches, delays, wait)
+  expect without_notices(piped(settings, wait, arrivals))
+    == passed_if_sorted(settings, arrivals.map(((_, line)) => line))
+}
+
+test "on any pipe, the timers alone see every line passed in order or reported" (
+  settings: Settings,
+  wait: Halves,
+  batches: List<Batch>,
+  pauses: List<Halves>,
+) {
+  lines = streams.lines_of(batches)
+  var arrivals = List<(Int, Line)>(), now = 0
+  for at, line in lines {
+    if at % 3 == 0 { now += pauses.get(at / 3) else 0 }
+    arrivals.push((now, line))
+  }
+
+  output = piped(settings, wait, arrivals)
+  printed = Set.of(output)
+  expect without_notices(output) == lines.map(line => line.text).filter(text => printed.has(text))
+  for name in Name.all {
+    reported = output
+      .filter_map(text => text.cut_text(" service={name.text} lines=").1.map(rest => "{rest}"))
+      .sum(rest => rest.cut(' ').0.to_int() else panic("a notice has a count"))
+    expect reported == lines.count(line => line.name == name and not printed.has(line.text))
+  }
 }

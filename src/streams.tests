@@ -68,8 +68,11 @@ pub fn Settings.share_among(self, name: Name, lines: [Line]) -> Int {
 
 pub fn Settings.savings_limit(self, name: Name) -> Int { @part_of(@burst else 0, name) }
 
-pub fn Settings.new_filter(self) -> Filter {
+pub type Halves = Int where 0 <= it <= 12  // of a second
+
+pub fn Settings.new_filter(self, wait: Halves = 0) -> Filter {
   var text = "rate {@rate}/s\n"
+  if wait > 0 { text.add("wait {500ms * wait}\n") }
   if @burst is some(bytes) { text.add("burst {bytes}\n") }
   if @unlisted is some(weight) { text.add("unlisted {weight}\n") }
   for team, weight in @team_weights {
@@ -133,15 +136,23 @@ pub fn lines_of(batches: [Batch]) -> List<Line> {
 pub fn bytes_of(lines: [Line]) -> Int { lines.sum(line => line.text.size) }
 
 // The lines that are counted together, and the number of empty intervals that are saved for them.
-pub data Interval { lines: List<Line> = [], idle_before: Int = 0 }
+pub data Interval {
+  lines: List<Line> = [],
+  idle_before: Int = 0,
+  late: List<Name> = [],   // one for each line that's reported as late
+  last_read: Int? = none,  // the last timestamp up to its last line
+}
 
-// Divides a file as README.md says, with a plain list of the seconds that have been opened.
+// Divides a file as README.md says for no wait, with a plain list of the seconds that have been
+// opened.
 pub fn intervals_of(lines: [Line]) -> List<Interval> {
   var opened = List<Int>(), intervals: List<Interval> = [Interval {}]
   for line in lines {
     if line.second is some(second) { opened.push_unique(second) }
     intervals.grow_to(opened.size, Interval {})
-    intervals[intervals.size - 1].lines.push(line)
+    edit interval = intervals[intervals.size - 1]
+    interval.lines.push(line)
+    interval.last_read = line.second else interval.last_read
   }
 
   for at, second in opened {
@@ -158,8 +169,61 @@ pub fn intervals_of(lines: [Line]) -> List<Interval> {
   intervals
 }
 
+// An interval, where its lines are in the file, and the line that ends it, or else the file's size.
+pub data Decision { interval: Interval, places: List<Int>, ended_by: Int }
+
+// Divides a file as README.md says for any wait. The intervals are in the order they're decided.
+pub fn decisions_of(lines: [Line], wait: Halves) -> List<Decision> {
+  reach = (wait + 1) / 2
+  var current = lines.filter_map(line => line.second).first() else 0
+  var opened: List<Int> = [current], open: List<Int> = [current]
+  var homes = List<Int>(), ends = List<(Int, Int)>()
+  for at, line in lines {
+    if line.second is some(second) and not opened.has(second) {
+      for other in open.sorted() {
+        if (other - second).abs() > reach { ends.push((other, at)) }
+      }
+
+      open.retain(other => (other - second).abs() <= reach)
+      open.push(second)
+      opened.push(second)
+    }
+
+    if line.second is some(second) and open.has(second) { current = second }
+    homes.push(current)
+  }
+
+  for second in open.sorted() { ends.push((second, lines.size)) }
+
+  var decisions = List<Decision>(), decided = List<Int>()
+  for (second, ended_by) in ends {
+    var interval = Interval {}, places = List<Int>(), last_read: Int? = none
+    for at, line in lines {
+      last_read = line.second else last_read
+      if homes[at] != second { continue }
+      places.push(at)
+      interval.lines.push(line)
+      interval.last_read = last_read
+      if wait > 0 and line.second is some(own) and own != second { interval.late.push(line.name) }
+    }
+
+    latest = decided.max() else second
+    decided.push(second)
+    goes_back = lines.get(ended_by)?.second is some(next) and next < second
+    if second > latest and not goes_back {
+      saved = decisions.sum(each => each.interval.idle_before)
+      room = second - decided[0] + 1 - decided.count(each => each >= decided[0]) - saved
+      interval.idle_before = room.clamp(0, second - latest - 1)
+    }
+
+    decisions.push(Decision { interval, places, ended_by })
+  }
+
+  decisions
+}
+
 pub fn Interval.notice(self, name: Name, lost: [Line]) -> Text {
-  when = timestamp(@lines.filter_map(line => line.second).last())
+  when = timestamp(@last_read)
   var notice = "{when} logshare WARN suppressed service={name.text}"
   notice.add(" lines={lost.size} bytes={bytes_of(lost)}")
   for severity in Severity.all {
@@ -167,10 +231,12 @@ pub fn Interval.notice(self, name: Name, lost: [Line]) -> Text {
     if count > 0 { notice.add(" {severity.name}={count}") }
   }
 
+  late = @late.count(each => each == name)
+  if late > 0 { notice.add(" late={late}") }
   notice + "\n"
 }
 
-fn lines_from(edit filter: Filter) -> List<Text> {
+pub fn lines_from(edit filter: Filter) -> List<Text> {
   filter.take_output().utf8_lossy().lines().map(line => "{line}\n")
 }
 
