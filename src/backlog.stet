@@ -57,7 +57,7 @@ pub spec fn Backlog.is_rewound(self) -> Bool { @queues.all(queue => queue.is_rew
 pub fn Backlog.new(ceiling: Size) -> Backlog {
   claim result.is_empty() and result.passed_bytes == 0
 
-  Backlog { queues: List.filled(Level.all.size, LineQueue(ceiling)), ceiling }
+  Backlog { queues: List.filled_by(Level.all.size, _ => LineQueue(ceiling)), ceiling }
 }
 
 // Counts the line, and returns whether its text is needed, because it may pass.
@@ -109,16 +109,17 @@ pub fn Backlog.rewind(edit self) {
   for edit queue in @queues { queue.rewind() }
 }
 
-pub fn Backlog.passed_spans(self) -> List<Span> {
-  claim every span: Span { result.count_of(span) == @times_marked(span) }
-  claim result.sum(span => span.size) == @passed_bytes
+pub fn Backlog.list_passed(self, edit spans: List<Span>) {
+  claim every span: Span {
+    spans.count_of(span) == (old spans).count_of(span) + @times_marked(span)
+  }
 
-  var spans = List<Span>()
+  claim spans.sum(span => span.size) == (old spans).sum(span => span.size) + @passed_bytes
+
   for at, queue in @queues {
-    invariant spans.sum(span => span.size) == @queues[..at].sum(each => each.passed.bytes)
+    invariant spans.sum(span => span.size)
+      == (old spans).sum(span => span.size) + @queues[..at].sum(each => each.passed.bytes)
 
     queue.list_passed(edit spans)
   }
-
-  spans
 }

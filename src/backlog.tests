@@ -11,7 +11,9 @@ fn backlog_of(lines: [(Level, Size)], ceiling: Size = 1000) -> Backlog {
 fn Backlog.spend(edit self, bytes: Int) -> List<Int> {
   var room = bytes
   while @pass_next(room) is some(size) { room -= size }
-  @passed_spans().map(span => Int(span.position)).sorted()
+  var spans = List<Span>()
+  @list_passed(edit spans)
+  spans.map(span => Int(span.position)).sorted()
 }
 
 test "severe lines pass first, and then the earliest" {

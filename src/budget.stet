@@ -333,8 +333,6 @@ pub fn Budget.clear(edit self) {
   // Only savings carry over to the next interval.
   claim @received() <= (old self).saved() and @is_empty()
 
-  for edit team in @teams { team.clear() }
-
   edit unlisted = @teams[@teams.size - 1]
   for at, service in unlisted.services {
     invariant every name: List<u8> {
@@ -346,4 +344,5 @@ pub fn Budget.clear(edit self) {
   }
 
   unlisted = Team(unlisted.weight, [], unlisted.share)
+  for edit team in @teams { team.clear() }
 }

@@ -235,7 +235,7 @@ pub fn Team.list_passed(self, edit spans: List<Span>) {
         == (old spans).count_of(span) + @services[..at].sum(each => each.backlog.times_marked(span))
     }
 
-    if not service.backlog.is_empty() { spans.append(service.backlog.passed_spans()) }
+    if not service.backlog.is_empty() { service.backlog.list_passed(edit spans) }
   }
 }
 
