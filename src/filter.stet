@@ -5,7 +5,7 @@ import ./log_line { parse_header }
 import ./pending { Pending }
 import ./timeline { Timeline }
 import ./timers { Timers }
-import ./window { Ending }
+import ./window { Ending, is_ended }
 
 const max_grace = 1s
 
@@ -22,13 +22,15 @@ pub type Filter {
   claim @timeline.interval == @pending.budget.config.interval
   // Every interval that has lines is open, and only those that the timeline ended were decided.
   claim every index, _ in @pending.intervals { @timeline.is_open(@timeline.first + index) }
-  claim @pending.totals
-    == Totals { ended: @timeline.history.ended, idle: @timeline.window.gaps.ledger.saved }
+  claim @pending.totals == Totals { ended: @timeline.history.ended, idle: @timeline.window.saved() }
 
 spec fn Filter.output(self) -> [u8] { @pending.spool.output }
 
+pub spec fn Filter.is_stopped(self) -> Bool { @timeline.history.is_finished }
+
 pub fn Filter.new(config: Config) -> Filter {
   claim result.pending.budget.config == config and result.timeline.history == History {}
+  claim result.timeline.window.reach == config.wait.micros().ceil_div(config.interval.micros())
 
   Filter {
     pending: Pending(config),
@@ -40,16 +42,40 @@ pub fn Filter.new(config: Config) -> Filter {
 // Pending numbers its intervals from the first timestamp's, so that earlier lines can count in
 // that.
 fn end_intervals(edit pending: Pending, endings: [Ending], first: Int) {
+  claim pending.totals == Totals {
+    ended: (old pending).totals.ended + endings.size,
+    idle: (old pending).totals.idle + endings.sum(ending => ending.idle_before),
+  }
+
+  // Just these are decided, and nothing that has been written is taken back.
+  claim every index: Int {
+    if is_ended(endings, first + index) {
+      not pending.intervals.has(index)
+    } else {
+      identical(pending.intervals.get(index), (old pending).intervals.get(index))
+    }
+  }
+
+  claim (old pending).spool.output.is_prefix_of(pending.spool.output)
+
   for ending in endings { pending.end(ending.number - first, ending.idle_before) }
 }
 
 // Moves to the interval that a line with this timestamp counts in, and decides those that it ends.
 fn Filter.advance(edit self, timestamp: Moment) {
+  proved require not @is_stopped()
+  spec stamp = timestamp.micros().floor_div((old @pending).budget.config.interval.micros())
+  claim @timeline.history.stamps == old @timeline.history.stamps + [stamp]
+  claim @timeline.history.is_file == old @timeline.history.is_file and not @is_stopped()
+  claim (old self).output().is_prefix_of(@output())
+
   endings = @timeline.observe(timestamp)
   end_intervals(edit @pending, endings, @timeline.first)
 }
 
 fn Filter.add_line(edit self, line: [u8]) {
+  proved require not @is_stopped()
+  claim not @is_stopped()
   proved require line.last() == '\n' and not line[..line.size - 1].has('\n')
   claim @input == old @input + line and @timeline.history.is_file == old @timeline.history.is_file
   claim (old self).output().is_prefix_of(@output())
@@ -63,6 +89,10 @@ fn Filter.add_line(edit self, line: [u8]) {
       and if header.timestamp is some(timestamp) { Filter.advance(_, timestamp) called }
   }
 
+  // It's the last line so far of the interval that the timeline is then in.
+  claim @pending.interval(@timeline.current - @timeline.first).last_place.line_number
+    == @pending.lines_read
+
   header = parse_header(line)
   if header.timestamp is some(timestamp) { @advance(timestamp) }
   is_late = header.timestamp is not none and @timeline.has_missed()
@@ -72,6 +102,9 @@ fn Filter.add_line(edit self, line: [u8]) {
 
 // Takes the next piece of the input, which may begin or end in the middle of a line.
 pub fn Filter.feed(edit self, chunk: [u8]) {
+  proved require not @is_stopped()
+  claim not @is_stopped()
+
   // Wherever the input is cut, no byte of it is left out or counted twice.
   claim @input + @unfinished_line == old @input + old @unfinished_line + chunk
   claim if chunk.last() == '\n' { @unfinished_line.is_empty() }
@@ -102,7 +135,7 @@ pub fn Filter.feed(edit self, chunk: [u8]) {
 // of the output doesn't use up their wait.
 pub fn Filter.run_timers(edit self, write_began: MonotonicTime, now: MonotonicTime) {
   @timers.pause(now - write_began)
-  @timers.update(@pending.spool.start, @pending.spool.end(), now)
+  @timers.update(@pending.spool.start, @pending.spool.end, now)
 }
 
 // In a live stream, the line that would end an interval may be a long time coming. So an interval
@@ -120,6 +153,9 @@ pub fn Filter.deadline(self) -> MonotonicTime? {
 }
 
 pub fn Filter.time_out(edit self) {
+  proved require not @is_stopped()
+  claim not @is_stopped() and (old self).output().is_prefix_of(@output())
+
   @last_deadline = @deadline()
   index = @pending.spool.awaited() else panic("a timer only runs while a line is waiting")
   end_intervals(edit @pending, @timeline.time_out(@timeline.first + index), @timeline.first)
@@ -127,6 +163,10 @@ pub fn Filter.time_out(edit self) {
 
 // Stops before the input has ended. A line that's only partly read is left out with the rest.
 pub fn Filter.stop(edit self) {
+  // Every line that was held has been decided and written.
+  claim @pending.intervals.is_empty() and @pending.is_all_written()
+  claim (old self).output().is_prefix_of(@output())
+
   // A file passes at most one allowance for each interval that it names or skips, which includes
   // those within the wait before its first line. With no burst, only those that it names count.
   spec allowance = (old @pending).budget.config.allowance
@@ -140,11 +180,16 @@ pub fn Filter.stop(edit self) {
   }
 
   end_intervals(edit @pending, @timeline.finish(), @timeline.first)
+  prove if @pending.intervals.entry_list().first() is some(left) {
+    not @pending.intervals.has(left.key)
+  }
 }
 
 // Ends the input. A last line with no newline is given one, so that a notice can follow it.
 pub fn Filter.finish(edit self) {
+  proved require not @is_stopped()
   claim @unfinished_line.is_empty() and (old @input + old @unfinished_line).is_prefix_of(@input)
+  claim @pending.intervals.is_empty() and @pending.is_all_written()
   claim (old self).output().is_prefix_of(@output())
 
   if not @unfinished_line.is_empty() { @feed("\n") }

@@ -5,6 +5,7 @@ pub spec data History {
   stamps: List<Int> = [],  // the number of the interval that each timestamp was in
   ended: Int = 0,          // intervals
   is_file: Bool = true,    // Only lines have ended intervals so far.
+  is_finished: Bool = false,
 }
 
 // The intervals that have ended, and the empty ones whose shares were saved.
@@ -51,7 +52,15 @@ pub spec fn skipped_intervals(stamps: [Int]) -> Int {
   skipped_intervals(earlier) + max(stamps[stamps.size - 1] - latest_of(earlier) - 1, 0)
 }
 
-// In time order, those two come to just the intervals from the first line's to the last's.
+// Says whether no line is more than `reach` intervals before any line above it.
+pub spec fn is_on_time(stamps: [Int], reach: Int) -> Bool {
+  if stamps.size <= 1 { return true }
+  earlier = stamps[..stamps.size - 1]
+  is_on_time(earlier, reach) and stamps[stamps.size - 1] >= latest_of(earlier) - reach
+}
+
+// In time order, named and skipped intervals come to just those from the first line's to the
+// last's.
 pub proof fn time_order_counts_each_once(stamps: [Int]) {
   require stamps.size > 0, stamps.sorted((a, b) => a < b)
   claim named_intervals(stamps) + skipped_intervals(stamps)

@@ -99,6 +99,26 @@ pub fn Interval.load_into(take self, edit budget: Budget) -> (List<Span>, LateCo
   claim budget.config == old budget.config
 
   Interval { backlogs, held, late, .. } = take self
-  for name, backlog in take backlogs { budget.load(name, backlog) }
+  spec entries = backlogs.entry_list()
+  spec var done = 0
+  for name, backlog in take backlogs {
+    invariant 0 <= done <= entries.size
+    invariant every other: List<u8> {
+      is_loaded = entries[..done].any(entry => entry.key == other)
+      every level: Level {
+        budget.counted(other, level)
+          == if is_loaded { (old self).counted(other, level) } else { Tally {} }
+      }
+    }
+
+    invariant every span: Span {
+      budget.times_held(span) == entries[..done].sum(entry => entry.value.times_held(span))
+    }
+
+    prove name == entries[done].key and identical(backlog, entries[done].value)
+    budget.load(name, backlog)
+    spec done += 1
+  }
+
   (held, late)
 }

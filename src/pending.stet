@@ -8,7 +8,7 @@ import ./interval { Interval, Place }
 import ./line_queue { Span }
 import ./log_line { Header, Level }
 import ./notice { due_notices, notices }
-import ./spool { Fate, Notices, Spool, SpooledLine }
+import ./spool { Fate, Notices, Spool, SpooledLine, first_is_waiting }
 
 pub type Pending {
   pub readonly budget: Budget,
@@ -23,7 +23,7 @@ pub type Pending {
   // Each interval holds the lines that are waiting for it, once each, and no others.
   claim every number: Int {
     every span: Span {
-      @held(number).count_of(span) == Int(@spool.is_waiting(span, number))
+      @times_held(number, span) == Int(@spool.is_waiting(span, number))
     }
   }
   // No more bytes have passed than the intervals so far have allowed.
@@ -31,8 +31,8 @@ pub type Pending {
     <= @budget.allowance * (@totals.ended + @totals.idle)
   claim @spool.passed_bytes() <= (@budget.allowance + @budget.config.burst) * @totals.ended
 
-spec fn Pending.held(self, number: Int) -> [Span] {
-  if @intervals.get(number) is some(interval) { interval.held[..] } else { [] }
+spec fn Pending.times_held(self, number: Int, span: Span) -> Int {
+  if @intervals.get(number) is some(interval) { interval.held.count_of(span) } else { 0 }
 }
 
 pub spec fn Pending.interval(self, number: Int) -> Interval {
@@ -48,36 +48,42 @@ spec fn is_decision_on(decided: Budget, interval: Interval) -> Bool {
   }
 }
 
-// Says whether all that has changed in the spool is that the interval's lines have passed if
-// `decided` marks them and are lost if it doesn't, and that its notices are at its last line's
-// place.
-spec fn Pending.has_applied(self, before: Pending, number: Int, decided: Budget) -> Bool {
-  place = before.interval(number).last_place
-  due = due_notices(place.timestamp, decided, before.interval(number).late)
-  @spool.lines.size == before.spool.lines.size
-    and (due.is_empty() or 0 < place.held <= @spool.lines.size)
+// Says whether `decided` held just the interval's lines, and those have passed if it marks them and
+// are lost if it doesn't. No other line's fate has changed, and no line's text.
+spec fn has_fates_from(spool: Spool, before: Spool, number: Int, decided: Budget) -> Bool {
+  spool.lines.size == before.lines.size
     and (every span: Span {
-      decided.times_held(span) == Int(before.spool.is_waiting(span, number))
-    })
-    and every position, line in before.spool.lines {
-      now = @spool.lines[position]
-      is_marked = decided.times_marked(Span { position, size: line.text.size }) > 0
-      fate: Fate = if line.fate != :waiting(number) {
-        line.fate
-      } else if is_marked {
-        :passed
-      } else {
-        :lost
-      }
-
-      now.text == line.text
-        and now.fate == fate
-        and if position + 1 == place.held and not due.is_empty() {
-          now.has_added(line, place.line_number, due)
-        } else {
-          now.notices == line.notices
+      decided.times_held(span) == Int(before.is_waiting(span, number))
+        and if before.is_waiting(span, number) {
+          spool.lines[span.position].fate
+            == if decided.times_marked(span) > 0 { Fate.passed } else { Fate.lost }
         }
+    })
+    and every position, line in before.lines {
+      spool.lines[position].text == line.text
+        and (line.fate == :waiting(number) or spool.lines[position].fate == line.fate)
     }
+}
+
+// Says whether these notices have been added at this place, and no others anywhere.
+spec fn has_notices(spool: Spool, before: Spool, place: Place, due: [u8]) -> Bool {
+  spool.lines.size == before.lines.size
+    and (due.is_empty() or 0 < place.held <= spool.lines.size)
+    and every position, line in before.lines {
+      if position + 1 == place.held and not due.is_empty() {
+        spool.lines[position].has_added(line, place.line_number, due)
+      } else {
+        spool.lines[position].notices == line.notices
+      }
+    }
+}
+
+pub spec fn Pending.is_all_written(self) -> Bool {
+  claim if @intervals.is_empty() { result } by {
+    if @spool.start < @spool.end { first_is_waiting(@spool) }
+  }
+
+  @spool.start == @spool.lines.size
 }
 
 pub fn Pending.new(config: Config) -> Pending {
@@ -109,11 +115,11 @@ pub fn Pending.add(edit self, number: Int, header: Header, line: [u8], is_late: 
   claim @lines_read == old @lines_read + 1
   claim @last_timestamp == (header.timestamp else old @last_timestamp)
   claim @interval(number).last_place
-    == Place { line_number: @lines_read, held: @spool.end(), timestamp: @last_timestamp }
+    == Place { line_number: @lines_read, held: @spool.end, timestamp: @last_timestamp }
 
   @lines_read += 1
   @last_timestamp = header.timestamp else @last_timestamp
-  place = Place { line_number: @lines_read, held: @spool.end(), timestamp: @last_timestamp }
+  place = Place { line_number: @lines_read, held: @spool.end, timestamp: @last_timestamp }
   edit interval = @intervals.get_or_insert_by(number, () => Interval())
   if is_late { interval.count_late(@budget, header.service) }
   if interval.add(@budget, header, line.size, place) { @spool.hold(line, number) }
@@ -121,8 +127,16 @@ pub fn Pending.add(edit self, number: Int, header: Header, line: [u8], is_late: 
 
 // Decides an interval, and writes all that was only waiting for that.
 pub fn Pending.end(edit self, number: Int, idle_before: Count) {
+  spec ended = (old self).interval(number)
   claim any decided: Budget {
-    is_decision_on(decided, (old self).interval(number)) and @has_applied(old self, number, decided)
+    is_decision_on(decided, ended)
+      and has_fates_from(@spool, old @spool, number, decided)
+      and has_notices(
+        @spool,
+        old @spool,
+        ended.last_place,
+        due_notices(ended.last_place.timestamp, decided, ended.late),
+      )
   }
 
   claim not @intervals.has(number) and every other: Int {
@@ -135,14 +149,33 @@ pub fn Pending.end(edit self, number: Int, idle_before: Count) {
   interval = @intervals.swap_remove(number) else Interval()
   place = copy interval.last_place
   (held, late) = interval.load_into(edit @budget)
+  spec before = @spool
+  spec loaded = @budget
+  prove every span: Span { held.count_of(span) == Int(before.is_waiting(span, number)) }
   if idle_before > 0 { @budget.save_idle(idle_before) }
+  prove @budget.received() == @budget.saved()
   @budget.decide()
+  spec decided = @budget
+  prove decided.has_same_input(loaded)
+  prove is_decision_on(decided, ended)
+  prove every span: Span { decided.times_held(span) == held.count_of(span) }
 
-  @spool.mark(held, :lost)
-  @spool.mark(@budget.passed_spans(), :passed)
+  passed = @budget.passed_spans()
+  prove every span: Span { passed.has(span) == (decided.times_marked(span) > 0) }
+  prove every span: Span { held.has(span) == before.is_waiting(span, number) }
+  @spool.decide(proof_only(number), held, passed)
+  prove has_fates_from(@spool, before, number, decided)
   text = notices(place.timestamp, @budget, late)
   if not text.is_empty() {
     @spool.add_notices(place.held - 1, Notices { line_number: place.line_number, text })
+  }
+
+  prove has_fates_from(@spool, before, number, decided)
+  prove has_notices(@spool, before, place, due_notices(place.timestamp, decided, late))
+  prove every other: Int {
+    every span: Span {
+      @spool.is_waiting(span, other) == (other != number and before.is_waiting(span, other))
+    }
   }
 
   @spool.write_decided()

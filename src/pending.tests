@@ -35,7 +35,7 @@ test "each interval has its own allowance, and lines wait for the ones before th
 test "two floods that take turns aren't held, and their notices keep their places" {
   turns = List.filled_by(1000, at => (1 - at % 2, "a1"))
   var pending = pending_with(turns)
-  expect pending.spool.end() == 4
+  expect pending.spool.end == 4
   expect pending.output_after(0) == ""
   expect pending.output_after(1)
     == line(1, "a1") + line(0, "a1") + notice(1, lines: 499) + notice(0, lines: 499)

@@ -16,6 +16,7 @@ pub spec data SpooledLine { text: List<u8>, fate: Fate, notices: List<Notices> =
 
 pub type Spool {
   pub readonly start: Size = 0,      // the position of the first line that hasn't been written
+  pub readonly end: Size = 0,        // the position that the next line will have
   slots: Deque<Slot> = Deque(),      // for the lines from there on
   pub readonly text: List<u8> = [],  // ends with those lines
   text_start: Size = 0,
@@ -23,7 +24,7 @@ pub type Spool {
   pub readonly lines: ProofOnly<List<SpooledLine>> = proof_only([]),  // all that were ever held
   taken: ProofOnly<List<u8>> = proof_only([]),
 }
-  claim @lines.size == @start + @slots.size and @text_start <= @text.size
+  claim @lines.size == @end and @end == @start + @slots.size and @text_start <= @text.size
   claim every at, slot in @slots.items() { slot.stands_for(@lines[@start + at]) }
   claim @text[@text_start..] == @lines[@start..].flat_map(line => line.text)
   // The output so far is for just the lines before `start`, once each and in order.
@@ -62,17 +63,35 @@ pub spec fn Spool.is_waiting(self, span: Span, interval: Int) -> Bool {
     and line.text.size == span.size
 }
 
+pub proof fn first_is_waiting(spool: Spool) {
+  require spool.is_up_to_date(), spool.start < spool.end
+  claim any interval: Int {
+    any span: Span { spool.is_waiting(span, interval) }
+  }
+
+  slot = spool.slots.items()[0]
+  prove slot.stands_for(spool.lines[spool.start])
+  if slot.fate is :waiting(interval) {
+    prove spool.is_waiting(Span { position: spool.start, size: slot.size }, interval)
+  }
+}
+
 pub spec fn Spool.is_up_to_date(self) -> Bool {
   @start == @lines.size or @lines[@start].fate is :waiting(_)
 }
 
 pub fn Spool.new() -> Spool { Spool {} }
 
-// The position that the next line to be held will have.
-pub fn Spool.end(self) -> Size { @start + @slots.size }
-
 // The interval that the output is waiting for.
 pub fn Spool.awaited(self) -> Int? {
+  claim if result is some(interval) {
+    any span: Span { @is_waiting(span, interval) }
+  }
+
+  prove if @slots.first() is some(slot) and slot.fate is :waiting(interval) {
+    @is_waiting(Span { position: @start, size: slot.size }, interval)
+  }
+
   if @slots.first()?.fate is some(:waiting(interval)) { interval } else { none }
 }
 
@@ -81,12 +100,13 @@ pub fn Spool.hold(edit self, text: [u8], interval: Int) {
 
   @slots.push_back(Slot { size: text.size, fate: :waiting(interval) })
   @text.extend(text)
+  @end += 1
   @lines = proof_only(@lines + [SpooledLine { text, fate: :waiting(interval) }])
 }
 
 // Adds notices after the line at this position, which can't have been written yet.
 pub fn Spool.add_notices(edit self, position: Size, take notices: Notices) {
-  require @start <= position < @end()
+  require @start <= position < @end
   spec line = (old @lines)[position]
   claim @lines == (old @lines).with_item_at(position, SpooledLine {
     ..line,
@@ -99,8 +119,46 @@ pub fn Spool.add_notices(edit self, position: Size, take notices: Notices) {
   @slots[position - @start].notices.push(notices)
 }
 
+// Decides all of an interval's `held` lines, which are lost unless they're `passed`.
+pub fn Spool.decide(edit self, interval: ProofOnly<Int>, held: [Span], passed: [Span]) {
+  proved require every span: Span { held.has(span) == @is_waiting(span, interval) }
+  proved require every span in passed { held.has(span) }
+  claim @lines.size == old @lines.size
+  claim every span in held {
+    @lines[span.position].fate == if passed.has(span) { Fate.passed } else { Fate.lost }
+  }
+
+  claim every position, line in old @lines {
+    now = @lines[position]
+    now.text == line.text
+      and now.notices == line.notices
+      and if line.fate == :waiting(interval) {
+        now.fate is not :waiting(_)
+      } else {
+        now.fate == line.fate
+      }
+  }
+
+  claim @passed_bytes() <= (old self).passed_bytes() + passed.sum(span => span.size)
+
+  prove every at, slot in @slots.items() {
+    span = Span { position: @start + at, size: slot.size }
+    if slot.fate == :waiting(interval) { @is_waiting(span, interval) and held.has(span) }
+  }
+
+  prove every position, line in @lines {
+    if line.fate == :waiting(interval) {
+      @slots.items()[position - @start].stands_for(line)
+        and held.any(span => span.position == position)
+    }
+  }
+
+  @mark(held, :lost)
+  @mark(passed, :passed)
+}
+
 // Gives these lines a fate. None of them can have been written yet.
-pub fn Spool.mark(edit self, spans: [Span], fate: Fate) {
+fn Spool.mark(edit self, spans: [Span], fate: Fate) {
   claim @lines.size == old @lines.size
   claim every position, line in old @lines {
     is_marked = spans.any(span => span.position == position)
@@ -116,7 +174,7 @@ pub fn Spool.mark(edit self, spans: [Span], fate: Fate) {
 }
 
 fn Spool.mark_line(edit self, position: Size, fate: Fate) {
-  require @start <= position < @end()
+  require @start <= position < @end
   spec line = (old @lines)[position]
   claim @lines == (old @lines).with_item_at(position, SpooledLine { ..line, fate })
 

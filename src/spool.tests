@@ -6,7 +6,7 @@ fn spool_of(letters: Str) -> Spool {
 }
 
 // Decides one line, and returns what that lets out.
-fn Spool.decide(edit self, position: Size, fate: Fate) -> Text {
+fn Spool.settle(edit self, position: Size, fate: Fate) -> Text {
   @mark([Span { position, size: 1 }], fate)
   @write_decided()
   @take_output().utf8_lossy()
@@ -14,25 +14,25 @@ fn Spool.decide(edit self, position: Size, fate: Fate) -> Text {
 
 test "a line is written once it and all before it have been decided" {
   var spool = spool_of("abcd")
-  expect spool.decide(1, :passed) == ""
-  expect spool.decide(0, :passed) == "ab"
-  expect spool.decide(3, :passed) == ""
-  expect spool.decide(2, :lost) == "d"
+  expect spool.settle(1, :passed) == ""
+  expect spool.settle(0, :passed) == "ab"
+  expect spool.settle(3, :passed) == ""
+  expect spool.settle(2, :lost) == "d"
 }
 
 test "notices follow their line, even a lost one, in the order of their places" {
   var spool = spool_of("ab")
   spool.add_notices(0, Notices { line_number: 9, text: copy "Y".bytes })
   spool.add_notices(0, Notices { line_number: 4, text: copy "X".bytes })
-  expect spool.decide(1, :passed) == ""
-  expect spool.decide(0, :lost) == "XYb"
+  expect spool.settle(1, :passed) == ""
+  expect spool.settle(0, :lost) == "XYb"
 }
 
 test "written text isn't kept, even if some line is always waiting" {
   var spool = spool_of("abc")
   for position in 0..100 {
     spool.hold("x", 0)
-    _ = spool.decide(position, :passed)
+    _ = spool.settle(position, :passed)
     expect spool.text.size < 6
   }
 }

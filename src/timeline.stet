@@ -6,9 +6,9 @@
 // before it. So no allowance is handed out twice, and a line dated 2099 uses up no interval but
 // its own.
 import ./config { Period, Delay }
-import ./history { History, latest_of, named_intervals, skipped_intervals }
+import ./history { History, is_on_time, latest_of, named_intervals, skipped_intervals }
 import ./unopened { Unopened, horizon }
-import ./window { Ending, Window }
+import ./window { Ending, Window, is_ended }
 
 // The clock of a live stream since the timer ran out. If it was set back, the intervals after
 // `reached` have been opened before, and have to open again.
@@ -21,18 +21,70 @@ pub type Timeline {
   unopened: Unopened,
   pub readonly first: Int = 0,    // the first timestamp's interval
   pub readonly current: Int = 0,  // the interval that the last line counts in
-  latest: Int? = none,            // the latest interval that has ever been opened
   last_stamped: Int? = none,      // the interval that the last line was stamped in
   followed: Followed? = none,     // A file never has one.
   pub readonly history: ProofOnly<History> = proof_only(History {}),
 }
-  claim if @last_stamped is some(last) { not @unopened.has(last) and @latest is not none }
+  claim @unopened.reach == @window.reach
+  claim every number: Int {
+    if @window.has(number) { not @unopened.has(number) }
+  }
+  claim @history.is_finished or @is_open(@current)
+  claim if @last_stamped is some(last) {
+    not @unopened.has(last)
+      and @window.latest_opened is not none
+      and (@current == last or not @window.has(last))
+  } else {
+    @first == 0
+      and @window.latest_opened is none
+      and @unopened.has_all_after(-horizon)
+      and @followed is none
+  }
+  claim if @history.is_file { @keeps_to(@history.stamps) }
+
+// Says whether a file has had no more intervals, ended, open or saved, than its timestamps allow,
+// and has passed over none that a line could still be on time for.
+spec fn Timeline.keeps_to(self, stamps: [Int]) -> Bool {
+  latest = latest_of(stamps)
+  @followed is none
+    and @last_stamped == stamps.last()
+    and @history.ended + max(@window.intervals.size, 1) <= named_intervals(stamps)
+    and skipped_intervals(@window.opened) == skipped_intervals(stamps)
+    and (every stamp in stamps { not @unopened.has(stamp) })
+    and (stamps.is_empty()
+      or (@window.latest_opened is some(opened)
+        and opened == latest
+        and @unopened.has_all_after(latest)))
+    and if stamps.size > 0 and is_on_time(stamps, @window.reach) {
+      every number: Int {
+        if max(latest - @window.reach, 1 - horizon) <= number <= latest {
+          @window.has(number) or @unopened.has(number)
+        }
+      }
+    }
+}
+
+// Says whether these endings are in order and are counted, and no other interval has stopped being
+// open. Pending numbers them from `first`.
+pub spec fn Timeline.has_ended(self, before: Timeline, endings: [Ending]) -> Bool {
+  @window.has_recorded(before.window, endings)
+    and @history.ended == before.history.ended + endings.size
+    and every index: Int {
+      if before.is_open(before.first + index) {
+        @is_open(@first + index) or is_ended(endings, @first + index)
+      }
+    }
+}
 
 pub spec fn Timeline.is_open(self, number: Int) -> Bool {
-  if @last_stamped is none { number == 0 } else { @window.intervals.has(number) }
+  if @last_stamped is none { return number == 0 }
+  Int.min_value() <= number <= Int.max_value() and @window.has(number)
 }
 
 pub fn Timeline.new(interval: Period, wait: Delay) -> Timeline {
+  // The wait is rounded up to a whole number of intervals.
+  claim wait.micros() <= result.window.reach * interval.micros() < wait.micros() + interval.micros()
+
   reach = wait.micros().ceil_div(interval.micros())
   Timeline { interval, window: Window(reach), unopened: Unopened(reach) }
 }
@@ -40,21 +92,15 @@ pub fn Timeline.new(interval: Period, wait: Delay) -> Timeline {
 // Says whether the last timestamp is outside the interval that its line counts in, despite a wait.
 pub fn Timeline.has_missed(self) -> Bool { @window.reach > 0 and @last_stamped != @current }
 
-fn Timeline.move_to(edit self, number: Int, latest: Int, is_new: Bool) -> List<Ending> {
-  @current = number
-  @latest = max(latest, number)
-  @window.open(number, is_new)
-}
-
 // Says whether the clock that's being followed needs a new allowance for this line.
-fn Timeline.follow(edit self, previous: Int, number: Int, latest: Int) -> Bool {
-  Followed { reached, has_moved } = @followed else return false
+fn follow(edit followed: Followed?, previous: Int, number: Int, latest: Int) -> Bool {
+  Followed { reached, has_moved } = followed else return false
   if number <= reached { return false }
 
   // A leap to where the stream was before shows that a source is late, and no clock was set back.
   // That's the interval before the latest, if the timer opened the latest.
   is_back = number > previous + 1 and number >= latest - 1
-  @followed = if is_back { none } else { Followed { reached: number, has_moved: true } }
+  followed = if is_back { none } else { Followed { reached: number, has_moved: true } }
 
   // Its first move is into the interval that the timer opened.
   has_moved and not is_back
@@ -63,7 +109,37 @@ fn Timeline.follow(edit self, previous: Int, number: Int, latest: Int) -> Bool {
 // Moves to the interval that this line counts in, and returns those that end before it.
 pub fn Timeline.observe(edit self, timestamp: Moment) -> List<Ending> {
   spec own = timestamp.micros().floor_div((old @interval).micros())
-  claim @last_stamped == own
+  spec was = old self
+  proved require not @history.is_finished
+  claim @last_stamped == own and @has_ended(was, result)
+  claim @history
+    == History { ..was.history, stamps: was.history.stamps + [own], ended: @history.ended }
+  claim if was.followed is none { @followed is none }
+  claim if was.last_stamped is none { result.is_empty() and @current == own and @first == own }
+
+  // A line counts in its own interval if that's open. If it has never been opened, the line opens
+  // it, which ends just those that are further from it than the wait.
+  claim if was.window.has(own) { @current == own }
+  claim if was.unopened.has(own) {
+    @current == own
+      and @window.counts(own)
+      and every other: Int { is_ended(result, other) == was.window.gives_way(other, own) }
+  }
+
+  // Unless the timer has run out, no other line brings an allowance or ends an interval.
+  claim if was.followed is none and was.last_stamped is not none and not was.unopened.has(own) {
+    identical(@window, was.window)
+      and result.is_empty()
+      and (was.window.has(own) or @current == was.current)
+  }
+
+  // Whatever came before, a file's clock goes on when a line is later than all the others.
+  claim if was.history.is_file and was.history.stamps.all(other => other < own) {
+    @window.opened == was.window.opened + [own] and @current == own
+  }
+
+  // While no line of a file is later than the wait, each counts in its own interval.
+  claim if @history.is_file and is_on_time(@history.stamps, @window.reach) { @current == own }
 
   // Its interval then stays opened for good, and it uses up no other, however wrong its clock is.
   claim not @unopened.has(own)
@@ -83,45 +159,105 @@ pub fn Timeline.observe(edit self, timestamp: Moment) -> List<Ending> {
 
   number = timestamp.micros().floor_div(@interval.micros())
   last_stamped = replace(edit @last_stamped, number)
+  @history = proof_only(History { ..@history, stamps: @history.stamps + [number] })
   if last_stamped == number { return [] }
 
+  spec earlier = was.history.stamps
+  prove @history.stamps[..earlier.size] == earlier
+  prove if was.history.is_file and earlier.size > 0 {
+    every later: Int {
+      if latest_of(earlier) < later <= number { @unopened.has(later) }
+    }
+  }
+
   is_new = @unopened.open(number)
-  (some(previous), some(latest)) = (last_stamped, @latest) else {
-    // Any lines before the first timestamp share its interval.
-    @first = number
-    return @move_to(number, number, is_new: true)
+  prove every other: Int {
+    if number - @window.reach <= other <= number + @window.reach
+        and other != number
+        and was.unopened.has(other) {
+      @unopened.has(other)
+    }
+  }
+
+  var is_followed = false
+  if (last_stamped, @window.latest_opened) is (some(previous), some(latest)) {
+    is_followed = follow(edit @followed, previous, number, latest)
+  } else {
+    @first = number  // Any lines before the first timestamp share its interval.
   }
 
   // With no wait, a clock that's being followed even starts the open interval afresh.
-  is_followed = @follow(previous, number, latest)
   if @window.intervals.has(number) and not (is_followed and @window.reach == 0) {
     @current = number
     return []
   }
 
-  if is_new or is_followed { @move_to(number, latest, is_new) } else { [] }
+  if not is_new and not is_followed { return [] }
+
+  @current = number
+  endings = @window.open(number, is_new)
+  @history = proof_only(History { ..@history, ended: @history.ended + endings.size })
+  endings
 }
 
 // Ends an open interval and all earlier ones, without a line to say so. If none is left, the first
 // unopened one after the last line's opens, so stragglers get no allowance of their own. The clock
 // is then followed from that line, in case it was set back.
 pub fn Timeline.time_out(edit self, number: Int) -> List<Ending> {
-  (some(last), some(latest)) = (@last_stamped, @latest) else return @finish()
-
-  // With no wait, it's left for the next interval to end, which saves nothing if that's earlier.
-  var endings = List<Ending>()
-  if @window.reach > 0 {
-    endings = @window.end_through(number)
-    if @window.latest() is some(still_open) {
-      if @current <= number { @current = still_open }
-      return endings
-    }
+  proved require not @history.is_finished and @is_open(number)
+  claim @has_ended(old self, result) and not @history.is_finished and not @history.is_file
+  claim every other: Int {
+    if (old self).is_open(other) and other <= number { is_ended(result, other) }
   }
 
-  @followed = Followed { reached: last, has_moved: false }
-  endings + @move_to(@unopened.open_next(last), latest, is_new: true)
+  claim if @window.reach > 0 {
+    every ending in result { ending.number <= number }
+  }
+
+  claim @window.opened == old @window.opened
+    or (@window.opened == old @window.opened + [@current] and @window.counts(@current))
+
+  @history = proof_only(History { ..@history, is_file: false })
+  last = @last_stamped else {
+    @history = proof_only(History { ..@history, ended: @history.ended + 1 })
+    return [Ending { number: 0, idle_before: 0 }]
+  }
+
+  // With no wait, it's left for the next interval to end, which saves nothing if that's earlier.
+  var endings = if @window.reach > 0 { @window.end_through(number) } else { List<Ending>() }
+  if @window.reach > 0 and @window.latest() is some(still_open) {
+    if @current <= number { @current = still_open }
+  } else {
+    @followed = Followed { reached: last, has_moved: false }
+    @current = @unopened.open_next(last)
+    endings.append(@window.open(@current, is_new: true))
+  }
+
+  @history = proof_only(History { ..@history, ended: @history.ended + endings.size })
+  endings
 }
 
 pub fn Timeline.finish(edit self) -> List<Ending> {
-  if @last_stamped is none { [Ending { number: 0, idle_before: 0 }] } else { @window.finish() }
+  claim @has_ended(old self, result)
+  claim every number: Int {
+    if (old self).is_open(number) { is_ended(result, number) }
+  }
+
+  // A file has no more intervals, ended or saved, than its timestamps allow.
+  spec stamps = (old @history).stamps
+  claim if old @history.is_file {
+    @history.ended <= named_intervals(stamps)
+      and @window.saved() <= skipped_intervals(stamps) + @window.reach
+  }
+
+  endings: List<Ending> = if @window.latest_opened is some(latest) {
+    @window.end_through(latest)
+  } else {
+    [Ending { number: 0, idle_before: 0 }]
+  }
+
+  @history = proof_only(
+    History { ..@history, ended: @history.ended + endings.size, is_file: false, is_finished: true }
+  )
+  endings
 }

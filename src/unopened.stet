@@ -107,6 +107,7 @@ pub fn Unopened.open(edit self, number: Int) -> Bool {
 
 // Opens the first unopened interval after this one, and returns it.
 pub fn Unopened.open_next(edit self, after: Int) -> Int {
+  claim result > after and (old self).has(result) and not @has(result)
   claim every other: Int {
     if @has(other) { (old self).has(other) }
   }
