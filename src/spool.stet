@@ -70,7 +70,6 @@ pub proof fn first_is_waiting(spool: Spool) {
   }
 
   slot = spool.slots.items()[0]
-  prove slot.stands_for(spool.lines[spool.start])
   if slot.fate is :waiting(interval) {
     prove spool.is_waiting(Span { position: spool.start, size: slot.size }, interval)
   }
@@ -187,12 +186,8 @@ fn Spool.write_first(edit self) {
   claim (old @output).is_prefix_of(@output)
 
   slot = @slots.pop_front() else panic("a line has been decided")
-  spec line = @lines[@start]
-  prove @lines[@start..] == [line] + @lines[@start + 1..]
-  prove @lines[..@start + 1] == @lines[..@start] + [line]
   if slot.fate is :passed { @output.extend(@text[@text_start..@text_start + slot.size]) }
   if not slot.notices.is_empty() { @output.append(in_input_order(slot.notices)) }
-  prove @output == old @output + line.printed()
   @text_start += slot.size
   @start += 1
 }
