@@ -1,6 +1,6 @@
 // The whole filter, as bytes in and bytes out.
 import ./config { Config, Delay }
-import ./history { Totals, History, named_intervals, skipped_intervals }
+import ./history { History, Totals, named_intervals, skipped_intervals }
 import ./log_line { parse_header }
 import ./pending { Pending }
 import ./timeline { Timeline }
@@ -39,8 +39,7 @@ pub fn Filter.new(config: Config) -> Filter {
   }
 }
 
-// Pending numbers its intervals from the first timestamp's, so that earlier lines can count in
-// that.
+// Pending numbers intervals from the first timestamp's, so that earlier lines can count in it.
 fn end_intervals(edit pending: Pending, endings: [Ending], first: Int) {
   claim pending.totals == Totals {
     ended: (old pending).totals.ended + endings.size,
@@ -75,8 +74,8 @@ fn Filter.advance(edit self, timestamp: Moment) {
 
 fn Filter.add_line(edit self, line: [u8]) {
   proved require not @is_stopped()
-  claim not @is_stopped()
   proved require line.last() == '\n' and not line[..line.size - 1].has('\n')
+  claim not @is_stopped()
   claim @input == old @input + line and @timeline.history.is_file == old @timeline.history.is_file
   claim (old self).output().is_prefix_of(@output())
 

@@ -93,7 +93,8 @@ pub fn Pending.new(config: Config) -> Pending {
   Pending { budget: Budget(config) }
 }
 
-// Counts the line in the interval with this number, and keeps its text if it may pass.
+// Counts the line in the interval with this number, and keeps its text if it may pass. It's late if
+// it should be reported as stamped in another.
 pub fn Pending.add(edit self, number: Int, header: Header, line: [u8], is_late: Bool = false) {
   spec service = charged_service(header.service, (old @budget).config)
   claim @interval(number)

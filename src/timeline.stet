@@ -1,11 +1,10 @@
-// Follows the stream's timestamps, and says which interval a line counts in, and when each one
-// ends.
+// Follows the stream's timestamps, to say which interval a line counts in, and when each ends.
 //
 // Nobody can tell which source's clock is right, so timestamps are taken as written. A line counts
 // in its own interval if that's open or has never been opened, and otherwise goes with the line
 // before it. So no allowance is handed out twice, and a line dated 2099 uses up no interval but
 // its own.
-import ./config { Period, Delay }
+import ./config { Delay, Period }
 import ./history { History, is_on_time, latest_of, named_intervals, skipped_intervals }
 import ./unopened { Unopened, horizon }
 import ./window { Ending, Window, is_ended }
@@ -225,7 +224,7 @@ pub fn Timeline.time_out(edit self, number: Int) -> List<Ending> {
 
   // With no wait, it's left for the next interval to end, which saves nothing if that's earlier.
   var endings = if @window.reach > 0 { @window.end_through(number) } else { List<Ending>() }
-  if @window.reach > 0 and @window.latest() is some(still_open) {
+  if @window.reach > 0 and @window.last_open() is some(still_open) {
     if @current <= number { @current = still_open }
   } else {
     @followed = Followed { reached: last, has_moved: false }

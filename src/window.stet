@@ -56,7 +56,7 @@ pub spec fn is_ended(endings: [Ending], number: Int) -> Bool {
 
 pub fn Window.new(reach: Count) -> Window { Window { reach } }
 
-pub fn Window.latest(self) -> Int? {
+pub fn Window.last_open(self) -> Int? {
   claim if result is some(latest) { @has(latest) } else { @intervals.size == 0 }
   claim every number: Int {
     if @has(number) { result is some(latest) and number <= latest }
