@@ -46,6 +46,8 @@ fn end_intervals(edit pending: Pending, endings: [Ending], first: Int) {
     idle: (old pending).totals.idle + endings.sum(ending => ending.idle_before),
   }
 
+  claim if endings.is_empty() { identical(pending, old pending) }
+
   // Just these are decided, and nothing that has been written is taken back.
   claim every index: Int {
     if is_ended(endings, first + index) {
@@ -67,6 +69,13 @@ fn Filter.advance(edit self, timestamp: Moment) {
   claim @timeline.history.stamps == old @timeline.history.stamps + [stamp]
   claim @timeline.history.is_file == old @timeline.history.is_file and not @is_stopped()
   claim (old self).output().is_prefix_of(@output())
+  claim if @pending.totals.ended == old @pending.totals.ended { identical(@pending, old @pending) }
+
+  // Whatever came before, a file's clock goes on when a line is later than all the others.
+  claim if @timeline.history.is_file
+      and (old @timeline).history.stamps.all(other => other < stamp) {
+    @timeline.window.opened == old @timeline.window.opened + [stamp] and @timeline.current == stamp
+  }
 
   endings = @timeline.observe(timestamp)
   end_intervals(edit @pending, endings, @timeline.first)

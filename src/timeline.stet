@@ -213,8 +213,18 @@ pub fn Timeline.time_out(edit self, number: Int) -> List<Ending> {
     every ending in result { ending.number <= number }
   }
 
-  claim @window.opened == old @window.opened
-    or (@window.opened == old @window.opened + [@current] and @window.counts(@current))
+  // If it leaves none open, a later one than the last line's opens.
+  claim if old @last_stamped is some(last) {
+    is_any_left = @window.reach > 0
+      and any other: Int { other > number and (old self).is_open(other) }
+    if is_any_left {
+      @window.opened == old @window.opened
+    } else {
+      @window.opened == old @window.opened + [@current]
+        and @current > last
+        and @window.counts(@current)
+    }
+  }
 
   @history = proof_only(History { ..@history, is_file: false })
   last = @last_stamped else {
