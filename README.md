@@ -50,6 +50,7 @@ than 255 bytes, unless that's a listed service. It keeps its timestamp and its l
 |-|-|
 | `rate 64KB/s` | The limit, which is required. `1MiB/m` and `500/10s` work too. KB is 1,000 bytes and KiB is 1,024. |
 | `interval 1s` | How often the bytes are divided. The default is 1s. |
+| `wait 10s` | How long to wait for late lines, so that they count in their own interval. The default is 0s. |
 | `burst 1MB` | The most that all services together may save. It's divided as the rate is. The default is 0. |
 | `team NAME [WEIGHT]` | A team. A weight is a whole number, and is 1 if it's left out. |
 | `service NAME [WEIGHT]` | A service of the team above it. |
@@ -64,41 +65,71 @@ If its lines fit the allowance, they all pass. Otherwise:
 3. Its teammates borrow first, and then the other teams, by weight.
 4. A service that still has lines spends its savings.
 
-Notices come on top of the rate. Lines are held until their interval ends, which on a pipe is at most
-one interval and one more second after its first line. SIGINT, SIGTERM and SIGHUP write what's held
-before they end the program, however long the output's reader takes. SIGKILL doesn't, and a second
-Ctrl-C may not. It exits with 2 if it can't read its arguments, configuration or input, and with 3
-if it can't write. NOTES.md has the finer rules.
+Notices come on top of the rate. Lines are held until their interval ends, which on a pipe is at
+most one interval, one more second and the wait after its first line, not counting time spent
+writing. SIGINT, SIGTERM and SIGHUP write what's held before they end the program, however long the
+output's reader takes. SIGKILL doesn't, and a second Ctrl-C may not. It exits with 2 if it can't
+read its arguments, configuration or input, and with 3 if it can't write. NOTES.md has the finer
+rules.
+
+## Waiting for late lines
+With `wait`, several intervals stay open, so a line that comes late still counts in its own. If
+every line of a file has a timestamp, and none is more than the wait before that of any line above
+it, the same lines pass as if the file had been sorted by interval.
+
+Lines still come out in their input order, each as soon as it and all before it are decided. An
+interval's notices come just after the place of its last line, with the last timestamp read by then.
+
+**To choose a wait,** take the longest that a line can be on its way, and add the most that the
+sources' clocks differ. For a shipper that sends every five seconds, `wait 6s` will do. For logs
+that are joined end to end, take the time that they cover. Then watch the notices. With a wait, one
+ends in `late=COUNT` if that many of the service's lines in the interval, passed or lost, were
+stamped in another. That means that the wait is too short, or that a clock is wrong.
+
+A longer wait isn't free:
+- **Delay.** On a pipe, every line comes out about the wait later, even if it was on time.
+- **Memory.** Lines that may pass are held for the wait, and each service takes about 1KB in each
+  open interval that it has logged in. Most of a flood still isn't held, but every open interval
+  holds, for each service and level, about an allowance plus that service's part of the burst.
+- **Wrong clocks.** A clock that's off by more than the wait can end everyone's intervals early. One
+  line from it ends every open interval that's more than the wait away. Lines that then come for
+  those share another interval, and may be lost.
 
 ## Lines that are late or early
 Nobody can tell which clock is right, so timestamps are taken as written, and an interval is opened
-once at most. A line that's stamped in one that has never been opened ends the open interval and
-opens its own, whether that's earlier or later. Any other line counts in the open interval.
+once at most. Let N be the wait in intervals, rounded up. With no wait, only one is ever open.
+- A line that's stamped in an open interval counts in it.
+- A line that's stamped in one that has never been opened opens it. That ends every open interval
+  that's more than N away, whether earlier or later.
+- Any other line, with or without a timestamp, counts where the line before it did.
 
-Empty intervals are saved only when a line goes beyond the latest interval ever opened, and only
-those between the two. They aren't saved if the next interval to open is earlier than that line's.
+Intervals that end together are decided earliest first. As one is decided, the empty ones between it
+and the latest that was decided before it are saved, unless an earlier-stamped line ended it.
 
 A late line gets a full allowance even if its interval was saved, and later saving makes up for it.
-The span runs from the first timestamp's interval to the latest ever opened. Count the intervals in
-it that have been opened, and add the empty ones that have been saved, even if the savings were
-full. Only as many are saved as keep that count within the span's length, which may be none.
+The span runs from the first interval decided to the latest decided. Count the intervals in it that
+have been decided, and add the empty ones that have been saved, even if the savings were full. Only
+as many are saved as keep that count within the span's length, which may be none.
 
-On a pipe, a timer also ends a quiet interval, and follows a clock that was set back, at the full
-rate. Only then is an interval opened again. Until a pipe has had a timestamp, an interval ends once
-it has been open for its length, so a steady flood gets the full rate, and no more. A regular file
-with no timestamps gets one allowance.
+On a pipe, each open interval also has a timer, which ends it and all earlier ones. A line that
+would have followed the line before it into one of those counts in the latest that's still open. If
+none is, the timer opens the next, and follows a clock that was set back, at the full rate. Only
+then is an interval opened again. Until a pipe has had a timestamp, an interval ends once it has
+been open for its length, whatever the wait, so a steady flood gets the full rate, and no more. A
+regular file with no timestamps gets one allowance.
 
 This has its limits:
 - A clock that's an hour off can add up to an hour's allowance.
 - Bytes that have passed can't be taken back. With a burst, late lines that open saved intervals put
   a stream ahead of the rate, by up to an allowance for each, until as many empty intervals have
   gone unsaved. If none come, it stays ahead. At worst, that's nearly twice what the span allows.
-- A line that's early or late can make others share an interval. A service can then lose lines
-  although, by their timestamps, it kept within its share. If two logs of the same period are joined
-  end to end, nearly all of the second shares one interval, so merge them by time first.
-- Lines that come after a pipe's timer share the next interval, and don't get what their own left
+- A line that's early or late by more than the wait can make others share an interval. A service can
+  then lose lines although, by their timestamps, it kept within its share. If two logs of the same
+  period are joined end to end, nearly all of the second shares one interval, unless the wait covers
+  that period or they're merged by time first.
+- Lines that come after a pipe's timer share another interval, and don't get what their own left
   unspent. So a service within its share can lose lines if its writer buffers them for longer than
-  the timer waits, even though they're in order. Have it flush each line.
+  the timer waits, even though they're in order. Set a longer wait, or have it flush each line.
 - A pipe whose clock went back saves no empty intervals until it passes the latest ever opened.
 - After a far-future line, a file's empty intervals aren't saved. Nor are a pipe's, except the one
   that the timer opens.
@@ -111,18 +142,24 @@ There's no largest line and no most services, but each has its cost:
 - A line is held whole, even if it can't pass, so one of 1GB takes 2GB of memory.
 - Each interval visits every listed service. 432,000 one-line intervals take about 4 seconds with
   200 services, and 50 with 2,000.
-- An unlisted service takes about 1KB until its interval ends, so a million names in one take 1.1GB.
+- An unlisted service takes about 1KB until its interval ends, so a million names in one take 1.3GB.
+- With `wait 1h`, four one-hour logs joined end to end, a million lines in all, take about a second.
+  They need 200MB with four services, and 750MB with 200 that each log every second.
 
 ## What's proved
-These hold for any input, in a run that doesn't crash. The numbers are those of the rules in NOTES.md.
+These hold for any input, in a run that doesn't crash. The numbers are those of the rules in
+NOTES.md.
 
 From the input to the output:
-- However the input is cut into reads, each whole line is counted once, for the service and the level
-  that were read from it. Reading those, and its timestamp, is only tested. A word that begins with
-  `{` or is over 255 bytes counts for `-`, unless it's listed.
-- An interval writes just the lines that were chosen to pass, unchanged, once and in order (5). Then
-  it writes one notice for each service that lost any. A notice's lines, bytes and counts by level
-  are exactly what was counted and not chosen (3).
+- However the input is cut into reads, each whole line is counted once, for the service and the
+  level that were read from it. Reading those, and its timestamp, is only tested. A word that begins
+  with `{` or is over 255 bytes counts for `-`, unless it's listed.
+- The output is just the lines that were chosen to pass, unchanged, once and in order (5), and each
+  is ready to be written as soon as it and all before it are decided. An interval adds one notice
+  for each service that lost any, after the place of its last line and with the last timestamp read
+  by then. A notice's lines, bytes and counts by level are exactly what was counted and not chosen
+  (3). Which lines count as late, and the order of two intervals' notices between the same held
+  lines, are only tested.
 - However the input ends, even by a signal or a failed read, the held lines are decided and written,
   unless a write fails. That a signal leaves the program time for this is only tested.
 - The timer never ends an interval of a file whose size is known. That a regular file's size is
@@ -149,25 +186,30 @@ Across intervals:
   are upper bounds. That a service does save what it may is only tested.
 - In any order, a file passes at most one allowance for each distinct interval among its timestamps,
   or one if it has none, plus one for each interval that a line leapt over as it went beyond all the
-  lines before it. In time order, that's one for each interval from the first line's to the last's.
-  With no burst, those that were leapt over don't count (7). On a pipe, this holds until the timer
-  first runs out. After that, how many intervals end is only tested.
-- On a file or a pipe, saving empty intervals never takes the count of opened and saved ones beyond
-  the span's length (9). That as many are saved as fit is only tested. The count leaves out unopened
-  runs that were forgotten, even if a pipe's clock is then followed through them.
+  lines before it, plus N. In time order and with no wait, that's one for each interval from the
+  first line's to the last's. With no burst, only the distinct intervals count (7). On a pipe, this
+  holds until the timer first runs out. After that, how many intervals end is only tested.
+- On a file or a pipe, saving empty intervals never takes the count of decided and saved ones beyond
+  the span's length (9). That as many are saved as fit is only tested. The count may leave out
+  unopened runs that were forgotten, even if a pipe's clock is then followed through them.
 
 For timestamps in any order, as long as a pipe's timer hasn't run out (8):
-- After the first timestamp, a line is found to end the open interval if, and only if, its own is
-  unopened. An interval that has been opened never counts as unopened again.
+- A line counts in its own interval if that's open or unopened, and otherwise where the line before
+  it did. Only a line that opens an interval ends any, and it ends just those that are more than N
+  away, earliest first. An interval that has been opened never counts as unopened again.
+- While no line is more than N intervals before any line above it, each counts in its own interval,
+  however many gaps there have been. That the same lines then pass as in a sorted file (10), and
+  that the wait changes nothing for a file in time order (11), are only tested.
 - However wrong its timestamp is, a line uses up no interval but its own, while there are at most
   10,000 runs of unopened ones. Which runs are forgotten after that is only tested, but a line in an
   interval later than all before it always opens its own.
 
-That the shares add up to no more than the allowance is checked at startup. Indexes and overflows are
-checked as the program runs.
+That the shares add up to no more than the allowance is checked at startup. Indexes and overflows
+are checked as the program runs.
 
 The rest is only tested: reading the configuration, which includes refusing a service that's listed
-twice, `--shares`, when the timer runs out, the exit codes, and how little of a flood is held. On
-generated budgets and files, in any order, src/rules.tests checks the rules from input to output, and
-src/model.tests compares the whole output with a slow, plain version's. The scripts in test/ run the
-built program on a million lines, on a live pipe, and with a reader that has stalled.
+twice, `--shares`, when a timer runs out and where lines count after it, the exit codes, and how
+little of a flood is held. On generated budgets, waits and files, in any order, src/model.tests
+compares the whole output with a slow, plain version's. src/rules.tests checks the rules from input
+to output, on generated files and pipes. The scripts in test/ run the built program on a million
+lines, with and without a wait, on a live pipe, and with a reader that has stalled.
