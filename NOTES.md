@@ -1,7 +1,9 @@
 # Notes
 
 ## Open questions
-None.
+- The ticket for `remind` gives a service no notice during its pause, and doesn't say what happens
+  if the input ends first. Dropping the notices that are held back would break rule 3, so they're
+  written then, at the very end of the output. Is that the right place for them?
 
 ## Rules that always hold
 1. A service within its own share never loses a line. That goes by the lines that are counted in an
@@ -9,6 +11,7 @@ None.
    among those that log in the interval.
 2. Within an interval, a service loses its debug lines before any of its errors.
 3. Passed lines plus reported suppressions equal the lines read, for every service, including `-`.
+   Notices that `remind` holds back are written by the end of the input, however it ends.
 4. No more bytes pass than the intervals so far have allowed, and no more is saved than the burst.
 5. Lines come out unchanged, once, and in the order in which they came in.
 6. A line isn't lost while there are bytes to lend that would pay for it, unless its service has
@@ -22,6 +25,8 @@ None.
     above it, the same lines pass as if the file were sorted by interval, keeping its order within
     each, and filtered with no wait.
 11. The wait doesn't change the output for a file that's in time order.
+12. The same lines pass, in the same order, whatever `remind` is.
+13. With no `remind`, no notice is held back.
 
 ## Other rules
 - A line's size includes its line ending. A last line with no newline is given one. A line that's
@@ -34,10 +39,20 @@ None.
 - A line that's too long for what's left doesn't hold back shorter ones of its level. It does hold
   back its service's less severe lines, even if it's longer than the allowance and could never pass.
 - A source that makes up a new service name for every line gets a notice for every line that it
-  loses, with the name in full, and those come on top of the rate.
+  loses, with the name in full, and those come on top of the rate, whatever `remind` is.
 - A notice has the last timestamp that was read up to its place, or `-` if there was none.
 - A line with no timestamp is never counted in `late=`. One that's stamped later than the interval
   that it counts in is.
+- Notices that are written together have the listed services' first, in the configuration's order.
+  Unlisted ones follow in the order in which their oldest unreported notices arose, which goes by
+  the order in which intervals were decided, and within one, by the services' first lines.
+- A notice that stands for several has the sums of their counts. So its `late=` leaves out the late
+  lines of an interval in which the service lost nothing.
+- An empty interval that's only saved ends no pause. One that the timer opened does when it's
+  decided, even if it has no lines. Its notices then come after all the lines that have been read.
+- When the input ends, even by a signal or a failed read, the open intervals are decided as usual.
+  Then each service that still has notices held back gets one for them all, after all other output.
+- Until a pipe has had a timestamp, its notices are never held back, and start no pause.
 - Intervals are counted from the start of 1970, in UTC. Allowances and shares are rounded down.
 - Savings start empty, and only listed services have them.
 - A service also draws on its savings for the one line in which its share or a loan runs out.
