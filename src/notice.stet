@@ -1,6 +1,6 @@
-// Words the lines that say what each service lost in an interval.
+// The lines that say what each service lost: what they count, and how they're worded.
+import arrays
 import time
-import ./backlog { Backlog }
 import ./budget { Budget }
 import ./log_line { Level }
 import ./service { Service }
@@ -9,86 +9,118 @@ import ./team { Team }
 // How many of each service's lines in an interval were stamped in another.
 pub type LateCounts = Map<List<u8>, Int>
 
-spec fn level_count(backlog: Backlog, level: Level) -> [u8] {
-  lost = backlog.queues[Int(level)].lost_lines()
-  if lost == 0 { [] } else { " {level.name}=".bytes + signed_decimal(lost) }
+pub data Notice {
+  service: List<u8>,
+  lines: [Int; 6],  // by Level
+  bytes: Int,
+  late: Int,
 }
 
-// A notice counts every line that was read and isn't marked to pass.
-spec fn notice_text(timestamp: Moment?, service: [u8], backlog: Backlog, late: Int) -> [u8] {
+spec fn Notice.level_count(self, level: Level) -> [u8] {
+  lost = @lines[Int(level)]
+  if lost > 0 { " {level.name}=".bytes + signed_decimal(lost) } else { [] }
+}
+
+spec fn Notice.wording(self, timestamp: Moment?) -> [u8] {
   when = if timestamp is some(moment) { time.format(moment).bytes } else { "-".bytes }
   when
     + " logshare WARN suppressed service=".bytes
-    + service
+    + @service
     + " lines=".bytes
-    + signed_decimal(backlog.queues.sum(queue => queue.lost_lines()))
+    + signed_decimal(@lines.sum())
     + " bytes=".bytes
-    + signed_decimal(backlog.queues.sum(queue => queue.lost_bytes()))
-    + Level.all.flat_map(level => level_count(backlog, level))
-    + (if late > 0 { " late=".bytes + signed_decimal(late) } else { [] })
+    + signed_decimal(@bytes)
+    + Level.all.flat_map(level => @level_count(level))
+    + (if @late > 0 { " late=".bytes + signed_decimal(@late) } else { [] })
     + "\n".bytes
 }
 
 // A notice has the form of any other log line, so whatever reads the output can parse it.
-fn notice(timestamp: Moment?, service: [u8], backlog: Backlog, late: Int) -> List<u8> {
-  claim result == notice_text(timestamp, service, backlog, late)
+fn Notice.text(self, timestamp: Moment?) -> List<u8> {
+  claim result == @wording(timestamp)
 
-  var lines = 0, bytes = 0, by_level = ""
+  var by_level = ""
   for at, level in Level.all {
-    invariant lines == backlog.queues[..at].sum(queue => queue.lost_lines())
-    invariant bytes == backlog.queues[..at].sum(queue => queue.lost_bytes())
-    invariant by_level.bytes == Level.all[..at].flat_map(each => level_count(backlog, each))
+    invariant by_level.bytes == Level.all[..at].flat_map(each => @level_count(each))
 
-    lost = backlog.queues[Int(level)].suppressed()
-    lines += lost.lines
-    bytes += lost.bytes
-    if lost.lines > 0 { by_level.add(" {level.name}={lost.lines}") }
+    lost = @lines[Int(level)]
+    if lost > 0 { by_level.add(" {level.name}={lost}") }
   }
 
   when: Text = if timestamp is some(moment) { time.format(moment) } else { "-" }
-  lateness: Text = if late > 0 { " late={late}" } else { "" }
+  lateness: Text = if @late > 0 { " late={@late}" } else { "" }
   concat([
     "{when} logshare WARN suppressed service=",
-    service,
-    " lines={lines} bytes={bytes}{by_level}{lateness}\n",
+    @service,
+    " lines={@lines.sum()} bytes={@bytes}{by_level}{lateness}\n",
   ])
 }
 
-spec fn notice_if_due(timestamp: Moment?, service: Service, late: LateCounts) -> [u8] {
-  has_lost = service.backlog.queues.any(queue => queue.lost_lines() != 0)
-  if has_lost {
-    notice_text(timestamp, service.name, service.backlog, late.get(service.name) else 0)
-  } else {
-    []
+pub spec fn wording_of(notices: [Notice], timestamp: Moment?) -> [u8] {
+  notices.flat_map(notice => notice.wording(timestamp))
+}
+
+pub fn text_of(notices: [Notice], timestamp: Moment?) -> List<u8> {
+  claim result == wording_of(notices, timestamp)
+
+  var text = List<u8>()
+  for notice in notices { text.append(notice.text(timestamp)) }
+  text
+}
+
+// A notice counts every line that was read and isn't marked to pass.
+spec fn due_notice(service: Service, late: LateCounts) -> Notice {
+  queues = service.backlog.queues
+  Notice {
+    service: service.name,
+    lines: arrays.map([0, 1, 2, 3, 4, 5], level => queues[level].lost_lines()),
+    bytes: queues.sum(queue => queue.lost_bytes()),
+    late: late.get(service.name) else 0,
   }
 }
 
-spec fn team_notices(timestamp: Moment?, team: Team, late: LateCounts) -> [u8] {
-  team.services.flat_map(service => notice_if_due(timestamp, service, late))
+fn notice_for(service: Service, late: LateCounts) -> Notice {
+  claim result == due_notice(service, late)
+
+  var lines = [0; 6], bytes = 0
+  for level, queue in service.backlog.queues {
+    lost = queue.suppressed()
+    lines[level] = lost.lines
+    bytes += lost.bytes
+  }
+
+  Notice { service: service.name, lines, bytes, late: late.get(service.name) else 0 }
+}
+
+spec fn notice_if_due(service: Service, late: LateCounts) -> [Notice] {
+  has_lost = service.backlog.queues.any(queue => queue.lost_lines() != 0)
+  if has_lost { [due_notice(service, late)] } else { [] }
+}
+
+spec fn team_notices(team: Team, late: LateCounts) -> [Notice] {
+  team.services.flat_map(service => notice_if_due(service, late))
 }
 
 // There's one notice for each service that lost a line, and none for any other.
-pub spec fn due_notices(timestamp: Moment?, budget: Budget, late: LateCounts) -> [u8] {
-  budget.teams.flat_map(team => team_notices(timestamp, team, late))
+pub spec fn due_notices(budget: Budget, late: LateCounts) -> [Notice] {
+  budget.teams.flat_map(team => team_notices(team, late))
 }
 
-pub fn notices(timestamp: Moment?, budget: Budget, late: LateCounts) -> List<u8> {
-  claim result == due_notices(timestamp, budget, late)
+pub fn notices_for(budget: Budget, late: LateCounts) -> List<Notice> {
+  claim result == due_notices(budget, late)
 
-  var text = List<u8>()
+  var notices = List<Notice>()
   for index, team in budget.teams {
-    invariant text == budget.teams[..index].flat_map(each => team_notices(timestamp, each, late))
+    invariant notices == budget.teams[..index].flat_map(each => team_notices(each, late))
 
-    spec before = text
+    spec before = notices
     for member, service in team.services {
-      invariant text
-        == before + team.services[..member].flat_map(each => notice_if_due(timestamp, each, late))
+      invariant notices
+        == before + team.services[..member].flat_map(each => notice_if_due(each, late))
 
-      if not service.backlog.is_all_passed() {
-        text.append(notice(timestamp, service.name, service.backlog, late.get(service.name) else 0))
-      }
+      if not service.backlog.is_all_passed() { notices.push(notice_for(service, late)) }
     }
   }
 
-  text
+  notices
 }

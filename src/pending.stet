@@ -7,7 +7,7 @@ import ./history { Totals }
 import ./interval { Interval, Place }
 import ./line_queue { Span }
 import ./log_line { Header, Level }
-import ./notice { due_notices, notices }
+import ./notice { due_notices, notices_for, text_of, wording_of }
 import ./spool { Fate, Notices, Spool, SpooledLine, first_is_waiting }
 
 pub type Pending {
@@ -136,7 +136,7 @@ pub fn Pending.end(edit self, number: Int, idle_before: Count) {
         @spool,
         old @spool,
         ended.last_place,
-        due_notices(ended.last_place.timestamp, decided, ended.late),
+        wording_of(due_notices(decided, ended.late), ended.last_place.timestamp),
       )
   }
 
@@ -166,13 +166,13 @@ pub fn Pending.end(edit self, number: Int, idle_before: Count) {
   prove every span: Span { held.has(span) == before.is_waiting(span, number) }
   @spool.decide(proof_only(number), held, passed)
   prove has_fates_from(@spool, before, number, decided)
-  text = notices(place.timestamp, @budget, late)
+  text = text_of(notices_for(@budget, late), place.timestamp)
   if not text.is_empty() {
     @spool.add_notices(place.held - 1, Notices { line_number: place.line_number, text })
   }
 
   prove has_fates_from(@spool, before, number, decided)
-  prove has_notices(@spool, before, place, due_notices(place.timestamp, decided, late))
+  prove has_notices(@spool, before, place, wording_of(due_notices(decided, late), place.timestamp))
   prove every other: Int {
     every span: Span {
       @spool.is_waiting(span, other) == (other != number and before.is_waiting(span, other))
