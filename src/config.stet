@@ -15,6 +15,7 @@ pub data TeamConfig { name: Text, weight: Weight, services: List<ServiceConfig> 
 pub data Config {
   interval: Period,
   wait: Delay,           // for late lines
+  remind: Delay,         // from a service's notice to its next
   allowance: ByteCount,  // for each interval
   burst: ByteCount,      // the most that all services together may save
   teams: List<TeamConfig>,
@@ -33,6 +34,7 @@ type Draft {
   rate: Rate? = none,
   interval: Period? = none,
   wait: Delay? = none,
+  remind: Delay? = none,
   burst: ByteCount? = none,
   unlisted_weight: Weight? = none,
   teams: List<TeamConfig> = [],
@@ -56,8 +58,8 @@ fn parse_period(word: Str) -> Period {
   Period.of(parse_time(word)) else fail Mistake { message: "a time has to be more than 0" }
 }
 
-fn parse_wait(word: Str) -> Delay {
-  Delay.of(parse_time(word)) else fail Mistake { message: "a wait can't be negative" }
+fn parse_delay(word: Str, what: Str) -> Delay {
+  Delay.of(parse_time(word)) else fail Mistake { message: "{what} can't be negative" }
 }
 
 // Reads 64KB/s or 1MB/10s.
@@ -109,14 +111,15 @@ fn Draft.add_line(edit self, words: [Str]) {
     [] => {}
     ["rate", rate] => set_once(edit @rate, "rate", parse_rate(rate))
     ["interval", period] => set_once(edit @interval, "interval", parse_period(period))
-    ["wait", wait] => set_once(edit @wait, "wait", parse_wait(wait))
+    ["wait", wait] => set_once(edit @wait, "wait", parse_delay(wait, "a wait"))
+    ["remind", pause] => set_once(edit @remind, "remind", parse_delay(pause, "a time to remind"))
     ["burst", size] => set_once(edit @burst, "burst", parse_bytes(size))
     ["unlisted", weight] => set_once(edit @unlisted_weight, "unlisted", parse_weight(weight))
     ["team", name] => @add_team(name, 1)
     ["team", name, weight] => @add_team(name, parse_weight(weight))
     ["service", name] => @add_service(name, 1)
     ["service", name, weight] => @add_service(name, parse_weight(weight))
-    ["rate" | "interval" | "wait" | "burst" | "unlisted", ..] => fail Mistake {
+    ["rate" | "interval" | "wait" | "remind" | "burst" | "unlisted", ..] => fail Mistake {
       message: "'{words[0]}' takes one value, with no spaces in it",
     }
     ["team" | "service", ..] => fail Mistake {
@@ -154,6 +157,7 @@ fn Draft.finish(take self) -> Config {
   Config {
     interval,
     wait: @wait else 0s,
+    remind: @remind else 0s,
     allowance,
     burst: @burst else 0,
     teams: @teams,

@@ -4,6 +4,7 @@ test "teams and their services are read in order, and a weight is 1 unless it's 
     rate 2KB/s
     interval 500ms
     wait 1m
+    remind 5m
     burst 3KB
     unlisted 4
 
@@ -31,6 +32,7 @@ test "teams and their services are read in order, and a weight is 1 unless it's 
   expect parse_config(text) == Config {
     interval: 500ms,
     wait: 1m,
+    remind: 5m,
     allowance: 1000,
     burst: 3000,
     teams: [shop, data_team],
@@ -43,6 +45,7 @@ expect parse_config("rate 100/m").allowance == 1
 expect parse_config("rate 1MB/10s\r\ninterval 1m\r\n").allowance == 6_000_000
 expect parse_config("rate 1PB/s").allowance == 1_000_000_000_000_000
 expect parse_config(each("rate 1/s", "rate 1/s\nwait 0s")).wait == 0s
+expect parse_config(each("rate 1/s", "rate 1/s\nremind 0s")).remind == 0s
 
 fn error_in(text: Str) -> Text {
   _ = parse_config(text) catch e { return "{e.line_number else 0}: {e.message}" }
@@ -61,6 +64,10 @@ test "a mistake on a line is reported with the line's number" {
   expect error_in("wait soon") == "1: expected a time such as 500ms, 10s or 1m, but found 'soon'"
   expect error_in("wait 2 s") == "1: 'wait' takes one value, with no spaces in it"
   expect error_in("wait 0s\nwait 3s") == "2: 'wait' is set twice"
+  expect error_in("rate 50/s\nremind -1s") == "2: a time to remind can't be negative"
+  expect error_in("remind 3") == "1: expected a time such as 500ms, 10s or 1m, but found '3'"
+  expect error_in("remind 2 s") == "1: 'remind' takes one value, with no spaces in it"
+  expect error_in("rate 50/s\nremind 1m\nremind 1m") == "3: 'remind' is set twice"
   expect error_in("team a 0") == "1: expected a weight from 1 to 1000000000, but found '0'"
   expect error_in("team") == "1: expected 'team NAME' or 'team NAME WEIGHT'"
   expect error_in("team a\nteam a") == "2: the team 'a' is listed twice"

@@ -16,6 +16,13 @@ pub data Notice {
   late: Int,
 }
 
+// Makes it stand for another of its service's notices too.
+pub fn Notice.add(edit self, other: Notice) {
+  for level, lost in other.lines { @lines[level] += lost }
+  @bytes += other.bytes
+  @late += other.late
+}
+
 spec fn Notice.level_count(self, level: Level) -> [u8] {
   lost = @lines[Int(level)]
   if lost > 0 { " {level.name}=".bytes + signed_decimal(lost) } else { [] }
