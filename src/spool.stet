@@ -118,6 +118,16 @@ pub fn Spool.add_notices(edit self, position: Size, take notices: Notices) {
   @slots[position - @start].notices.push(notices)
 }
 
+// Adds notices after all the lines so far. Those may have been written, so an empty one holds them.
+pub fn Spool.add_last(edit self, take notices: Notices) {
+  spec holder = SpooledLine { text: [], fate: :lost, notices: [old notices] }
+  claim @lines == old @lines + [holder]
+
+  @slots.push_back(Slot { size: 0, fate: :lost, notices: [notices] })
+  @end += 1
+  @lines = proof_only(@lines + [holder])
+}
+
 // Decides all of an interval's `held` lines, which are lost unless they're `passed`.
 pub fn Spool.decide(edit self, interval: ProofOnly<Int>, held: [Span], passed: [Span]) {
   proved require every span: Span { held.has(span) == @is_waiting(span, interval) }

@@ -28,6 +28,17 @@ test "notices follow their line, even a lost one, in the order of their places" 
   expect spool.settle(0, :lost) == "XYb"
 }
 
+test "notices can follow all the lines so far, whether or not those have been written" {
+  var spool = spool_of("a")
+  spool.add_last(Notices { line_number: 1, text: copy "X".bytes })
+  spool.hold("b", 0)
+  expect spool.settle(2, :passed) == ""
+  expect spool.settle(0, :passed) == "aXb"
+  spool.add_last(Notices { line_number: 2, text: copy "Y".bytes })
+  spool.write_decided()
+  expect spool.take_output() == "Y".bytes
+}
+
 test "written text isn't kept, even if some line is always waiting" {
   var spool = spool_of("abc")
   for position in 0..100 {
