@@ -7,11 +7,13 @@ import ./history { Totals }
 import ./interval { Interval, Place }
 import ./line_queue { Span }
 import ./log_line { Header, Level }
-import ./notice { due_notices, notices_for, text_of, wording_of }
+import ./notice { Notice, due_notices, notices_for, text_of, wording_of }
+import ./reminders { Reminders }
 import ./spool { Fate, Notices, Spool, SpooledLine, first_is_waiting }
 
 pub type Pending {
   pub readonly budget: Budget,
+  pub readonly reminders: Reminders,
   pub readonly intervals: Map<Int, Interval> = Map(),  // the open ones that have lines
   pub readonly spool: Spool = Spool(),
   pub readonly lines_read: Int = 0,
@@ -90,7 +92,7 @@ pub fn Pending.new(config: Config) -> Pending {
   claim result.budget.config == config and result.totals == Totals {}
   claim result.intervals.is_empty()
 
-  Pending { budget: Budget(config) }
+  Pending { budget: Budget(config), reminders: Reminders(config) }
 }
 
 // Counts the line in the interval with this number, and keeps its text if it may pass. It's late if
@@ -126,6 +128,12 @@ pub fn Pending.add(edit self, number: Int, header: Header, line: [u8], is_late: 
   if interval.add(@budget, header, line.size, place) { @spool.hold(line, number) }
 }
 
+// Puts any notices after all the lines that have been read.
+fn add_last(edit spool: Spool, notices: [Notice], lines_read: Int, timestamp: Moment?) {
+  if notices.is_empty() { return }
+  spool.add_last(Notices { line_number: lines_read, text: text_of(notices, timestamp) })
+}
+
 // Decides an interval, and writes all that was only waiting for that.
 pub fn Pending.end(edit self, number: Int, idle_before: Count) {
   spec ended = (old self).interval(number)
@@ -147,6 +155,8 @@ pub fn Pending.end(edit self, number: Int, idle_before: Count) {
   claim @totals == Totals { ended: old @totals.ended + 1, idle: old @totals.idle + idle_before }
   claim (old @spool.output).is_prefix_of(@spool.output)
 
+  // An interval that the timer opened may have no lines, and still end a pause.
+  has_lines = @intervals.has(number)
   interval = @intervals.swap_remove(number) else Interval()
   place = copy interval.last_place
   (held, late) = interval.load_into(edit @budget)
@@ -166,8 +176,14 @@ pub fn Pending.end(edit self, number: Int, idle_before: Count) {
   prove every span: Span { held.has(span) == before.is_waiting(span, number) }
   @spool.decide(proof_only(number), held, passed)
   prove has_fates_from(@spool, before, number, decided)
-  text = text_of(notices_for(@budget, late), place.timestamp)
-  if not text.is_empty() {
+
+  // Until there's a timestamp, intervals all have one number, so a pause would never end.
+  arisen = notices_for(@budget, late)
+  notices = if @last_timestamp is none { arisen } else { @reminders.sift(number, arisen) }
+  if not has_lines {
+    add_last(edit @spool, notices, @lines_read, @last_timestamp)
+  } else if not notices.is_empty() {
+    text = text_of(notices, place.timestamp)
     @spool.add_notices(place.held - 1, Notices { line_number: place.line_number, text })
   }
 
