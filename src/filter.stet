@@ -191,6 +191,8 @@ pub fn Filter.stop(edit self) {
   prove if @pending.intervals.entry_list().first() is some(left) {
     not @pending.intervals.has(left.key)
   }
+
+  @pending.report_held_back()
 }
 
 // Ends the input. A last line with no newline is given one, so that a notice can follow it.

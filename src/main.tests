@@ -362,6 +362,22 @@ test "a signal writes what's held before it ends the tool, but not half a line" 
   })
 }
 
+test "held-back notices have no timer, but the input's end or a signal writes them" with scenarios {
+  is_signaled = each(false, true)
+  with_tool(() => {
+    scenarios.write_file("budget", "{one_line_a_second}\nremind 3s")
+    process = start_command("budget")
+    process.type_text(first + second + next_second + next_second)
+    _ = tasks.sleep(1m)
+    expect process.stdout() == first + one_lost + next_second
+
+    if is_signaled { process.signal(:term) } else { process.close_input() }
+    expect process.wait_for_exit(1s) == if is_signaled { 143 } else { 0 }
+    expect process.stdout()
+      == first + one_lost + next_second + one_lost.replace(":00.000Z", ":01.000Z")
+  })
+}
+
 fn disk_with(log: Str) -> FakeDisk {
   var disk = FakeDisk.new()
   disk.write_file("budget", one_line_a_second)
@@ -388,6 +404,17 @@ test "a failed read writes what's held, but not half a line, and exits with 2"
       Stdout, Console = FakeStdout.new() {
   with Stdin = FailingStdin {} { expect run_and_report(cli.read<Options>("logshare")) == 2 }
   expect Stdout.out.utf8_lossy() == first + one_lost
+}
+
+test "a failed read writes the notices that are held back"
+    with Fs, Disk, FileInfo, FileControl = disk_with(""),
+      Env = FakeEnv { arguments: ["reminding"] },
+      Stdin = FakeStdin.new(first + second + next_second + next_second),
+      Stdout, Console = FakeStdout.new() {
+  io.save("reminding", "rate 32/s\nremind 1h")
+  with Stdin = FailingStdin {} { expect run_and_report(cli.read<Options>("logshare")) == 2 }
+  expect Stdout.out.utf8_lossy()
+    == first + one_lost + next_second + one_lost.replace(":00.000Z", ":01.000Z")
 }
 
 // Takes this long to accept each write.

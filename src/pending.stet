@@ -200,6 +200,12 @@ pub fn Pending.end(edit self, number: Int, idle_before: Count) {
   @totals = proof_only(Totals { ended: @totals.ended + 1, idle: @totals.idle + idle_before })
 }
 
+// Every lost line has to be reported, so this is called when the input ends, even during a pause.
+pub fn Pending.report_held_back(edit self) {
+  add_last(edit @spool, @reminders.take_all(), @lines_read, @last_timestamp)
+  @spool.write_decided()
+}
+
 pub fn Pending.take_output(edit self) -> List<u8> {
   claim result == old @spool.output and @spool.output.is_empty()
 

@@ -218,3 +218,17 @@ test "until a pipe has had a timestamp, its notices aren't held back and start n
   filter.time_out()
   expect filter.written() == unstamped + "2027-01-06T10:00:00.000Z" + lost
 }
+
+test "what's held back when the input ends comes last, with the last timestamp that was read" {
+  input = line(0).repeat(2) + line(2).repeat(2) + line(1).repeat(3)
+  expect filtered("{every_3s}\nwait {each(0, 2)}s", input)
+    == line(0) + notice(0, lines: 1) + line(2) + line(1) + notice(1, lines: 3)
+}
+
+test "the longest pause ends with the input, however far apart the lines are" {
+  ends = ["0000-01-01T00:00:00", "9999-12-31T23:59:59"]
+  (first, last) = each((ends[0], ends[1]), (ends[1], ends[0]))
+  lost = ".000Z logshare WARN suppressed service=a lines=1 bytes=23 info=1\n"
+  expect filtered("rate 1/us\ninterval 1us\nremind 36000y", "{first}Z a\n{last}Z a\n")
+    == first + lost + last + lost
+}
