@@ -1,6 +1,6 @@
 // A slow, plain version of README.md's "How an interval is decided". The rules leave room for many
 // outputs, and this says which one is right. It holds every line, and has no cursors or heaps.
-import ./streams { Batch, Halves, Interval, Line, Name, Run, Seconds, Settings, bytes_of }
+import ./streams { Batch, Decision, Halves, Interval, Line, Name, Run, Seconds, Settings, bytes_of }
 
 // Those who borrow from one pool, and what each has borrowed for its weight.
 type Borrowers { debts: Map<Int, Int> = Map(), least_debt: Int = 0 }
@@ -152,13 +152,55 @@ test "any stream gives the plain model's output" (settings: Settings, batches: L
   compare_with_model(settings, batches)
 }
 
-test "with any wait, the plain model's output is written, each line as soon as it can be" (
+// A notice that a service would have had with no `remind`.
+data Loss { name: Name, lost: List<Line>, late: List<Name> }
+
+// README.md's "Fewer notices". It keeps each unreported notice apart, in the order they arose.
+type Reminder {
   settings: Settings,
-  wait: Halves,
-  batches: List<Batch>,
-) {
+  remind: Halves,
+  paused_at: Map<Name, Int> = Map(),
+  unreported: List<Loss> = [],
+}
+
+// Gives each service that isn't paused one notice for all that's unreported.
+fn Reminder.report(edit self, last_read: Int?, second: Int) -> List<Text> {
+  var names = [0, 1, 2].flat_map(team => @settings.members(team)), notices = List<Text>()
+  for loss in @unreported { names.push_unique(loss.name) }
+  for name in names {
+    losses = @unreported.filter(loss => loss.name == name)
+    if losses.is_empty() or @paused_at.has(name) { continue }
+
+    together = Interval { late: losses.flat_map(loss => loss.late), last_read }
+    notices.push(together.notice(name, losses.flat_map(loss => loss.lost)))
+    @unreported.retain(loss => loss.name != name)
+    @paused_at[name] = second
+  }
+
+  notices
+}
+
+fn Reminder.notices_for(edit self, decision: Decision, all_lost: [Line]) -> List<Text> {
+  Decision { second, interval, .. } = decision
+  for name in Set.of(interval.lines.map(line => line.name)) {
+    lost = all_lost.filter(line => line.name == name)
+    late = interval.late.filter(each => each == name)
+    if not lost.is_empty() { @unreported.push(Loss { name, lost, late }) }
+  }
+
+  length = (@remind + 1) / 2
+  @paused_at.retain((_, start) => (second - start).abs() < length)
+  @report(interval.last_read, second)
+}
+
+fn Reminder.last_notices(edit self, lines: [Line]) -> List<Text> {
+  @paused_at.clear()
+  @report(lines.filter_map(line => line.second).last(), second: 0)
+}
+
+fn compare_line_by_line(settings: Settings, wait: Halves, remind: Halves, batches: [Batch]) {
   lines = streams.lines_of(batches)
-  var model = Model { settings }
+  var model = Model { settings }, reminder = Reminder { settings, remind }
   var due = List.filled(lines.size, List<Text>()), decided_by = List.filled(lines.size, 0)
   for decision in streams.decisions_of(lines, wait) {
     output = model.output_for(decision.interval)
@@ -168,14 +210,39 @@ test "with any wait, the plain model's output is written, each line as soon as i
     }
 
     last = decision.places.last() else continue
-    due[last].append(output.filter(text => text.contains(" logshare ")))
+    due[last].append(
+      if remind == 0 {
+        output.filter(text => text.contains(" logshare "))
+      } else {
+        reminder.notices_for(decision, model.waiting)
+      }
+    )
   }
 
-  var filter = settings.new_filter(wait), written = 0
+  if not lines.is_empty() { due[lines.size - 1].append(reminder.last_notices(lines)) }
+
+  var filter = settings.new_filter(wait, remind), written = 0
   for at in 0..=lines.size {
     if lines.get(at) is some(line) { filter.feed(line.text) } else { filter.finish() }
     ready = decided_by.find_where(ended_by => ended_by > at) else lines.size
     expect streams.lines_from(edit filter) == due[written..ready].join([])
     written = ready
   }
+}
+
+test "with any wait, the plain model's output is written, each line as soon as it can be" (
+  settings: Settings,
+  wait: Halves,
+  batches: List<Batch>,
+) {
+  compare_line_by_line(settings, wait, remind: 0, batches)
+}
+
+test "with any remind, the plain model's notices are written" (
+  settings: Settings,
+  wait: Halves,
+  remind: Halves,
+  batches: List<Batch>,
+) {
+  compare_line_by_line(settings, wait, remind, batches)
 }

@@ -192,8 +192,8 @@ test "in any order, each interval's allowance is handed out just once" (
   expect passed == Set.of(lines.map(((_, year, second)) => (year, second))).size
 }
 
-fn output_of(settings: Settings, wait: Halves, lines: [Line]) -> List<Text> {
-  var filter = settings.new_filter(wait)
+fn output_of(settings: Settings, wait: Halves, lines: [Line], remind: Halves = 0) -> List<Text> {
+  var filter = settings.new_filter(wait, remind)
   for line in lines { filter.feed(line.text) }
   filter.finish()
   streams.lines_from(edit filter)
@@ -206,10 +206,13 @@ fn without_notices(output: [Text]) -> List<Text> {
 test "the wait changes nothing for a file in time order" (
   settings: Settings,
   wait: Halves,
+  remind: Halves,
   batches: List<(Seconds, List<Run>)>,
 ) {
+  // Rule 11
   lines = streams.lines_of(streams.in_time_order(batches))
-  expect output_of(settings, wait, lines) == output_of(settings, 0, lines)  // Rule 11
+  expect output_of(settings, wait, lines) == output_of(settings, 0, lines)
+  expect output_of(settings, wait, lines, remind) == output_of(settings, 0, lines, remind)
 }
 
 // Lines with timestamps, and when each arrives, which is never more than the wait after it's
@@ -245,10 +248,15 @@ test "if no line is later than the wait, the same lines pass as if the file were
 
 // Runs a pipe whose lines arrive so many half seconds after its start. No line may be held for
 // longer than an interval, a second and the wait.
-fn piped(settings: Settings, wait: Halves, arrivals: [(Int, Line)]) -> List<Text> {
+fn piped(
+  settings: Settings,
+  wait: Halves,
+  arrivals: [(Int, Line)],
+  remind: Halves = 0,
+) -> List<Text> {
   start = Clock.monotonic()
   arrived = Map.of(arrivals, ((halves, line)) => (line.text, start + 500ms * halves))
-  var filter = settings.new_filter(wait), output = List<Text>(), next = 0
+  var filter = settings.new_filter(wait, remind), output = List<Text>(), next = 0
   while next < arrivals.size or filter.deadline() is not none {
     arrival = arrivals.get(next).map(((halves, _)) => start + 500ms * halves)
     now = [arrival, filter.deadline()].filter_map(time => time).min() else panic("one is left")
@@ -267,7 +275,9 @@ fn piped(settings: Settings, wait: Halves, arrivals: [(Int, Line)]) -> List<Text
     filter.run_timers(now, now)
   }
 
-  output
+  // No timer writes the notices that are held back.
+  if remind > 0 { filter.stop() }
+  output + streams.lines_from(edit filter)
 }
 
 // With a burst, a pipe can differ, since its timer opens intervals that a file would only save.
@@ -283,6 +293,17 @@ test "on a pipe with no burst, delays within the wait don't change which lines p
     == passed_if_sorted(settings, arrivals.map(((_, line)) => line))
 }
 
+// The lines arrive three at a time, after these pauses.
+fn in_threes(lines: [Line], pauses: [Halves]) -> List<(Int, Line)> {
+  var arrivals = List<(Int, Line)>(), now = 0
+  for at, line in lines {
+    if at % 3 == 0 { now += pauses.get(at / 3) else 0 }
+    arrivals.push((now, line))
+  }
+
+  arrivals
+}
+
 test "on any pipe, the timers alone see every line passed in order or reported" (
   settings: Settings,
   wait: Halves,
@@ -290,13 +311,7 @@ test "on any pipe, the timers alone see every line passed in order or reported" 
   pauses: List<Halves>,
 ) {
   lines = streams.lines_of(batches)
-  var arrivals = List<(Int, Line)>(), now = 0
-  for at, line in lines {
-    if at % 3 == 0 { now += pauses.get(at / 3) else 0 }
-    arrivals.push((now, line))
-  }
-
-  output = piped(settings, wait, arrivals)
+  output = piped(settings, wait, in_threes(lines, pauses))
   printed = Set.of(output)
   expect without_notices(output) == lines.map(line => line.text).filter(text => printed.has(text))
   for name in Name.all {
@@ -305,4 +320,38 @@ test "on any pipe, the timers alone see every line passed in order or reported" 
       .sum(rest => rest.cut(' ').0.to_int() else panic("a notice has a count"))
     expect reported == lines.count(line => line.name == name and not printed.has(line.text))
   }
+}
+
+// Adds up each count in each service's notices, under a key such as "service=a bytes".
+fn totals_reported(output: [Text]) -> Map<Text, Int> {
+  var totals = Map<Text, Int>()
+  for text in output {
+    words = (text.cut_text(" logshare WARN suppressed ").1 else continue).words().list()
+    for word in words[1..] {
+      (kind, count) = word.cut('=')
+      totals.get_or_insert("{words[0]} {kind}", 0) += (count?.to_int() else panic("it's a count"))
+    }
+  }
+
+  totals
+}
+
+fn check_reminding(with_remind: [Text], without: [Text]) {
+  expect without_notices(with_remind) == without_notices(without)  // Rule 12
+  expect totals_reported(with_remind) == totals_reported(without)  // Rule 3
+  expect with_remind.size <= without.size
+}
+
+test "on any file or pipe, remind changes neither the lines that pass nor the totals reported" (
+  settings: Settings,
+  wait: Halves,
+  remind: Halves,
+  batches: List<Batch>,
+  pauses: List<Halves>,
+) {
+  lines = streams.lines_of(batches)
+  check_reminding(output_of(settings, wait, lines, remind), output_of(settings, wait, lines))
+
+  arrivals = in_threes(lines, pauses)
+  check_reminding(piped(settings, wait, arrivals, remind), piped(settings, wait, arrivals))
 }

@@ -70,9 +70,10 @@ pub fn Settings.savings_limit(self, name: Name) -> Int { @part_of(@burst else 0,
 
 pub type Halves = Int where 0 <= it <= 12  // of a second
 
-pub fn Settings.new_filter(self, wait: Halves = 0) -> Filter {
+pub fn Settings.new_filter(self, wait: Halves = 0, remind: Halves = 0) -> Filter {
   var text = "rate {@rate}/s\n"
   if wait > 0 { text.add("wait {500ms * wait}\n") }
+  if remind > 0 { text.add("remind {500ms * remind}\n") }
   if @burst is some(bytes) { text.add("burst {bytes}\n") }
   if @unlisted is some(weight) { text.add("unlisted {weight}\n") }
   for team, weight in @team_weights {
@@ -170,7 +171,7 @@ pub fn intervals_of(lines: [Line]) -> List<Interval> {
 }
 
 // An interval, where its lines are in the file, and the line that ends it, or else the file's size.
-pub data Decision { interval: Interval, places: List<Int>, ended_by: Int }
+pub data Decision { second: Int, interval: Interval, places: List<Int>, ended_by: Int }
 
 // Divides a file as README.md says for any wait. The intervals are in the order they're decided.
 pub fn decisions_of(lines: [Line], wait: Halves) -> List<Decision> {
@@ -216,7 +217,7 @@ pub fn decisions_of(lines: [Line], wait: Halves) -> List<Decision> {
       interval.idle_before = room.clamp(0, second - latest - 1)
     }
 
-    decisions.push(Decision { interval, places, ended_by })
+    decisions.push(Decision { second, interval, places, ended_by })
   }
 
   decisions
