@@ -171,8 +171,10 @@ pub fn Filter.time_out(edit self) {
 
 // Stops before the input has ended. A line that's only partly read is left out with the rest.
 pub fn Filter.stop(edit self) {
-  // Every line that was held has been decided and written.
-  claim @pending.intervals.is_empty() and @pending.is_all_written()
+  // Every line that was held has been decided and written, and so has every notice.
+  claim @pending.intervals.is_empty()
+    and @pending.is_all_written()
+    and @pending.reminders.is_empty()
   claim (old self).output().is_prefix_of(@output())
 
   // A file passes at most one allowance for each interval that it names or skips, which includes
@@ -199,7 +201,9 @@ pub fn Filter.stop(edit self) {
 pub fn Filter.finish(edit self) {
   proved require not @is_stopped()
   claim @unfinished_line.is_empty() and (old @input + old @unfinished_line).is_prefix_of(@input)
-  claim @pending.intervals.is_empty() and @pending.is_all_written()
+  claim @pending.intervals.is_empty()
+    and @pending.is_all_written()
+    and @pending.reminders.is_empty()
   claim (old self).output().is_prefix_of(@output())
 
   if not @unfinished_line.is_empty() { @feed("\n") }

@@ -1,10 +1,9 @@
 // The lines that say what each service lost: what they count, and how they're worded.
-import arrays
 import time
+import ./backlog { Backlog }
 import ./budget { Budget }
 import ./log_line { Level }
 import ./service { Service }
-import ./team { Team }
 
 // How many of each service's lines in an interval were stamped in another.
 pub type LateCounts = Map<List<u8>, Int>
@@ -16,8 +15,31 @@ pub data Notice {
   late: Int,
 }
 
+// One of the counts in a notice.
+pub spec type Figure = lines(Level) | bytes | late
+
+pub spec fn Notice.count(self, figure: Figure) -> Int {
+  match figure {
+    :lines(level) => @lines[Int(level)]
+    :bytes => @bytes
+    :late => @late
+  }
+}
+
+pub spec fn number_for(notices: [Notice], service: List<u8>) -> Int {
+  notices.count(notice => notice.service == service)
+}
+
+pub spec fn total_for(notices: [Notice], service: List<u8>, figure: Figure) -> Int {
+  notices.sum(notice => if notice.service == service { notice.count(figure) } else { 0 })
+}
+
 // Makes it stand for another of its service's notices too.
 pub fn Notice.add(edit self, other: Notice) {
+  claim every figure: Figure {
+    @count(figure) == (old self).count(figure) + other.count(figure)
+  }
+
   for level, lost in other.lines { @lines[level] += lost }
   @bytes += other.bytes
   @late += other.late
@@ -75,13 +97,32 @@ pub fn text_of(notices: [Notice], timestamp: Moment?) -> List<u8> {
   text
 }
 
+spec fn lost_lines(backlog: Backlog, level: Level) -> Int {
+  claim 0 <= result <= Int.max_value()
+
+  backlog.queues[Int(level)].lost_lines()
+}
+
+spec fn lost_bytes(backlog: Backlog) -> Int {
+  claim 0 <= result <= backlog.read_bytes
+
+  backlog.queues.sum(queue => queue.lost_bytes())
+}
+
 // A notice counts every line that was read and isn't marked to pass.
 spec fn due_notice(service: Service, late: LateCounts) -> Notice {
-  queues = service.backlog.queues
+  backlog = service.backlog
   Notice {
     service: service.name,
-    lines: arrays.map([0, 1, 2, 3, 4, 5], level => queues[level].lost_lines()),
-    bytes: queues.sum(queue => queue.lost_bytes()),
+    lines: [
+      lost_lines(backlog, :trace),
+      lost_lines(backlog, :debug),
+      lost_lines(backlog, :info),
+      lost_lines(backlog, :warn),
+      lost_lines(backlog, :error),
+      lost_lines(backlog, :fatal),
+    ],
+    bytes: lost_bytes(backlog),
     late: late.get(service.name) else 0,
   }
 }
@@ -99,18 +140,17 @@ fn notice_for(service: Service, late: LateCounts) -> Notice {
   Notice { service: service.name, lines, bytes, late: late.get(service.name) else 0 }
 }
 
-spec fn notice_if_due(service: Service, late: LateCounts) -> [Notice] {
-  has_lost = service.backlog.queues.any(queue => queue.lost_lines() != 0)
-  if has_lost { [due_notice(service, late)] } else { [] }
+spec fn has_lost(service: Service) -> Bool {
+  service.backlog.queues.any(queue => queue.lost_lines() != 0)
 }
 
-spec fn team_notices(team: Team, late: LateCounts) -> [Notice] {
-  team.services.flat_map(service => notice_if_due(service, late))
+spec fn service_notices(services: [Service], late: LateCounts) -> [Notice] {
+  services.filter(service => has_lost(service)).map(service => due_notice(service, late))
 }
 
 // There's one notice for each service that lost a line, and none for any other.
 pub spec fn due_notices(budget: Budget, late: LateCounts) -> [Notice] {
-  budget.teams.flat_map(team => team_notices(team, late))
+  budget.teams.flat_map(team => service_notices(team.services, late))
 }
 
 pub fn notices_for(budget: Budget, late: LateCounts) -> List<Notice> {
@@ -118,12 +158,12 @@ pub fn notices_for(budget: Budget, late: LateCounts) -> List<Notice> {
 
   var notices = List<Notice>()
   for index, team in budget.teams {
-    invariant notices == budget.teams[..index].flat_map(each => team_notices(each, late))
+    invariant notices
+      == budget.teams[..index].flat_map(each => service_notices(each.services, late))
 
     spec before = notices
     for member, service in team.services {
-      invariant notices
-        == before + team.services[..member].flat_map(each => notice_if_due(each, late))
+      invariant notices == before + service_notices(team.services[..member], late)
 
       if not service.backlog.is_all_passed() { notices.push(notice_for(service, late)) }
     }

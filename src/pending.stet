@@ -7,7 +7,7 @@ import ./history { Totals }
 import ./interval { Interval, Place }
 import ./line_queue { Span }
 import ./log_line { Header, Level }
-import ./notice { Notice, due_notices, notices_for, text_of, wording_of }
+import ./notice { Notice, due_notices, notices_for, number_for, text_of, wording_of }
 import ./reminders { Reminders }
 import ./spool { Fate, Notices, Spool, SpooledLine, first_is_waiting }
 
@@ -53,7 +53,7 @@ spec fn is_decision_on(decided: Budget, interval: Interval) -> Bool {
 // Says whether `decided` held just the interval's lines, and those have passed if it marks them and
 // are lost if it doesn't. No other line's fate has changed, and no line's text.
 spec fn has_fates_from(spool: Spool, before: Spool, number: Int, decided: Budget) -> Bool {
-  spool.lines.size == before.lines.size
+  spool.lines.size >= before.lines.size
     and (every span: Span {
       decided.times_held(span) == Int(before.is_waiting(span, number))
         and if before.is_waiting(span, number) {
@@ -80,6 +80,45 @@ spec fn has_notices(spool: Spool, before: Spool, place: Place, due: [u8]) -> Boo
     }
 }
 
+// Says whether these notices have been added after all the lines, and nothing else has changed.
+spec fn ends_with_notices(spool: Spool, before: Spool, lines_read: Int, due: [u8]) -> Bool {
+  if due.is_empty() { return spool.lines == before.lines }
+  spool.lines.last() is some(last)
+    and spool.lines == before.lines + [last]
+    and last.has_added(SpooledLine { text: [], fate: :lost }, lines_read, due)
+    and last.text.is_empty()
+    and last.fate is :lost
+}
+
+// Says whether `written` is what the reminders let out of the notices that arose in the interval,
+// and is in that interval's place.
+spec fn Pending.has_reported(
+  self,
+  before: Pending,
+  number: Int,
+  arisen: [Notice],
+  written: [Notice],
+) -> Bool {
+  is_right = if before.last_timestamp is none {
+    written == arisen and identical(@reminders, before.reminders)
+  } else {
+    @reminders.accounts_for(before.reminders, arisen, written)
+      and @reminders.keeps_pauses(before.reminders, number, arisen, written)
+  }
+
+  is_right
+    and if before.intervals.get(number)?.last_place is some(place) {
+      has_notices(@spool, before.spool, place, wording_of(written, place.timestamp))
+    } else {
+      ends_with_notices(
+        @spool,
+        before.spool,
+        before.lines_read,
+        wording_of(written, before.last_timestamp),
+      )
+    }
+}
+
 pub spec fn Pending.is_all_written(self) -> Bool {
   claim if @intervals.is_empty() { result } by {
     if @spool.start < @spool.end { first_is_waiting(@spool) }
@@ -90,7 +129,7 @@ pub spec fn Pending.is_all_written(self) -> Bool {
 
 pub fn Pending.new(config: Config) -> Pending {
   claim result.budget.config == config and result.totals == Totals {}
-  claim result.intervals.is_empty()
+  claim result.intervals.is_empty() and result.reminders.is_empty()
 
   Pending { budget: Budget(config), reminders: Reminders(config) }
 }
@@ -107,7 +146,7 @@ pub fn Pending.add(edit self, number: Int, header: Header, line: [u8], is_late: 
 
   claim @spool.lines == old @spool.lines
     or @spool.lines == old @spool.lines + [SpooledLine { text: line, fate: :waiting(number) }]
-  claim @spool.output == old @spool.output
+  claim @spool.output == old @spool.output and identical(@reminders, old @reminders)
 
   claim every name: List<u8> {
     (@interval(number).late.get(name) else 0)
@@ -130,6 +169,8 @@ pub fn Pending.add(edit self, number: Int, header: Header, line: [u8], is_late: 
 
 // Puts any notices after all the lines that have been read.
 fn add_last(edit spool: Spool, notices: [Notice], lines_read: Int, timestamp: Moment?) {
+  claim ends_with_notices(spool, old spool, lines_read, wording_of(notices, timestamp))
+
   if notices.is_empty() { return }
   spool.add_last(Notices { line_number: lines_read, text: text_of(notices, timestamp) })
 }
@@ -140,12 +181,9 @@ pub fn Pending.end(edit self, number: Int, idle_before: Count) {
   claim any decided: Budget {
     is_decision_on(decided, ended)
       and has_fates_from(@spool, old @spool, number, decided)
-      and has_notices(
-        @spool,
-        old @spool,
-        ended.last_place,
-        wording_of(due_notices(decided, ended.late), ended.last_place.timestamp),
-      )
+      and any written: List<Notice> {
+        @has_reported(old self, number, due_notices(decided, ended.late), written)
+      }
   }
 
   claim not @intervals.has(number) and every other: Int {
@@ -176,6 +214,7 @@ pub fn Pending.end(edit self, number: Int, idle_before: Count) {
   prove every span: Span { held.has(span) == before.is_waiting(span, number) }
   @spool.decide(proof_only(number), held, passed)
   prove has_fates_from(@spool, before, number, decided)
+  prove if not has_lines { held.is_empty() and @spool.lines == before.lines }
 
   // Until there's a timestamp, intervals all have one number, so a pause would never end.
   arisen = notices_for(@budget, late)
@@ -188,7 +227,6 @@ pub fn Pending.end(edit self, number: Int, idle_before: Count) {
   }
 
   prove has_fates_from(@spool, before, number, decided)
-  prove has_notices(@spool, before, place, wording_of(due_notices(decided, late), place.timestamp))
   prove every other: Int {
     every span: Span {
       @spool.is_waiting(span, other) == (other != number and before.is_waiting(span, other))
@@ -198,10 +236,22 @@ pub fn Pending.end(edit self, number: Int, idle_before: Count) {
   @spool.write_decided()
   @budget.clear()
   @totals = proof_only(Totals { ended: @totals.ended + 1, idle: @totals.idle + idle_before })
+  prove has_fates_from(@spool, old @spool, number, decided)
+  prove @has_reported(old self, number, due_notices(decided, ended.late), notices)
 }
 
 // Every lost line has to be reported, so this is called when the input ends, even during a pause.
 pub fn Pending.report_held_back(edit self) {
+  claim @reminders.is_empty() and (old @spool.output).is_prefix_of(@spool.output)
+  claim @spool.passed_bytes() == (old @spool).passed_bytes()
+  claim any written: List<Notice> {
+    @reminders.accounts_for(old @reminders, [], written)
+      and ends_with_notices(@spool, old @spool, @lines_read, wording_of(written, @last_timestamp))
+      and every service: List<u8> {
+        number_for(written, service) == Int((old @reminders).holds(service))
+      }
+  }
+
   add_last(edit @spool, @reminders.take_all(), @lines_read, @last_timestamp)
   @spool.write_decided()
 }

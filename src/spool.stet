@@ -132,7 +132,7 @@ pub fn Spool.add_last(edit self, take notices: Notices) {
 pub fn Spool.decide(edit self, interval: ProofOnly<Int>, held: [Span], passed: [Span]) {
   proved require every span: Span { held.has(span) == @is_waiting(span, interval) }
   proved require every span in passed { held.has(span) }
-  claim @lines.size == old @lines.size
+  claim @lines.size == old @lines.size and if held.is_empty() { @lines == old @lines }
   claim every span in held {
     @lines[span.position].fate == if passed.has(span) { Fate.passed } else { Fate.lost }
   }
