@@ -51,6 +51,7 @@ than 255 bytes, unless that's a listed service. It keeps its timestamp and its l
 | `rate 64KB/s` | The limit, which is required. `1MiB/m` and `500/10s` work too. KB is 1,000 bytes and KiB is 1,024. |
 | `interval 1s` | How often the bytes are divided. The default is 1s. |
 | `wait 10s` | How long to wait for late lines, so that they count in their own interval. The default is 0s. |
+| `remind 1m` | How long after a service's notice its next ones are held back, to be reported as one. The default is 0s. |
 | `burst 1MB` | The most that all services together may save. It's divided as the rate is. The default is 0. |
 | `team NAME [WEIGHT]` | A team. A weight is a whole number, and is 1 if it's left out. |
 | `service NAME [WEIGHT]` | A service of the team above it. |
@@ -71,6 +72,25 @@ writing. SIGINT, SIGTERM and SIGHUP write what's held before they end the progra
 output's reader takes. SIGKILL doesn't, and a second Ctrl-C may not. It exits with 2 if it can't
 read its arguments, configuration or input, and with 3 if it can't write. NOTES.md has the finer
 rules.
+
+## Fewer notices
+A service that stays noisy gets a notice every interval. With `remind`, it hears at once, and then
+only now and again. The same lines pass either way. Let R be that time in intervals, rounded up.
+- A notice starts a pause for its own service, listed or not. During the pause, the notices that it
+  would have had are held back.
+- The pause ends as soon as an interval is decided that's R or more away from the notice's, earlier
+  or later.
+- If the service then has notices held back, or loses lines in that interval, it gets one notice for
+  them all, even if it logged nothing there. That starts a new pause. Otherwise its next loss is
+  reported at once.
+
+Each count in such a notice, including `late=`, is the sum of those that it stands for. It has the
+place and the timestamp of any other notice of that interval. Listed services come first, in the
+configuration's order, and then unlisted ones, starting with the oldest unreported notice.
+
+A pause has no timer, so while a pipe is quiet, held-back notices wait for more lines. When the
+input ends, even by a signal or a failed read, they're written at the end of the output, however
+recent the last notice was. Until a pipe has had a timestamp, its notices start no pause.
 
 ## Waiting for late lines
 With `wait`, several intervals stay open, so a line that comes late still counts in its own. If
@@ -143,6 +163,8 @@ There's no largest line and no most services, but each has its cost:
 - Each interval visits every listed service. 432,000 one-line intervals take about 4 seconds with
   200 services, and 50 with 2,000.
 - An unlisted service takes about 1KB until its interval ends, so a million names in one take 1.3GB.
+- With `remind`, a service is remembered until its pause ends. A million paused names take 170MB, or
+  570MB if each has a notice held back.
 - With `wait 1h`, four one-hour logs joined end to end, a million lines in all, take about a second.
   They need 200MB with four services, and 750MB with 200 that each log every second.
 
@@ -155,13 +177,20 @@ From the input to the output:
   level that were read from it. Reading those, and its timestamp, is only tested. A word that begins
   with `{` or is over 255 bytes counts for `-`, unless it's listed.
 - The output is just the lines that were chosen to pass, unchanged, once and in order (5), and each
-  is ready to be written as soon as it and all before it are decided. An interval adds one notice
-  for each service that lost any, after the place of its last line and with the last timestamp read
-  by then. A notice's lines, bytes and counts by level are exactly what was counted and not chosen
-  (3). Which lines count as late, and the order of two intervals' notices between the same held
-  lines, are only tested.
+  is ready to be written as soon as it and all before it are decided. With no `remind`, an interval
+  adds one notice for each service that lost any (13), after the place of its last line and with the
+  last timestamp read by then. A notice's lines, bytes and counts by level are exactly what was
+  counted and not chosen (3). Which lines count as late, and the order of two intervals' notices
+  between the same held lines, are only tested.
+- With `remind`, each of those counts, and `late=`, is either written or held back, just once and
+  for its own service (3). Once there has been a timestamp, a service gets no notice from an
+  interval that's less than R from the start of its pause. Any other interval ends the pause, and
+  gives it one notice if it has anything unreported, which starts a new pause. The order of the
+  services in these notices, and that the same lines pass whatever `remind` is (12), are only
+  tested.
 - However the input ends, even by a signal or a failed read, the held lines are decided and written,
-  unless a write fails. That a signal leaves the program time for this is only tested.
+  and so are the notices that were held back, unless a write fails. That a signal leaves the program
+  time for this is only tested.
 - The timer never ends an interval of a file whose size is known. That a regular file's size is
   known is only tested.
 
@@ -209,7 +238,7 @@ are checked as the program runs.
 
 The rest is only tested: reading the configuration, which includes refusing a service that's listed
 twice, `--shares`, when a timer runs out and where lines count after it, the exit codes, and how
-little of a flood is held. On generated budgets, waits and files, in any order, src/model.tests
-compares the whole output with a slow, plain version's. src/rules.tests checks the rules from input
-to output, on generated files and pipes. The scripts in test/ run the built program on a million
-lines, with and without a wait, on a live pipe, and with a reader that has stalled.
+little of a flood is held. On generated settings and files, in any order, src/model.tests compares
+the whole output with a slow, plain version's. src/rules.tests checks the rules from input to
+output, on generated files and pipes. The scripts in test/ run the built program on a million lines,
+with and without `wait` and `remind`, on a live pipe, and with a reader that has stalled.
