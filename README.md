@@ -170,75 +170,83 @@ There's no largest line and no most services, but each has its cost:
 
 ## What's proved
 These hold for any input, in a run that doesn't crash. The numbers are those of the rules in
-NOTES.md.
+NOTES.md. An allowance is the bytes that the rate gives one interval.
 
 From the input to the output:
-- However the input is cut into reads, each whole line is counted once, for the service and the
-  level that were read from it. Reading those, and its timestamp, is only tested. A word that begins
-  with `{` or is over 255 bytes counts for `-`, unless it's listed.
-- The output is just the lines that were chosen to pass, unchanged, once and in order (5), and each
-  is ready to be written as soon as it and all before it are decided. With no `remind`, an interval
-  adds one notice for each service that lost any (13), after the place of its last line and with the
-  last timestamp read by then. A notice's lines, bytes and counts by level are exactly what was
-  counted and not chosen (3). Which lines count as late, and the order of two intervals' notices
-  between the same held lines, are only tested.
+- However the input is cut into reads, each whole line that's read is counted once, for its service
+  and its level. A name that begins with `{` or is over 255 bytes counts for `-`, unless it's
+  listed. That it reads on to the end of the input is only tested. So is finding a line's timestamp,
+  service and level.
+- Apart from notices, the output is just the lines that were chosen to pass, unchanged, once and in
+  order (5). Each is ready to be written as soon as it and all before it are decided.
+- With no `remind`, an interval adds one notice for each service that lost any lines (13). Its
+  lines, bytes and counts by level are exactly what was lost (3). It comes after the place of the
+  interval's last line, with the last timestamp read by then. Which lines count as late is only
+  tested, and so is the order of two intervals' notices that end up side by side.
 - With `remind`, each of those counts, and `late=`, is either written or held back, just once and
-  for its own service (3). Once there has been a timestamp, a service gets no notice from an
-  interval that's less than R from the start of its pause. Any other interval ends the pause, and
-  gives it one notice if it has anything unreported, which starts a new pause. The order of the
-  services in these notices, and that the same lines pass whatever `remind` is (12), are only
-  tested.
-- However the input ends, even by a signal or a failed read, the held lines are decided and written,
-  and so are the notices that were held back, unless a write fails. That a signal leaves the program
-  time for this is only tested.
+  for its own service (3). The order of the services in these notices is only tested, and so is that
+  the same lines pass whatever `remind` is (12).
+- Once there has been a timestamp, a paused service gets no notice until an interval is decided
+  that's at least the `remind` time from the pause's start, or the input ends. That interval gives
+  it one notice if it has anything unreported, which starts a new pause.
+- When the input ends, a read fails or a signal is caught, the held lines are decided and written,
+  and so are the notices that were held back, unless a write fails. That SIGINT, SIGTERM and SIGHUP
+  are caught, and leave time for this, is only tested. SIGQUIT and SIGKILL lose what's held.
 - The timer never ends an interval of a file whose size is known. That a regular file's size is
   known is only tested.
 
-For the lines that are counted in an interval:
+For the lines that are counted in an interval, which may include some that were stamped in another:
+- If a service's lines fit its share, they all pass (1).
 - A listed service's share, and its part of the burst, are what its own weight and its team's come
   to, rounded down to a byte. An unlisted one's share is an equal part of what `unlisted` reserves,
-  which with no teams is the whole allowance. If a service's lines fit its share, they all pass (1).
-  That there's a part only for those that log in the interval is only tested.
+  which with no teams is the whole allowance. That only those that log in the interval take a part
+  is only tested.
 - No line passes unless all of that service's more severe lines do (2). The order of the levels is
   only tested.
-- Each loan goes to a waiting team, and a waiting service in it, with the least debt. That debt is
-  raised to where the last loan began, and grows by the loan over the borrower's own weight. That
-  this keeps to the weights in the long run is only tested, with lines of one size. It's also only
-  tested that long lines get loans too, and that teammates borrow first.
-- The bytes that are neither passed nor saved are too few for any held line that's lost, unless its
-  service lost a more severe one (6). Most of a flood isn't held. That those lines couldn't have
-  passed either is only tested.
+- Each loan goes to the waiting team, and the waiting service in it, that has borrowed least for its
+  weight, with no credit built up for time spent quiet. It's only tested that this keeps to the
+  weights in the long run (with lines of one size), that long lines get loans too, and that
+  teammates borrow first.
+- A held line isn't lost if the bytes that are neither passed nor saved would pay for it, unless its
+  service lost a more severe one (6). Most of a flood is dropped without being held. That those
+  lines couldn't have passed either is only tested.
 
-Across intervals:
-- No more bytes have passed than one allowance for each interval that has ended, and one for each
-  empty one that was saved. All services together never have more saved than the burst (4). These
-  are upper bounds. That a service does save what it may is only tested.
-- In any order, a file passes at most one allowance for each distinct interval among its timestamps,
-  or one if it has none, plus one for each interval that a line leapt over as it went beyond all the
-  lines before it, plus N. In time order and with no wait, that's one for each interval from the
-  first line's to the last's. With no burst, only the distinct intervals count (7). On a pipe, this
-  holds until the timer first runs out. After that, how many intervals end is only tested.
+Across intervals, with N as the wait in intervals:
+- No more bytes of lines have passed than one allowance for each interval that has ended, and one
+  for each empty one that was saved. Notices come on top. All services together never have more
+  saved than the burst (4).
+- With no burst, a file in any order passes at most one allowance for each distinct interval among
+  its timestamps, or one if it has none (7). A burst may add N more, and one for each interval that
+  the latest timestamp so far jumped over. In time order and with no wait, that's at most one for
+  each interval from the first line's to the last's. On a pipe, this holds until the timer first
+  runs out. After that, how many intervals end is only tested.
 - On a file or a pipe, saving empty intervals never takes the count of decided and saved ones beyond
-  the span's length (9). That as many are saved as fit is only tested. The count may leave out
-  unopened runs that were forgotten, even if a pipe's clock is then followed through them.
+  the span's length (9), as "Lines that are late or early" describes. The count may leave out
+  intervals that were forgotten, as below, even if a pipe's clock later goes through them.
+- These are all upper limits. That a service does save what it may, and that empty intervals are
+  saved at all, is only tested. A pipe that has had no timestamp saves none, which REVIEWS.md
+  reports as a bug.
 
 For timestamps in any order, as long as a pipe's timer hasn't run out (8):
-- A line counts in its own interval if that's open or unopened, and otherwise where the line before
-  it did. Only a line that opens an interval ends any, and it ends just those that are more than N
-  away, earliest first. An interval that has been opened never counts as unopened again.
+- A line counts in its own interval if that's open or has never been opened, and otherwise where the
+  line before it did. Only a line that opens an interval ends any, and it ends just those that are
+  more than N away, earliest first. No interval opens twice.
 - While no line is more than N intervals before any line above it, each counts in its own interval,
   however many gaps there have been. That the same lines then pass as in a sorted file (10), and
   that the wait changes nothing for a file in time order (11), are only tested.
-- However wrong its timestamp is, a line uses up no interval but its own, while there are at most
-  10,000 runs of unopened ones. Which runs are forgotten after that is only tested, but a line in an
-  interval later than all before it always opens its own.
+- However wrong its timestamp is, a line leaves every unopened interval but its own free to open
+  later. It can still end the open ones early, and so cost other services lines. Beyond 10,000 gaps
+  between opened intervals, some gaps may be forgotten, and count as opened. Which ones is only
+  tested, but a line in an interval later than all before it always opens its own.
 
 That the shares add up to no more than the allowance is checked at startup. Indexes and overflows
 are checked as the program runs.
 
-The rest is only tested: reading the configuration, which includes refusing a service that's listed
-twice, `--shares`, when a timer runs out and where lines count after it, the exit codes, and how
-little of a flood is held. On generated settings and files, in any order, src/model.tests compares
-the whole output with a slow, plain version's. src/rules.tests checks the rules from input to
-output, on generated files and pipes. The scripts in test/ run the built program on a million lines,
-with and without `wait` and `remind`, on a live pipe, and with a reader that has stalled.
+The rest is only tested: reading the configuration, turning its rate into an allowance, refusing a
+service that's listed twice, `--shares`, when a timer runs out and where lines count after it, the
+exit codes, and how little of a flood is held.
+
+On generated settings and files, in any order, src/model.tests compares the whole output with a
+slow, plain version's. src/rules.tests checks the rules from input to output, on generated files and
+pipes. The scripts in test/ run the built program on a million lines, with and without `wait` and
+`remind`, on a live pipe, and with a reader that has stalled.
