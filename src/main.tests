@@ -173,6 +173,29 @@ test "the timer only waits for stragglers once there has been a timestamp" with 
   })
 }
 
+fn error_at(seconds: Int) -> Text {
+  "2027-01-06T10:00:{seconds.zero_pad(2)}Z app ERROR ".pad_end(99, '.') + "\n"
+}
+
+test "a startup banner doesn't cost a pipe lines that are on time" with scenarios {
+  with_tool(() => {
+    scenarios.write_file("budget", "rate 1KB/s\ninterval 10s")
+    process = start_command("budget")
+    var sent = "Starting\n", now = 1
+    process.type_text(sent)
+    for (at, count) in [(10, 1), (13, 60), (21, 60)] {
+      _ = tasks.sleep(1s * (at - now))
+      now = at
+      process.type_text(error_at(at).repeat(count))
+      sent.add(error_at(at).repeat(count))
+    }
+
+    process.close_input()
+    expect process.wait_for_exit(1s) == 0
+    expect process.stdout() == sent
+  })
+}
+
 test "a later line in the same interval doesn't put off the timer" with scenarios {
   with_tool(() => {
     process = start_command("budget")
