@@ -3,7 +3,7 @@
 import ./config { parse_config }
 import ./filter { Filter }
 import ./streams {
-  Batch, Halves, Interval, Line, Name, Rate, Run, Seconds, Settings, SmallWeight, bytes_of,
+  Batch, Halves, Interval, Line, Name, Rate, Run, Seconds, Settings, SmallWeight, Timed, bytes_of,
 }
 
 // The most that a service can save in an interval. If its lines are over its share, that's only
@@ -254,25 +254,12 @@ fn piped(
   arrivals: [(Int, Line)],
   remind: Halves = 0,
 ) -> List<Text> {
-  start = Clock.monotonic()
-  arrived = Map.of(arrivals, ((halves, line)) => (line.text, start + 500ms * halves))
-  var filter = settings.new_filter(wait, remind), output = List<Text>(), next = 0
-  while next < arrivals.size or filter.deadline() is not none {
-    arrival = arrivals.get(next).map(((halves, _)) => start + 500ms * halves)
-    now = [arrival, filter.deadline()].filter_map(time => time).min() else panic("one is left")
-    if now == filter.deadline() {
-      filter.time_out()
-    } else {
-      filter.feed(arrivals[next].1.text)
-      next += 1
-    }
-
-    for text in streams.lines_from(edit filter) {
-      if arrived.get(text) is some(since) { expect now - since <= 2s + 500ms * wait }
-      output.push(text)
-    }
-
-    filter.run_timers(now, now)
+  input = arrivals.map(((halves, line)) => Timed { at: 500ms * halves, text: line.text })
+  arrived = Map.of(input, line => (line.text, line.at))
+  var filter = settings.new_filter(wait, remind), output = List<Text>()
+  for Timed { at, text } in streams.run_pipe(edit filter, input) {
+    if arrived.get(text) is some(since) { expect at - since <= 2s + 500ms * wait }
+    output.push(text)
   }
 
   // No timer writes the notices that are held back.

@@ -256,3 +256,27 @@ pub fn outputs_of(settings: Settings, intervals: [Interval]) -> List<List<Text>>
   outputs.push(lines_from(edit filter))
   outputs
 }
+
+// A line, and how long after a pipe's start it goes in or comes out.
+pub data Timed { at: Duration, text: Text }
+
+// Runs a pipe, as main does, until all its lines have come and no timer is left.
+pub fn run_pipe(edit filter: Filter, arrivals: [Timed]) -> List<Timed> {
+  start = Clock.monotonic()
+  var output = List<Timed>(), next = 0
+  while next < arrivals.size or filter.deadline() is not none {
+    arrival = arrivals.get(next).map(line => start + line.at)
+    now = [arrival, filter.deadline()].filter_map(time => time).min() else panic("one is left")
+    if now == filter.deadline() {
+      filter.time_out()
+    } else {
+      filter.feed(arrivals[next].text)
+      next += 1
+    }
+
+    for text in lines_from(edit filter) { output.push(Timed { at: now - start, text }) }
+    filter.run_timers(now, now)
+  }
+
+  output
+}
