@@ -27,6 +27,7 @@
 11. The wait doesn't change the output for a file that's in time order.
 12. The same lines pass, in the same order, whatever `remind` is.
 13. With no `remind`, no notice is held back.
+14. A startup banner never makes an on-time line miss its own interval.
 
 ## Other rules
 - A line's size includes its line ending. A last line with no newline is given one. A line that's
@@ -63,7 +64,8 @@
 - With teams and no `unlisted`, the unlisted services borrow as a team of weight 1.
 - What an unlisted service has borrowed is forgotten when the interval ends. So beyond their equal
   parts of `unlisted`, those that log first in each interval borrow first.
-- Lines that come before the first timestamp share its interval.
+- Lines that are still held when the first timestamp comes share its interval. On a pipe, that
+  timestamp starts the interval's timer afresh.
 - The 10,000 longest runs of unopened intervals are always remembered. Shorter ones may count as
   opened, the earliest first if they're equally long, but no run is forgotten while it's within the
   wait of the interval that's being opened. Those that are forgotten may add nothing to rule 9's

@@ -102,7 +102,11 @@ fn Filter.add_line(edit self, line: [u8]) {
     == @pending.lines_read
 
   header = parse_header(line)
-  if header.timestamp is some(timestamp) { @advance(timestamp) }
+  if header.timestamp is some(timestamp) {
+    if @pending.last_timestamp is none { @timers.restart() }
+    @advance(timestamp)
+  }
+
   is_late = header.timestamp is not none and @timeline.has_missed()
   @pending.add(@timeline.current - @timeline.first, header, line, is_late)
   @input = proof_only(@input + line)

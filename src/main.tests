@@ -155,7 +155,7 @@ test "a steady pipe with no timestamps passes all that the rate allows, and no m
 }
 
 test "the timer only waits for stragglers once there has been a timestamp" with scenarios {
-  (earlier, later, wait) = each(("", "", 1s), (first, "", 2s), ("", first, 2s))
+  (earlier, later, wait) = each(("", "", 1s), (first, "", 2s), ("", first, 2300ms))
   with_tool(() => {
     scenarios.write_file("budget", "rate 1KB/s")
     process = start_command("budget")
@@ -330,7 +330,7 @@ test "after a timer, a line that has no open interval counts in the latest one" 
 }
 
 test "the wait adds nothing before the first timestamp" with scenarios {
-  (later, wait) = each(("", 1s), (first, 7s))
+  (later, wait) = each(("", 1s), (first, 7300ms))
   with_tool(() => {
     scenarios.write_file("budget", "rate 1KB/s\nwait 5s")
     process = start_command("budget")

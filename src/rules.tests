@@ -247,7 +247,8 @@ test "if no line is later than the wait, the same lines pass as if the file were
 }
 
 // Runs a pipe whose lines arrive so many half seconds after its start. No line may be held for
-// longer than an interval, a second and the wait.
+// longer than an interval, a second and the wait, or an interval more if it came before the first
+// timestamp.
 fn piped(
   settings: Settings,
   wait: Halves,
@@ -256,9 +257,13 @@ fn piped(
 ) -> List<Text> {
   input = arrivals.map(((halves, line)) => Timed { at: 500ms * halves, text: line.text })
   arrived = Map.of(input, line => (line.text, line.at))
+  first_stamped = 500ms * (arrivals.first_where(((_, line)) => line.second is not none)?.0 else 0)
   var filter = settings.new_filter(wait, remind), output = List<Text>()
   for Timed { at, text } in streams.run_pipe(edit filter, input) {
-    if arrived.get(text) is some(since) { expect at - since <= 2s + 500ms * wait }
+    if arrived.get(text) is some(since) {
+      expect at - since <= 500ms * wait + if since < first_stamped { 3s } else { 2s }
+    }
+
     output.push(text)
   }
 

@@ -12,6 +12,9 @@ pub fn Timers.new() -> Timers { Timers {} }
 // Puts off the timers that are running.
 pub fn Timers.pause(edit self, length: Duration) { @paused += length }
 
+// Makes the timers start afresh at the next update.
+pub fn Timers.restart(edit self) { @readings.clear() }
+
 // Takes the spool's range of positions, and starts to time the lines that are new in it.
 pub fn Timers.update(edit self, start: Size, end: Size, now: MonotonicTime) {
   while @readings.first() is some(first) and first.end <= start { @readings.pop_front() }
