@@ -134,6 +134,27 @@ test "a pipe with no timestamps loses no line below the rate" with scenarios {
   })
 }
 
+test "after one timestamp, a pipe below the rate only loses lines until the timer runs out"
+    with scenarios {
+  (wait, gap, count) = each((0s, 125ms, 192), (6s, 200ms, 240))
+  stamp = each("", "2027-01-06T10:00:00Z a INFO ")  // The second is from a clock that's stuck.
+  with_tool(() => {
+    scenarios.write_file("budget", "rate 1KB/s\nwait {wait}")
+    process = start_command("budget")
+    process.type_text(first)
+    lines = List.filled_by(count, at => "{stamp}{at}".pad_end(99, '.') + "\n")
+    for line in lines {
+      _ = tasks.sleep(gap)
+      process.type_text(line)
+    }
+
+    process.close_input()
+    expect process.wait_for_exit(1s) == 0
+    output = process.stdout()
+    expect lines[(2s + wait) / gap..].count(line => not output.contains(line)) == 0
+  })
+}
+
 type Tenths = Int where 1 <= it <= 30  // of a second
 type Lines = Int where 1 <= it <= 5
 
