@@ -91,3 +91,110 @@ test "a banner changes neither what's written for a stamped service, nor when" (
   expect about_a(timing.output_for(allowance: 1, "a", banner + lines))
     == timing.output_for(allowance: 1, "a", lines)
 }
+
+type Lines = Int where 1 <= it <= 5
+
+// Lines that come together. Any timestamps are from a clock that's stuck.
+data Send { pause: Tenths, count: Lines, is_stamped: Bool }
+
+// The lines are all charged to `-`, and are numbered so that no two are alike.
+fn with_no_clock(sends: [Send]) -> List<Timed> {
+  var lines = List<Timed>(), at = 0s
+  for send in sends {
+    at += 100ms * send.pause
+    stamp = if send.is_stamped { "2027-01-06T10:00:00Z - INFO " } else { "" }
+    for _ in 0..send.count {
+      lines.push(Timed { at, text: padded("{stamp}#{lines.size}") })
+    }
+  }
+
+  lines
+}
+
+fn without_notices(output: [Timed]) -> List<Timed> {
+  output.filter(line => not line.text.contains(" logshare "))
+}
+
+data PlainInterval { end: Duration, lines: List<Text> = [] }
+
+// Divides those lines as README.md says, and works out when each interval ends.
+fn Timing.plain_intervals(self, lines: [Timed]) -> List<PlainInterval> {
+  length = @interval()
+  var intervals = List<PlainInterval>(), has_had_stamp = false
+  for Timed { at, text } in lines {
+    opened = intervals.last()?.end else at
+    if at >= opened {
+      intervals.push(PlainInterval { end: length + if at < opened + length { opened } else { at } })
+    }
+
+    edit interval = intervals[intervals.size - 1]
+    interval.lines.push(text)
+    if text.starts_with("2027") and not has_had_stamp {
+      interval.end = at + length + min(length, 1s) + @wait()
+      has_had_stamp = true
+    }
+  }
+
+  intervals
+}
+
+test "while its clock doesn't move, a pipe passes the plain model's lines at its times" (
+  timing: Timing,
+  allowance: Lines,
+  sends: List<Send>,
+) {
+  lines = with_no_clock(sends)
+  var expected = List<Timed>()
+  for interval in timing.plain_intervals(lines) {
+    for text in interval.lines.first_items(allowance) {
+      expected.push(Timed { at: interval.end, text })
+    }
+  }
+
+  expect without_notices(timing.output_for(allowance, "-", lines)) == expected
+}
+
+test "while its clock doesn't move, a pipe never gets ahead of the rate in real time" (
+  timing: Timing,
+  allowance: Lines,
+  sends: List<Send>,
+) {
+  lines = with_no_clock(sends)
+  written = Set.of(timing.output_for(allowance, "-", lines).map(line => line.text))
+  for earlier, line in lines.filter(line => written.has(line.text)) {
+    begun = (line.at - lines[0].at) / timing.interval() + 1
+    expect earlier < allowance * begun  // Rule 15
+  }
+}
+
+// Takes lines as the tenths of a second at which they come, and the seconds that they're stamped.
+// Returns the tenths at which they're written.
+fn written_at(wait: Tenths, lines: [(Int, Int?)]) -> List<Int> {
+  arrivals = lines.map(((tenths, second)) => Timed {
+    at: 100ms * tenths,
+    text: if second is some(known) { stamped(1s * known, "-") } else { padded("") },
+  })
+
+  Timing { tenths: 10, wait_tenths: wait }.output_for(allowance: 9, "-", arrivals)
+    .map(line => line.at / 100ms)
+}
+
+test "only the first line whose clock has moved puts off the end of the timer's interval" {
+  // The timer opens interval 6 at 2 seconds, and 5 is the last line's.
+  expect written_at(wait: 0, [(0, 5), (22, none), (24, 5)]) == [20, 30, 30]
+  expect written_at(wait: 0, [(0, 5), (22, none), (29, 6), (35, 5)]) == [20, 49, 49, 49]
+
+  // This one is late, but still counts in the timer's interval.
+  expect written_at(wait: 0, [(0, 4), (0, 5), (22, 5), (24, 4), (26, 5)]) == [0, 20, 44, 44, 44]
+}
+
+test "with a wait, the timer's interval and the others each keep their own timer" {
+  // The timer opens interval 6 at 5 seconds. A line in another doesn't put off its end.
+  expect written_at(wait: 30, [(0, 5), (52, none), (54, 7)]) == [50, 60, 104]
+
+  // Once its timer has started afresh, a later interval's runs out first, and ends it too.
+  expect written_at(wait: 30, [(0, 5), (52, none), (54, 7), (56, 6)]) == [50, 104, 104, 104]
+
+  // It's still empty when an earlier one ends, so it ends one length after its first line.
+  expect written_at(wait: 30, [(0, 5), (52, 4), (110, none), (123, none)]) == [50, 102, 120, 130]
+}
