@@ -28,6 +28,8 @@
 12. The same lines pass, in the same order, whatever `remind` is.
 13. With no `remind`, no notice is held back.
 14. A startup banner never makes an on-time line miss its own interval.
+15. While no timestamp moves its clock, a pipe gets at most one allowance for each interval of real
+    time that has begun, counting those saved.
 
 ## Other rules
 - A line's size includes its line ending. A last line with no newline is given one. A line that's
@@ -72,13 +74,15 @@
   count, even if a pipe's clock is then followed through them.
 - For rule 9, an interval that the timer opens counts like any other, and one that's opened again
   still counts once. The span and the count include the interval that's being decided.
-- Until a pipe has had a timestamp, each interval opens as the one before it ends. After an empty
-  one, the next opens with its first line.
-- From the first timestamp on, an interval's timer runs from its first line, for its length, plus
-  that again or one second, whichever is less, plus the wait. If it leaves no interval open, it
-  opens the first unopened one after the last line's. A regular file is filtered by its timestamps
-  alone.
+- An interval's usual timer runs from its first line, for its length, plus that again or one second,
+  whichever is less, plus the wait. If a timer leaves no interval open, it opens the first unopened
+  one after the last line's. A regular file is filtered by its timestamps alone.
+- An interval that the timer opens ends once it has been open for its length. If it's still empty
+  then, it ends one length after its first line, as a pipe's first does. The first line in it that's
+  stamped in a different interval from the last stamped line starts the usual timer afresh. A line
+  that counts in another open interval doesn't.
 - The timers stand still while the output is being written, so a slow reader makes no line late.
+  That time does count toward the length of an interval that the timer opened, while it's empty.
 - With a wait, an interval that the timer ends always has the empty ones before it saved, as far as
   rule 9 allows. With no wait, it doesn't if the timer opens an earlier one.
 - After the timer, the clock goes on from the last line's timestamp. Its first step forward counts

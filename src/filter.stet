@@ -1,5 +1,5 @@
 // The whole filter, as bytes in and bytes out.
-import ./config { Config, Delay }
+import ./config { Config }
 import ./history { History, Totals, named_intervals, skipped_intervals }
 import ./log_line { parse_header }
 import ./pending { Pending }
@@ -7,15 +7,11 @@ import ./timeline { Timeline }
 import ./timers { Timers }
 import ./window { Ending, is_ended }
 
-const max_grace = 1s
-
 pub type Filter {
   pending: Pending,
   timeline: Timeline,
   unfinished_line: List<u8> = [],
-  wait: Delay,
-  timers: Timers = Timers(),
-  last_deadline: MonotonicTime? = none,         // the last that ran out
+  timers: Timers,
   input: ProofOnly<List<u8>> = proof_only([]),  // the lines that have been counted
 }
   claim not @unfinished_line.has('\n')
@@ -35,12 +31,12 @@ pub fn Filter.new(config: Config) -> Filter {
   Filter {
     pending: Pending(config),
     timeline: Timeline(config.interval, config.wait),
-    wait: config.wait,
+    timers: Timers(config.interval, config.wait),
   }
 }
 
 // Pending numbers intervals from the first timestamp's, so that earlier lines can count in it.
-fn end_intervals(edit pending: Pending, endings: [Ending], first: Int) {
+fn end_intervals(edit pending: Pending, edit timers: Timers, endings: [Ending], first: Int) {
   claim pending.totals == Totals {
     ended: (old pending).totals.ended + endings.size,
     idle: (old pending).totals.idle + endings.sum(ending => ending.idle_before),
@@ -59,7 +55,10 @@ fn end_intervals(edit pending: Pending, endings: [Ending], first: Int) {
 
   claim (old pending).spool.output.is_prefix_of(pending.spool.output)
 
-  for ending in endings { pending.end(ending.number - first, ending.idle_before) }
+  for ending in endings {
+    pending.end(ending.number - first, ending.idle_before)
+    timers.stop(ending.number - first)
+  }
 }
 
 // Moves to the interval that a line with this timestamp counts in, and decides those that it ends.
@@ -78,7 +77,7 @@ fn Filter.advance(edit self, timestamp: Moment) {
   }
 
   endings = @timeline.observe(timestamp)
-  end_intervals(edit @pending, endings, @timeline.first)
+  end_intervals(edit @pending, edit @timers, endings, @timeline.first)
 }
 
 fn Filter.add_line(edit self, line: [u8]) {
@@ -102,13 +101,12 @@ fn Filter.add_line(edit self, line: [u8]) {
     == @pending.lines_read
 
   header = parse_header(line)
-  if header.timestamp is some(timestamp) {
-    if @pending.last_timestamp is none { @timers.restart() }
-    @advance(timestamp)
-  }
-
+  last_stamped = @timeline.last_stamped
+  if header.timestamp is some(timestamp) { @advance(timestamp) }
   is_late = header.timestamp is not none and @timeline.has_missed()
-  @pending.add(@timeline.current - @timeline.first, header, line, is_late)
+  index = @timeline.current - @timeline.first
+  @pending.add(index, header, line, is_late)
+  @timers.add_line(index, has_clock_moved: @timeline.last_stamped != last_stamped)
   @input = proof_only(@input + line)
 }
 
@@ -147,30 +145,22 @@ pub fn Filter.feed(edit self, chunk: [u8]) {
 // of the output doesn't use up their wait.
 pub fn Filter.run_timers(edit self, write_began: MonotonicTime, now: MonotonicTime) {
   @timers.pause(now - write_began)
-  @timers.update(@pending.spool.start, @pending.spool.end, now)
+  @timers.update(now)
 }
 
 // In a live stream, the line that would end an interval may be a long time coming. So an interval
-// also ends once it has been open for its length, a little more for lines that are on the way, and
-// the wait.
-pub fn Filter.deadline(self) -> MonotonicTime? {
-  since = try @timers.earliest()
-  length = @timeline.interval
-  if @pending.last_timestamp is not none { return since + length + min(length, max_grace) + @wait }
-
-  // With no timestamps, no line can be late. Each interval opens as the one before it ends, since
-  // waiting for its first line would cost a steady stream some of the rate.
-  if @last_deadline is some(opened) and since < opened + length { return opened + length }
-  since + length
-}
+// also ends when its timer runs out.
+pub fn Filter.deadline(self) -> MonotonicTime? { @timers.next()?.deadline }
 
 pub fn Filter.time_out(edit self) {
   proved require not @is_stopped()
   claim not @is_stopped() and (old self).output().is_prefix_of(@output())
 
-  @last_deadline = @deadline()
-  index = @pending.spool.awaited() else panic("a timer only runs while a line is waiting")
-  end_intervals(edit @pending, @timeline.time_out(@timeline.first + index), @timeline.first)
+  timer = @timers.next() else panic("only a running timer runs out")
+  if not @pending.intervals.has(timer.interval) { panic("a timer stops when its interval ends") }
+  endings = @timeline.time_out(@timeline.first + timer.interval)
+  end_intervals(edit @pending, edit @timers, endings, @timeline.first)
+  @timers.follow(timer, @timeline.current - @timeline.first)
 }
 
 // Stops before the input has ended. A line that's only partly read is left out with the rest.
@@ -193,7 +183,7 @@ pub fn Filter.stop(edit self) {
         <= (allowance + @pending.budget.config.burst) * named_intervals(stamps)
   }
 
-  end_intervals(edit @pending, @timeline.finish(), @timeline.first)
+  end_intervals(edit @pending, edit @timers, @timeline.finish(), @timeline.first)
   prove if @pending.intervals.entry_list().first() is some(left) {
     not @pending.intervals.has(left.key)
   }

@@ -98,7 +98,7 @@ fn filter_stream(config: Config, file: cli.FileOrDash?) {
     write(filter.take_output())
     if event is :failed(e) { fail Failure.read_failed("{e}") }
     if event is :ended | :signaled { return }
-    filter.run_timers(write_began, Clock.monotonic())
+    if is_live { filter.run_timers(write_began, Clock.monotonic()) }
   }
 }
 

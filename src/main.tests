@@ -175,8 +175,14 @@ test "a steady pipe with no timestamps passes all that the rate allows, and no m
   })
 }
 
-test "the timer only waits for stragglers once there has been a timestamp" with scenarios {
-  (earlier, later, wait) = each(("", "", 1s), (first, "", 2s), ("", first, 2300ms))
+test "the timer only waits for stragglers once a timestamp moves the clock" with scenarios {
+  (earlier, later, wait) = each(
+    ("", "", 1s),
+    ("", first, 2300ms),
+    (first, "", 1s),
+    (first, second, 1s),
+    (first, next_second, 2300ms),
+  )
   with_tool(() => {
     scenarios.write_file("budget", "rate 1KB/s")
     process = start_command("budget")

@@ -193,10 +193,16 @@ fn notice(second: Int, lines: Int) -> Text {
 
 fn Filter.written(edit self) -> Text { @take_output().utf8_lossy() }
 
+fn Filter.wait_for_timer(edit self) {
+  now = Clock.monotonic()
+  @run_timers(now, now)
+  @time_out()
+}
+
 test "an interval that the timer opened ends a pause, even if it has no lines" {
   var filter = Filter(parse_config("{every_3s}\nwait {each(0, 1)}s"))
   filter.feed(line(0).repeat(2) + line(2).repeat(3))
-  filter.time_out()
+  filter.wait_for_timer()
   expect filter.written() == line(0) + notice(0, lines: 1) + line(2)
 
   // The timer has opened interval 3, which this line ends.
@@ -210,12 +216,12 @@ test "until a pipe has had a timestamp, its notices aren't held back and start n
   var filter = Filter(parse_config("{every_3s}\nteam t\nservice -"))
   for _ in 0..2 {
     filter.feed(unstamped.repeat(2))
-    filter.time_out()
+    filter.wait_for_timer()
     expect filter.written() == unstamped + "-" + lost
   }
 
   filter.feed(unstamped + line(0).replace(" a ", " - "))
-  filter.time_out()
+  filter.wait_for_timer()
   expect filter.written() == unstamped + "2027-01-06T10:00:00.000Z" + lost
 }
 

@@ -247,23 +247,19 @@ test "if no line is later than the wait, the same lines pass as if the file were
 }
 
 // Runs a pipe whose lines arrive so many half seconds after its start. No line may be held for
-// longer than an interval, a second and the wait, or an interval more if it came before the first
-// timestamp.
+// longer than `longest_hold` and the wait, and README.md gives two intervals and a second.
 fn piped(
   settings: Settings,
   wait: Halves,
   arrivals: [(Int, Line)],
   remind: Halves = 0,
+  longest_hold: Duration = 3s,
 ) -> List<Text> {
   input = arrivals.map(((halves, line)) => Timed { at: 500ms * halves, text: line.text })
   arrived = Map.of(input, line => (line.text, line.at))
-  first_stamped = 500ms * (arrivals.first_where(((_, line)) => line.second is not none)?.0 else 0)
   var filter = settings.new_filter(wait, remind), output = List<Text>()
   for Timed { at, text } in streams.run_pipe(edit filter, input) {
-    if arrived.get(text) is some(since) {
-      expect at - since <= 500ms * wait + if since < first_stamped { 3s } else { 2s }
-    }
-
+    if arrived.get(text) is some(since) { expect at - since <= longest_hold + 500ms * wait }
     output.push(text)
   }
 
@@ -281,7 +277,9 @@ test "on a pipe with no burst, delays within the wait don't change which lines p
 ) {
   settings = Settings { ..any_settings, burst: none }
   arrivals = delayed(batches, delays, wait)
-  expect without_notices(piped(settings, wait, arrivals))
+
+  // Every line is stamped and on time, so no timer starts afresh.
+  expect without_notices(piped(settings, wait, arrivals, longest_hold: 2s))
     == passed_if_sorted(settings, arrivals.map(((_, line)) => line))
 }
 

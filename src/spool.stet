@@ -81,19 +81,6 @@ pub spec fn Spool.is_up_to_date(self) -> Bool {
 
 pub fn Spool.new() -> Spool { Spool {} }
 
-// The interval that the output is waiting for.
-pub fn Spool.awaited(self) -> Int? {
-  claim if result is some(interval) {
-    any span: Span { @is_waiting(span, interval) }
-  }
-
-  prove if @slots.first() is some(slot) and slot.fate is :waiting(interval) {
-    @is_waiting(Span { position: @start, size: slot.size }, interval)
-  }
-
-  if @slots.first()?.fate is some(:waiting(interval)) { interval } else { none }
-}
-
 pub fn Spool.hold(edit self, text: [u8], interval: Int) {
   claim @lines == old @lines + [SpooledLine { text, fate: :waiting(interval) }]
 

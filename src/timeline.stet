@@ -18,10 +18,10 @@ pub type Timeline {
   pub readonly interval: Period,
   pub readonly window: Window,
   unopened: Unopened,
-  pub readonly first: Int = 0,    // the first timestamp's interval
-  pub readonly current: Int = 0,  // the interval that the last line counts in
-  last_stamped: Int? = none,      // the interval that the last line was stamped in
-  followed: Followed? = none,     // A file never has one.
+  pub readonly first: Int = 0,             // the first timestamp's interval
+  pub readonly current: Int = 0,           // the interval that the last line counts in
+  pub readonly last_stamped: Int? = none,  // the interval that the last line was stamped in
+  followed: Followed? = none,              // A file never has one.
   pub readonly history: ProofOnly<History> = proof_only(History {}),
 }
   claim @unopened.reach == @window.reach

@@ -1,27 +1,85 @@
-// Knows how long the first waiting line has been held. It's the first line of the open interval
-// whose timer started first, and all timers are equally long, so that's the next to run out.
+// Says when each of a pipe's intervals ends, if no line ends it first. Each one that has lines has
+// a timer. They're numbered as in Pending, so the only one before the first timestamp is 0.
+import sorted { SortedSet }
+import ./config { Delay, Period }
 
-// The lines before this position in the spool had been held by this time, less the pauses before
-// it.
-data Reading { end: Size, time: MonotonicTime }
+const max_grace = 1s
 
-pub type Timers { readings: Deque<Reading> = Deque(), paused: Duration = 0s }
+pub data Timer { deadline: MonotonicTime, interval: Int }
 
-pub fn Timers.new() -> Timers { Timers {} }
+// An interval that no timestamp has moved the clock into, so it has no late lines to wait for. It's
+// a pipe's first, or else a timer opened it.
+data Paced { interval: Int, opened: MonotonicTime? }
+
+pub type Timers {
+  length: Period,
+  usual_time: Duration,
+  paced: Paced? = Paced { interval: 0, opened: none },
+  starting: Set<Int> = Set(),                  // those whose timers start at the next update
+  deadlines: Map<Int, MonotonicTime> = Map(),  // of the rest, less all the pauses
+  by_deadline: SortedSet<(MonotonicTime, Int)> = SortedSet.new(),
+  last_timed: Int? = none,  // one that has a timer, which saves most lines a lookup
+  paused: Duration = 0s,
+}
+
+// A timer usually runs for an interval, a little more for lines that are on the way, and the wait.
+pub fn Timers.new(length: Period, wait: Delay) -> Timers {
+  Timers { length, usual_time: length + min(length, max_grace) + wait }
+}
+
+// The clock has moved if the line is stamped in another interval than the last stamped one was, or
+// if it's the first to be stamped.
+pub fn Timers.add_line(edit self, interval: Int, has_clock_moved: Bool) {
+  if has_clock_moved and @paced?.interval == interval { @stop(interval) }
+  if @last_timed == interval { return }
+  if not @deadlines.has(interval) { @starting.add(interval) }
+  @last_timed = interval
+}
+
+pub fn Timers.stop(edit self, interval: Int) {
+  if @paced?.interval == interval { @paced = none }
+  @last_timed = none
+  _ = @starting.swap_remove(interval)
+  if @deadlines.swap_remove(interval) is some(deadline) {
+    _ = @by_deadline.remove((deadline, interval))
+  }
+}
+
+// Call this once a timer's intervals have been stopped. If none is left, it has opened `current`.
+pub fn Timers.follow(edit self, expired: Timer, current: Int) {
+  if @paced is none and @deadlines.is_empty() {
+    @paced = Paced { interval: current, opened: expired.deadline }
+  }
+}
 
 // Puts off the timers that are running.
 pub fn Timers.pause(edit self, length: Duration) { @paused += length }
 
-// Makes the timers start afresh at the next update.
-pub fn Timers.restart(edit self) { @readings.clear() }
-
-// Takes the spool's range of positions, and starts to time the lines that are new in it.
-pub fn Timers.update(edit self, start: Size, end: Size, now: MonotonicTime) {
-  while @readings.first() is some(first) and first.end <= start { @readings.pop_front() }
-  if end > (@readings.last()?.end else start) {
-    @readings.push_back(Reading { end, time: now - @paused })
-  }
+// Each paced interval opens as the one before it ends, since waiting for its first line would cost
+// a steady stream some of the rate. If it stays empty for its length, it opens with that line.
+fn paced_end(opened: MonotonicTime?, first_line: MonotonicTime, length: Period) -> MonotonicTime {
+  if opened is some(since) and first_line < since + length { return since + length }
+  first_line + length
 }
 
-// When the earliest timer started, as of the last update.
-pub fn Timers.earliest(self) -> MonotonicTime? { (try @readings.first()).time + @paused }
+// Starts the timers that the lines since the last update call for.
+pub fn Timers.update(edit self, now: MonotonicTime) {
+  for interval in @starting {
+    end = if @paced is some(paced) and paced.interval == interval {
+      paced_end(paced.opened, now, @length)
+    } else {
+      now + @usual_time
+    }
+
+    @deadlines[interval] = end - @paused
+    _ = @by_deadline.add((end - @paused, interval))
+  }
+
+  @starting.clear()
+}
+
+// The next to run out, as of the last update.
+pub fn Timers.next(self) -> Timer? {
+  (deadline, interval) = try @by_deadline.first()
+  Timer { deadline: deadline + @paused, interval }
+}
