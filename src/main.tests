@@ -155,6 +155,20 @@ test "after one timestamp, a pipe below the rate only loses lines until the time
   })
 }
 
+test "a quiet pipe with no timestamps saves up for a burst" with scenarios {
+  with_tool(() => {
+    scenarios.write_file("budget", "rate 1KB/s\nburst 1MB\nteam t\nservice -")
+    burst = (".".repeat(49) + "\n").repeat(100)
+    process = start_command("budget")
+    process.type_text("hi\n")
+    _ = tasks.sleep(10.5s)
+    process.type_text(burst)
+    process.close_input()
+    expect process.wait_for_exit(1s) == 0
+    expect process.stdout() == "hi\n" + burst
+  })
+}
+
 type Tenths = Int where 1 <= it <= 30  // of a second
 type Lines = Int where 1 <= it <= 5
 
