@@ -15,11 +15,18 @@ fn Timing.wait(self) -> Duration { 100ms * (@wait_tenths else 0) }
 const line_size = 50
 
 // The one listed service has the whole allowance, so no other can take a line from it.
-fn Timing.output_for(self, allowance: Int, service: Str, lines: [Timed]) -> List<Timed> {
+fn Timing.output_for(
+  self,
+  allowance: Int,
+  service: Str,
+  lines: [Timed],
+  burst: Int = 0,
+) -> List<Timed> {
   settings = """
     rate {line_size * allowance}/{@interval()}
     interval {@interval()}
     wait {@wait()}
+    burst {line_size * burst}
     team t
     service {service}
     """
@@ -93,9 +100,11 @@ test "a banner changes neither what's written for a stamped service, nor when" (
 }
 
 type Lines = Int where 1 <= it <= 5
+type Flood = Int where 1 <= it <= 20
+type Burst = Int where 0 <= it <= 20  // lines
 
 // Lines that come together. Any timestamps are from a clock that's stuck.
-data Send { pause: Tenths, count: Lines, is_stamped: Bool }
+data Send { pause: Tenths, count: Flood, is_stamped: Bool }
 
 // The lines are all charged to `-`, and are numbered so that no two are alike.
 fn with_no_clock(sends: [Send]) -> List<Timed> {
@@ -115,7 +124,7 @@ fn without_notices(output: [Timed]) -> List<Timed> {
   output.filter(line => not line.text.contains(" logshare "))
 }
 
-data PlainInterval { end: Duration, lines: List<Text> = [] }
+data PlainInterval { end: Duration, saved_before: Int, lines: List<Text> = [] }
 
 // Divides those lines as README.md says, and works out when each interval ends.
 fn Timing.plain_intervals(self, lines: [Timed]) -> List<PlainInterval> {
@@ -124,7 +133,11 @@ fn Timing.plain_intervals(self, lines: [Timed]) -> List<PlainInterval> {
   for Timed { at, text } in lines {
     opened = intervals.last()?.end else at
     if at >= opened {
-      intervals.push(PlainInterval { end: length + if at < opened + length { opened } else { at } })
+      empty = (at - opened) / length
+      intervals.push(PlainInterval {
+        end: length + if empty == 0 { opened } else { at },
+        saved_before: if has_had_stamp { 0 } else { empty },
+      })
     }
 
     edit interval = intervals[intervals.size - 1]
@@ -141,26 +154,30 @@ fn Timing.plain_intervals(self, lines: [Timed]) -> List<PlainInterval> {
 test "while its clock doesn't move, a pipe passes the plain model's lines at its times" (
   timing: Timing,
   allowance: Lines,
+  burst: Burst,
   sends: List<Send>,
 ) {
   lines = with_no_clock(sends)
-  var expected = List<Timed>()
+  var expected = List<Timed>(), funds = 0
   for interval in timing.plain_intervals(lines) {
-    for text in interval.lines.first_items(allowance) {
+    funds = min(funds + allowance * interval.saved_before, burst) + allowance
+    for text in interval.lines.first_items(funds) {
       expected.push(Timed { at: interval.end, text })
+      funds -= 1
     }
   }
 
-  expect without_notices(timing.output_for(allowance, "-", lines)) == expected
+  expect without_notices(timing.output_for(allowance, "-", lines, burst)) == expected
 }
 
 test "while its clock doesn't move, a pipe never gets ahead of the rate in real time" (
   timing: Timing,
   allowance: Lines,
+  burst: Burst,
   sends: List<Send>,
 ) {
   lines = with_no_clock(sends)
-  written = Set.of(timing.output_for(allowance, "-", lines).map(line => line.text))
+  written = Set.of(timing.output_for(allowance, "-", lines, burst).map(line => line.text))
   for earlier, line in lines.filter(line => written.has(line.text)) {
     begun = (line.at - lines[0].at) / timing.interval() + 1
     expect earlier < allowance * begun  // Rule 15
