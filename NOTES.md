@@ -73,7 +73,8 @@
   wait of the interval that's being opened. Those that are forgotten may add nothing to rule 9's
   count, even if a pipe's clock is then followed through them.
 - For rule 9, an interval that the timer opens counts like any other, and one that's opened again
-  still counts once. The span and the count include the interval that's being decided.
+  still counts once. The span and the count include the interval that's being decided. They leave
+  out those that a pipe ended or saved before its first timestamp, which rule 15 limits.
 - An interval's usual timer runs from its first line, for its length, plus that again or one second,
   whichever is less, plus the wait. If a timer leaves no interval open, it opens the first unopened
   one after the last line's. A regular file is filtered by its timestamps alone.
@@ -81,6 +82,9 @@
   then, it ends one length after its first line, as a pipe's first does. The first line in it that's
   stamped in a different interval from the last stamped line starts the usual timer afresh. A line
   that counts in another open interval doesn't.
+- From a pipe's first line until its first timestamp, each whole interval that goes by with no line
+  is saved, even while the output is being written. They're counted from the end of the last one
+  that had lines, and what's left over isn't carried to the next silence.
 - The timers stand still while the output is being written, so a slow reader makes no line late.
   That time does count toward the length of an interval that the timer opened, while it's empty.
 - With a wait, an interval that the timer ends always has the empty ones before it saved, as far as

@@ -141,6 +141,14 @@ pub fn Filter.feed(edit self, chunk: [u8]) {
   @unfinished_line.extend(rest)
 }
 
+// Call this on a pipe after waiting for input, and before feeding it. Until there's a timestamp,
+// only real time shows that intervals were empty.
+pub fn Filter.save_silence(edit self, now: MonotonicTime) {
+  if @timeline.last_stamped is not none { return }
+  silent = @timers.count_silence(now)
+  if silent > 0 { @pending.save_idle(silent) }
+}
+
 // Call this after writing. The timers stand still for as long as that took, so that a slow reader
 // of the output doesn't use up their wait.
 pub fn Filter.run_timers(edit self, write_began: MonotonicTime, now: MonotonicTime) {

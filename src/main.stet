@@ -87,6 +87,7 @@ fn filter_stream(config: Config, file: cli.FileOrDash?) {
   is_live = reader.size() is none
   loop {
     event = next_event(edit reader, if is_live { filter.deadline() } else { none })
+    if is_live { filter.save_silence(Clock.monotonic()) }
     match event {
       :chunk(bytes) => filter.feed(bytes)
       :timed_out => filter.time_out()

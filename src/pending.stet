@@ -167,6 +167,14 @@ pub fn Pending.add(edit self, number: Int, header: Header, line: [u8], is_late: 
   if interval.add(@budget, header, line.size, place) { @spool.hold(line, number) }
 }
 
+// Saves the shares of empty intervals that come before all the open ones.
+pub fn Pending.save_idle(edit self, intervals: Count) {
+  claim @totals == Totals { ..old @totals, idle: old @totals.idle + intervals }
+
+  @budget.save_idle(intervals)
+  @totals = proof_only(Totals { ..@totals, idle: @totals.idle + intervals })
+}
+
 // Puts any notices after all the lines that have been read.
 fn add_last(edit spool: Spool, notices: [Notice], lines_read: Int, timestamp: Moment?) {
   claim ends_with_notices(spool, old spool, lines_read, wording_of(notices, timestamp))

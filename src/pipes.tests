@@ -184,6 +184,23 @@ test "while its clock doesn't move, a pipe never gets ahead of the rate in real 
   }
 }
 
+test "half a line doesn't end a silence, and no part of it is saved twice" {
+  line = padded("")
+  arrivals = [(0s, line[..]), (2500ms, line[..9]), (3500ms, line[9..20]), (4500ms, line[20..])].map(
+    ((at, text)) => Timed { at, text }
+  )
+  flood = Timed { at: 4500ms, text: line.repeat(9) }
+  output = Timing { tenths: 10, wait_tenths: none }.output_for(
+    allowance: 1,
+    "-",
+    arrivals + [flood],
+    burst: 9,
+  )
+
+  // The first second and the fifth have lines, and the three between them are saved.
+  expect without_notices(output).size == 5
+}
+
 // Takes lines as the tenths of a second at which they come, and the seconds that they're stamped.
 // Returns the tenths at which they're written.
 fn written_at(wait: Tenths, lines: [(Int, Int?)]) -> List<Int> {

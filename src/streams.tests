@@ -267,6 +267,7 @@ pub fn run_pipe(edit filter: Filter, arrivals: [Timed]) -> List<Timed> {
   while next < arrivals.size or filter.deadline() is not none {
     arrival = arrivals.get(next).map(line => start + line.at)
     now = [arrival, filter.deadline()].filter_map(time => time).min() else panic("one is left")
+    filter.save_silence(now)
     if now == filter.deadline() {
       filter.time_out()
     } else {

@@ -2,6 +2,7 @@
 // a timer. They're numbered as in Pending, so the only one before the first timestamp is 0.
 import sorted { SortedSet }
 import ./config { Delay, Period }
+import ./gaps { Count }
 
 const max_grace = 1s
 
@@ -9,7 +10,11 @@ pub data Timer { deadline: MonotonicTime, interval: Int }
 
 // An interval that no timestamp has moved the clock into, so it has no late lines to wait for. It's
 // a pipe's first, or else a timer opened it.
-data Paced { interval: Int, opened: MonotonicTime? }
+data Paced {
+  interval: Int,
+  opened: MonotonicTime?,
+  silent: Count = 0,  // the whole intervals that have been counted since then, with no line
+}
 
 pub type Timers {
   length: Period,
@@ -54,6 +59,17 @@ pub fn Timers.follow(edit self, expired: Timer, current: Int) {
 
 // Puts off the timers that are running.
 pub fn Timers.pause(edit self, length: Duration) { @paused += length }
+
+// Returns how many more whole intervals have gone by since a timer opened one that's still empty.
+pub fn Timers.count_silence(edit self, now: MonotonicTime) -> Count {
+  edit paced = @paced else return 0
+  opened = paced.opened else return 0
+  if @starting.has(paced.interval) or @deadlines.has(paced.interval) { return 0 }
+
+  silent = (now - opened) / @length
+  if silent <= paced.silent { return 0 }
+  silent - replace(edit paced.silent, silent)
+}
 
 // Each paced interval opens as the one before it ends, since waiting for its first line would cost
 // a steady stream some of the rate. If it stays empty for its length, it opens with that line.
