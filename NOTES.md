@@ -9,7 +9,8 @@
 1. A service within its own share never loses a line. That goes by the lines that are counted in an
    interval, whatever they're stamped. With no teams, its share is an equal part of the allowance,
    among those that log in the interval.
-2. Within an interval, a service loses its debug lines before any of its errors.
+2. Within an interval, a service loses its debug lines before any of its errors, in all the
+   spellings below.
 3. Passed lines plus reported suppressions equal the lines read, for every service, including `-`.
    Notices that `remind` holds back are written by the end of the input, however it ends.
 4. No more bytes pass than the intervals so far have allowed, and no more is saved than the burst.
@@ -32,13 +33,16 @@
     time that has begun, counting those saved.
 
 ## Other rules
-- A line's size includes its line ending. A last line with no newline is given one. A line that's
-  cut short by a signal or a failed read is left out, like the input after it.
+- A line's size includes its line ending and any color codes. A last line with no newline is given
+  one. A line that's cut short by a signal or a failed read is left out, like the input after it.
 - A line with no timestamp, such as one from a stack trace, isn't charged to the line before it,
   which in a combined stream may be another service's. `service -` gives such lines a share.
 - A byte-order mark may come before a timestamp. It stays in the line, and counts in its size.
-- A level may be written as `[ERROR]` or `ERROR:`. `warning` is warn, `err` is error, and `critical`,
-  `crit`, `alert`, `emerg` and `panic` are fatal.
+- In a level, color codes are ignored anywhere, then any `[`, `]`, `:` and `,` at its ends, and then
+  one leading `level=`, in either case. If nothing is left, the next word is read in its place, once
+  only. A color code is the escape byte, `[`, any digits and semicolons, and `m`.
+- `warning` is warn, `err` and `severe` are error, and `critical`, `crit`, `alert`, `emerg` and
+  `panic` are fatal.
 - A line that's too long for what's left doesn't hold back shorter ones of its level. It does hold
   back its service's less severe lines, even if it's longer than the allowance and could never pass.
 - A source that makes up a new service name for every line gets a notice for every line that it

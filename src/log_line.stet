@@ -23,6 +23,7 @@ const level_words: List<(Text, Level)> = [
   ("warning", :warn),
   ("error", :error),
   ("err", :error),
+  ("severe", :error),
   ("fatal", :fatal),
   ("critical", :fatal),
   ("crit", :fatal),
@@ -31,15 +32,48 @@ const level_words: List<(Text, Level)> = [
   ("panic", :fatal),
 ]
 
-const level_punctuation = ascii_set("[]:")
+const escape: u8 = 0x1b
+const color_start = "\u{1b}["
+const color_parameters = ascii_set("0123456789;")
 
-fn parse_level(word: [u8]) -> Level? {
-  bare = word.trim_chars(level_punctuation)
+fn without_colors(word: [u8]) -> List<u8> {
+  var plain = List<u8>(), rest = word
+  while rest.cut_bytes(color_start) is (before, some(after)) {
+    plain.extend(before)
+    end = after.skip(0, color_parameters)
+    if after.get(end) == 'm' {
+      rest = after[end + 1..]
+    } else {
+      plain.extend(color_start)
+      rest = after
+    }
+  }
+
+  plain.extend(rest)
+  plain
+}
+
+const level_punctuation = ascii_set("[]:,")
+const level_key = "level="
+
+fn parse_plain_level(word: [u8]) -> Level? {
+  var bare = word.trim_chars(level_punctuation)
+  if bare.first_items(level_key.size).equals_no_case_ascii(level_key) {
+    bare = bare[level_key.size..]
+  }
+
+  if bare.is_empty() { return none }
+
   for (spelling, level) in level_words {
     if bare.equals_no_case_ascii(spelling) { return level }
   }
 
-  none
+  :info
+}
+
+// Returns none if the word has nothing but color codes, punctuation and the key.
+fn parse_level(word: [u8]) -> Level? {
+  if word.has(escape) { parse_plain_level(without_colors(word)) } else { parse_plain_level(word) }
 }
 
 const byte_order_mark = "\u{feff}"
@@ -60,6 +94,8 @@ pub fn parse_header(line: [u8]) -> Header {
   timestamp = parsed else return Header { timestamp: none, service: unknown_service, level: :info }
 
   service = words.next() else unknown_service.bytes
-  level = parse_level(words.next() else "") else :info
+
+  // A level that's padded, as in [ WARN], takes two words.
+  level = parse_level(words.next() else "") else parse_level(words.next() else "") else :info
   Header { timestamp, service, level }
 }

@@ -35,6 +35,19 @@ test "a line with no known level is info" {
     == Header { timestamp: Moment.epoch(), service: "cart", level: :info }
 }
 
+test "nothing but whole color codes, the ends' punctuation and one key is ignored" {
+  word = each(
+    "\u{1b}[31ERROR",
+    "ERROR\u{1b}[0",
+    "\u{1b}ERROR",
+    "\u{1b}[\u{1b}[0m31mERROR",
+    "ER:ROR",
+    "level=[error]",
+    "errorlevel=",
+  )
+  expect level_of(word) == :info
+}
+
 test "a line with no timestamp belongs to the unknown service" {
   line = each(
     "\n",
