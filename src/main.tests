@@ -61,6 +61,33 @@ test "a command that can't start says why, and exits with 2" with scenarios {
   })
 }
 
+const too_slow =
+  "budget: this rate is under 1000 bytes a second, so set 'interval' to a time in which each share"
+    + " can fit a line"
+
+test "a slow rate over a long time needs an interval" with scenarios {
+  line = "2027-01-06T10:00:00.1Z api ERROR disk full,"
+    + " and this line is longer than the 57 bytes of one second\n"
+  with_tool(() => {
+    scenarios.write_file("log", line)
+    scenarios.write_file("budget", "rate 5MB/d\n")
+    expect run_command("budget log") == refusal(too_slow)
+    scenarios.write_file("budget", "rate 5MB/d\ninterval 1m\n")
+    expect run_command("budget log") == CommandResult { stdout: line }
+  })
+}
+
+test "--shares asks for an interval too, below 1000 bytes a second" with scenarios {
+  with_tool(() => {
+    scenarios.write_file("budget", "rate 59999/m\n")
+    expect run_command("--shares budget") == refusal(too_slow)
+    scenarios.write_file("budget", "rate 60KB/m\n")
+    expect run_command("--shares budget") == CommandResult {
+      stdout: "TEAM        SERVICE     BYTES/1s  BURST\n(unlisted)  (together)  1000      0\n",
+    }
+  })
+}
+
 test "lost output is reported, with exit code 3" with scenarios {
   with_tool(() => {
     process = start_command("budget log")
