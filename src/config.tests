@@ -83,3 +83,23 @@ test "a file that can't be used is refused" {
     each("rate 0/s", "rate 1/m", "rate 1PB/s\ninterval 2s", "rate 1PB/us\ninterval 9y")
   ) == "0: the rate has to allow from 1 byte to 1PB in each interval"
 }
+
+type RateBytes = Int where 1 <= it <= 200_000_000
+
+// Whoever writes a rate for a long time hasn't chosen what one second allows.
+test "the default interval never cuts a rate down to under 1000 bytes" (drawn: RateBytes) {
+  per = each(10ms, 1s, 1001ms, 10s, 1m, 1h, 24h)
+  bytes = each(drawn, per.ms() - 1, per.ms())
+  rate = "rate {bytes}/{per}"
+  if per > 1s and bytes < per.ms() {
+    expect error_in(rate).contains("set 'interval'")
+  } else {
+    expect parse_config(rate).allowance >= min(bytes, 1000)
+  }
+
+  // An interval that's given is taken as it is, even if it's the default.
+  expect parse_config("{rate}\ninterval {per}").allowance == bytes
+  if 1000 * bytes >= per.ms() {
+    expect parse_config("interval 1s\n{rate}").allowance == 1000 * bytes / per.ms()
+  }
+}
