@@ -48,8 +48,8 @@ than 255 bytes, unless that's a listed service. It keeps its timestamp and its l
 ## The configuration
 | Line | Meaning |
 |-|-|
-| `rate 64KB/s` | The limit, which is required. `1MiB/m` and `500/10s` work too. KB is 1,000 bytes and KiB is 1,024. |
-| `interval 1s` | How often the bytes are divided. The default is 1s. |
+| `rate 64KB/s` | The limit, which is required. `1MiB/m` and `50KB/10s` work too. KB is 1,000 bytes and KiB is 1,024. |
+| `interval 1s` | How often the bytes are divided. The default is 1s. It has to be set if the rate is written for a time over one second and comes to under 1,000 bytes a second, as `5MB/d` does. |
 | `wait 10s` | How long to wait for late lines, so that they count in their own interval. The default is 0s. |
 | `remind 1m` | How long after a service's notice its next ones are held back, to be reported as one. The default is 0s. |
 | `burst 1MB` | The most that all services together may save. It's divided as the rate is. The default is 0. |

@@ -135,10 +135,21 @@ fn allowance_for(rate: Rate, interval: Period) -> ByteCount? {
   if bytes > 0 { ByteCount.of(bytes) } else { none }
 }
 
+// A rate such as 5MB/d looks ample, but one second of it is too little for a line. The limit is
+// 1000 bytes a second, which is one each millisecond.
+fn needs_interval(rate: Rate) -> Bool { rate.per > 1s and 1ms * rate.bytes < rate.per }
+
 fn file_error(message: Str) -> ConfigError { ConfigError { line_number: none, message } }
 
 fn Draft.finish(take self) -> Config {
   rate = @rate else fail file_error("expected a line such as 'rate 64KB/s'")
+  if @interval is none and needs_interval(rate) {
+    fail file_error(
+      "this rate is under 1000 bytes a second, so set 'interval' to a time in which each share"
+        + " can fit a line"
+    )
+  }
+
   interval: Period = @interval else 1s
   allowance = allowance_for(rate, interval)
     else fail file_error("the rate has to allow from 1 byte to 1PB in each interval")

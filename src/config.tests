@@ -41,7 +41,7 @@ test "teams and their services are read in order, and a weight is 1 unless it's 
 }
 
 expect parse_config("rate 1KiB/s").allowance == 1024
-expect parse_config("rate 100/m").allowance == 1
+expect parse_config("rate 100/m\ninterval 1s").allowance == 1
 expect parse_config("rate 1MB/10s\r\ninterval 1m\r\n").allowance == 6_000_000
 expect parse_config("rate 1PB/s").allowance == 1_000_000_000_000_000
 expect parse_config(each("rate 1/s", "rate 1/s\nwait 0s")).wait == 0s
@@ -80,7 +80,7 @@ test "a file that can't be used is refused" {
   expect error_in("") == "0: expected a line such as 'rate 64KB/s'"
   expect error_in("rate 5/s\nteam a") == "0: the team 'a' has no services"
   expect error_in(
-    each("rate 0/s", "rate 1/m", "rate 1PB/s\ninterval 2s", "rate 1PB/us\ninterval 9y")
+    each("rate 0/s", "rate 1/m\ninterval 1s", "rate 1PB/s\ninterval 2s", "rate 1PB/us\ninterval 9y")
   ) == "0: the rate has to allow from 1 byte to 1PB in each interval"
 }
 
