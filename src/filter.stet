@@ -1,6 +1,6 @@
 // The whole filter, as bytes in and bytes out.
 import ./config { Config }
-import ./history { History, Totals, named_intervals, skipped_intervals }
+import ./history { History, Silence, Totals, named_intervals, skipped_intervals }
 import ./log_line { parse_header }
 import ./pending { Pending }
 import ./timeline { Timeline }
@@ -13,12 +13,17 @@ pub type Filter {
   unfinished_line: List<u8> = [],
   timers: Timers,
   input: ProofOnly<List<u8>> = proof_only([]),  // the lines that have been counted
+  silence: ProofOnly<Silence> = proof_only(Silence {}),
 }
   claim not @unfinished_line.has('\n')
   claim @timeline.interval == @pending.budget.config.interval
   // Every interval that has lines is open, and only those that the timeline ended were decided.
   claim every index, _ in @pending.intervals { @timeline.is_open(@timeline.first + index) }
-  claim @pending.totals == Totals { ended: @timeline.history.ended, idle: @timeline.window.saved() }
+  claim @pending.totals
+    == Totals { ended: @timeline.history.ended, idle: @timeline.window.saved() + @silence.saved }
+  claim if @timeline.history.is_file { @silence.saved == 0 and not @timers.has_opened() }
+  // Every interval that has lines has a timer, and no other does.
+  claim every index: Int { @timers.has(index) == @pending.intervals.has(index) }
 
 spec fn Filter.output(self) -> [u8] { @pending.spool.output }
 
@@ -53,6 +58,11 @@ fn end_intervals(edit pending: Pending, edit timers: Timers, endings: [Ending], 
     }
   }
 
+  claim every index: Int {
+    timers.has(index) == ((old timers).has(index) and not is_ended(endings, first + index))
+  }
+
+  claim if timers.has_opened() { (old timers).has_opened() }
   claim (old pending).spool.output.is_prefix_of(pending.spool.output)
 
   for ending in endings {
@@ -146,7 +156,10 @@ pub fn Filter.feed(edit self, chunk: [u8]) {
 pub fn Filter.save_silence(edit self, now: MonotonicTime) {
   if @timeline.last_stamped is not none { return }
   silent = @timers.count_silence(now)
-  if silent > 0 { @pending.save_idle(silent) }
+  if silent == 0 { return }
+
+  @pending.save_idle(silent)
+  @silence = proof_only(Silence { saved: @silence.saved + silent })
 }
 
 // Call this after writing. The timers stand still for as long as that took, so that a slow reader
@@ -165,7 +178,6 @@ pub fn Filter.time_out(edit self) {
   claim not @is_stopped() and (old self).output().is_prefix_of(@output())
 
   timer = @timers.next() else panic("only a running timer runs out")
-  if not @pending.intervals.has(timer.interval) { panic("a timer stops when its interval ends") }
   endings = @timeline.time_out(@timeline.first + timer.interval)
   end_intervals(edit @pending, edit @timers, endings, @timeline.first)
   @timers.follow(timer, @timeline.current - @timeline.first)

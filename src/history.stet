@@ -11,6 +11,9 @@ pub spec data History {
 // The intervals that have ended, and the empty ones whose shares were saved.
 pub spec data Totals { ended: Int = 0, idle: Int = 0 }
 
+// The empty intervals that a pipe saved before its first timestamp.
+pub spec data Silence { saved: Int = 0 }
+
 // The intervals that have been decided, in that order, and the number of empty ones that were
 // saved.
 pub spec data Ledger { decided: List<Int> = [], saved: Int = 0 }

@@ -49,6 +49,8 @@ fn next_event(edit reader: io.Reader, deadline: MonotonicTime?) -> Event {
     if io.Reader.next(_) returned some(bytes) { result == :chunk(bytes) }
   }
 
+  claim if result is :timed_out { deadline is not none }
+
   time_left = if deadline is some(at) { at - Clock.monotonic() } else { forever }
   if time_left <= 0s { return :timed_out }
 
