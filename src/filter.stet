@@ -180,7 +180,7 @@ pub fn Filter.time_out(edit self) {
   timer = @timers.next() else panic("only a running timer runs out")
   endings = @timeline.time_out(@timeline.first + timer.interval)
   end_intervals(edit @pending, edit @timers, endings, @timeline.first)
-  @timers.follow(timer, @timeline.current - @timeline.first)
+  @timers.open_next(timer, @timeline.current - @timeline.first)
 }
 
 // Stops before the input has ended. A line that's only partly read is left out with the rest.

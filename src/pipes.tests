@@ -232,3 +232,18 @@ test "with a wait, the timer's interval and the others each keep their own timer
   // It's still empty when an earlier one ends, so it ends one length after its first line.
   expect written_at(wait: 30, [(0, 5), (52, 4), (110, none), (123, none)]) == [50, 102, 120, 130]
 }
+
+test "time spent writing only puts off the timer's interval once that has lines" {
+  start = Clock.monotonic()
+  var filter = Filter(parse_config("rate 1KB/s"))
+  filter.feed(stamped(0s, "a"))
+  filter.run_timers(start, start)
+  filter.time_out()
+  filter.run_timers(write_began: start + 2s, now: start + 2600ms)
+
+  filter.feed(padded(""))
+  filter.run_timers(write_began: start + 2700ms, now: start + 2700ms)
+  expect filter.deadline() == start + 3s
+  filter.run_timers(write_began: start + 2800ms, now: start + 5800ms)
+  expect filter.deadline() == start + 6s
+}

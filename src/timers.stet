@@ -71,7 +71,7 @@ pub fn Timers.stop(edit self, interval: Int) {
 }
 
 // Call this once a timer's intervals have been stopped. If none is left, it has opened `current`.
-pub fn Timers.follow(edit self, expired: Timer, current: Int) {
+pub fn Timers.open_next(edit self, expired: Timer, current: Int) {
   if @paced is none and @deadlines.is_empty() {
     @paced = Paced { interval: current, opened: expired.deadline }
   }
