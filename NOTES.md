@@ -1,9 +1,7 @@
 # Notes
 
 ## Open questions
-- The ticket for `remind` gives a service no notice during its pause, and doesn't say what happens
-  if the input ends first. Dropping the notices that are held back would break rule 3, so they're
-  written then, at the very end of the output. Is that the right place for them?
+None.
 
 ## Rules that always hold
 1. A service within its own share never loses a line. That goes by the lines that are counted in an

@@ -41,9 +41,11 @@ goes ahead of its debug lines:
 ## The input
 A line is `TIMESTAMP SERVICE LEVEL MESSAGE`, with an RFC 3339 timestamp. That needs a `Z` or an
 offset, and may have a space in place of its `T`. The levels are trace, debug, info, warn, error and
-fatal, in either case. A line with no known level counts as info, and one with no timestamp is
-charged to a service called `-`. So is one whose SERVICE begins with `{`, as JSON does, or is longer
-than 255 bytes, unless that's a listed service. It keeps its timestamp and its level.
+fatal, in either case. One may be in color, or be written as `[ WARN]`, `ERROR,`, `level=error` or
+`SEVERE`, and NOTES.md has all the spellings. A line with no known level counts as info, and one
+with no timestamp is charged to a service called `-`. So is one whose SERVICE begins with `{`, as
+JSON does, or is longer than 255 bytes, unless that's a listed service. It keeps its timestamp and
+its level. Lines come out unchanged, and color codes count in their size.
 
 ## The configuration
 | Line | Meaning |
@@ -66,12 +68,16 @@ If its lines fit the allowance, they all pass. Otherwise:
 3. Its teammates borrow first, and then the other teams, by weight.
 4. A service that still has lines spends its savings.
 
-Notices come on top of the rate. Lines are held until their interval ends, which on a pipe is at
-most one interval, one more second and the wait after its first line, not counting time spent
-writing. SIGINT, SIGTERM and SIGHUP write what's held before they end the program, however long the
-output's reader takes. SIGKILL doesn't, and a second Ctrl-C may not. It exits with 2 if it can't
-read its arguments, configuration or input, and with 3 if it can't write. NOTES.md has the finer
-rules.
+A share that's smaller than a line guarantees nothing. `--shares` shows each share, and a longer
+`interval` makes them larger.
+
+Notices come on top of the rate. Lines are held until their interval ends. On a pipe, the longest
+that a line is held is two intervals, one more second and the wait, not counting time spent writing.
+If every line is stamped and on time, it's one interval less.
+
+SIGINT, SIGTERM and SIGHUP write what's held before they end the program, however long the output's
+reader takes. SIGKILL doesn't, and a second Ctrl-C may not. It exits with 2 if it can't read its
+arguments, configuration or input, and with 3 if it can't write. NOTES.md has the finer rules.
 
 ## Fewer notices
 A service that stays noisy gets a notice every interval. With `remind`, it hears at once, and then
@@ -134,11 +140,24 @@ as many are saved as keep that count within the span's length, which may be none
 On a pipe, each open interval also has a timer, which ends it and all earlier ones. A line that
 would have followed the line before it into one of those counts in the latest that's still open. If
 none is, the timer opens the next, and follows a clock that was set back, at the full rate. Only
-then is an interval opened again. Until a pipe has had a timestamp, an interval ends once it has
-been open for its length, whatever the wait, so a steady flood gets the full rate, and no more. A
-regular file with no timestamps gets one allowance.
+then is an interval opened again.
+
+An interval that the timer opens ends once it has been open for its length, whatever the wait. If
+it's still empty then, it ends one length after its first line, as a pipe's first does. So a steady
+flood with no timestamps, or with a stuck clock, gets the full rate, and no more. But the first line
+in it that's stamped in a different interval from the last stamped line starts the usual timer
+afresh, which runs for an interval, up to one more second and the wait. So does a pipe's first
+timestamp, and any lines that are still held then share its interval.
+
+From a pipe's first line until its first timestamp, each whole interval that goes by with no line is
+saved. A regular file with no timestamps gets one allowance.
 
 This has its limits:
+- Unstamped lines share a stamped line's interval until it ends. On a pipe, that one allowance may
+  have to last for an interval, one more second and the wait.
+- After a pipe's first timestamp, a silence pays for no burst of unstamped lines.
+- If late lines open intervals from before a pipe's first timestamp, the empty ones between them may
+  be saved again, although they were saved as a silence.
 - A clock that's an hour off can add up to an hour's allowance.
 - Bytes that have passed can't be taken back. With a burst, late lines that open saved intervals put
   a stream ahead of the rate, by up to an allowance for each, until as many empty intervals have
@@ -193,7 +212,7 @@ From the input to the output:
   and so are the notices that were held back, unless a write fails. That SIGINT, SIGTERM and SIGHUP
   are caught, and leave time for this, is only tested. SIGQUIT and SIGKILL lose what's held.
 - The timer never ends an interval of a file whose size is known. That a regular file's size is
-  known is only tested.
+  known is only tested. On a pipe, every open interval that has lines has a timer.
 
 For the lines that are counted in an interval, which may include some that were stamped in another:
 - If a service's lines fit its share, they all pass (1).
@@ -222,10 +241,10 @@ Across intervals, with N as the wait in intervals:
   runs out. After that, how many intervals end is only tested.
 - On a file or a pipe, saving empty intervals never takes the count of decided and saved ones beyond
   the span's length (9), as "Lines that are late or early" describes. The count may leave out
-  intervals that were forgotten, as below, even if a pipe's clock later goes through them.
+  intervals that were forgotten, as below, even if a pipe's clock later goes through them. Neither
+  it nor the span includes those that a pipe ended or saved before its first timestamp.
 - These are all upper limits. That a service does save what it may, and that empty intervals are
-  saved at all, is only tested. A pipe that has had no timestamp saves none, which REVIEWS.md
-  reports as a bug.
+  saved at all, is only tested. So is how many a pipe saves before its first timestamp.
 
 For timestamps in any order, as long as a pipe's timer hasn't run out (8):
 - A line counts in its own interval if that's open or has never been opened, and otherwise where the
@@ -243,10 +262,13 @@ That the shares add up to no more than the allowance is checked at startup. Inde
 are checked as the program runs.
 
 The rest is only tested: reading the configuration, turning its rate into an allowance, refusing a
-service that's listed twice, `--shares`, when a timer runs out and where lines count after it, the
-exit codes, and how little of a flood is held.
+service that's listed twice or a slow rate with no `interval`, `--shares`, when a timer runs out and
+where lines count after it, the exit codes, and how little of a flood is held. That includes that a
+startup banner makes no line miss its interval (14), that a pipe whose clock doesn't move keeps to
+the rate in real time (15), and that each spelling of a level is read as that level.
 
 On generated settings and files, in any order, src/model.tests compares the whole output with a
 slow, plain version's. src/rules.tests checks the rules from input to output, on generated files and
-pipes. The scripts in test/ run the built program on a million lines, with and without `wait` and
-`remind`, on a live pipe, and with a reader that has stalled.
+pipes. src/pipes.tests does so for the timers, and src/levels.tests for generated spellings. The
+scripts in test/ run the built program on a million lines, with and without `wait` and `remind`, on
+a live pipe, and with a reader that has stalled.
