@@ -1,15 +1,5 @@
 import ./config { parse_config }
-
-fn filtered(settings: Str, chunks: [[u8]]) -> List<u8> {
-  var filter = Filter(parse_config(settings))
-  for chunk in chunks { filter.feed(chunk) }
-  filter.finish()
-  filter.take_output()
-}
-
-fn filtered_text(settings: Str, input: Str) -> Text {
-  filtered(settings, [input.bytes]).into_text() else panic("the output isn't UTF-8")
-}
+import ./helpers { filtered, filtered_chunks }
 
 // Each line in these tests is 32 bytes, so each service's share is two of them.
 const two_services = "rate 128/s\nteam t\nservice a\nservice b"
@@ -25,7 +15,7 @@ test "passed lines keep their order, and an interval ends with its notices" {
     2027-01-06T10:00:01Z a DEBUG a5
 
     """
-  expect filtered_text(two_services, input) == """
+  expect filtered(two_services, input) == """
     2027-01-06T10:00:00Z b DEBUG b1
     2027-01-06T10:00:00Z a INFO  a2
     2027-01-06T10:00:00Z b DEBUG b2
@@ -42,7 +32,7 @@ test "a notice counts the lines of every level" {
     input.add("2027-01-06T10:00:00Z a {level} a1\n".repeat(at + 1))
   }
 
-  expect filtered_text("rate 1/s", input)
+  expect filtered("rate 1/s", input)
     == "2027-01-06T10:00:00.000Z logshare WARN suppressed service=a lines=21 bytes=672"
       + " trace=1 debug=2 info=3 warn=4 error=5 fatal=6\n"
 }
@@ -55,7 +45,7 @@ test "a late line is counted in the open interval" {
     2027-01-06T10:00:01Z a INFO  a4
 
     """
-  expect filtered_text("rate 64/s\nteam t\nservice a", input) == """
+  expect filtered("rate 64/s\nteam t\nservice a", input) == """
     2027-01-06T10:00:00Z a INFO  a1
     2027-01-06T10:00:01Z a INFO  a2
     2027-01-06T10:00:00Z a INFO  a3
@@ -64,23 +54,23 @@ test "a late line is counted in the open interval" {
     """
 }
 
-expect filtered_text(two_services, "") == ""
+expect filtered(two_services, "") == ""
 
 test "lines with no timestamp are counted too" {
-  expect filtered_text("rate 4/s\nteam t\nservice -", "one\ntwo\n")
+  expect filtered("rate 4/s\nteam t\nservice -", "one\ntwo\n")
     == "one\n- logshare WARN suppressed service=- lines=1 bytes=4 info=1\n"
 }
 
 test "any bytes that fit come out unchanged, however they're cut up" (chunks: List<List<u8>>) {
   var input = chunks.join([])
   if input.last() is some(last) and last != '\n' { input.push('\n') }
-  expect filtered("rate 1GB/s\nteam t\nservice -", chunks.map(chunk => chunk[..])) == input
+  expect filtered_chunks("rate 1GB/s\nteam t\nservice -", chunks.map(chunk => chunk[..])) == input
 }
 
 test "the shares of empty intervals are saved" {
   first = "2027-01-06T10:00:00Z a INFO  a1\n"
   later = "2027-01-06T10:00:03Z a INFO  a2\n"
-  expect filtered_text("rate 32/s\nburst 1KB\nteam t\nservice a", first + later.repeat(4))
+  expect filtered("rate 32/s\nburst 1KB\nteam t\nservice a", first + later.repeat(4))
     == first
       + later.repeat(3)
       + "2027-01-06T10:00:03.000Z logshare WARN suppressed service=a lines=1 bytes=32 info=1\n"
@@ -95,7 +85,7 @@ test "a line from the far future costs nobody a line" {
     input.add("2027-01-06T10:00:0{second}Z b INFO  b2\n")
   }
 
-  expect filtered_text(two_services, input) == input
+  expect filtered(two_services, input) == input
 }
 
 test "little of a flood's text is kept, and none once its interval has ended" {
@@ -109,7 +99,7 @@ test "little of a flood's text is kept, and none once its interval has ended" {
 test "a quiet unlisted service keeps its lines within its part of the reserved share" {
   noise = "2027-01-06T10:00:00Z noisy DEBUG {".".repeat(936)}\n"
   error = "2027-01-06T10:00:00Z quiet ERROR disk full\n"
-  expect filtered_text("rate 1000/s\nunlisted 1", noise + noise + error)
+  expect filtered("rate 1000/s\nunlisted 1", noise + noise + error)
     == error
       + "2027-01-06T10:00:00.000Z logshare WARN suppressed service=noisy lines=2 bytes=1940 debug=2\n"
 }
@@ -121,7 +111,7 @@ test "unlisted services that log first don't use up the part of one that logs la
   }
 
   error = "2027-01-06T10:00:00Z d ERROR d1\n"
-  expect filtered_text("rate 150/s\nunlisted 1", input + error).contains(error)
+  expect filtered("rate 150/s\nunlisted 1", input + error).contains(error)
 }
 
 test "a timestamp may have a space in place of its T" {
@@ -130,20 +120,19 @@ test "a timestamp may have a space in place of its T" {
     2027-01-06 10:00:01Z a INFO  a2
 
     """
-  expect filtered_text("rate 32/s\nteam t\nservice a", input) == input
+  expect filtered("rate 32/s\nteam t\nservice a", input) == input
 }
 
 test "a file's first line is its own service's, even after a byte-order mark" {
   error = "\u{feff}2027-01-06T10:00:00Z a ERROR a1\n"
   flood = "2027-01-06T10:00:00Z b DEBUG b1\n".repeat(9)
-  expect filtered_text("rate 96/s\nteam t\nservice a 37\nservice b 59", error + flood)
-    .starts_with(error)
+  expect filtered("rate 96/s\nteam t\nservice a 37\nservice b 59", error + flood).starts_with(error)
 }
 
 test "with no teams, a noisy service doesn't cost a quiet one its errors" {
   noise = "2027-01-06T10:00:00Z etl DEBUG row {".".repeat(114)}\n"
   errors = "2027-01-06T10:00:00Z api ERROR disk full\n2027-01-06T10:00:00Z api ERROR disk gone\n"
-  expect filtered_text("rate 200/s", noise + errors)
+  expect filtered("rate 200/s", noise + errors)
     == errors
       + "2027-01-06T10:00:00.000Z logshare WARN suppressed service=etl lines=1 bytes=150 debug=1\n"
 }
@@ -157,7 +146,7 @@ test "lines of JSON are charged to the unknown service, and pass unchanged" {
     2027-01-06T10:00:01Z \{"id":5,"msg":"cart opened"}
 
     """
-  expect filtered_text("rate 100/s", input) == """
+  expect filtered("rate 100/s", input) == """
     2027-01-06T10:00:00Z \{"id":1,"msg":"cart opened"}
     2027-01-06T10:00:00Z \{"id":2,"msg":"cart opened"}
     2027-01-06T10:00:00.000Z logshare WARN suppressed service=- lines=2 bytes=100 info=2
@@ -174,7 +163,7 @@ test "a listed service's name may begin with a brace" {
     2027-01-06T10:00:00Z \{api} INFO line d
 
     """
-  expect filtered_text("rate 80/s\nteam shop\nservice \{api}\nservice -", input) == """
+  expect filtered("rate 80/s\nteam shop\nservice \{api}\nservice -", input) == """
     2027-01-06T10:00:00Z \{etl} INFO line a
     2027-01-06T10:00:00Z \{api} INFO line c
     2027-01-06T10:00:00.000Z logshare WARN suppressed service=\{api} lines=1 bytes=39 info=1
@@ -190,7 +179,7 @@ test "a word of more than 255 bytes isn't a name, but its line keeps its level" 
     2027-01-06T10:00:00Z {"c".repeat(256)} DEBUG x
 
     """
-  expect filtered_text("rate 100/s", input) == """
+  expect filtered("rate 100/s", input) == """
     2027-01-06T10:00:00.000Z logshare WARN suppressed service={"a".repeat(255)} lines=1 bytes=284 info=1
     2027-01-06T10:00:00.000Z logshare WARN suppressed service=- lines=2 bytes=572 debug=1 error=1
 

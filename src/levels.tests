@@ -1,14 +1,6 @@
 // The ways to write a level, from input to output.
-import ./config { parse_config }
-import ./filter { Filter }
+import ./helpers { filtered }
 import ./log_line { Level, parse_header }
-
-fn filtered(settings: Str, input: Str) -> Text {
-  var filter = Filter(parse_config(settings))
-  filter.feed(input)
-  filter.finish()
-  filter.take_output().into_text() else panic("the output isn't UTF-8")
-}
 
 test "a level may be in color, and the color codes count in its line's size" {
   input = """

@@ -1,13 +1,5 @@
 // Files whose timestamps are out of order, from input to output. Every line is 37 bytes.
-import ./config { parse_config }
-import ./filter { Filter }
-
-fn filtered(settings: Str, input: Str) -> Text {
-  var filter = Filter(parse_config(settings))
-  filter.feed(input)
-  filter.finish()
-  filter.take_output().into_text() else panic("the output isn't UTF-8")
-}
+import ./helpers { filtered }
 
 test "a late line doesn't let an interval open twice" {
   input = """

@@ -1,15 +1,8 @@
 import ./config { parse_config }
+import ./helpers { line, notice }
 import ./log_line { parse_header }
 
-// An interval's allowance is one of these lines.
-fn line(second: Int, message: Str) -> Text { "2027-01-06T10:00:0{second}Z a INFO  {message}\n" }
-
-fn notice(second: Int, lines: Int) -> Text {
-  "2027-01-06T10:00:0{second}.000Z logshare WARN suppressed service=a"
-    + " lines={lines} bytes={32 * lines} info={lines}\n"
-}
-
-// Counts each line in the interval that it's stamped in.
+// Counts each line in the interval that it's stamped in. An allowance is one line.
 fn pending_with(lines: [(Int, Str)]) -> Pending {
   var pending = Pending(parse_config("rate 32/s"))
   for (second, message) in lines {

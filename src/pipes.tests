@@ -1,6 +1,7 @@
 // Checks the rules for a pipe's timers, with generated intervals, waits and times of arrival.
 import ./config { parse_config }
 import ./filter { Filter }
+import ./helpers { is_notice }
 import ./streams { Timed }
 
 type Tenths = Int where 0 <= it <= 30  // of a second
@@ -120,10 +121,6 @@ fn with_no_clock(sends: [Send]) -> List<Timed> {
   lines
 }
 
-fn without_notices(output: [Timed]) -> List<Timed> {
-  output.filter(line => not line.text.contains(" logshare "))
-}
-
 data PlainInterval { end: Duration, saved_before: Int, lines: List<Text> = [] }
 
 // Divides those lines as README.md says, and works out when each interval ends.
@@ -167,7 +164,8 @@ test "while its clock doesn't move, a pipe passes the plain model's lines at its
     }
   }
 
-  expect without_notices(timing.output_for(allowance, "-", lines, burst)) == expected
+  output = timing.output_for(allowance, "-", lines, burst)
+  expect output.filter(line => not is_notice(line.text)) == expected
 }
 
 test "while its clock doesn't move, a pipe never gets ahead of the rate in real time" (
@@ -198,7 +196,7 @@ test "half a line doesn't end a silence, and no part of it is saved twice" {
   )
 
   // The first second and the fifth have lines, and the three between them are saved.
-  expect without_notices(output).size == 5
+  expect output.count(written => not is_notice(written.text)) == 5
 }
 
 // Takes lines as the tenths of a second at which they come, and the seconds that they're stamped.

@@ -1,13 +1,7 @@
 // Streams that are filtered with `remind`, from input to output.
 import ./config { parse_config }
 import ./filter { Filter }
-
-fn filtered(settings: Str, input: Str) -> Text {
-  var filter = Filter(parse_config(settings))
-  filter.feed(input)
-  filter.finish()
-  filter.take_output().into_text() else panic("the output isn't UTF-8")
-}
+import ./helpers { filtered, line, notice }
 
 test "a service that stays noisy gets a notice at once, and then one for each pause" {
   input = """
@@ -181,15 +175,8 @@ test "late lines are added up like the other counts" {
     """
 }
 
-// With this, an allowance is one of the lines below.
+// With this, an allowance is one `line`.
 const every_3s = "rate 32/s\nremind 3s"
-
-fn line(second: Int) -> Text { "2027-01-06T10:00:{second.zero_pad(2)}Z a INFO  a1\n" }
-
-fn notice(second: Int, lines: Int) -> Text {
-  "2027-01-06T10:00:{second.zero_pad(2)}.000Z logshare WARN suppressed service=a"
-    + " lines={lines} bytes={32 * lines} info={lines}\n"
-}
 
 fn Filter.written(edit self) -> Text { @take_output().utf8_lossy() }
 

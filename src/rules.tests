@@ -2,6 +2,7 @@
 // goes in and comes out, and works out each share for itself.
 import ./config { parse_config }
 import ./filter { Filter }
+import ./helpers { reported, totals_reported, without_notices }
 import ./streams {
   Batch, Halves, Interval, Line, Name, Rate, Run, Seconds, Settings, SmallWeight, Timed, bytes_of,
 }
@@ -86,13 +87,6 @@ table Year | text: Str {
 
 type Digit = Int where 0 <= it <= 9
 
-// Adds up a service's notices, if all of its lines have one level.
-fn reported_for(service: Str, output: [Text]) -> Int {
-  output
-    .filter(line => line.contains(" service={service} "))
-    .sum(line => (line.cut_last('=').1 else "").to_int() else panic("a notice ends with a count"))
-}
-
 test "every line is accounted for, whatever order the timestamps are in" (
   lines: List<(Name, Year, Digit)>,
   has_tiny_interval: Bool,
@@ -108,7 +102,7 @@ test "every line is accounted for, whatever order the timestamps are in" (
   output = filter.take_output().utf8_lossy().lines().map(line => "{line}")
   for name in Name.all {
     passed = output.count(line => line.ends_with(" {name.text} info"))
-    expect passed + reported_for(name.text, output) == 2 * lines.count(line => line.0 == name)
+    expect passed + reported(output, name.text, "info") == 2 * lines.count(line => line.0 == name)
   }
 }
 
@@ -142,7 +136,7 @@ test "every line is accounted for under its own name, or under - if it has none"
   for name in Word.all {
     charged = Word.all.filter(word => name == if names.has(word) { word } else { Word.unknown })
     passed = charged.sum(word => output.count(line => line.ends_with(" {word.text} info")))
-    expect passed + reported_for(name.text, output) == lines.count(line => charged.has(line.0))
+    expect passed + reported(output, name.text, "info") == lines.count(line => charged.has(line.0))
   }
 }
 
@@ -167,11 +161,7 @@ test "with no burst, a file passes at most one allowance for each interval that 
   }
 
   filter.finish()
-  passed = filter.take_output()
-    .utf8_lossy()
-    .lines()
-    .filter(line => not line.contains(" logshare "))
-    .sum(line => line.size + 1)
+  passed = without_notices(streams.lines_from(edit filter)).sum(line => line.size)
   intervals = Set.of(runs.filter_map(stamped => stamped.time)).size
   expect passed <= settings.rate * max(intervals, 1)
 }
@@ -197,10 +187,6 @@ fn output_of(settings: Settings, wait: Halves, lines: [Line], remind: Halves = 0
   for line in lines { filter.feed(line.text) }
   filter.finish()
   streams.lines_from(edit filter)
-}
-
-fn without_notices(output: [Text]) -> List<Text> {
-  output.filter(text => not text.contains(" logshare "))
 }
 
 test "the wait changes nothing for a file in time order" (
@@ -305,25 +291,9 @@ test "on any pipe, the timers alone see every line passed in order or reported" 
   printed = Set.of(output)
   expect without_notices(output) == lines.map(line => line.text).filter(text => printed.has(text))
   for name in Name.all {
-    reported = output
-      .filter_map(text => text.cut_text(" service={name.text} lines=").1.map(rest => "{rest}"))
-      .sum(rest => rest.cut(' ').0.to_int() else panic("a notice has a count"))
-    expect reported == lines.count(line => line.name == name and not printed.has(line.text))
+    lost = lines.count(line => line.name == name and not printed.has(line.text))
+    expect reported(output, name.text, "lines") == lost
   }
-}
-
-// Adds up each count in each service's notices, under a key such as "service=a bytes".
-fn totals_reported(output: [Text]) -> Map<Text, Int> {
-  var totals = Map<Text, Int>()
-  for text in output {
-    words = (text.cut_text(" logshare WARN suppressed ").1 else continue).words().list()
-    for word in words[1..] {
-      (kind, count) = word.cut('=')
-      totals.get_or_insert("{words[0]} {kind}", 0) += (count?.to_int() else panic("it's a count"))
-    }
-  }
-
-  totals
 }
 
 fn check_reminding(with_remind: [Text], without: [Text]) {

@@ -1,5 +1,6 @@
-// Generated budgets and streams, for rules.tests and model.tests. Shares, intervals and notices are
-// worked out here without the filter's own code.
+// Generated budgets and streams, and ways to run them as a file or a pipe, for rules.tests,
+// model.tests and pipes.tests. Shares, intervals and notices are worked out here without the
+// filter's own code.
 import ./config { parse_config }
 import ./filter { Filter }
 

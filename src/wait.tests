@@ -1,13 +1,5 @@
 // Files that are filtered with a wait, from input to output.
-import ./config { parse_config }
-import ./filter { Filter }
-
-fn filtered(settings: Str, input: Str) -> Text {
-  var filter = Filter(parse_config(settings))
-  filter.feed(input)
-  filter.finish()
-  filter.take_output().into_text() else panic("the output isn't UTF-8")
-}
+import ./helpers { filtered }
 
 test "two logs that are joined end to end keep their lines" {
   input = """
