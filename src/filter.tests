@@ -185,3 +185,18 @@ test "a word of more than 255 bytes isn't a name, but its line keeps its level" 
 
     """
 }
+
+test "offsets, a byte-order mark and line endings don't change a line's interval" {
+  settings = "rate 80/s"
+  input = "\u{feff}2027-01-06T10:00:00Z api DEBUG a\r\n"
+    + "2027-01-06 11:00:00.5+01:00 api ERROR b\n"
+    + "2027-01-06T04:30:00.75-05:30 api INFO c\n"
+    + "2027-01-06T10:00:01Z api INFO d"
+  expect filtered(settings, input) == """
+    2027-01-06 11:00:00.5+01:00 api ERROR b
+    2027-01-06T04:30:00.75-05:30 api INFO c
+    2027-01-06T10:00:00.750Z logshare WARN suppressed service=api lines=1 bytes=37 debug=1
+    2027-01-06T10:00:01Z api INFO d
+
+    """
+}

@@ -45,6 +45,35 @@ test "--shares shows what the weights come to" with scenarios {
   })
 }
 
+test "--shares divides a long interval and the burst among teams and the unlisted" with scenarios {
+  settings = """
+    # The company's budget
+    rate 1KiB/s
+    interval 10s
+    burst 1MB  # for all
+    unlisted 1
+
+    team shop 3
+      service cart 2
+      service search
+    team data 2
+      service etl
+
+    """
+  shares = """
+    TEAM        SERVICE     BYTES/10s  BURST
+    shop        cart        3413       333333
+    shop        search      1706       166666
+    data        etl         3413       333333
+    (unlisted)  (together)  1706       0
+
+    """
+  with_tool(() => {
+    scenarios.write_file("budget", settings)
+    expect run_command("--shares budget") == CommandResult { stdout: shares }
+  })
+}
+
 fn refusal(message: Str) -> CommandResult {
   CommandResult { exit_code: 2, stderr: "logshare: {message}\n" }
 }
@@ -58,6 +87,16 @@ test "a command that can't start says why, and exits with 2" with scenarios {
     expect run_command("empty log") == refusal("empty: expected a line such as 'rate 64KB/s'")
     expect run_command("").exit_code == 2
     expect run_command("--help").stdout.contains("usage")
+  })
+}
+
+test "a service can't be in two teams" with scenarios {
+  with_tool(() => {
+    scenarios.write_file(
+      "budget",
+      "rate 1KB/s\nteam shop\n  service cart\nteam data\n  service cart\n",
+    )
+    expect run_command("budget log") == refusal("budget:5: the service 'cart' is listed twice")
   })
 }
 

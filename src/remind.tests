@@ -225,3 +225,24 @@ test "the longest pause ends with the input, however far apart the lines are" {
   expect filtered("rate 1/us\ninterval 1us\nremind 36000y", "{first}Z a\n{last}Z a\n")
     == first + lost + last + lost
 }
+
+test "a banner shares the first timestamp's interval, even if earlier ones are decided first" {
+  settings = "rate 50/s\nwait 2s\nremind 5s"
+  input = """
+    Starting.
+    2027-01-06T10:00:05.1Z api INFO a................
+    2027-01-06T10:00:03.1Z api INFO b................
+    2027-01-06T10:00:03.2Z api DEBUG c...............
+    2027-01-06T10:00:04.1Z api DEBUG d...............
+    2027-01-06T10:00:04.2Z api WARN e................
+
+    """
+  expect filtered(settings, input) == """
+    Starting.
+    2027-01-06T10:00:03.1Z api INFO b................
+    2027-01-06T10:00:03.200Z logshare WARN suppressed service=api lines=1 bytes=50 debug=1
+    2027-01-06T10:00:04.2Z api WARN e................
+    2027-01-06T10:00:04.200Z logshare WARN suppressed service=api lines=2 bytes=100 debug=1 info=1
+
+    """
+}
