@@ -2,6 +2,10 @@
 import ./config { parse_config }
 import ./filter { Filter }
 
+pub type Tenths = Int where 0 <= it <= 30  // of a second
+pub type SomeTenths = Tenths where it > 0
+pub type Lines = Int where 1 <= it <= 5  // in an allowance
+
 // Filters a file that's read in these pieces.
 pub fn filtered_chunks(settings: Str, chunks: [[u8]]) -> List<u8> {
   var filter = Filter(parse_config(settings))

@@ -1,12 +1,11 @@
 // Checks the rules for a pipe's timers, with generated intervals, waits and times of arrival.
+// pipes_main.tests checks them through the real main.
 import ./config { parse_config }
 import ./filter { Filter }
-import ./helpers { is_notice }
+import ./helpers { Lines, SomeTenths, Tenths, is_notice }
 import ./streams { Timed }
 
-type Tenths = Int where 0 <= it <= 30  // of a second
-
-data Timing { tenths: Tenths, wait_tenths: Tenths? } where tenths > 0
+data Timing { tenths: SomeTenths, wait_tenths: Tenths? }
 
 fn Timing.interval(self) -> Duration { 100ms * @tenths }
 
@@ -100,7 +99,6 @@ test "a banner changes neither what's written for a stamped service, nor when" (
     == timing.output_for(allowance: 1, "a", lines)
 }
 
-type Lines = Int where 1 <= it <= 5
 type Flood = Int where 1 <= it <= 20
 type Burst = Int where 0 <= it <= 20  // lines
 
