@@ -1,3 +1,4 @@
+// Reminders alone, given notices. remind_end_to_end.tests checks them from input to output.
 import ./config { parse_config }
 
 // One line of ten bytes for each of these services, whose names are single letters.
