@@ -1,14 +1,14 @@
 // Decides which of an interval's lines pass. For each interval, `load` its backlogs, `decide`, read
 // the outcome in `teams`, and `clear`.
 import ./backlog { Backlog }
-import ./config { ByteCount, Config }
-import ./gaps { Count }
+import ./config { Config }
 import ./line_queue { Span, Tally }
 import ./log_line { Level, looks_like_name, unknown_service }
 import ./service { Service }
 import ./shares
 import ./team { Team }
 import ./turns { Turns }
+import ./units { ByteCount, Count }
 
 data Place { team: Size, member: Size }
 

@@ -1,13 +1,7 @@
 // Reads the configuration file. README.md describes its format.
 import settings
 import time
-
-// These two limits are far above any real use. They keep the arithmetic on shares from overflowing.
-pub type ByteCount = Int where 0 <= it <= 1_000_000_000_000_000
-pub type Weight = Int where 1 <= it <= 1_000_000_000
-
-pub type Period = Duration where it > 0s
-pub type Delay = Duration where it >= 0s
+import ./units { ByteCount, Delay, Period, Weight }
 
 pub data ServiceConfig { name: Text, weight: Weight }
 pub data TeamConfig { name: Text, weight: Weight, services: List<ServiceConfig> }

@@ -1,8 +1,7 @@
 // Works out how many empty intervals are saved as each interval is decided. A late line may open
 // an interval that was saved while it was empty, and later saving makes up for that.
 import ./history { Ledger, latest_of }
-
-pub type Count = Int where it >= 0
+import ./units { Count }
 
 pub type Gaps {
   first: Int = 0,                    // the first interval that was decided, once there has been one

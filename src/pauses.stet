@@ -1,6 +1,6 @@
 // Knows which services have had a notice too recently to get another.
 import sorted { SortedMap }
-import ./gaps { Count }
+import ./units { Count }
 
 pub type Pauses {
   pub readonly length: Count,                       // in intervals

@@ -2,7 +2,6 @@
 // an error at its end can take the place of a debug line at its start.
 import ./budget { Budget, charged_service }
 import ./config { Config }
-import ./gaps { Count }
 import ./history { Totals }
 import ./interval { Interval, Place }
 import ./line_queue { Span }
@@ -10,6 +9,7 @@ import ./log_line { Header, Level }
 import ./notice { Notice, due_notices, notices_for, number_for, text_of, wording_of }
 import ./reminders { Reminders }
 import ./spool { Fate, Notices, Spool, SpooledLine, first_is_waiting }
+import ./units { Count }
 
 pub type Pending {
   pub readonly budget: Budget,

@@ -1,7 +1,6 @@
 // One service's part of the budget, and the lines that it's waiting to spend it on.
 import ./backlog { Backlog }
-import ./config { ByteCount, Weight }
-import ./gaps { Count }
+import ./units { ByteCount, Count, Weight }
 
 pub type Service {
   pub readonly name: List<u8>,

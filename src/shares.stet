@@ -2,9 +2,10 @@
 part proofs/shares
 
 import unicode
-import ./config { ByteCount, Config, TeamConfig, Weight }
+import ./config { Config, TeamConfig }
 import ./service { Service }
 import ./team { Team }
+import ./units { ByteCount, Weight }
 
 // Says whether `bytes` is `amount * weight / total`, rounded down.
 spec fn is_portion(bytes: Int, amount: Int, weight: Int, total: Int) -> Bool {

@@ -1,10 +1,9 @@
 // A team's services, which lend to each other before they lend to other teams.
 import ./backlog { Backlog }
-import ./config { ByteCount, Weight }
-import ./gaps { Count }
 import ./line_queue { Span }
 import ./service { Service }
 import ./turns { Turns }
+import ./units { ByteCount, Count, Weight }
 
 pub type Team {
   pub readonly weight: Weight,

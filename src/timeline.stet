@@ -4,8 +4,8 @@
 // in its own interval if that's open or has never been opened, and otherwise goes with the line
 // before it. So no allowance is handed out twice, and a line dated 2099 uses up no interval but
 // its own.
-import ./config { Delay, Period }
 import ./history { History, is_on_time, latest_of, named_intervals, skipped_intervals }
+import ./units { Delay, Period }
 import ./unopened { Unopened, horizon }
 import ./window { Ending, Window, is_ended }
 

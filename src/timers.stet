@@ -1,8 +1,7 @@
 // Says when each of a pipe's intervals ends, if no line ends it first. Each one that has lines has
 // a timer. They're numbered as in Pending, so the only one before the first timestamp is 0.
 import sorted { SortedMap }
-import ./config { Delay, Period }
-import ./gaps { Count }
+import ./units { Count, Delay, Period }
 
 const max_grace = 1s
 

@@ -3,7 +3,7 @@
 // This is start-time fair queueing. Lending a line at a time wastes nothing on grants that are too
 // small for a line. What each member has borrowed carries over from one interval to the next, so
 // the weights hold in the long run even if an interval has only one line's worth to lend.
-import ./config { Weight }
+import ./units { Weight }
 
 // A member's debt is the bytes that it has borrowed, over its weight, in units this much smaller
 // than a byte. That's above the largest Weight, so every byte counts.

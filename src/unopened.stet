@@ -1,6 +1,6 @@
 // The intervals that have never been opened, kept as runs of consecutive numbers.
 import sorted { SortedMap }
-import ./gaps { Count }
+import ./units { Count }
 
 // No timestamp comes near this, so the runs at the two ends are always the longest.
 pub const horizon = 1 << 60

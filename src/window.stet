@@ -2,8 +2,9 @@
 part proofs/window
 
 import sorted { Entry, SortedMap }
-import ./gaps { Count, Gaps }
+import ./gaps { Gaps }
 import ./history { latest_of, skipped_intervals }
+import ./units { Count }
 
 // The end of an interval, and the number of empty ones just before it whose shares are saved.
 pub data Ending { number: Int, idle_before: Count }
