@@ -10,14 +10,15 @@ import ./team { Team }
 import ./turns { Turns }
 import ./units { ByteCount, Count }
 
-data Place { team: Size, member: Size }
+// Where a service is in `teams`.
+data Address { team: Size, member: Size }
 
 pub type Budget {
   // The last team is made of this interval's services that the configuration doesn't list.
   pub readonly teams: List<Team>,
   pub readonly allowance: ByteCount,
   unassigned: Size,  // what was left of the allowance when the shares were rounded down
-  places: Map<List<u8>, Place>,
+  addresses: Map<List<u8>, Address>,
   turns: Turns = Turns(),
   pub readonly config: ProofOnly<Config>,
 }
@@ -29,19 +30,19 @@ pub type Budget {
   }
   claim shares.is_for_unlisted(@teams[@config.teams.size], @config)
   // A name leads to a service with that name, and a listed name never to an unlisted one.
-  claim every name, place in @places {
-    place.team < @teams.size
-      and place.member < @teams[place.team].services.size
-      and @teams[place.team].services[place.member].name == name
+  claim every name, address in @addresses {
+    address.team < @teams.size
+      and address.member < @teams[address.team].services.size
+      and @teams[address.team].services[address.member].name == name
   }
   claim every index, team in @teams {
     every service in team.services {
-      @places.get(service.name) is some(place)
-        and (place.team < @config.teams.size) == (index < @config.teams.size)
+      @addresses.get(service.name) is some(address)
+        and (address.team < @config.teams.size) == (index < @config.teams.size)
     }
   }
   // No JSON or overlong word becomes a service, and so is copied into a notice, unless it's listed.
-  claim every name, _ in @places { is_service_name(name, @config) }
+  claim every name, _ in @addresses { is_service_name(name, @config) }
 
 pub spec fn is_service_name(word: [u8], config: Config) -> Bool {
   (word.first() != '{' and word.size <= 255)
@@ -57,8 +58,8 @@ pub spec fn charged_service(word: [u8], config: Config) -> [u8] {
 pub spec fn Budget.counted(self, name: [u8], level: Level) -> Tally {
   claim if @is_empty() { result == Tally {} }
 
-  place = @places.get(name) else return Tally {}
-  @teams[place.team].services[place.member].backlog.counted(level)
+  address = @addresses.get(name) else return Tally {}
+  @teams[address.team].services[address.member].backlog.counted(level)
 }
 
 // The bytes that have passed in this interval, and all that's saved.
@@ -133,36 +134,38 @@ spec fn Budget.is_ready(self, pool: Int) -> Bool {
 pub fn Budget.new(config: Config) -> Budget {
   claim result.config == config and result.is_empty() and result.received() == 0
 
-  var teams = shares.listed_teams(config), places = Map<List<u8>, Place>()
+  var teams = shares.listed_teams(config), addresses = Map<List<u8>, Address>()
   for index, team in teams {
-    for member, service in team.services { places[service.name] = Place { team: index, member } }
+    for member, service in team.services {
+      addresses[service.name] = Address { team: index, member }
+    }
   }
 
   teams.push(shares.unlisted_team(config))
   unassigned = config.allowance - teams.sum(team => team.share)
-  Budget { teams, allowance: config.allowance, unassigned, places, config: proof_only(config) }
+  Budget { teams, allowance: config.allowance, unassigned, addresses, config: proof_only(config) }
 }
 
-// Only a listed service can have a place under a word that doesn't look like a name.
+// Only a listed service can have an address under a word that doesn't look like a name.
 pub fn Budget.charged_name(self, word: [u8]) -> [u8] {
   from word
   claim result == charged_service(word, @config)
 
-  if looks_like_name(word) or @places.has(word) { word } else { unknown_service }
+  if looks_like_name(word) or @addresses.has(word) { word } else { unknown_service }
 }
 
 // Somewhere to count this service's lines until their interval is decided.
 pub fn Budget.new_backlog(self, name: [u8]) -> Backlog {
   claim result.is_empty() and result.passed_bytes == 0
 
-  place = @places.get(name) else return Backlog(@allowance)
-  Backlog(@teams[place.team].services[place.member].backlog.ceiling)
+  address = @addresses.get(name) else return Backlog(@allowance)
+  Backlog(@teams[address.team].services[address.member].backlog.ceiling)
 }
 
-// A service that isn't listed is given a place, and no share but its part of that team's.
-fn Budget.place_of(edit self, name: [u8]) -> Place {
+// A service that isn't listed is given an address, and no share but its part of that team's.
+fn Budget.address_of(edit self, name: [u8]) -> Address {
   proved require is_service_name(name, @config)
-  claim @places.get(name) == result
+  claim @addresses.get(name) == result
   claim every other: List<u8> {
     every level: Level { @counted(other, level) == (old self).counted(other, level) }
   }
@@ -170,13 +173,13 @@ fn Budget.place_of(edit self, name: [u8]) -> Place {
   claim @received() == (old self).received() and @passed_bytes() == (old self).passed_bytes()
   claim every span: Span { @times_held(span) == (old self).times_held(span) }
 
-  if @places.get(name) is some(place) { return place }
+  if @addresses.get(name) is some(address) { return address }
 
   service = Service(name, weight: 1, share: 0, savings_limit: 0, allowance: @allowance)
   team = @teams.size - 1
-  place = Place { team, member: @teams[team].add_service(service) }
-  @places[name] = place
-  place
+  address = Address { team, member: @teams[team].add_service(service) }
+  @addresses[name] = address
+  address
 }
 
 // Gives a service all of its lines in this interval.
@@ -199,8 +202,8 @@ pub fn Budget.load(edit self, name: [u8], take backlog: Backlog) {
     @times_held(span) == (old self).times_held(span) + (old backlog).times_held(span)
   }
 
-  place = @place_of(name)
-  @teams[place.team].load(place.member, backlog)
+  address = @address_of(name)
+  @teams[address.team].load(address.member, backlog)
 }
 
 // Saves the shares of intervals in which nobody logged.
@@ -337,10 +340,10 @@ pub fn Budget.clear(edit self) {
   for at, service in unlisted.services {
     invariant every name: List<u8> {
       is_gone = unlisted.services[..at].any(each => each.name == name)
-      @places.get(name) == if is_gone { none } else { (old @places).get(name) }
+      @addresses.get(name) == if is_gone { none } else { (old @addresses).get(name) }
     }
 
-    _ = @places.swap_remove(service.name)
+    _ = @addresses.swap_remove(service.name)
   }
 
   unlisted = Team(unlisted.weight, [], unlisted.share)

@@ -25,8 +25,8 @@ fn Budget.run(edit self, demands: [(Str, Int)], line_size: Size = 10) -> List<In
   for (name, bytes) in demands { @load_lines(name, bytes / line_size, line_size) }
   @decide()
   passed = demands.map(((name, _)) => {
-    place = @places.get(name.bytes) else panic("{name} has no place")
-    @teams[place.team].services[place.member].backlog.passed_bytes
+    address = @addresses.get(name.bytes) else panic("{name} has no address")
+    @teams[address.team].services[address.member].backlog.passed_bytes
   })
 
   @clear()
@@ -47,7 +47,7 @@ test "an unlisted service takes nothing from the listed ones, and is then forgot
   var budget = budget_of("")
   expect budget.run([("new", flood), ("cart", 400), ("search", 200), ("etl", 300), ("mail", 300)])
     == [0, 400, 200, 300, 300]
-  expect budget.places.size == 4
+  expect budget.addresses.size == 4
 }
 
 test "a service that's alone can use the whole allowance" {
@@ -204,8 +204,8 @@ fn Budget.run_floods(edit self, line_sizes: [(Str, Size)]) -> Int {
   for (name, size) in line_sizes { @load_lines(name, @allowance / size + 1, size) }
   @decide()
   (last, _) = line_sizes[line_sizes.size - 1]
-  place = @places.get(last.bytes) else panic("{last} has no place")
-  passed = @teams[place.team].services[place.member].backlog.passed_bytes
+  address = @addresses.get(last.bytes) else panic("{last} has no address")
+  passed = @teams[address.team].services[address.member].backlog.passed_bytes
   @clear()
   passed
 }

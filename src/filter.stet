@@ -21,7 +21,7 @@ pub type Filter {
   claim every index, _ in @pending.intervals { @timeline.is_open(@timeline.first + index) }
   claim @pending.totals
     == Totals { ended: @timeline.history.ended, idle: @timeline.window.saved() + @silence.saved }
-  claim if @timeline.history.is_file { @silence.saved == 0 and not @timers.has_opened() }
+  claim if @timeline.history.is_led_by_lines { @silence.saved == 0 and not @timers.has_opened() }
   // Every interval that has lines has a timer, and no other does.
   claim every index: Int { @timers.has(index) == @pending.intervals.has(index) }
 
@@ -76,12 +76,13 @@ fn Filter.advance(edit self, timestamp: Moment) {
   proved require not @is_stopped()
   spec stamp = timestamp.micros().floor_div((old @pending).budget.config.interval.micros())
   claim @timeline.history.stamps == old @timeline.history.stamps + [stamp]
-  claim @timeline.history.is_file == old @timeline.history.is_file and not @is_stopped()
+  claim @timeline.history.is_led_by_lines == old @timeline.history.is_led_by_lines
+    and not @is_stopped()
   claim (old self).output().is_prefix_of(@output())
   claim if @pending.totals.ended == old @pending.totals.ended { identical(@pending, old @pending) }
 
   // Whatever came before, a file's clock goes on when a line is later than all the others.
-  claim if @timeline.history.is_file
+  claim if @timeline.history.is_led_by_lines
       and (old @timeline).history.stamps.all(other => other < stamp) {
     @timeline.window.opened == old @timeline.window.opened + [stamp] and @timeline.current == stamp
   }
@@ -94,7 +95,8 @@ fn Filter.add_line(edit self, line: [u8]) {
   proved require not @is_stopped()
   proved require line.last() == '\n' and not line[..line.size - 1].has('\n')
   claim not @is_stopped()
-  claim @input == old @input + line and @timeline.history.is_file == old @timeline.history.is_file
+  claim @input == old @input + line
+    and @timeline.history.is_led_by_lines == old @timeline.history.is_led_by_lines
   claim (old self).output().is_prefix_of(@output())
 
   // Every line is counted once, by its own header, and after its timestamp has been seen.
@@ -128,7 +130,7 @@ pub fn Filter.feed(edit self, chunk: [u8]) {
   // Wherever the input is cut, no byte of it is left out or counted twice.
   claim @input + @unfinished_line == old @input + old @unfinished_line + chunk
   claim if chunk.last() == '\n' { @unfinished_line.is_empty() }
-  claim @timeline.history.is_file == old @timeline.history.is_file
+  claim @timeline.history.is_led_by_lines == old @timeline.history.is_led_by_lines
 
   // Nothing that an interval has written is taken back.
   claim (old self).output().is_prefix_of(@output())
@@ -165,7 +167,7 @@ pub fn Filter.save_silence(edit self, now: MonotonicTime) {
 // Call this after writing. The timers stand still for as long as that took, so that a slow reader
 // of the output doesn't use up their wait.
 pub fn Filter.run_timers(edit self, write_began: MonotonicTime, now: MonotonicTime) {
-  @timers.pause(now - write_began)
+  @timers.postpone(now - write_began)
   @timers.update(now)
 }
 
@@ -195,7 +197,7 @@ pub fn Filter.stop(edit self) {
   // those within the wait before its first line. With no burst, only those that it names count.
   spec allowance = (old @pending).budget.config.allowance
   spec stamps = (old @timeline).history.stamps
-  claim if old @timeline.history.is_file {
+  claim if old @timeline.history.is_led_by_lines {
     @pending.spool.passed_bytes()
         <= allowance
           * (named_intervals(stamps) + skipped_intervals(stamps) + @timeline.window.reach)

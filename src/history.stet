@@ -4,7 +4,8 @@
 pub spec data History {
   stamps: List<Int> = [],  // the number of the interval that each timestamp was in
   ended: Int = 0,          // intervals
-  is_file: Bool = true,    // Only lines have ended intervals so far.
+  // Only lines have ended intervals so far, and not a timer or the end of the input.
+  is_led_by_lines: Bool = true,
   is_finished: Bool = false,
 }
 

@@ -8,7 +8,7 @@ import ./line_queue { Span }
 import ./log_line { Header, Level }
 import ./notice { Notice, due_notices, notices_for, number_for, text_of, wording_of }
 import ./reminders { Reminders }
-import ./spool { Fate, Notices, Spool, SpooledLine, first_is_waiting }
+import ./spool { Fate, NoticeText, Spool, SpooledLine, first_is_waiting }
 import ./units { Count }
 
 pub type Pending {
@@ -136,7 +136,7 @@ pub fn Pending.new(config: Config) -> Pending {
 
 // Counts the line in the interval with this number, and keeps its text if it may pass. It's late if
 // it should be reported as stamped in another.
-pub fn Pending.add(edit self, number: Int, header: Header, line: [u8], is_late: Bool = false) {
+pub fn Pending.add(edit self, number: Int, header: Header, line: [u8], is_late: Bool) {
   spec service = charged_service(header.service, (old @budget).config)
   claim @interval(number)
     .has_one_more((old self).interval(number), service, header.level, line.size)
@@ -180,7 +180,7 @@ fn add_last(edit spool: Spool, notices: [Notice], lines_read: Int, timestamp: Mo
   claim ends_with_notices(spool, old spool, lines_read, wording_of(notices, timestamp))
 
   if notices.is_empty() { return }
-  spool.add_last(Notices { line_number: lines_read, text: text_of(notices, timestamp) })
+  spool.add_last(NoticeText { line_number: lines_read, text: text_of(notices, timestamp) })
 }
 
 // Decides an interval, and writes all that was only waiting for that.
@@ -231,7 +231,7 @@ pub fn Pending.end(edit self, number: Int, idle_before: Count) {
     add_last(edit @spool, notices, @lines_read, @last_timestamp)
   } else if not notices.is_empty() {
     text = text_of(notices, place.timestamp)
-    @spool.add_notices(place.held - 1, Notices { line_number: place.line_number, text })
+    @spool.add_notices(place.held - 1, NoticeText { line_number: place.line_number, text })
   }
 
   prove has_fates_from(@spool, before, number, decided)

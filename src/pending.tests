@@ -7,7 +7,7 @@ fn pending_with(lines: [(Int, Str)]) -> Pending {
   var pending = Pending(parse_config("rate 32/s"))
   for (second, message) in lines {
     text = line(second, message)
-    pending.add(second, parse_header(text), text)
+    pending.add(second, parse_header(text), text, is_late: false)
   }
 
   pending

@@ -4,14 +4,14 @@ import ./config { Config }
 import ./notice { Figure, Notice, number_for, total_for }
 import ./pauses { Pauses }
 
-// All that's unreported for a service, and its turn among notices that are written together.
-data Entry { notice: Notice, turn: Int }
+// All that's unreported for a service, and its rank among notices that are written together.
+data Entry { notice: Notice, rank: Int }
 
-// A listed service always has the same turn. Any other gets the next with its oldest notice.
+// A listed service always has the same rank. Any other gets the next with its oldest notice.
 type Unreported {
   entries: Map<List<u8>, Entry> = Map(),
-  listed_turns: Map<List<u8>, Int> = Map(),
-  last_turn: Int = 0,
+  listed_ranks: Map<List<u8>, Int> = Map(),
+  last_rank: Int = 0,
 }
   claim every service, entry in @entries { entry.notice.service == service }
 
@@ -23,8 +23,8 @@ fn Unreported.new(config: Config) -> Unreported {
   var unreported = Unreported {}
   for team in config.teams {
     for service in team.services {
-      unreported.last_turn += 1
-      unreported.listed_turns[service.name.bytes] = unreported.last_turn
+      unreported.last_rank += 1
+      unreported.listed_ranks[service.name.bytes] = unreported.last_rank
     }
   }
 
@@ -45,13 +45,13 @@ fn Unreported.add(edit self, take notice: Notice) {
     return
   }
 
-  @last_turn += 1
-  turn = @listed_turns.get(notice.service) else @last_turn
+  @last_rank += 1
+  rank = @listed_ranks.get(notice.service) else @last_rank
   service = copy notice.service
-  @entries.put(service, Entry { notice, turn })
+  @entries.put(service, Entry { notice, rank })
 }
 
-// Removes the notices of these services, for those that have one, and returns them in their turns.
+// Removes the notices of these services, for those that have one, and returns them by rank.
 fn Unreported.remove(edit self, services: [List<u8>]) -> List<Notice> {
   claim every service: List<u8> {
     had = (old @entries).has(service)
@@ -79,7 +79,7 @@ fn Unreported.remove(edit self, services: [List<u8>]) -> List<Notice> {
     if @entries.swap_remove(service) is some(entry) { removed.push(entry) }
   }
 
-  removed.sort_by_int(entry => entry.turn)
+  removed.sort_by_int(entry => entry.rank)
   removed.map(entry => entry.notice)
 }
 

@@ -5,14 +5,14 @@ import ./line_queue { Span }
 // A waiting line has the number of the interval that it's counted in.
 pub type Fate = waiting(Int) | passed | lost
 
-// An interval's notices, and the number in the input of the line that they come after.
-pub data Notices { line_number: Int, text: List<u8> }
+// The text of an interval's notices, and the number in the input of the line that they come after.
+pub data NoticeText { line_number: Int, text: List<u8> }
 
 // Its notices are those whose place is after this line, and before the next one that's held.
-data Slot { size: Size, fate: Fate, notices: List<Notices> = [] }
+data Slot { size: Size, fate: Fate, notices: List<NoticeText> = [] }
 
 // The same with its text, which only proofs keep.
-pub spec data SpooledLine { text: List<u8>, fate: Fate, notices: List<Notices> = [] }
+pub spec data SpooledLine { text: List<u8>, fate: Fate, notices: List<NoticeText> = [] }
 
 pub type Spool {
   pub readonly start: Size = 0,      // the position of the first line that hasn't been written
@@ -35,7 +35,7 @@ spec fn Slot.stands_for(self, line: SpooledLine) -> Bool {
   @size == line.text.size and @fate == line.fate and @notices == line.notices
 }
 
-fn in_input_order(notices: [Notices]) -> List<u8> {
+fn in_input_order(notices: [NoticeText]) -> List<u8> {
   notices.sorted_by(each => each.line_number).flat_map(each => each.text)
 }
 
@@ -91,7 +91,7 @@ pub fn Spool.hold(edit self, text: [u8], interval: Int) {
 }
 
 // Adds notices after the line at this position, which can't have been written yet.
-pub fn Spool.add_notices(edit self, position: Size, take notices: Notices) {
+pub fn Spool.add_notices(edit self, position: Size, take notices: NoticeText) {
   require @start <= position < @end
   spec line = (old @lines)[position]
   claim @lines == (old @lines).with_item_at(position, SpooledLine {
@@ -106,7 +106,7 @@ pub fn Spool.add_notices(edit self, position: Size, take notices: Notices) {
 }
 
 // Adds notices after all the lines so far. Those may have been written, so an empty one holds them.
-pub fn Spool.add_last(edit self, take notices: Notices) {
+pub fn Spool.add_last(edit self, take notices: NoticeText) {
   spec holder = SpooledLine { text: [], fate: :lost, notices: [old notices] }
   claim @lines == old @lines + [holder]
 

@@ -22,19 +22,19 @@ test "a line is written once it and all before it have been decided" {
 
 test "notices follow their line, even a lost one, in the order of their places" {
   var spool = spool_of("ab")
-  spool.add_notices(0, Notices { line_number: 9, text: copy "Y".bytes })
-  spool.add_notices(0, Notices { line_number: 4, text: copy "X".bytes })
+  spool.add_notices(0, NoticeText { line_number: 9, text: copy "Y".bytes })
+  spool.add_notices(0, NoticeText { line_number: 4, text: copy "X".bytes })
   expect spool.settle(1, :passed) == ""
   expect spool.settle(0, :lost) == "XYb"
 }
 
 test "notices can follow all the lines so far, whether or not those have been written" {
   var spool = spool_of("a")
-  spool.add_last(Notices { line_number: 1, text: copy "X".bytes })
+  spool.add_last(NoticeText { line_number: 1, text: copy "X".bytes })
   spool.hold("b", 0)
   expect spool.settle(2, :passed) == ""
   expect spool.settle(0, :passed) == "aXb"
-  spool.add_last(Notices { line_number: 2, text: copy "Y".bytes })
+  spool.add_last(NoticeText { line_number: 2, text: copy "Y".bytes })
   spool.write_decided()
   expect spool.take_output() == "Y".bytes
 }

@@ -39,7 +39,7 @@ pub type Timeline {
       and @unopened.has_all_after(-horizon)
       and @followed is none
   }
-  claim if @history.is_file { @keeps_to(@history.stamps) }
+  claim if @history.is_led_by_lines { @keeps_to(@history.stamps) }
 
 // Says whether a file has had no more intervals, ended, open or saved, than its timestamps allow,
 // and has passed over none that a line could still be on time for.
@@ -133,12 +133,14 @@ pub fn Timeline.observe(edit self, timestamp: Moment) -> List<Ending> {
   }
 
   // Whatever came before, a file's clock goes on when a line is later than all the others.
-  claim if was.history.is_file and was.history.stamps.all(other => other < own) {
+  claim if was.history.is_led_by_lines and was.history.stamps.all(other => other < own) {
     @window.opened == was.window.opened + [own] and @current == own
   }
 
   // While no line of a file is later than the wait, each counts in its own interval.
-  claim if @history.is_file and is_on_time(@history.stamps, @window.reach) { @current == own }
+  claim if @history.is_led_by_lines and is_on_time(@history.stamps, @window.reach) {
+    @current == own
+  }
 
   // Its interval then stays opened for good, and it uses up no other, however wrong its clock is.
   claim not @unopened.has(own)
@@ -163,7 +165,7 @@ pub fn Timeline.observe(edit self, timestamp: Moment) -> List<Ending> {
 
   spec earlier = was.history.stamps
   prove @history.stamps[..earlier.size] == earlier
-  prove if was.history.is_file and earlier.size > 0 {
+  prove if was.history.is_led_by_lines and earlier.size > 0 {
     every later: Int {
       if latest_of(earlier) < later <= number { @unopened.has(later) }
     }
@@ -204,7 +206,7 @@ pub fn Timeline.observe(edit self, timestamp: Moment) -> List<Ending> {
 // is then followed from that line, in case it was set back.
 pub fn Timeline.time_out(edit self, number: Int) -> List<Ending> {
   proved require not @history.is_finished and @is_open(number)
-  claim @has_ended(old self, result) and not @history.is_finished and not @history.is_file
+  claim @has_ended(old self, result) and not @history.is_finished and not @history.is_led_by_lines
   claim every other: Int {
     if (old self).is_open(other) and other <= number { is_ended(result, other) }
   }
@@ -226,7 +228,7 @@ pub fn Timeline.time_out(edit self, number: Int) -> List<Ending> {
     }
   }
 
-  @history = proof_only(History { ..@history, is_file: false })
+  @history = proof_only(History { ..@history, is_led_by_lines: false })
   last = @last_stamped else {
     @history = proof_only(History { ..@history, ended: @history.ended + 1 })
     return [Ending { number: 0, idle_before: 0 }]
@@ -254,7 +256,7 @@ pub fn Timeline.finish(edit self) -> List<Ending> {
 
   // A file has no more intervals, ended or saved, than its timestamps allow.
   spec stamps = (old @history).stamps
-  claim if old @history.is_file {
+  claim if old @history.is_led_by_lines {
     @history.ended <= named_intervals(stamps)
       and @window.saved() <= skipped_intervals(stamps) + @window.reach
   }
@@ -266,7 +268,12 @@ pub fn Timeline.finish(edit self) -> List<Ending> {
   }
 
   @history = proof_only(
-    History { ..@history, ended: @history.ended + endings.size, is_file: false, is_finished: true }
+    History {
+      ..@history,
+      ended: @history.ended + endings.size,
+      is_led_by_lines: false,
+      is_finished: true,
+    }
   )
   endings
 }

@@ -20,10 +20,10 @@ pub type Timers {
   usual_time: Duration,
   paced: Paced? = Paced { interval: 0, opened: none },
   starting: Set<Int> = Set(),                  // those whose timers start at the next update
-  deadlines: Map<Int, MonotonicTime> = Map(),  // of the rest, less all the pauses
+  deadlines: Map<Int, MonotonicTime> = Map(),  // of the rest, less `postponed`
   by_deadline: SortedMap<(MonotonicTime, Int), ()> = SortedMap.new(),
   last_timed: Int? = none,  // one that has a timer, which saves most lines a lookup
-  paused: Duration = 0s,
+  postponed: Duration = 0s,
 }
   claim @by_deadline.is_valid()
   claim every interval in @starting { not @deadlines.has(interval) }
@@ -77,7 +77,7 @@ pub fn Timers.open_next(edit self, expired: Timer, current: Int) {
 }
 
 // Puts off the timers that are running.
-pub fn Timers.pause(edit self, length: Duration) { @paused += length }
+pub fn Timers.postpone(edit self, length: Duration) { @postponed += length }
 
 // Returns how many more whole intervals have gone by since a timer opened one that's still empty.
 pub fn Timers.count_silence(edit self, now: MonotonicTime) -> Count {
@@ -129,8 +129,8 @@ pub fn Timers.update(edit self, now: MonotonicTime) {
       now + @usual_time
     }
 
-    @deadlines[interval] = end - @paused
-    _ = @by_deadline.put((end - @paused, interval), ())
+    @deadlines[interval] = end - @postponed
+    _ = @by_deadline.put((end - @postponed, interval), ())
   }
 
   @starting.clear()
@@ -141,5 +141,5 @@ pub fn Timers.next(self) -> Timer? {
   claim if result is some(timer) { @has(timer.interval) } else { @deadlines.is_empty() }
 
   (deadline, interval) = try @by_deadline.first()?.key
-  Timer { deadline: deadline + @paused, interval }
+  Timer { deadline: deadline + @postponed, interval }
 }

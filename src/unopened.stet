@@ -33,7 +33,7 @@ pub spec fn Unopened.has_all_after(self, number: Int) -> Bool {
 // Says whether there are too few runs for any to be forgotten.
 pub spec fn Unopened.has_room(self) -> Bool { @runs.size <= 10_000 }
 
-pub fn Unopened.new(reach: Count = 0) -> Unopened {
+pub fn Unopened.new(reach: Count) -> Unopened {
   claim every number in -horizon..=horizon { result.has(number) }
   claim result.has_all_after(-horizon) and result.reach == reach
 

@@ -1,14 +1,14 @@
 type Number = Int where -8 <= it <= 8
 
 test "an interval opens the first time, and never again" (numbers: List<Number>) {
-  var unopened = Unopened()
+  var unopened = Unopened(reach: 0)
   for at, number in numbers {
     expect unopened.open(number) == not numbers[..at].has(number)
   }
 }
 
 test "the next interval to open is the first that hasn't been" {
-  var unopened = Unopened()
+  var unopened = Unopened(reach: 0)
   for number in [1, 2, 4] { expect unopened.open(number) }
   for expected in [3, 5, 6] { expect unopened.open_next(1) == expected }
 }
@@ -21,7 +21,7 @@ fn Unopened.open_every(edit self, start: Int, gap: Int, count: Int) -> Int {
 }
 
 test "the longest runs outlast any number of shorter ones, in bounded memory" {
-  var unopened = Unopened()
+  var unopened = Unopened(reach: 0)
   expect unopened.open(0)
   middle = unopened.open_every(0, gap: 2, count: 9998)  // With the two ends, that's 10,000 runs.
   end = unopened.open_every(middle, gap: 1, count: 25_000)
@@ -33,7 +33,7 @@ test "the longest runs outlast any number of shorter ones, in bounded memory" {
 }
 
 test "the run that a stream is moving through is kept, even if it's the shortest" {
-  var unopened = Unopened()
+  var unopened = Unopened(reach: 0)
   expect unopened.open(0)
   now = unopened.open_every(0, gap: 100, count: each(19_997..20_000))
   expect unopened.open(now + 50)
