@@ -7,7 +7,7 @@ pub data ServiceConfig { name: Text, weight: Weight }
 pub data TeamConfig { name: Text, weight: Weight, services: List<ServiceConfig> }
 
 pub data Config {
-  interval: Period,
+  interval_length: Period,
   wait: Delay,           // for late lines
   remind: Delay,         // from a service's notice to its next
   allowance: ByteCount,  // for each interval
@@ -160,7 +160,7 @@ fn Draft.finish(take self) -> Config {
   }
 
   Config {
-    interval,
+    interval_length: interval,
     wait: @wait else 0s,
     remind: @remind else 0s,
     allowance,

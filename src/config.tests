@@ -30,7 +30,7 @@ test "teams and their services are read in order, and a weight is 1 unless it's 
   }
 
   expect parse_config(text) == Config {
-    interval: 500ms,
+    interval_length: 500ms,
     wait: 1m,
     remind: 5m,
     allowance: 1000,

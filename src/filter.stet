@@ -2,6 +2,7 @@
 import ./config { Config }
 import ./history { History, Silence, Totals, named_intervals, skipped_intervals }
 import ./log_line { parse_header }
+import ./numbering { IntervalNumber }
 import ./pending { Pending }
 import ./timeline { Timeline }
 import ./timers { Timers }
@@ -16,14 +17,14 @@ pub type Filter {
   silence: ProofOnly<Silence> = proof_only(Silence {}),
 }
   claim not @unfinished_line.has('\n')
-  claim @timeline.interval == @pending.budget.config.interval
+  claim @timeline.numbering.length == @pending.budget.config.interval_length
   // Every interval that has lines is open, and only those that the timeline ended were decided.
-  claim every index, _ in @pending.intervals { @timeline.is_open(@timeline.first + index) }
+  claim every number, _ in @pending.intervals { @timeline.is_open(number) }
   claim @pending.totals
     == Totals { ended: @timeline.history.ended, idle: @timeline.window.saved() + @silence.saved }
   claim if @timeline.history.is_led_by_lines { @silence.saved == 0 and not @timers.has_opened() }
   // Every interval that has lines has a timer, and no other does.
-  claim every index: Int { @timers.has(index) == @pending.intervals.has(index) }
+  claim every number: IntervalNumber { @timers.has(number) == @pending.intervals.has(number) }
 
 spec fn Filter.output(self) -> [u8] { @pending.spool.output }
 
@@ -31,17 +32,17 @@ pub spec fn Filter.is_stopped(self) -> Bool { @timeline.history.is_finished }
 
 pub fn Filter.new(config: Config) -> Filter {
   claim result.pending.budget.config == config and result.timeline.history == History {}
-  claim result.timeline.window.reach == config.wait.micros().ceil_div(config.interval.micros())
+  claim result.timeline.window.reach
+    == config.wait.micros().ceil_div(config.interval_length.micros())
 
   Filter {
     pending: Pending(config),
-    timeline: Timeline(config.interval, config.wait),
-    timers: Timers(config.interval, config.wait),
+    timeline: Timeline(config.interval_length, config.wait),
+    timers: Timers(config.interval_length, config.wait),
   }
 }
 
-// Pending numbers intervals from the first timestamp's, so that earlier lines can count in it.
-fn end_intervals(edit pending: Pending, edit timers: Timers, endings: [Ending], first: Int) {
+fn end_intervals(edit pending: Pending, edit timers: Timers, endings: [Ending]) {
   claim pending.totals == Totals {
     ended: (old pending).totals.ended + endings.size,
     idle: (old pending).totals.idle + endings.sum(ending => ending.idle_before),
@@ -50,31 +51,31 @@ fn end_intervals(edit pending: Pending, edit timers: Timers, endings: [Ending], 
   claim if endings.is_empty() { identical(pending, old pending) }
 
   // Just these are decided, and nothing that has been written is taken back.
-  claim every index: Int {
-    if is_ended(endings, first + index) {
-      not pending.intervals.has(index)
+  claim every number: IntervalNumber {
+    if is_ended(endings, number) {
+      not pending.intervals.has(number)
     } else {
-      identical(pending.intervals.get(index), (old pending).intervals.get(index))
+      identical(pending.intervals.get(number), (old pending).intervals.get(number))
     }
   }
 
-  claim every index: Int {
-    timers.has(index) == ((old timers).has(index) and not is_ended(endings, first + index))
+  claim every number: IntervalNumber {
+    timers.has(number) == ((old timers).has(number) and not is_ended(endings, number))
   }
 
   claim if timers.has_opened() { (old timers).has_opened() }
   claim (old pending).spool.output.is_prefix_of(pending.spool.output)
 
   for ending in endings {
-    pending.end(ending.number - first, ending.idle_before)
-    timers.stop(ending.number - first)
+    pending.end(ending.number, ending.idle_before)
+    timers.stop(ending.number)
   }
 }
 
 // Moves to the interval that a line with this timestamp counts in, and decides those that it ends.
 fn Filter.advance(edit self, timestamp: Moment) {
   proved require not @is_stopped()
-  spec stamp = timestamp.micros().floor_div((old @pending).budget.config.interval.micros())
+  spec stamp = (old @timeline).numbering.due_number(timestamp)
   claim @timeline.history.stamps == old @timeline.history.stamps + [stamp]
   claim @timeline.history.is_led_by_lines == old @timeline.history.is_led_by_lines
     and not @is_stopped()
@@ -88,7 +89,7 @@ fn Filter.advance(edit self, timestamp: Moment) {
   }
 
   endings = @timeline.observe(timestamp)
-  end_intervals(edit @pending, edit @timers, endings, @timeline.first)
+  end_intervals(edit @pending, edit @timers, endings)
 }
 
 fn Filter.add_line(edit self, line: [u8]) {
@@ -109,16 +110,14 @@ fn Filter.add_line(edit self, line: [u8]) {
   }
 
   // It's the last line so far of the interval that the timeline is then in.
-  claim @pending.interval(@timeline.current - @timeline.first).last_place.line_number
-    == @pending.lines_read
+  claim @pending.interval(@timeline.current).last_place.line_number == @pending.lines_read
 
   header = parse_header(line)
   last_stamped = @timeline.last_stamped
   if header.timestamp is some(timestamp) { @advance(timestamp) }
   is_late = header.timestamp is not none and @timeline.has_missed()
-  index = @timeline.current - @timeline.first
-  @pending.add(index, header, line, is_late)
-  @timers.add_line(index, has_clock_moved: @timeline.last_stamped != last_stamped)
+  @pending.add(@timeline.current, header, line, is_late)
+  @timers.add_line(@timeline.current, has_clock_moved: @timeline.last_stamped != last_stamped)
   @input = proof_only(@input + line)
 }
 
@@ -180,9 +179,9 @@ pub fn Filter.time_out(edit self) {
   claim not @is_stopped() and (old self).output().is_prefix_of(@output())
 
   timer = @timers.next() else panic("only a running timer runs out")
-  endings = @timeline.time_out(@timeline.first + timer.interval)
-  end_intervals(edit @pending, edit @timers, endings, @timeline.first)
-  @timers.open_next(timer, @timeline.current - @timeline.first)
+  endings = @timeline.time_out(timer.number)
+  end_intervals(edit @pending, edit @timers, endings)
+  @timers.open_next(timer, @timeline.current)
 }
 
 // Stops before the input has ended. A line that's only partly read is left out with the rest.
@@ -205,7 +204,7 @@ pub fn Filter.stop(edit self) {
         <= (allowance + @pending.budget.config.burst) * named_intervals(stamps)
   }
 
-  end_intervals(edit @pending, edit @timers, @timeline.finish(), @timeline.first)
+  end_intervals(edit @pending, edit @timers, @timeline.finish())
   prove if @pending.intervals.entry_list().first() is some(left) {
     not @pending.intervals.has(left.key)
   }

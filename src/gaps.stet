@@ -1,12 +1,13 @@
 // Works out how many empty intervals are saved as each interval is decided. A late line may open
 // an interval that was saved while it was empty, and later saving makes up for that.
 import ./history { Ledger, latest_of }
+import ./numbering { IntervalNumber }
 import ./units { Count }
 
 pub type Gaps {
-  first: Int = 0,                    // the first interval that was decided, once there has been one
-  pub readonly latest: Int? = none,  // the latest that has been decided
-  counted: Int = 0,                  // those from `first` on that were decided, plus those saved
+  first: IntervalNumber = 0,  // the first interval that was decided, once there has been one
+  pub readonly latest: IntervalNumber? = none,  // the latest that has been decided
+  counted: Int = 0,  // those from `first` on that were decided, plus those saved
   pub readonly ledger: ProofOnly<Ledger> = proof_only(Ledger {}),
 }
   claim @counted == @ledger.counted()
@@ -19,7 +20,7 @@ pub type Gaps {
 pub fn Gaps.new() -> Gaps { Gaps {} }
 
 // Returns how many empty intervals to save before this one. It isn't new if it was decided before.
-pub fn Gaps.decide(edit self, number: Int, is_new: Bool, may_save: Bool) -> Count {
+pub fn Gaps.decide(edit self, number: IntervalNumber, is_new: Bool, may_save: Bool) -> Count {
   // Saving never takes the count of decided and saved intervals beyond the span's length.
   claim Ledger { ..@ledger, saved: old @ledger.saved }.may_save(result)
   claim @ledger.saved == old @ledger.saved + result

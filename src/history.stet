@@ -1,9 +1,10 @@
 // What a filter has done since it started, and how much its timestamps allow. Only proofs use
 // this, so it takes no time or memory.
+import ./numbering { IntervalNumber }
 
 pub spec data History {
-  stamps: List<Int> = [],  // the number of the interval that each timestamp was in
-  ended: Int = 0,          // intervals
+  stamps: List<IntervalNumber> = [],  // the interval that each timestamp was in
+  ended: Int = 0,                     // intervals
   // Only lines have ended intervals so far, and not a timer or the end of the input.
   is_led_by_lines: Bool = true,
   is_finished: Bool = false,
@@ -17,7 +18,7 @@ pub spec data Silence { saved: Int = 0 }
 
 // The intervals that have been decided, in that order, and the number of empty ones that were
 // saved.
-pub spec data Ledger { decided: List<Int> = [], saved: Int = 0 }
+pub spec data Ledger { decided: List<IntervalNumber> = [], saved: Int = 0 }
 
 // The span runs from the first interval to the latest. An interval in it counts once if it has been
 // decided, and once if it has been saved.
@@ -33,7 +34,7 @@ pub spec fn Ledger.may_save(self, idle: Int) -> Bool {
 }
 
 // The number of distinct intervals, or one if there are none.
-pub spec fn named_intervals(stamps: [Int]) -> Int {
+pub spec fn named_intervals(stamps: [IntervalNumber]) -> Int {
   claim result >= 1
 
   if stamps.size <= 1 { return 1 }
@@ -41,7 +42,7 @@ pub spec fn named_intervals(stamps: [Int]) -> Int {
   named_intervals(earlier) + Int(not earlier.has(stamps[stamps.size - 1]))
 }
 
-pub spec fn latest_of(stamps: [Int]) -> Int {
+pub spec fn latest_of(stamps: [IntervalNumber]) -> IntervalNumber {
   claim every stamp in stamps { stamp <= result }
   claim stamps.is_empty() or stamps.has(result)
 
@@ -50,14 +51,14 @@ pub spec fn latest_of(stamps: [Int]) -> Int {
 }
 
 // The number of intervals that lines leapt over, when they went beyond all the lines before them.
-pub spec fn skipped_intervals(stamps: [Int]) -> Int {
+pub spec fn skipped_intervals(stamps: [IntervalNumber]) -> Int {
   if stamps.size <= 1 { return 0 }
   earlier = stamps[..stamps.size - 1]
   skipped_intervals(earlier) + max(stamps[stamps.size - 1] - latest_of(earlier) - 1, 0)
 }
 
 // Says whether no line is more than `reach` intervals before any line above it.
-pub spec fn is_on_time(stamps: [Int], reach: Int) -> Bool {
+pub spec fn is_on_time(stamps: [IntervalNumber], reach: Int) -> Bool {
   if stamps.size <= 1 { return true }
   earlier = stamps[..stamps.size - 1]
   is_on_time(earlier, reach) and stamps[stamps.size - 1] >= latest_of(earlier) - reach
@@ -65,7 +66,7 @@ pub spec fn is_on_time(stamps: [Int], reach: Int) -> Bool {
 
 // In time order, named and skipped intervals come to just those from the first line's to the
 // last's.
-pub proof fn time_order_counts_each_once(stamps: [Int]) {
+pub proof fn time_order_counts_each_once(stamps: [IntervalNumber]) {
   require stamps.size > 0, stamps.sorted((a, b) => a < b)
   claim named_intervals(stamps) + skipped_intervals(stamps)
     == stamps[stamps.size - 1] - stamps[0] + 1

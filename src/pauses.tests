@@ -1,5 +1,5 @@
-fn Pauses.ended_by(edit self, interval: Int) -> List<Text> {
-  @end(interval).map(service => service.utf8_lossy()).sorted()
+fn Pauses.ended_by(edit self, number: Int) -> List<Text> {
+  @end(number).map(service => service.utf8_lossy()).sorted()
 }
 
 test "a pause ends at an interval that's its length or more away, earlier or later" {

@@ -7,6 +7,7 @@ import ./interval { Interval, Place }
 import ./line_queue { Span }
 import ./log_line { Header, Level }
 import ./notice { Notice, due_notices, notices_for, number_for, text_of, wording_of }
+import ./numbering { IntervalNumber }
 import ./reminders { Reminders }
 import ./spool { Fate, NoticeText, Spool, SpooledLine, first_is_waiting }
 import ./units { Count }
@@ -14,7 +15,7 @@ import ./units { Count }
 pub type Pending {
   pub readonly budget: Budget,
   pub readonly reminders: Reminders,
-  pub readonly intervals: Map<Int, Interval> = Map(),  // the open ones that have lines
+  pub readonly intervals: Map<IntervalNumber, Interval> = Map(),  // the open ones that have lines
   pub readonly spool: Spool = Spool(),
   pub readonly lines_read: Int = 0,
   pub readonly last_timestamp: Moment? = none,
@@ -23,7 +24,7 @@ pub type Pending {
   claim @budget.is_empty() and @spool.is_up_to_date()
   claim every _, interval in @intervals { interval.has_only_services(@budget.config) }
   // Each interval holds the lines that are waiting for it, once each, and no others.
-  claim every number: Int {
+  claim every number: IntervalNumber {
     every span: Span {
       @times_held(number, span) == Int(@spool.is_waiting(span, number))
     }
@@ -33,11 +34,11 @@ pub type Pending {
     <= @budget.allowance * (@totals.ended + @totals.idle)
   claim @spool.passed_bytes() <= (@budget.allowance + @budget.config.burst) * @totals.ended
 
-spec fn Pending.times_held(self, number: Int, span: Span) -> Int {
+spec fn Pending.times_held(self, number: IntervalNumber, span: Span) -> Int {
   if @intervals.get(number) is some(interval) { interval.held.count_of(span) } else { 0 }
 }
 
-pub spec fn Pending.interval(self, number: Int) -> Interval {
+pub spec fn Pending.interval(self, number: IntervalNumber) -> Interval {
   @intervals.get(number) else Interval()
 }
 
@@ -52,7 +53,12 @@ spec fn is_decision_on(decided: Budget, interval: Interval) -> Bool {
 
 // Says whether `decided` held just the interval's lines, and those have passed if it marks them and
 // are lost if it doesn't. No other line's fate has changed, and no line's text.
-spec fn has_fates_from(spool: Spool, before: Spool, number: Int, decided: Budget) -> Bool {
+spec fn has_fates_from(
+  spool: Spool,
+  before: Spool,
+  number: IntervalNumber,
+  decided: Budget,
+) -> Bool {
   spool.lines.size >= before.lines.size
     and (every span: Span {
       decided.times_held(span) == Int(before.is_waiting(span, number))
@@ -95,7 +101,7 @@ spec fn ends_with_notices(spool: Spool, before: Spool, lines_read: Int, due: [u8
 spec fn Pending.has_reported(
   self,
   before: Pending,
-  number: Int,
+  number: IntervalNumber,
   arisen: [Notice],
   written: [Notice],
 ) -> Bool {
@@ -136,11 +142,11 @@ pub fn Pending.new(config: Config) -> Pending {
 
 // Counts the line in the interval with this number, and keeps its text if it may pass. It's late if
 // it should be reported as stamped in another.
-pub fn Pending.add(edit self, number: Int, header: Header, line: [u8], is_late: Bool) {
+pub fn Pending.add(edit self, number: IntervalNumber, header: Header, line: [u8], is_late: Bool) {
   spec service = charged_service(header.service, (old @budget).config)
   claim @interval(number)
     .has_one_more((old self).interval(number), service, header.level, line.size)
-  claim every other: Int {
+  claim every other: IntervalNumber {
     other == number or identical(@intervals.get(other), (old @intervals).get(other))
   }
 
@@ -184,7 +190,7 @@ fn add_last(edit spool: Spool, notices: [Notice], lines_read: Int, timestamp: Mo
 }
 
 // Decides an interval, and writes all that was only waiting for that.
-pub fn Pending.end(edit self, number: Int, idle_before: Count) {
+pub fn Pending.end(edit self, number: IntervalNumber, idle_before: Count) {
   spec ended = (old self).interval(number)
   claim any decided: Budget {
     is_decision_on(decided, ended)
@@ -194,7 +200,7 @@ pub fn Pending.end(edit self, number: Int, idle_before: Count) {
       }
   }
 
-  claim not @intervals.has(number) and every other: Int {
+  claim not @intervals.has(number) and every other: IntervalNumber {
     other == number or identical(@intervals.get(other), (old @intervals).get(other))
   }
 
@@ -235,7 +241,7 @@ pub fn Pending.end(edit self, number: Int, idle_before: Count) {
   }
 
   prove has_fates_from(@spool, before, number, decided)
-  prove every other: Int {
+  prove every other: IntervalNumber {
     every span: Span {
       @spool.is_waiting(span, other) == (other != number and before.is_waiting(span, other))
     }

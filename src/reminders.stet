@@ -2,6 +2,7 @@
 // lets them out as one.
 import ./config { Config }
 import ./notice { Figure, Notice, number_for, total_for }
+import ./numbering { IntervalNumber }
 import ./pauses { Pauses }
 
 // All that's unreported for a service, and its rank among notices that are written together.
@@ -113,43 +114,47 @@ pub spec fn Reminders.accounts_for(
 pub spec fn Reminders.keeps_pauses(
   self,
   before: Reminders,
-  interval: Int,
+  number: IntervalNumber,
   arisen: [Notice],
   written: [Notice],
 ) -> Bool {
   if before.pauses.length == 0 { return written == arisen and @is_empty() }
   every service: List<u8> {
     has_news = before.holds(service) or number_for(arisen, service) > 0
-    if before.pauses.lasts(service, interval) {
+    if before.pauses.lasts(service, number) {
       number_for(written, service) == 0
         and @holds(service) == has_news
         and @pauses.starts.get(service) == before.pauses.starts.get(service)
     } else {
       number_for(written, service) == Int(has_news)
         and not @holds(service)
-        and @pauses.starts.get(service) == if has_news { some(interval) } else { none }
+        and @pauses.starts.get(service) == if has_news { some(number) } else { none }
     }
   }
 }
 
 pub fn Reminders.new(config: Config) -> Reminders {
   // The time is rounded up to a whole number of intervals.
-  spec step = config.interval.micros()
+  spec step = config.interval_length.micros()
   claim config.remind.micros() <= result.pauses.length * step < config.remind.micros() + step
   claim result.is_empty() and result.pauses.starts.is_empty()
 
-  length = config.remind.micros().ceil_div(config.interval.micros())
+  length = config.remind.micros().ceil_div(config.interval_length.micros())
   Reminders { pauses: Pauses(length), unreported: Unreported(config) }
 }
 
 // Takes the notices that arose in an interval that has been decided, and returns those to write.
-pub fn Reminders.sift(edit self, interval: Int, take arisen: List<Notice>) -> List<Notice> {
+pub fn Reminders.sift(
+  edit self,
+  number: IntervalNumber,
+  take arisen: List<Notice>,
+) -> List<Notice> {
   claim @accounts_for(old self, old arisen, result)
-  claim @keeps_pauses(old self, interval, old arisen, result)
+  claim @keeps_pauses(old self, number, old arisen, result)
 
   if @pauses.length == 0 { return arisen }
 
-  var unpaused = @pauses.end(interval)
+  var unpaused = @pauses.end(number)
   for at, notice in take arisen {
     invariant every service: List<u8> {
       done = (old arisen)[..at]
@@ -176,14 +181,10 @@ pub fn Reminders.sift(edit self, interval: Int, take arisen: List<Notice>) -> Li
   for at, notice in notices {
     invariant every service: List<u8> {
       @pauses.starts.get(service)
-        == if number_for(notices[..at], service) > 0 {
-          some(interval)
-        } else {
-          lasting.get(service)
-        }
+        == if number_for(notices[..at], service) > 0 { some(number) } else { lasting.get(service) }
     }
 
-    @pauses.start(notice.service, interval)
+    @pauses.start(notice.service, number)
   }
 
   notices

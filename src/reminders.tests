@@ -13,20 +13,20 @@ fn summary(notices: [Notice]) -> Text {
   notices.map(notice => "{notice.service.utf8_lossy()}{notice.lines.sum()}").join(" ")
 }
 
-fn Reminders.after(edit self, interval: Int, services: Str) -> Text {
-  summary(@sift(interval, losses(services)))
+fn Reminders.after(edit self, number: Int, services: Str) -> Text {
+  summary(@sift(number, losses(services)))
 }
 
 fn reminders_with(settings: Str) -> Reminders { Reminders(parse_config("rate 1/s\n{settings}")) }
 
 test "with no pause, every notice is written as it arises" {
   var reminders = reminders_with("")
-  for interval in [0, 1, 1] { expect reminders.after(interval, "ba") == "b1 a1" }
+  for number in [0, 1, 1] { expect reminders.after(number, "ba") == "b1 a1" }
 }
 
 test "a pause is rounded up, and the notice that ends it starts another" {
   var reminders = reminders_with("remind 1001ms")
-  written = [0, 1, 2, 3, 4].map(interval => reminders.after(interval, "a"))
+  written = [0, 1, 2, 3, 4].map(number => reminders.after(number, "a"))
   expect written == ["a1", "", "a2", "", "a2"]
 }
 

@@ -94,7 +94,7 @@ pub fn unlisted_team(config: Config) -> Team {
 
 // Shows what each service is sure of in an interval, and the most that it may save.
 pub fn describe(config: Config) -> Text {
-  var rows: List<List<Text>> = [["TEAM", "SERVICE", "BYTES/{config.interval}", "BURST"]]
+  var rows: List<List<Text>> = [["TEAM", "SERVICE", "BYTES/{config.interval_length}", "BURST"]]
   for index, team in listed_teams(config) {
     listing = config.teams[index]
     for member, service in team.services {

@@ -1,9 +1,10 @@
 // Keeps the held lines in their input order, and writes each one as soon as it and all before it
 // have been decided. A line's position is the number of lines that were held before it.
 import ./line_queue { Span }
+import ./numbering { IntervalNumber }
 
 // A waiting line has the number of the interval that it's counted in.
-pub type Fate = waiting(Int) | passed | lost
+pub type Fate = waiting(IntervalNumber) | passed | lost
 
 // The text of an interval's notices, and the number in the input of the line that they come after.
 pub data NoticeText { line_number: Int, text: List<u8> }
@@ -57,21 +58,21 @@ pub spec fn Spool.passed_bytes(self) -> Int {
   @lines.sum(line => if line.fate is :passed { line.text.size } else { 0 })
 }
 
-pub spec fn Spool.is_waiting(self, span: Span, interval: Int) -> Bool {
+pub spec fn Spool.is_waiting(self, span: Span, number: IntervalNumber) -> Bool {
   @lines.get(span.position) is some(line)
-    and line.fate == :waiting(interval)
+    and line.fate == :waiting(number)
     and line.text.size == span.size
 }
 
 pub proof fn first_is_waiting(spool: Spool) {
   require spool.is_up_to_date(), spool.start < spool.end
-  claim any interval: Int {
-    any span: Span { spool.is_waiting(span, interval) }
+  claim any number: IntervalNumber {
+    any span: Span { spool.is_waiting(span, number) }
   }
 
   slot = spool.slots.items()[0]
-  if slot.fate is :waiting(interval) {
-    prove spool.is_waiting(Span { position: spool.start, size: slot.size }, interval)
+  if slot.fate is :waiting(number) {
+    prove spool.is_waiting(Span { position: spool.start, size: slot.size }, number)
   }
 }
 
@@ -81,13 +82,13 @@ pub spec fn Spool.is_up_to_date(self) -> Bool {
 
 pub fn Spool.new() -> Spool { Spool {} }
 
-pub fn Spool.hold(edit self, text: [u8], interval: Int) {
-  claim @lines == old @lines + [SpooledLine { text, fate: :waiting(interval) }]
+pub fn Spool.hold(edit self, text: [u8], number: IntervalNumber) {
+  claim @lines == old @lines + [SpooledLine { text, fate: :waiting(number) }]
 
-  @slots.push_back(Slot { size: text.size, fate: :waiting(interval) })
+  @slots.push_back(Slot { size: text.size, fate: :waiting(number) })
   @text.extend(text)
   @end += 1
-  @lines = proof_only(@lines + [SpooledLine { text, fate: :waiting(interval) }])
+  @lines = proof_only(@lines + [SpooledLine { text, fate: :waiting(number) }])
 }
 
 // Adds notices after the line at this position, which can't have been written yet.
@@ -116,8 +117,8 @@ pub fn Spool.add_last(edit self, take notices: NoticeText) {
 }
 
 // Decides all of an interval's `held` lines, which are lost unless they're `passed`.
-pub fn Spool.decide(edit self, interval: ProofOnly<Int>, held: [Span], passed: [Span]) {
-  proved require every span: Span { held.has(span) == @is_waiting(span, interval) }
+pub fn Spool.decide(edit self, number: ProofOnly<IntervalNumber>, held: [Span], passed: [Span]) {
+  proved require every span: Span { held.has(span) == @is_waiting(span, number) }
   proved require every span in passed { held.has(span) }
   claim @lines.size == old @lines.size and if held.is_empty() { @lines == old @lines }
   claim every span in held {
@@ -128,7 +129,7 @@ pub fn Spool.decide(edit self, interval: ProofOnly<Int>, held: [Span], passed: [
     now = @lines[position]
     now.text == line.text
       and now.notices == line.notices
-      and if line.fate == :waiting(interval) {
+      and if line.fate == :waiting(number) {
         now.fate is not :waiting(_)
       } else {
         now.fate == line.fate
@@ -139,11 +140,11 @@ pub fn Spool.decide(edit self, interval: ProofOnly<Int>, held: [Span], passed: [
 
   prove every at, slot in @slots.items() {
     span = Span { position: @start + at, size: slot.size }
-    if slot.fate == :waiting(interval) { @is_waiting(span, interval) and held.has(span) }
+    if slot.fate == :waiting(number) { @is_waiting(span, number) and held.has(span) }
   }
 
   prove every position, line in @lines {
-    if line.fate == :waiting(interval) {
+    if line.fate == :waiting(number) {
       @slots.items()[position - @start].stands_for(line)
         and held.any(span => span.position == position)
     }

@@ -5,27 +5,32 @@
 // before it. So no allowance is handed out twice, and a line dated 2099 uses up no interval but
 // its own.
 import ./history { History, is_on_time, latest_of, named_intervals, skipped_intervals }
+import ./numbering { IntervalNumber, Numbering }
 import ./units { Delay, Period }
 import ./unopened { Unopened, horizon }
 import ./window { Ending, Window, is_ended }
 
 // The clock of a live stream since the timer ran out. If it was set back, the intervals after
 // `reached` have been opened before, and have to open again.
-data Followed { reached: Int, has_moved: Bool }
+data Followed { reached: IntervalNumber, has_moved: Bool }
 
-// Intervals are numbered from the start of 1970, but until there's a timestamp, the only one is 0.
+// Until there's a timestamp, the only interval is 0.
 pub type Timeline {
-  pub readonly interval: Period,
+  pub readonly numbering: Numbering,
   pub readonly window: Window,
   unopened: Unopened,
-  pub readonly first: Int = 0,             // the first timestamp's interval
-  pub readonly current: Int = 0,           // the interval that the last line counts in
-  pub readonly last_stamped: Int? = none,  // the interval that the last line was stamped in
-  followed: Followed? = none,              // A file never has one.
+  pub readonly current: IntervalNumber = 0,  // the interval that the last line counts in
+  // the interval that the last line was stamped in
+  pub readonly last_stamped: IntervalNumber? = none,
+  followed: Followed? = none,  // A file never has one.
   pub readonly history: ProofOnly<History> = proof_only(History {}),
 }
+  claim @numbering.is_fixed() == (@last_stamped is not none)
+  claim every method {
+    if (old @numbering).is_fixed() { @numbering == old @numbering }
+  }
   claim @unopened.reach == @window.reach
-  claim every number: Int {
+  claim every number: IntervalNumber {
     if @window.has(number) { not @unopened.has(number) }
   }
   claim @history.is_finished or @is_open(@current)
@@ -34,16 +39,13 @@ pub type Timeline {
       and @window.latest_opened is not none
       and (@current == last or not @window.has(last))
   } else {
-    @first == 0
-      and @window.latest_opened is none
-      and @unopened.has_all_after(-horizon)
-      and @followed is none
+    @window.latest_opened is none and @unopened.has_all_after(-horizon) and @followed is none
   }
   claim if @history.is_led_by_lines { @keeps_to(@history.stamps) }
 
 // Says whether a file has had no more intervals, ended, open or saved, than its timestamps allow,
 // and has passed over none that a line could still be on time for.
-spec fn Timeline.keeps_to(self, stamps: [Int]) -> Bool {
+spec fn Timeline.keeps_to(self, stamps: [IntervalNumber]) -> Bool {
   latest = latest_of(stamps)
   @followed is none
     and @last_stamped == stamps.last()
@@ -55,7 +57,7 @@ spec fn Timeline.keeps_to(self, stamps: [Int]) -> Bool {
         and opened == latest
         and @unopened.has_all_after(latest)))
     and if stamps.size > 0 and is_on_time(stamps, @window.reach) {
-      every number: Int {
+      every number: IntervalNumber {
         if max(latest - @window.reach, 1 - horizon) <= number <= latest {
           @window.has(number) or @unopened.has(number)
         }
@@ -64,35 +66,38 @@ spec fn Timeline.keeps_to(self, stamps: [Int]) -> Bool {
 }
 
 // Says whether these endings are in order and are counted, and no other interval has stopped being
-// open. Pending numbers them from `first`.
+// open.
 pub spec fn Timeline.has_ended(self, before: Timeline, endings: [Ending]) -> Bool {
   @window.has_recorded(before.window, endings)
     and @history.ended == before.history.ended + endings.size
-    and every index: Int {
-      if before.is_open(before.first + index) {
-        @is_open(@first + index) or is_ended(endings, @first + index)
-      }
+    and every number: IntervalNumber {
+      if before.is_open(number) { @is_open(number) or is_ended(endings, number) }
     }
 }
 
-pub spec fn Timeline.is_open(self, number: Int) -> Bool {
+pub spec fn Timeline.is_open(self, number: IntervalNumber) -> Bool {
   if @last_stamped is none { return number == 0 }
   Int.min_value() <= number <= Int.max_value() and @window.has(number)
 }
 
-pub fn Timeline.new(interval: Period, wait: Delay) -> Timeline {
+pub fn Timeline.new(length: Period, wait: Delay) -> Timeline {
   // The wait is rounded up to a whole number of intervals.
-  claim wait.micros() <= result.window.reach * interval.micros() < wait.micros() + interval.micros()
+  claim wait.micros() <= result.window.reach * length.micros() < wait.micros() + length.micros()
 
-  reach = wait.micros().ceil_div(interval.micros())
-  Timeline { interval, window: Window(reach), unopened: Unopened(reach) }
+  reach = wait.micros().ceil_div(length.micros())
+  Timeline { numbering: Numbering(length), window: Window(reach), unopened: Unopened(reach) }
 }
 
 // Says whether the last timestamp is outside the interval that its line counts in, despite a wait.
 pub fn Timeline.has_missed(self) -> Bool { @window.reach > 0 and @last_stamped != @current }
 
 // Says whether the clock that's being followed needs a new allowance for this line.
-fn follow(edit followed: Followed?, previous: Int, number: Int, latest: Int) -> Bool {
+fn follow(
+  edit followed: Followed?,
+  previous: IntervalNumber,
+  number: IntervalNumber,
+  latest: IntervalNumber,
+) -> Bool {
   Followed { reached, has_moved } = followed else return false
   if number <= reached { return false }
 
@@ -107,22 +112,23 @@ fn follow(edit followed: Followed?, previous: Int, number: Int, latest: Int) -> 
 
 // Moves to the interval that this line counts in, and returns those that end before it.
 pub fn Timeline.observe(edit self, timestamp: Moment) -> List<Ending> {
-  spec own = timestamp.micros().floor_div((old @interval).micros())
+  spec own = (old @numbering).due_number(timestamp)
   spec was = old self
   proved require not @history.is_finished
+  claim @numbering.due_number(timestamp) == own
   claim @last_stamped == own and @has_ended(was, result)
   claim @history
     == History { ..was.history, stamps: was.history.stamps + [own], ended: @history.ended }
   claim if was.followed is none { @followed is none }
-  claim if was.last_stamped is none { result.is_empty() and @current == own and @first == own }
+  claim if was.last_stamped is none { result.is_empty() and @current == own }
 
   // A line counts in its own interval if that's open. If it has never been opened, the line opens
   // it, which ends just those that are further from it than the wait.
   claim if was.window.has(own) { @current == own }
   claim if was.unopened.has(own) {
-    @current == own
-      and @window.counts(own)
-      and every other: Int { is_ended(result, other) == was.window.gives_way(other, own) }
+    @current == own and @window.counts(own) and every other: IntervalNumber {
+      is_ended(result, other) == was.window.gives_way(other, own)
+    }
   }
 
   // Unless the timer has run out, no other line brings an allowance or ends an interval.
@@ -144,11 +150,11 @@ pub fn Timeline.observe(edit self, timestamp: Moment) -> List<Ending> {
 
   // Its interval then stays opened for good, and it uses up no other, however wrong its clock is.
   claim not @unopened.has(own)
-  claim every other: Int {
+  claim every other: IntervalNumber {
     if @unopened.has(other) { (old @unopened).has(other) }
   }
 
-  claim every other: Int {
+  claim every other: IntervalNumber {
     if other != own and (old @unopened).has_room() and (old @unopened).has(other) {
       @unopened.has(other)
     }
@@ -158,7 +164,7 @@ pub fn Timeline.observe(edit self, timestamp: Moment) -> List<Ending> {
     if (old @unopened).has_all_after(later) { @unopened.has_all_after(later) }
   }
 
-  number = timestamp.micros().floor_div(@interval.micros())
+  number = @numbering.number_of(timestamp)
   last_stamped = replace(edit @last_stamped, number)
   @history = proof_only(History { ..@history, stamps: @history.stamps + [number] })
   if last_stamped == number { return [] }
@@ -166,13 +172,13 @@ pub fn Timeline.observe(edit self, timestamp: Moment) -> List<Ending> {
   spec earlier = was.history.stamps
   prove @history.stamps[..earlier.size] == earlier
   prove if was.history.is_led_by_lines and earlier.size > 0 {
-    every later: Int {
+    every later: IntervalNumber {
       if latest_of(earlier) < later <= number { @unopened.has(later) }
     }
   }
 
   is_new = @unopened.open(number)
-  prove every other: Int {
+  prove every other: IntervalNumber {
     if number - @window.reach <= other <= number + @window.reach
         and other != number
         and was.unopened.has(other) {
@@ -183,8 +189,6 @@ pub fn Timeline.observe(edit self, timestamp: Moment) -> List<Ending> {
   var is_followed = false
   if (last_stamped, @window.latest_opened) is (some(previous), some(latest)) {
     is_followed = follow(edit @followed, previous, number, latest)
-  } else {
-    @first = number  // Any lines before the first timestamp share its interval.
   }
 
   // With no wait, a clock that's being followed even starts the open interval afresh.
@@ -204,10 +208,10 @@ pub fn Timeline.observe(edit self, timestamp: Moment) -> List<Ending> {
 // Ends an open interval and all earlier ones, without a line to say so. If none is left, the first
 // unopened one after the last line's opens, so stragglers get no allowance of their own. The clock
 // is then followed from that line, in case it was set back.
-pub fn Timeline.time_out(edit self, number: Int) -> List<Ending> {
+pub fn Timeline.time_out(edit self, number: IntervalNumber) -> List<Ending> {
   proved require not @history.is_finished and @is_open(number)
   claim @has_ended(old self, result) and not @history.is_finished and not @history.is_led_by_lines
-  claim every other: Int {
+  claim every other: IntervalNumber {
     if (old self).is_open(other) and other <= number { is_ended(result, other) }
   }
 
@@ -218,7 +222,7 @@ pub fn Timeline.time_out(edit self, number: Int) -> List<Ending> {
   // If it leaves none open, a later one than the last line's opens.
   claim if old @last_stamped is some(last) {
     is_any_left = @window.reach > 0
-      and any other: Int { other > number and (old self).is_open(other) }
+      and any other: IntervalNumber { other > number and (old self).is_open(other) }
     if is_any_left {
       @window.opened == old @window.opened
     } else {
@@ -250,7 +254,7 @@ pub fn Timeline.time_out(edit self, number: Int) -> List<Ending> {
 
 pub fn Timeline.finish(edit self) -> List<Ending> {
   claim @has_ended(old self, result)
-  claim every number: Int {
+  claim every number: IntervalNumber {
     if (old self).is_open(number) { is_ended(result, number) }
   }
 

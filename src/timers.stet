@@ -1,16 +1,17 @@
 // Says when each of a pipe's intervals ends, if no line ends it first. Each one that has lines has
-// a timer. They're numbered as in Pending, so the only one before the first timestamp is 0.
+// a timer. Before the first timestamp, the only one is interval 0.
 import sorted { SortedMap }
+import ./numbering { IntervalNumber }
 import ./units { Count, Delay, Period }
 
 const max_grace = 1s
 
-pub data Timer { deadline: MonotonicTime, interval: Int }
+pub data Timer { deadline: MonotonicTime, number: IntervalNumber }
 
 // An interval that no timestamp has moved the clock into, so it has no late lines to wait for. It's
 // a pipe's first, or else a timer opened it.
 data Paced {
-  interval: Int,
+  number: IntervalNumber,
   opened: MonotonicTime?,
   silent: Count = 0,  // the whole intervals that have been counted since then, with no line
 }
@@ -18,24 +19,24 @@ data Paced {
 pub type Timers {
   length: Period,
   usual_time: Duration,
-  paced: Paced? = Paced { interval: 0, opened: none },
-  starting: Set<Int> = Set(),                  // those whose timers start at the next update
-  deadlines: Map<Int, MonotonicTime> = Map(),  // of the rest, less `postponed`
-  by_deadline: SortedMap<(MonotonicTime, Int), ()> = SortedMap.new(),
-  last_timed: Int? = none,  // one that has a timer, which saves most lines a lookup
+  paced: Paced? = Paced { number: 0, opened: none },
+  starting: Set<IntervalNumber> = Set(),  // those whose timers start at the next update
+  deadlines: Map<IntervalNumber, MonotonicTime> = Map(),  // of the rest, less `postponed`
+  by_deadline: SortedMap<(MonotonicTime, IntervalNumber), ()> = SortedMap.new(),
+  last_timed: IntervalNumber? = none,  // one that has a timer, which saves most lines a lookup
   postponed: Duration = 0s,
 }
   claim @by_deadline.is_valid()
-  claim every interval in @starting { not @deadlines.has(interval) }
-  claim if @last_timed is some(interval) { @has(interval) }
-  claim every interval: Int {
+  claim every number in @starting { not @deadlines.has(number) }
+  claim if @last_timed is some(number) { @has(number) }
+  claim every number: IntervalNumber {
     every deadline: MonotonicTime {
-      @by_deadline.has((deadline, interval)) == (@deadlines.get(interval) == deadline)
+      @by_deadline.has((deadline, number)) == (@deadlines.get(number) == deadline)
     }
   }
 
-pub fn Timers.has(self, interval: Int) -> Bool {
-  @starting.has(interval) or @deadlines.has(interval)
+pub fn Timers.has(self, number: IntervalNumber) -> Bool {
+  @starting.has(number) or @deadlines.has(number)
 }
 
 // Says whether a timer opened the interval that's being paced. If not, there's no silence to count.
@@ -48,31 +49,31 @@ pub fn Timers.new(length: Period, wait: Delay) -> Timers {
 
 // The clock has moved if the line is stamped in another interval than the last stamped one was, or
 // if it's the first to be stamped.
-pub fn Timers.add_line(edit self, interval: Int, has_clock_moved: Bool) {
-  claim every other: Int { @has(other) == (other == interval or (old self).has(other)) }
+pub fn Timers.add_line(edit self, number: IntervalNumber, has_clock_moved: Bool) {
+  claim every other: IntervalNumber { @has(other) == (other == number or (old self).has(other)) }
   claim if @has_opened() { (old self).has_opened() }
 
-  if has_clock_moved and @paced?.interval == interval { @stop(interval) }
-  if @last_timed == interval { return }
-  if not @deadlines.has(interval) { @starting.add(interval) }
-  @last_timed = interval
+  if has_clock_moved and @paced?.number == number { @stop(number) }
+  if @last_timed == number { return }
+  if not @deadlines.has(number) { @starting.add(number) }
+  @last_timed = number
 }
 
-pub fn Timers.stop(edit self, interval: Int) {
-  claim every other: Int { @has(other) == (other != interval and (old self).has(other)) }
+pub fn Timers.stop(edit self, number: IntervalNumber) {
+  claim every other: IntervalNumber { @has(other) == (other != number and (old self).has(other)) }
 
-  if @paced?.interval == interval { @paced = none }
+  if @paced?.number == number { @paced = none }
   @last_timed = none
-  _ = @starting.swap_remove(interval)
-  if @deadlines.swap_remove(interval) is some(deadline) {
-    _ = @by_deadline.remove((deadline, interval))
+  _ = @starting.swap_remove(number)
+  if @deadlines.swap_remove(number) is some(deadline) {
+    _ = @by_deadline.remove((deadline, number))
   }
 }
 
 // Call this once a timer's intervals have been stopped. If none is left, it has opened `current`.
-pub fn Timers.open_next(edit self, expired: Timer, current: Int) {
+pub fn Timers.open_next(edit self, expired: Timer, current: IntervalNumber) {
   if @paced is none and @deadlines.is_empty() {
-    @paced = Paced { interval: current, opened: expired.deadline }
+    @paced = Paced { number: current, opened: expired.deadline }
   }
 }
 
@@ -85,7 +86,7 @@ pub fn Timers.count_silence(edit self, now: MonotonicTime) -> Count {
 
   paced = @paced else return 0
   opened = paced.opened else return 0
-  if @has(paced.interval) { return 0 }
+  if @has(paced.number) { return 0 }
 
   silent = (now - opened) / @length
   if silent <= paced.silent { return 0 }
@@ -107,30 +108,30 @@ fn paced_end(opened: MonotonicTime?, first_line: MonotonicTime, length: Period) 
 
 // Starts the timers that the lines since the last update call for.
 pub fn Timers.update(edit self, now: MonotonicTime) {
-  claim every interval: Int {
-    @has(interval) == (old self).has(interval) and @deadlines.has(interval) == @has(interval)
+  claim every number: IntervalNumber {
+    @has(number) == (old self).has(number) and @deadlines.has(number) == @has(number)
   }
 
-  for interval in @starting {
+  for number in @starting {
     invariant @by_deadline.is_valid()
-    invariant every other: Int {
+    invariant every other: IntervalNumber {
       @deadlines.has(other) == ((old self).has(other) and not _rest.has(other))
     }
 
-    invariant every other: Int {
+    invariant every other: IntervalNumber {
       every deadline: MonotonicTime {
         @by_deadline.has((deadline, other)) == (@deadlines.get(other) == deadline)
       }
     }
 
-    end = if @paced is some(paced) and paced.interval == interval {
+    end = if @paced is some(paced) and paced.number == number {
       paced_end(paced.opened, now, @length)
     } else {
       now + @usual_time
     }
 
-    @deadlines[interval] = end - @postponed
-    _ = @by_deadline.put((end - @postponed, interval), ())
+    @deadlines[number] = end - @postponed
+    _ = @by_deadline.put((end - @postponed, number), ())
   }
 
   @starting.clear()
@@ -138,8 +139,8 @@ pub fn Timers.update(edit self, now: MonotonicTime) {
 
 // The next to run out, as of the last update.
 pub fn Timers.next(self) -> Timer? {
-  claim if result is some(timer) { @has(timer.interval) } else { @deadlines.is_empty() }
+  claim if result is some(timer) { @has(timer.number) } else { @deadlines.is_empty() }
 
-  (deadline, interval) = try @by_deadline.first()?.key
-  Timer { deadline: deadline + @postponed, interval }
+  (deadline, number) = try @by_deadline.first()?.key
+  Timer { deadline: deadline + @postponed, number }
 }

@@ -1,15 +1,16 @@
 // The intervals that have never been opened, kept as runs of consecutive numbers.
 import sorted { SortedMap }
+import ./numbering { IntervalNumber }
 import ./units { Count }
 
-// No timestamp comes near this, so the runs at the two ends are always the longest.
-pub const horizon = 1 << 60
+// No timestamp's interval comes near this, so the runs at the two ends are always the longest.
+pub const horizon = 1 << 61
 
 // This many of the longest runs are always remembered. Shorter ones may count as opened.
 const kept_runs = 10_000
 
 pub type Unopened {
-  runs: SortedMap<Int, Int>,  // from each run's last interval to its first
+  runs: SortedMap<IntervalNumber, IntervalNumber>,  // from each run's last interval to its first
   // No run is forgotten while it's this near the interval that's opened.
   pub readonly reach: Count,
 }
@@ -22,11 +23,11 @@ pub type Unopened {
     }
   }
 
-pub spec fn Unopened.has(self, number: Int) -> Bool {
+pub spec fn Unopened.has(self, number: IntervalNumber) -> Bool {
   @runs.entries().any(run => run.value <= number <= run.key)
 }
 
-pub spec fn Unopened.has_all_after(self, number: Int) -> Bool {
+pub spec fn Unopened.has_all_after(self, number: IntervalNumber) -> Bool {
   @runs.get(horizon) is some(first) and first <= number + 1
 }
 
@@ -37,13 +38,13 @@ pub fn Unopened.new(reach: Count) -> Unopened {
   claim every number in -horizon..=horizon { result.has(number) }
   claim result.has_all_after(-horizon) and result.reach == reach
 
-  var runs = SortedMap<Int, Int>.new()
+  var runs = SortedMap<IntervalNumber, IntervalNumber>.new()
   _ = runs.put(horizon, -horizon)
   Unopened { runs, reach }
 }
 
 // The first and last intervals of the run that has this one, or else of the next run.
-fn Unopened.run_from(self, number: Int) -> (Int, Int) {
+fn Unopened.run_from(self, number: IntervalNumber) -> (IntervalNumber, IntervalNumber) {
   claim result.1 >= number
   claim @runs.entries().any(run => run.value == result.0 and run.key == result.1)
   claim every run in @runs.entries() { run.key < number or run.key >= result.1 }
@@ -54,7 +55,7 @@ fn Unopened.run_from(self, number: Int) -> (Int, Int) {
 }
 
 // Of runs that are equally long, the earliest go first, since late lines are usually recent.
-fn Unopened.forget_shortest(edit self, opened: Int) {
+fn Unopened.forget_shortest(edit self, opened: IntervalNumber) {
   claim every run in @runs.entries() { (old @runs).entries().has(run) }
   claim @runs.get(horizon) == (old @runs).get(horizon)
   claim every run in (old @runs).entries() {
@@ -71,14 +72,14 @@ fn Unopened.forget_shortest(edit self, opened: Int) {
 }
 
 // Opens the interval, or returns false if that has been done before.
-pub fn Unopened.open(edit self, number: Int) -> Bool {
+pub fn Unopened.open(edit self, number: IntervalNumber) -> Bool {
   claim result == (old self).has(number)
   claim not @has(number)
-  claim every other: Int {
+  claim every other: IntervalNumber {
     if @has(other) { (old self).has(other) }
   }
 
-  claim every other: Int {
+  claim every other: IntervalNumber {
     if other != number and (old self).has_room() and (old self).has(other) { @has(other) }
   }
 
@@ -106,9 +107,9 @@ pub fn Unopened.open(edit self, number: Int) -> Bool {
 }
 
 // Opens the first unopened interval after this one, and returns it.
-pub fn Unopened.open_next(edit self, after: Int) -> Int {
+pub fn Unopened.open_next(edit self, after: IntervalNumber) -> IntervalNumber {
   claim result > after and (old self).has(result) and not @has(result)
-  claim every other: Int {
+  claim every other: IntervalNumber {
     if @has(other) { (old self).has(other) }
   }
 

@@ -4,18 +4,19 @@ part proofs/window
 import sorted { Entry, SortedMap }
 import ./gaps { Gaps }
 import ./history { latest_of, skipped_intervals }
+import ./numbering { IntervalNumber }
 import ./units { Count }
 
 // The end of an interval, and the number of empty ones just before it whose shares are saved.
-pub data Ending { number: Int, idle_before: Count }
+pub data Ending { number: IntervalNumber, idle_before: Count }
 
 pub type Window {
   pub readonly reach: Count,  // the wait in intervals
   // Each is true if it's open for the first time.
-  pub readonly intervals: SortedMap<Int, Bool> = SortedMap.new(),
-  pub readonly latest_opened: Int? = none,
+  pub readonly intervals: SortedMap<IntervalNumber, Bool> = SortedMap.new(),
+  pub readonly latest_opened: IntervalNumber? = none,
   pub readonly gaps: Gaps = Gaps(),
-  pub readonly opened: ProofOnly<List<Int>> = proof_only([]),
+  pub readonly opened: ProofOnly<List<IntervalNumber>> = proof_only([]),
 }
   claim @intervals.is_valid()
   claim if @latest_opened is some(latest) {
@@ -24,7 +25,7 @@ pub type Window {
     @opened.is_empty() and @intervals.size == 0 and @gaps.latest is none
   }
 
-pub spec fn Window.has(self, number: Int) -> Bool { @intervals.has(number) }
+pub spec fn Window.has(self, number: IntervalNumber) -> Bool { @intervals.has(number) }
 
 pub spec fn Window.saved(self) -> Int {
   // Only intervals that were leapt over, or are within the wait before the first, are ever saved.
@@ -38,7 +39,7 @@ pub spec fn Window.saved(self) -> Int {
 }
 
 // Says whether the interval is in rule 9's ledger, or will be when it ends.
-pub spec fn Window.counts(self, number: Int) -> Bool {
+pub spec fn Window.counts(self, number: IntervalNumber) -> Bool {
   @intervals.get(number) == true or @gaps.ledger.decided.has(number)
 }
 
@@ -46,27 +47,27 @@ pub spec fn Window.counts(self, number: Int) -> Bool {
 pub spec fn Window.has_recorded(self, before: Window, endings: [Ending]) -> Bool {
   endings.strictly_sorted((a, b) => a.number < b.number)
     and @saved() == before.saved() + endings.sum(ending => ending.idle_before)
-    and every number: Int {
+    and every number: IntervalNumber {
       if before.counts(number) { @counts(number) }
     }
 }
 
-pub spec fn is_ended(endings: [Ending], number: Int) -> Bool {
+pub spec fn is_ended(endings: [Ending], number: IntervalNumber) -> Bool {
   endings.any(ending => ending.number == number)
 }
 
 pub fn Window.new(reach: Count) -> Window { Window { reach } }
 
-pub fn Window.last_open(self) -> Int? {
+pub fn Window.last_open(self) -> IntervalNumber? {
   claim if result is some(latest) { @has(latest) } else { @intervals.size == 0 }
-  claim every number: Int {
+  claim every number: IntervalNumber {
     if @has(number) { result is some(latest) and number <= latest }
   }
 
   @intervals.last()?.key
 }
 
-fn Window.first_after(self, number: Int) -> Int? {
+fn Window.first_after(self, number: IntervalNumber) -> IntervalNumber? {
   claim if result is some(next) { next > number and @has(next) }
   claim every entry in @intervals.entries() {
     entry.key <= number or (result is some(next) and next <= entry.key)
@@ -76,14 +77,14 @@ fn Window.first_after(self, number: Int) -> Int? {
   later.next()?.key
 }
 
-fn Window.end(edit self, number: Int, may_save: Bool) -> Ending {
+fn Window.end(edit self, number: IntervalNumber, may_save: Bool) -> Ending {
   proved require if may_save {
     every entry in @intervals.entries() { number <= entry.key }
   }
 
   claim result.number == number and @has_recorded(old self, [result])
   claim @intervals.size == old @intervals.size - 1
-  claim every other: Int { @has(other) == (other != number and (old self).has(other)) }
+  claim every other: IntervalNumber { @has(other) == (other != number and (old self).has(other)) }
   claim @gaps.latest is not none
 
   spec before = @decided_through()
@@ -93,11 +94,11 @@ fn Window.end(edit self, number: Int, may_save: Bool) -> Ending {
 }
 
 // Ends this interval and all earlier ones.
-pub fn Window.end_through(edit self, last: Int) -> List<Ending> {
+pub fn Window.end_through(edit self, last: IntervalNumber) -> List<Ending> {
   claim @has_recorded(old self, result) and @intervals.size + result.size == old @intervals.size
-  claim every number: Int { @has(number) == ((old self).has(number) and number > last) }
+  claim every number: IntervalNumber { @has(number) == ((old self).has(number) and number > last) }
   claim every ending in result { ending.number <= last }
-  claim every number: Int {
+  claim every number: IntervalNumber {
     is_ended(result, number) == ((old self).has(number) and number <= last)
   }
 
@@ -105,12 +106,12 @@ pub fn Window.end_through(edit self, last: Int) -> List<Ending> {
   while @intervals.first()?.key is some(number) and number <= last {
     invariant @has_recorded(old self, endings)
     invariant @intervals.size + endings.size == old @intervals.size
-    invariant every other: Int {
+    invariant every other: IntervalNumber {
       (old self).has(other) == (@has(other) or is_ended(endings, other))
     }
 
     invariant every ending in endings {
-      ending.number <= last and every other: Int {
+      ending.number <= last and every other: IntervalNumber {
         if @has(other) { ending.number < other }
       }
     }
@@ -121,21 +122,20 @@ pub fn Window.end_through(edit self, last: Int) -> List<Ending> {
   endings
 }
 
-// Says whether opening `number` ends this interval.
-pub spec fn Window.gives_way(self, interval: Int, number: Int) -> Bool {
-  @has(interval)
-    and (interval == number or interval < number - @reach or interval > number + @reach)
+// Says whether opening `number` ends `other`.
+pub spec fn Window.gives_way(self, other: IntervalNumber, number: IntervalNumber) -> Bool {
+  @has(other) and (other == number or other < number - @reach or other > number + @reach)
 }
 
 // Opens an interval, and ends those that are out of its reach. If it's open, it ends first itself.
-pub fn Window.open(edit self, number: Int, is_new: Bool) -> List<Ending> {
+pub fn Window.open(edit self, number: IntervalNumber, is_new: Bool) -> List<Ending> {
   proved require if @has(number) { @reach == 0 }
   claim @has_recorded(old self, result) and @intervals.size + result.size == old @intervals.size + 1
-  claim every other: Int {
+  claim every other: IntervalNumber {
     is_ended(result, other) == (old self).gives_way(other, number)
   }
 
-  claim every other: Int {
+  claim every other: IntervalNumber {
     @has(other)
       == (other == number or ((old self).has(other) and not (old self).gives_way(other, number)))
   }
@@ -149,17 +149,17 @@ pub fn Window.open(edit self, number: Int, is_new: Bool) -> List<Ending> {
   while @first_after(number + @reach) is some(later) {
     invariant @has_recorded(old self, endings)
     invariant @intervals.size + endings.size == old @intervals.size
-    invariant every other: Int {
+    invariant every other: IntervalNumber {
       (old self).has(other) == (@has(other) or is_ended(endings, other))
     }
 
-    invariant every other: Int {
+    invariant every other: IntervalNumber {
       if @has(other) { other > last }
     }
 
     invariant every ending in endings {
       ending.number <= last
-        or (ending.number > number + @reach and every other: Int {
+        or (ending.number > number + @reach and every other: IntervalNumber {
           if @has(other) { other <= number + @reach or ending.number < other }
         })
     }

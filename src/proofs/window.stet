@@ -2,16 +2,16 @@
 part of window
 
 // Only the empty intervals after this one can still be saved.
-spec fn Window.decided_through(self) -> Int {
+spec fn Window.decided_through(self) -> IntervalNumber {
   @gaps.latest else ((@opened.first() else 0) - @reach)
 }
 
-spec fn count_after(entries: [Entry<Int, Bool>], number: Int) -> Int {
+spec fn count_after(entries: [Entry<IntervalNumber, Bool>], number: IntervalNumber) -> Int {
   entries.count(entry => entry.key > number)
 }
 
 // Says whether all the empty intervals that are still to be decided could be saved too.
-spec fn Window.has_room_to_save(self, latest: Int) -> Bool {
+spec fn Window.has_room_to_save(self, latest: IntervalNumber) -> Bool {
   decided = @decided_through()
   empty = latest - decided - count_after(@intervals.entries(), decided)
   @gaps.ledger.saved + empty <= skipped_intervals(@opened) + @reach
@@ -22,7 +22,11 @@ spec fn Window.has_room_to_save(self, latest: Int) -> Bool {
     }
 }
 
-proof fn few_between(entries: [Entry<Int, Bool>], low: Int, high: Int) {
+proof fn few_between(
+  entries: [Entry<IntervalNumber, Bool>],
+  low: IntervalNumber,
+  high: IntervalNumber,
+) {
   require entries.strictly_sorted((a, b) => a.key < b.key), low <= high
   claim count_after(entries, low) <= count_after(entries, high) + high - low
 
