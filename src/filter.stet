@@ -85,7 +85,7 @@ fn Filter.advance(edit self, timestamp: Moment) {
   // Whatever came before, a file's clock goes on when a line is later than all the others.
   claim if @timeline.history.is_led_by_lines
       and (old @timeline).history.stamps.all(other => other < stamp) {
-    @timeline.window.opened == old @timeline.window.opened + [stamp] and @timeline.current == stamp
+    @timeline.has_opened_own(old @timeline, stamp)
   }
 
   endings = @timeline.observe(timestamp)

@@ -14,7 +14,6 @@ import ./window { Ending, Window, is_ended }
 // `reached` have been opened before, and have to open again.
 data Followed { reached: IntervalNumber, has_moved: Bool }
 
-// Until there's a timestamp, the only interval is 0.
 pub type Timeline {
   pub readonly numbering: Numbering,
   pub readonly window: Window,
@@ -35,13 +34,15 @@ pub type Timeline {
   }
   claim @history.is_finished or @is_open(@current)
   claim if @last_stamped is some(last) {
-    not @unopened.has(last)
-      and @window.latest_opened is not none
-      and (@current == last or not @window.has(last))
+    not @unopened.has(last) and (@current == last or not @window.has(last))
   } else {
-    @window.latest_opened is none and @unopened.has_all_after(-horizon) and @followed is none
+    @followed is none and @window.opened == [0] and (@history.is_finished or @has_only_first())
   }
   claim if @history.is_led_by_lines { @keeps_to(@history.stamps) }
+
+spec fn Timeline.has_only_first(self) -> Bool {
+  @window.counts(0) and every number: IntervalNumber { @window.has(number) == (number == 0) }
+}
 
 // Says whether a file has had no more intervals, ended, open or saved, than its timestamps allow,
 // and has passed over none that a line could still be on time for.
@@ -52,11 +53,9 @@ spec fn Timeline.keeps_to(self, stamps: [IntervalNumber]) -> Bool {
     and @history.ended + max(@window.intervals.size, 1) <= named_intervals(stamps)
     and skipped_intervals(@window.opened) == skipped_intervals(stamps)
     and (every stamp in stamps { not @unopened.has(stamp) })
-    and (stamps.is_empty()
-      or (@window.latest_opened is some(opened)
-        and opened == latest
-        and @unopened.has_all_after(latest)))
-    and if stamps.size > 0 and is_on_time(stamps, @window.reach) {
+    and @window.latest_opened == latest
+    and @unopened.has_all_after(latest)
+    and if is_on_time(stamps, @window.reach) {
       every number: IntervalNumber {
         if max(latest - @window.reach, 1 - horizon) <= number <= latest {
           @window.has(number) or @unopened.has(number)
@@ -75,8 +74,15 @@ pub spec fn Timeline.has_ended(self, before: Timeline, endings: [Ending]) -> Boo
     }
 }
 
+// Says whether the last line counts in this interval, which was opened for it. The first
+// timestamp's was opened in advance.
+pub spec fn Timeline.has_opened_own(self, before: Timeline, number: IntervalNumber) -> Bool {
+  @current == number
+    and @window.opened
+      == if before.last_stamped is none { [number] } else { before.window.opened + [number] }
+}
+
 pub spec fn Timeline.is_open(self, number: IntervalNumber) -> Bool {
-  if @last_stamped is none { return number == 0 }
   Int.min_value() <= number <= Int.max_value() and @window.has(number)
 }
 
@@ -85,7 +91,9 @@ pub fn Timeline.new(length: Period, wait: Delay) -> Timeline {
   claim wait.micros() <= result.window.reach * length.micros() < wait.micros() + length.micros()
 
   reach = wait.micros().ceil_div(length.micros())
-  Timeline { numbering: Numbering(length), window: Window(reach), unopened: Unopened(reach) }
+  var unopened = Unopened(reach)
+  _ = unopened.open(0)
+  Timeline { numbering: Numbering(length), window: Window(reach), unopened }
 }
 
 // Says whether the last timestamp is outside the interval that its line counts in, despite a wait.
@@ -120,7 +128,9 @@ pub fn Timeline.observe(edit self, timestamp: Moment) -> List<Ending> {
   claim @history
     == History { ..was.history, stamps: was.history.stamps + [own], ended: @history.ended }
   claim if was.followed is none { @followed is none }
-  claim if was.last_stamped is none { result.is_empty() and @current == own }
+  claim if was.last_stamped is none {
+    result.is_empty() and own == 0 and @current == own and @window.counts(own)
+  }
 
   // A line counts in its own interval if that's open. If it has never been opened, the line opens
   // it, which ends just those that are further from it than the wait.
@@ -132,7 +142,7 @@ pub fn Timeline.observe(edit self, timestamp: Moment) -> List<Ending> {
   }
 
   // Unless the timer has run out, no other line brings an allowance or ends an interval.
-  claim if was.followed is none and was.last_stamped is not none and not was.unopened.has(own) {
+  claim if was.followed is none and not was.unopened.has(own) {
     identical(@window, was.window)
       and result.is_empty()
       and (was.window.has(own) or @current == was.current)
@@ -140,7 +150,7 @@ pub fn Timeline.observe(edit self, timestamp: Moment) -> List<Ending> {
 
   // Whatever came before, a file's clock goes on when a line is later than all the others.
   claim if was.history.is_led_by_lines and was.history.stamps.all(other => other < own) {
-    @window.opened == was.window.opened + [own] and @current == own
+    @has_opened_own(was, own)
   }
 
   // While no line of a file is later than the wait, each counts in its own interval.
@@ -167,7 +177,10 @@ pub fn Timeline.observe(edit self, timestamp: Moment) -> List<Ending> {
   number = @numbering.number_of(timestamp)
   last_stamped = replace(edit @last_stamped, number)
   @history = proof_only(History { ..@history, stamps: @history.stamps + [number] })
-  if last_stamped == number { return [] }
+
+  // The first timestamp is in interval 0, with any lines before it, and that's already open.
+  previous = last_stamped else return []
+  if previous == number { return [] }
 
   spec earlier = was.history.stamps
   prove @history.stamps[..earlier.size] == earlier
@@ -186,10 +199,7 @@ pub fn Timeline.observe(edit self, timestamp: Moment) -> List<Ending> {
     }
   }
 
-  var is_followed = false
-  if (last_stamped, @window.latest_opened) is (some(previous), some(latest)) {
-    is_followed = follow(edit @followed, previous, number, latest)
-  }
+  is_followed = follow(edit @followed, previous, number, @window.latest_opened)
 
   // With no wait, a clock that's being followed even starts the open interval afresh.
   if @window.intervals.has(number) and not (is_followed and @window.reach == 0) {
@@ -265,12 +275,7 @@ pub fn Timeline.finish(edit self) -> List<Ending> {
       and @window.saved() <= skipped_intervals(stamps) + @window.reach
   }
 
-  endings: List<Ending> = if @window.latest_opened is some(latest) {
-    @window.end_through(latest)
-  } else {
-    [Ending { number: 0, idle_before: 0 }]
-  }
-
+  endings = @window.end_through(@window.latest_opened)
   @history = proof_only(
     History {
       ..@history,

@@ -1,4 +1,5 @@
 // The intervals that are open. Those that end together do so from the earliest to the latest.
+// Interval 0 is open from the start, for the first timestamp and any lines before it.
 part proofs/window
 
 import sorted { Entry, SortedMap }
@@ -13,26 +14,21 @@ pub data Ending { number: IntervalNumber, idle_before: Count }
 pub type Window {
   pub readonly reach: Count,  // the wait in intervals
   // Each is true if it's open for the first time.
-  pub readonly intervals: SortedMap<IntervalNumber, Bool> = SortedMap.new(),
-  pub readonly latest_opened: IntervalNumber? = none,
+  pub readonly intervals: SortedMap<IntervalNumber, Bool>,
+  pub readonly latest_opened: IntervalNumber = 0,
   pub readonly gaps: Gaps = Gaps(),
-  pub readonly opened: ProofOnly<List<IntervalNumber>> = proof_only([]),
+  pub readonly opened: ProofOnly<List<IntervalNumber>> = proof_only([0]),
 }
   claim @intervals.is_valid()
-  claim if @latest_opened is some(latest) {
-    @opened.size > 0 and latest == latest_of(@opened) and @has_room_to_save(latest)
-  } else {
-    @opened.is_empty() and @intervals.size == 0 and @gaps.latest is none
-  }
+  claim @opened.size > 0 and @latest_opened == latest_of(@opened)
+  claim @has_room_to_save()
 
 pub spec fn Window.has(self, number: IntervalNumber) -> Bool { @intervals.has(number) }
 
 pub spec fn Window.saved(self) -> Int {
   // Only intervals that were leapt over, or are within the wait before the first, are ever saved.
   claim result <= skipped_intervals(@opened) + @reach by {
-    if @latest_opened is some(latest) {
-      few_between(@intervals.entries(), @decided_through(), latest)
-    }
+    few_between(@intervals.entries(), @decided_through(), @latest_opened)
   }
 
   @gaps.ledger.saved
@@ -56,7 +52,11 @@ pub spec fn is_ended(endings: [Ending], number: IntervalNumber) -> Bool {
   endings.any(ending => ending.number == number)
 }
 
-pub fn Window.new(reach: Count) -> Window { Window { reach } }
+pub fn Window.new(reach: Count) -> Window {
+  var intervals = SortedMap<IntervalNumber, Bool>.new()
+  _ = intervals.put(0, true)
+  Window { reach, intervals }
+}
 
 pub fn Window.last_open(self) -> IntervalNumber? {
   claim if result is some(latest) { @has(latest) } else { @intervals.size == 0 }
@@ -168,7 +168,7 @@ pub fn Window.open(edit self, number: IntervalNumber, is_new: Bool) -> List<Endi
   }
 
   _ = @intervals.put(number, is_new)
-  @latest_opened = max(@latest_opened else number, number)
+  @latest_opened = max(@latest_opened, number)
   @opened = proof_only(@opened + [number])
   endings
 }

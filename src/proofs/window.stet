@@ -11,7 +11,8 @@ spec fn count_after(entries: [Entry<IntervalNumber, Bool>], number: IntervalNumb
 }
 
 // Says whether all the empty intervals that are still to be decided could be saved too.
-spec fn Window.has_room_to_save(self, latest: IntervalNumber) -> Bool {
+spec fn Window.has_room_to_save(self) -> Bool {
+  latest = @latest_opened
   decided = @decided_through()
   empty = latest - decided - count_after(@intervals.entries(), decided)
   @gaps.ledger.saved + empty <= skipped_intervals(@opened) + @reach
