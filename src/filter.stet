@@ -1,7 +1,7 @@
 // The whole filter, as bytes in and bytes out.
 import ./config { Config }
 import ./history { History, Silence, Totals, named_intervals, skipped_intervals }
-import ./log_line { parse_header }
+import ./log_line { Header, parse_header }
 import ./numbering { IntervalNumber }
 import ./pending { Pending }
 import ./timeline { Timeline }
@@ -92,6 +92,12 @@ fn Filter.advance(edit self, timestamp: Moment) {
   end_intervals(edit @pending, edit @timers, endings)
 }
 
+// Says whether the line that was just read counts in `late=`. That's there to show that the wait is
+// too short, so it needs a wait. A line with no timestamp has no interval of its own to miss.
+fn is_reported_late(timeline: Timeline, header: Header) -> Bool {
+  timeline.window.has_wait() and header.timestamp is not none and not timeline.is_in_own_interval()
+}
+
 fn Filter.add_line(edit self, line: [u8]) {
   proved require not @is_stopped()
   proved require line.last() == '\n' and not line[..line.size - 1].has('\n')
@@ -115,8 +121,7 @@ fn Filter.add_line(edit self, line: [u8]) {
   header = parse_header(line)
   last_stamped = @timeline.last_stamped
   if header.timestamp is some(timestamp) { @advance(timestamp) }
-  is_late = header.timestamp is not none and @timeline.has_missed()
-  @pending.add(@timeline.current, header, line, is_late)
+  @pending.add(@timeline.current, header, line, is_late: is_reported_late(@timeline, header))
   @timers.add_line(@timeline.current, has_clock_moved: @timeline.last_stamped != last_stamped)
   @input = proof_only(@input + line)
 }

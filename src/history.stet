@@ -10,6 +10,10 @@ pub spec data History {
   is_finished: Bool = false,
 }
 
+pub spec fn History.with_ended(self, intervals: Int) -> History {
+  History { ..self, ended: @ended + intervals }
+}
+
 // The intervals that have ended, and the empty ones whose shares were saved.
 pub spec data Totals { ended: Int = 0, idle: Int = 0 }
 

@@ -18,10 +18,9 @@ pub type Timeline {
   pub readonly numbering: Numbering,
   pub readonly window: Window,
   unopened: Unopened,
-  pub readonly current: IntervalNumber = 0,  // the interval that the last line counts in
-  // the interval that the last line was stamped in
-  pub readonly last_stamped: IntervalNumber? = none,
-  followed: Followed? = none,  // A file never has one.
+  pub readonly current: IntervalNumber = 0,           // where the last line counts
+  pub readonly last_stamped: IntervalNumber? = none,  // where the last timestamp was
+  followed: Followed? = none,                         // A file never has one.
   pub readonly history: ProofOnly<History> = proof_only(History {}),
 }
   claim @numbering.is_fixed() == (@last_stamped is not none)
@@ -33,6 +32,10 @@ pub type Timeline {
     if @window.has(number) { not @unopened.has(number) }
   }
   claim @history.is_finished or @is_open(@current)
+  // With no wait, only one interval is ever open.
+  claim every number: IntervalNumber {
+    if @window.reach == 0 and @window.has(number) { number == @current }
+  }
   claim if @last_stamped is some(last) {
     not @unopened.has(last) and (@current == last or not @window.has(last))
   } else {
@@ -96,8 +99,8 @@ pub fn Timeline.new(length: Period, wait: Delay) -> Timeline {
   Timeline { numbering: Numbering(length), window: Window(reach), unopened }
 }
 
-// Says whether the last timestamp is outside the interval that its line counts in, despite a wait.
-pub fn Timeline.has_missed(self) -> Bool { @window.reach > 0 and @last_stamped != @current }
+// Says whether the last timestamp is in the interval that the last line counts in.
+pub fn Timeline.is_in_own_interval(self) -> Bool { @last_stamped == @current }
 
 // Says whether the clock that's being followed needs a new allowance for this line.
 fn follow(
@@ -116,6 +119,21 @@ fn follow(
 
   // Its first move is into the interval that the timer opened.
   has_moved and not is_back
+}
+
+// What a line does if it's stamped in another interval than the last timestamp was.
+type Move = open_own | join_own | stay
+
+table move_for(is_new: Bool, is_open: Bool, is_followed: Bool, has_wait: Bool) -> Move {
+  // Nobody has had this interval's allowance.
+  true | _     | _    | _     => :open_own
+  // A clock that was set back needs allowances that have been handed out before.
+  _    | false | true | _     => :open_own
+  // With no wait, its earlier lines have been using the one open interval, so that starts afresh.
+  _    | true  | true | false => :open_own
+  _    | true  | _    | _     => :join_own
+  // Its interval has ended, and opening it again would go over the rate.
+  _    | _     | _    | _     => :stay
 }
 
 // Moves to the interval that this line counts in, and returns those that end before it.
@@ -200,24 +218,16 @@ pub fn Timeline.observe(edit self, timestamp: Moment) -> List<Ending> {
   }
 
   is_followed = follow(edit @followed, previous, number, @window.latest_opened)
+  move = move_for(is_new, @window.intervals.has(number), is_followed, @window.has_wait())
+  if move is not :stay { @current = number }
+  if move is not :open_own { return [] }
 
-  // With no wait, a clock that's being followed even starts the open interval afresh.
-  if @window.intervals.has(number) and not (is_followed and @window.reach == 0) {
-    @current = number
-    return []
-  }
-
-  if not is_new and not is_followed { return [] }
-
-  @current = number
   endings = @window.open(number, is_new)
-  @history = proof_only(History { ..@history, ended: @history.ended + endings.size })
+  @history = proof_only(@history.with_ended(endings.size))
   endings
 }
 
-// Ends an open interval and all earlier ones, without a line to say so. If none is left, the first
-// unopened one after the last line's opens, so stragglers get no allowance of their own. The clock
-// is then followed from that line, in case it was set back.
+// Ends an open interval and all earlier ones, without a line to say so.
 pub fn Timeline.time_out(edit self, number: IntervalNumber) -> List<Ending> {
   proved require not @history.is_finished and @is_open(number)
   claim @has_ended(old self, result) and not @history.is_finished and not @history.is_led_by_lines
@@ -225,14 +235,11 @@ pub fn Timeline.time_out(edit self, number: IntervalNumber) -> List<Ending> {
     if (old self).is_open(other) and other <= number { is_ended(result, other) }
   }
 
-  claim if @window.reach > 0 {
-    every ending in result { ending.number <= number }
-  }
+  claim every ending in result { ending.number <= number }
 
   // If it leaves none open, a later one than the last line's opens.
   claim if old @last_stamped is some(last) {
-    is_any_left = @window.reach > 0
-      and any other: IntervalNumber { other > number and (old self).is_open(other) }
+    is_any_left = any other: IntervalNumber { other > number and (old self).is_open(other) }
     if is_any_left {
       @window.opened == old @window.opened
     } else {
@@ -243,23 +250,54 @@ pub fn Timeline.time_out(edit self, number: IntervalNumber) -> List<Ending> {
   }
 
   @history = proof_only(History { ..@history, is_led_by_lines: false })
-  last = @last_stamped else {
-    @history = proof_only(History { ..@history, ended: @history.ended + 1 })
-    return [Ending { number: 0, idle_before: 0 }]
-  }
+  last = @last_stamped else return @repeat_first()
+  latest = @window.last_open() else panic("the timer's interval is open")
+  if number < latest { @end_earlier(number, latest) } else { @end_all(latest, last) }
+}
 
-  // With no wait, it's left for the next interval to end, which saves nothing if that's earlier.
-  var endings = if @window.reach > 0 { @window.end_through(number) } else { List<Ending>() }
-  if @window.reach > 0 and @window.last_open() is some(still_open) {
-    if @current <= number { @current = still_open }
-  } else {
-    @followed = Followed { reached: last, has_moved: false }
-    @current = @unopened.open_next(last)
-    endings.append(@window.open(@current, is_new: true))
-  }
+// Until there's a timestamp, no other interval has a number, so 0 ends and stays open. The window
+// isn't told, since rule 9's span leaves these out.
+fn Timeline.repeat_first(edit self) -> List<Ending> {
+  proved require not @history.is_led_by_lines
 
-  @history = proof_only(History { ..@history, ended: @history.ended + endings.size })
+  @history = proof_only(@history.with_ended(1))
+  [Ending { number: 0, idle_before: 0 }]
+}
+
+// Ends the intervals up to `number`. A line that would have followed the last one into any of them
+// counts in the latest instead.
+fn Timeline.end_earlier(edit self, number: IntervalNumber, latest: IntervalNumber) -> List<Ending> {
+  proved require not @history.is_led_by_lines and @last_stamped is not none
+  proved require number < latest and @window.has(latest)
+
+  endings = @window.end_through(number, may_save: true)
+  if @current <= number { @current = latest }
+  @history = proof_only(@history.with_ended(endings.size))
   endings
+}
+
+// Ends every open interval, and opens the first unopened one after the last timestamp's, so that
+// stragglers get no allowance of their own. The clock is then followed, in case it was set back.
+fn Timeline.end_all(edit self, latest: IntervalNumber, last: IntervalNumber) -> List<Ending> {
+  proved require not @history.is_led_by_lines and @last_stamped == last
+  proved require every number: IntervalNumber {
+    if @window.has(number) { number <= latest }
+  }
+
+  @followed = Followed { reached: last, has_moved: false }
+  @current = @unopened.open_next(last)
+  may_save = timer_may_save(ended: latest, opened: @current, @window.has_wait())
+  var endings = @window.end_through(latest, may_save)
+  endings.append(@window.open(@current, is_new: true))
+  @history = proof_only(@history.with_ended(endings.size))
+  endings
+}
+
+// Says whether the empty intervals before those that the timer ends are saved. With no wait, going
+// back to an earlier one suggests a wrong clock, as it does when a line goes back. With a wait,
+// they've stayed open for all of it, and no line has done that.
+fn timer_may_save(ended: IntervalNumber, opened: IntervalNumber, has_wait: Bool) -> Bool {
+  has_wait or opened > ended
 }
 
 pub fn Timeline.finish(edit self) -> List<Ending> {
@@ -275,14 +313,9 @@ pub fn Timeline.finish(edit self) -> List<Ending> {
       and @window.saved() <= skipped_intervals(stamps) + @window.reach
   }
 
-  endings = @window.end_through(@window.latest_opened)
+  endings = @window.end_through(@window.latest_opened, may_save: true)
   @history = proof_only(
-    History {
-      ..@history,
-      ended: @history.ended + endings.size,
-      is_led_by_lines: false,
-      is_finished: true,
-    }
+    History { ..@history.with_ended(endings.size), is_led_by_lines: false, is_finished: true }
   )
   endings
 }

@@ -58,6 +58,8 @@ pub fn Window.new(reach: Count) -> Window {
   Window { reach, intervals }
 }
 
+pub fn Window.has_wait(self) -> Bool { @reach > 0 }
+
 pub fn Window.last_open(self) -> IntervalNumber? {
   claim if result is some(latest) { @has(latest) } else { @intervals.size == 0 }
   claim every number: IntervalNumber {
@@ -94,7 +96,7 @@ fn Window.end(edit self, number: IntervalNumber, may_save: Bool) -> Ending {
 }
 
 // Ends this interval and all earlier ones.
-pub fn Window.end_through(edit self, last: IntervalNumber) -> List<Ending> {
+pub fn Window.end_through(edit self, last: IntervalNumber, may_save: Bool) -> List<Ending> {
   claim @has_recorded(old self, result) and @intervals.size + result.size == old @intervals.size
   claim every number: IntervalNumber { @has(number) == ((old self).has(number) and number > last) }
   claim every ending in result { ending.number <= last }
@@ -116,7 +118,7 @@ pub fn Window.end_through(edit self, last: IntervalNumber) -> List<Ending> {
       }
     }
 
-    endings.push(@end(number, may_save: true))
+    endings.push(@end(number, may_save))
   }
 
   endings
@@ -143,7 +145,7 @@ pub fn Window.open(edit self, number: IntervalNumber, is_new: Bool) -> List<Endi
   claim @opened == old @opened + [number] and if is_new { @counts(number) }
 
   last = if @intervals.has(number) { number } else { number - @reach - 1 }
-  var endings = @end_through(last)
+  var endings = @end_through(last, may_save: true)
 
   // The stream has gone back from these, so they may be from a wrong clock, and earn no savings.
   while @first_after(number + @reach) is some(later) {
