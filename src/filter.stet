@@ -68,7 +68,7 @@ fn end_intervals(edit pending: Pending, edit timers: Timers, endings: [Ending]) 
 
   for ending in endings {
     pending.end(ending.number, ending.idle_before)
-    timers.stop(ending.number)
+    timers.end(ending.number)
   }
 }
 

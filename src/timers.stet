@@ -8,18 +8,26 @@ const max_grace = 1s
 
 pub data Timer { deadline: MonotonicTime, number: IntervalNumber }
 
-// An interval that no timestamp has moved the clock into, so it has no late lines to wait for. It's
-// a pipe's first, or else a timer opened it.
-data Paced {
-  number: IntervalNumber,
-  opened: MonotonicTime?,
-  silent: Count = 0,  // the whole intervals that have been counted since then, with no line
+// An interval that a timer opened at `since`, and how many whole intervals have been counted as
+// silent since then.
+data Opened { number: IntervalNumber, since: MonotonicTime, silent: Count = 0 }
+
+// An interval is paced until a timestamp moves the clock into it. It has no late lines to wait for,
+// so it lasts for just its length. That's a pipe's first interval, or else one that a timer opened.
+type Pacing = first | opened(Opened) | off
+
+fn Pacing.is_for(self, number: IntervalNumber) -> Bool {
+  match self {
+    :first => number == 0
+    :opened(opened) => number == opened.number
+    :off => false
+  }
 }
 
 pub type Timers {
   length: Period,
   usual_time: Duration,
-  paced: Paced? = Paced { number: 0, opened: none },
+  pacing: Pacing = :first,
   starting: Set<IntervalNumber> = Set(),  // those whose timers start at the next update
   deadlines: Map<IntervalNumber, MonotonicTime> = Map(),  // of the rest, less `postponed`
   by_deadline: SortedMap<(MonotonicTime, IntervalNumber), ()> = SortedMap.new(),
@@ -40,7 +48,7 @@ pub fn Timers.has(self, number: IntervalNumber) -> Bool {
 }
 
 // Says whether a timer opened the interval that's being paced. If not, there's no silence to count.
-pub spec fn Timers.has_opened(self) -> Bool { @paced is some(paced) and paced.opened is not none }
+pub spec fn Timers.has_opened(self) -> Bool { @pacing is :opened(_) }
 
 // A timer usually runs for an interval, a little more for lines that are on the way, and the wait.
 pub fn Timers.new(length: Period, wait: Delay) -> Timers {
@@ -53,16 +61,20 @@ pub fn Timers.add_line(edit self, number: IntervalNumber, has_clock_moved: Bool)
   claim every other: IntervalNumber { @has(other) == (other == number or (old self).has(other)) }
   claim if @has_opened() { (old self).has_opened() }
 
-  if has_clock_moved and @paced?.number == number { @stop(number) }
+  // A paced interval now has late lines to wait for, so the usual timer starts in place of its own.
+  if has_clock_moved and @pacing.is_for(number) {
+    @pacing = :off
+    @cancel(number)
+  }
+
   if @last_timed == number { return }
   if not @deadlines.has(number) { @starting.add(number) }
   @last_timed = number
 }
 
-pub fn Timers.stop(edit self, number: IntervalNumber) {
+fn Timers.cancel(edit self, number: IntervalNumber) {
   claim every other: IntervalNumber { @has(other) == (other != number and (old self).has(other)) }
 
-  if @paced?.number == number { @paced = none }
   @last_timed = none
   _ = @starting.swap_remove(number)
   if @deadlines.swap_remove(number) is some(deadline) {
@@ -70,10 +82,18 @@ pub fn Timers.stop(edit self, number: IntervalNumber) {
   }
 }
 
-// Call this once a timer's intervals have been stopped. If none is left, it has opened `current`.
+// Forgets an interval that has ended, with its timer and any pacing.
+pub fn Timers.end(edit self, number: IntervalNumber) {
+  claim every other: IntervalNumber { @has(other) == (other != number and (old self).has(other)) }
+
+  if @pacing.is_for(number) { @pacing = :off }
+  @cancel(number)
+}
+
+// Call this once a timer's intervals have ended. If none is left, it has opened `current`.
 pub fn Timers.open_next(edit self, expired: Timer, current: IntervalNumber) {
-  if @paced is none and @deadlines.is_empty() {
-    @paced = Paced { number: current, opened: expired.deadline }
+  if @pacing is :off and @deadlines.is_empty() {
+    @pacing = :opened(Opened { number: current, since: expired.deadline })
   }
 }
 
@@ -84,25 +104,28 @@ pub fn Timers.postpone(edit self, length: Duration) { @postponed += length }
 pub fn Timers.count_silence(edit self, now: MonotonicTime) -> Count {
   claim result == 0 or (old self).has_opened()
 
-  paced = @paced else return 0
-  opened = paced.opened else return 0
-  if @has(paced.number) { return 0 }
+  :opened(opened) = @pacing else return 0
+  if @has(opened.number) { return 0 }
 
-  silent = (now - opened) / @length
-  if silent <= paced.silent { return 0 }
-  @paced = Paced { ..paced, silent }
-  silent - paced.silent
+  silent = (now - opened.since) / @length
+  if silent <= opened.silent { return 0 }
+  @pacing = :opened(Opened { ..opened, silent })
+  silent - opened.silent
 }
 
-// Each paced interval opens as the one before it ends, since waiting for its first line would cost
-// a steady stream some of the rate. If it stays empty for its length, it opens with that line.
-fn paced_end(opened: MonotonicTime?, first_line: MonotonicTime, length: Period) -> MonotonicTime {
+// A timer opens each interval as the one before it ends, since waiting for its first line would
+// cost a steady stream some of the rate. If it stays empty for its length, it opens with that line,
+// as a pipe's first does.
+fn paced_end(pacing: Pacing, first_line: MonotonicTime, length: Period) -> MonotonicTime {
   // Real time pays for this interval, and for each silent one that could be saved before it.
-  claim if opened is some(since) {
+  claim if pacing is :opened(Opened { since, .. }) {
     result >= since + length * (max((first_line - since) / length, 0) + 1)
   }
 
-  if opened is some(since) and first_line < since + length { return since + length }
+  if pacing is :opened(Opened { since, .. }) and first_line < since + length {
+    return since + length
+  }
+
   first_line + length
 }
 
@@ -124,12 +147,7 @@ pub fn Timers.update(edit self, now: MonotonicTime) {
       }
     }
 
-    end = if @paced is some(paced) and paced.number == number {
-      paced_end(paced.opened, now, @length)
-    } else {
-      now + @usual_time
-    }
-
+    end = if @pacing.is_for(number) { paced_end(@pacing, now, @length) } else { now + @usual_time }
     @deadlines[number] = end - @postponed
     _ = @by_deadline.put((end - @postponed, number), ())
   }
