@@ -1,6 +1,6 @@
 // The whole filter, as bytes in and bytes out.
 import ./config { Config }
-import ./history { History, Silence, Totals, named_intervals, skipped_intervals }
+import ./history { History, named_intervals, skipped_intervals }
 import ./log_line { Header, parse_header }
 import ./numbering { IntervalNumber }
 import ./pending { Pending }
@@ -14,15 +14,16 @@ pub type Filter {
   unfinished_line: List<u8> = [],
   timers: Timers,
   input: ProofOnly<List<u8>> = proof_only([]),  // the lines that have been counted
-  silence: ProofOnly<Silence> = proof_only(Silence {}),
 }
   claim not @unfinished_line.has('\n')
   claim @timeline.numbering.length == @pending.budget.config.interval_length
   // Every interval that has lines is open, and only those that the timeline ended were decided.
   claim every number, _ in @pending.intervals { @timeline.is_open(number) }
-  claim @pending.totals
-    == Totals { ended: @timeline.history.ended, idle: @timeline.window.saved() + @silence.saved }
-  claim if @timeline.history.is_led_by_lines { @silence.saved == 0 and not @timers.has_opened() }
+  claim @pending.totals.ended == @timeline.history.ended
+  claim @pending.totals.idle == @timeline.window.saved()
+  claim if @timeline.history.is_led_by_lines {
+    @pending.totals.silent == 0 and not @timers.has_opened()
+  }
   // Every interval that has lines has a timer, and no other does.
   claim every number: IntervalNumber { @timers.has(number) == @pending.intervals.has(number) }
 
@@ -43,11 +44,8 @@ pub fn Filter.new(config: Config) -> Filter {
 }
 
 fn end_intervals(edit pending: Pending, edit timers: Timers, endings: [Ending]) {
-  claim pending.totals == Totals {
-    ended: (old pending).totals.ended + endings.size,
-    idle: (old pending).totals.idle + endings.sum(ending => ending.idle_before),
-  }
-
+  claim pending.totals
+    == (old pending).totals.with_ended(endings.size, endings.sum(ending => ending.idle_before))
   claim if endings.is_empty() { identical(pending, old pending) }
 
   // Just these are decided, and nothing that has been written is taken back.
@@ -157,27 +155,26 @@ pub fn Filter.feed(edit self, chunk: [u8]) {
   @unfinished_line.extend(rest)
 }
 
-// Call this on a pipe after waiting for input, and before feeding it. Until there's a timestamp,
-// only real time shows that intervals were empty.
+// Saves the whole intervals for which a pipe has been silent. Until there's a timestamp, only real
+// time shows that they were empty.
 pub fn Filter.save_silence(edit self, now: MonotonicTime) {
   if @timeline.last_stamped is not none { return }
   silent = @timers.count_silence(now)
-  if silent == 0 { return }
-
-  @pending.save_idle(silent)
-  @silence = proof_only(Silence { saved: @silence.saved + silent })
+  if silent > 0 { @pending.save_silence(silent) }
 }
 
-// Call this after writing. The timers stand still for as long as that took, so that a slow reader
-// of the output doesn't use up their wait.
-pub fn Filter.run_timers(edit self, write_began: MonotonicTime, now: MonotonicTime) {
+// On a pipe, the line that would end an interval may be a long time coming, so each has a timer.
+// This starts any new ones, and returns when to call `time_out`. They stand still while the output
+// is written, so that a slow reader doesn't use up their wait.
+pub fn Filter.run_timers(
+  edit self,
+  write_began: MonotonicTime,
+  now: MonotonicTime,
+) -> MonotonicTime? {
   @timers.postpone(now - write_began)
   @timers.update(now)
+  @timers.next()?.deadline
 }
-
-// In a live stream, the line that would end an interval may be a long time coming. So an interval
-// also ends when its timer runs out.
-pub fn Filter.deadline(self) -> MonotonicTime? { @timers.next()?.deadline }
 
 pub fn Filter.time_out(edit self) {
   proved require not @is_stopped()

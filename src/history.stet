@@ -14,11 +14,16 @@ pub spec fn History.with_ended(self, intervals: Int) -> History {
   History { ..self, ended: @ended + intervals }
 }
 
-// The intervals that have ended, and the empty ones whose shares were saved.
-pub spec data Totals { ended: Int = 0, idle: Int = 0 }
+// The intervals that have brought an allowance.
+pub spec data Totals {
+  ended: Int = 0,
+  idle: Int = 0,    // empty ones between timestamps, which were saved
+  silent: Int = 0,  // empty ones that a pipe saved before its first timestamp
+}
 
-// The empty intervals that a pipe saved before its first timestamp.
-pub spec data Silence { saved: Int = 0 }
+pub spec fn Totals.with_ended(self, intervals: Int, idle: Int) -> Totals {
+  Totals { ..self, ended: @ended + intervals, idle: @idle + idle }
+}
 
 // The intervals that have been decided, in that order, and the number of empty ones that were
 // saved.

@@ -66,6 +66,47 @@ fn next_event(edit reader: io.Reader, deadline: MonotonicTime?) -> Event {
   if chunk is some(bytes) { :chunk(bytes) } else { :ended }
 }
 
+fn Event.is_last(self) -> Bool { self is :ended | :signaled | :failed(_) }
+
+fn apply(edit filter: Filter, event: Event) {
+  match event {
+    :chunk(bytes) => filter.feed(bytes)
+    :timed_out => filter.time_out()
+    :ended => filter.finish()
+    :signaled | :failed(_) => filter.stop()
+  }
+}
+
+// A regular file has no deadlines, so it gives the same output on a machine of any speed. Returns
+// the event that ended it.
+fn filter_file(edit filter: Filter, edit reader: io.Reader) -> Event {
+  loop {
+    event = next_event(edit reader, deadline: none)
+    apply(edit filter, event)
+    write(filter.take_output())
+    if event.is_last() { return event }
+  }
+}
+
+// Does the same in real time. The order of these steps matters.
+fn filter_pipe(edit filter: Filter, edit reader: io.Reader) -> Event {
+  var deadline: MonotonicTime? = none
+  loop {
+    event = next_event(edit reader, deadline)
+
+    // A silence is saved before the lines that end it are counted, since they may spend it.
+    filter.save_silence(Clock.monotonic())
+    apply(edit filter, event)
+
+    write_began = Clock.monotonic()
+    write(filter.take_output())
+    if event.is_last() { return event }
+
+    // The timers come last, so that they cover the new lines and leave out the time spent writing.
+    deadline = filter.run_timers(write_began, Clock.monotonic())
+  }
+}
+
 fn filter_stream(config: Config, file: cli.FileOrDash?) {
   // However the input ends, the lines that are held are decided and written first.
   claim after Filter.feed(_, _) returned _ { Filter.stop called or write failed _ }
@@ -84,25 +125,13 @@ fn filter_stream(config: Config, file: cli.FileOrDash?) {
 
   var reader = io.reader_or_stdin(file?.path()) catch e { fail Failure.read_failed("{e}") }
   var filter = Filter(config)
-
-  // A regular file has no deadlines, so it gives the same output on a machine of any speed.
-  is_live = reader.size() is none
-  loop {
-    event = next_event(edit reader, if is_live { filter.deadline() } else { none })
-    if is_live { filter.save_silence(Clock.monotonic()) }
-    match event {
-      :chunk(bytes) => filter.feed(bytes)
-      :timed_out => filter.time_out()
-      :ended => filter.finish()
-      :signaled | :failed(_) => filter.stop()
-    }
-
-    write_began = Clock.monotonic()
-    write(filter.take_output())
-    if event is :failed(e) { fail Failure.read_failed("{e}") }
-    if event is :ended | :signaled { return }
-    if is_live { filter.run_timers(write_began, Clock.monotonic()) }
+  last_event = if reader.size() is none {
+    filter_pipe(edit filter, edit reader)
+  } else {
+    filter_file(edit filter, edit reader)
   }
+
+  if last_event is :failed(e) { fail Failure.read_failed("{e}") }
 }
 
 fn report_error(exit_code: u8, message: Str) -> u8 {

@@ -31,7 +31,7 @@ pub type Pending {
   }
   // No more bytes have passed than the intervals so far have allowed.
   claim @spool.passed_bytes() + @budget.saved()
-    <= @budget.allowance * (@totals.ended + @totals.idle)
+    <= @budget.allowance * (@totals.ended + @totals.idle + @totals.silent)
   claim @spool.passed_bytes() <= (@budget.allowance + @budget.config.burst) * @totals.ended
 
 spec fn Pending.times_held(self, number: IntervalNumber, span: Span) -> Int {
@@ -174,11 +174,11 @@ pub fn Pending.add(edit self, number: IntervalNumber, header: Header, line: [u8]
 }
 
 // Saves the shares of empty intervals that come before all the open ones.
-pub fn Pending.save_idle(edit self, intervals: Count) {
-  claim @totals == Totals { ..old @totals, idle: old @totals.idle + intervals }
+pub fn Pending.save_silence(edit self, intervals: Count) {
+  claim @totals == Totals { ..old @totals, silent: old @totals.silent + intervals }
 
   @budget.save_idle(intervals)
-  @totals = proof_only(Totals { ..@totals, idle: @totals.idle + intervals })
+  @totals = proof_only(Totals { ..@totals, silent: @totals.silent + intervals })
 }
 
 // Puts any notices after all the lines that have been read.
@@ -204,7 +204,7 @@ pub fn Pending.end(edit self, number: IntervalNumber, idle_before: Count) {
     other == number or identical(@intervals.get(other), (old @intervals).get(other))
   }
 
-  claim @totals == Totals { ended: old @totals.ended + 1, idle: old @totals.idle + idle_before }
+  claim @totals == (old @totals).with_ended(1, idle_before)
   claim (old @spool.output).is_prefix_of(@spool.output)
 
   // An interval that the timer opened may have no lines, and still end a pause.
@@ -249,7 +249,7 @@ pub fn Pending.end(edit self, number: IntervalNumber, idle_before: Count) {
 
   @spool.write_decided()
   @budget.clear()
-  @totals = proof_only(Totals { ended: @totals.ended + 1, idle: @totals.idle + idle_before })
+  @totals = proof_only(@totals.with_ended(1, idle_before))
   prove has_fates_from(@spool, old @spool, number, decided)
   prove @has_reported(old self, number, due_notices(decided, ended.late), notices)
 }

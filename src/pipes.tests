@@ -233,13 +233,11 @@ test "time spent writing only puts off the timer's interval once that has lines"
   start = Clock.monotonic()
   var filter = Filter(parse_config("rate 1KB/s"))
   filter.feed(stamped(0s, "a"))
-  filter.run_timers(start, start)
+  _ = filter.run_timers(start, start)
   filter.time_out()
-  filter.run_timers(write_began: start + 2s, now: start + 2600ms)
+  _ = filter.run_timers(write_began: start + 2s, now: start + 2600ms)
 
   filter.feed(padded(""))
-  filter.run_timers(write_began: start + 2700ms, now: start + 2700ms)
-  expect filter.deadline() == start + 3s
-  filter.run_timers(write_began: start + 2800ms, now: start + 5800ms)
-  expect filter.deadline() == start + 6s
+  expect filter.run_timers(write_began: start + 2700ms, now: start + 2700ms) == start + 3s
+  expect filter.run_timers(write_began: start + 2800ms, now: start + 5800ms) == start + 6s
 }

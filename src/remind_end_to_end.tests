@@ -182,7 +182,7 @@ fn Filter.written(edit self) -> Text { @take_output().utf8_lossy() }
 
 fn Filter.wait_for_timer(edit self) {
   now = Clock.monotonic()
-  @run_timers(now, now)
+  _ = @run_timers(now, now)
   @time_out()
 }
 

@@ -261,15 +261,15 @@ pub fn outputs_of(settings: Settings, intervals: [Interval]) -> List<List<Text>>
 // A line, and how long after a pipe's start it goes in or comes out.
 pub data Timed { at: Duration, text: Text }
 
-// Runs a pipe, as main does, until all its lines have come and no timer is left.
+// Runs a pipe, as main's filter_pipe does, until all its lines have come and no timer is left.
 pub fn run_pipe(edit filter: Filter, arrivals: [Timed]) -> List<Timed> {
   start = Clock.monotonic()
-  var output = List<Timed>(), next = 0
-  while next < arrivals.size or filter.deadline() is not none {
+  var output = List<Timed>(), next = 0, deadline: MonotonicTime? = none
+  while next < arrivals.size or deadline is not none {
     arrival = arrivals.get(next).map(line => start + line.at)
-    now = [arrival, filter.deadline()].filter_map(time => time).min() else panic("one is left")
+    now = [arrival, deadline].filter_map(time => time).min() else panic("one is left")
     filter.save_silence(now)
-    if now == filter.deadline() {
+    if now == deadline {
       filter.time_out()
     } else {
       filter.feed(arrivals[next].text)
@@ -277,7 +277,7 @@ pub fn run_pipe(edit filter: Filter, arrivals: [Timed]) -> List<Timed> {
     }
 
     for text in lines_from(edit filter) { output.push(Timed { at: now - start, text }) }
-    filter.run_timers(now, now)
+    deadline = filter.run_timers(now, now)
   }
 
   output
