@@ -181,8 +181,82 @@ pub fn Pending.save_silence(edit self, intervals: Count) {
   @totals = proof_only(Totals { ..@totals, silent: @totals.silent + intervals })
 }
 
+// Decides an interval's lines, gives the held ones their fates, and returns the notices that arise.
+fn decide(
+  edit budget: Budget,
+  edit spool: Spool,
+  number: ProofOnly<IntervalNumber>,
+  take interval: Interval,
+  idle_before: Count,
+) -> List<Notice> {
+  proved require budget.is_empty() and interval.has_only_services(budget.config)
+  proved require every span: Span {
+    interval.held.count_of(span) == Int(spool.is_waiting(span, number))
+  }
+
+  claim any decided: Budget {
+    is_decision_on(decided, old interval)
+      and has_fates_from(spool, old spool, number, decided)
+      and result == due_notices(decided, (old interval).late)
+  }
+
+  // Only savings are left in the budget, and no more has passed than it could pay for.
+  claim budget.is_empty() and budget.config == old budget.config
+  claim spool.passed_bytes() + budget.saved()
+    <= (old spool).passed_bytes() + (old budget).saved() + budget.allowance * (1 + idle_before)
+  claim spool.passed_bytes() <= (old spool).passed_bytes() + budget.allowance + budget.config.burst
+
+  (held, late) = interval.load_into(edit budget)
+  spec loaded = budget
+  if idle_before > 0 { budget.save_idle(idle_before) }
+  prove budget.received() == budget.saved()
+  budget.decide()
+  prove budget.has_same_input(loaded)
+  prove is_decision_on(budget, old interval)
+
+  give_fates(edit spool, number, held, budget)
+  notices = notices_for(budget, late)
+  budget.clear()
+  notices
+}
+
+// Marks each of an interval's held lines as passed or lost.
+fn give_fates(edit spool: Spool, number: ProofOnly<IntervalNumber>, held: [Span], decided: Budget) {
+  proved require every span: Span {
+    held.count_of(span) == Int(spool.is_waiting(span, number))
+      and decided.times_held(span) == held.count_of(span)
+  }
+
+  claim has_fates_from(spool, old spool, number, decided)
+
+  passed = decided.passed_spans()
+  prove every span: Span { passed.has(span) == (decided.times_marked(span) > 0) }
+  prove every span: Span { held.has(span) == spool.is_waiting(span, number) }
+  spool.decide(number, held, passed)
+}
+
+// Returns the notices to write now. Until there's a timestamp, every interval is number 0, so a
+// pause would never end, and none is started.
+fn notices_to_write(
+  edit reminders: Reminders,
+  number: IntervalNumber,
+  take arisen: List<Notice>,
+  last_timestamp: Moment?,
+) -> List<Notice> {
+  if last_timestamp is none { arisen } else { reminders.sift(number, arisen) }
+}
+
+// Puts any notices just after the place of their interval's last line.
+fn put_notices_at(edit spool: Spool, notices: [Notice], place: Place) {
+  claim has_notices(spool, old spool, place, wording_of(notices, place.timestamp))
+
+  if notices.is_empty() { return }
+  text = text_of(notices, place.timestamp)
+  spool.add_notices(place.held - 1, NoticeText { line_number: place.line_number, text })
+}
+
 // Puts any notices after all the lines that have been read.
-fn add_last(edit spool: Spool, notices: [Notice], lines_read: Int, timestamp: Moment?) {
+fn put_notices_last(edit spool: Spool, notices: [Notice], lines_read: Int, timestamp: Moment?) {
   claim ends_with_notices(spool, old spool, lines_read, wording_of(notices, timestamp))
 
   if notices.is_empty() { return }
@@ -207,51 +281,19 @@ pub fn Pending.end(edit self, number: IntervalNumber, idle_before: Count) {
   claim @totals == (old @totals).with_ended(1, idle_before)
   claim (old @spool.output).is_prefix_of(@spool.output)
 
-  // An interval that the timer opened may have no lines, and still end a pause.
-  has_lines = @intervals.has(number)
+  last_place = copy @intervals.get(number)?.last_place
   interval = @intervals.swap_remove(number) else Interval()
-  place = copy interval.last_place
-  (held, late) = interval.load_into(edit @budget)
-  spec before = @spool
-  spec loaded = @budget
-  prove every span: Span { held.count_of(span) == Int(before.is_waiting(span, number)) }
-  if idle_before > 0 { @budget.save_idle(idle_before) }
-  prove @budget.received() == @budget.saved()
-  @budget.decide()
-  spec decided = @budget
-  prove decided.has_same_input(loaded)
-  prove is_decision_on(decided, ended)
-  prove every span: Span { decided.times_held(span) == held.count_of(span) }
-
-  passed = @budget.passed_spans()
-  prove every span: Span { passed.has(span) == (decided.times_marked(span) > 0) }
-  prove every span: Span { held.has(span) == before.is_waiting(span, number) }
-  @spool.decide(proof_only(number), held, passed)
-  prove has_fates_from(@spool, before, number, decided)
-  prove if not has_lines { held.is_empty() and @spool.lines == before.lines }
-
-  // Until there's a timestamp, intervals all have one number, so a pause would never end.
-  arisen = notices_for(@budget, late)
-  notices = if @last_timestamp is none { arisen } else { @reminders.sift(number, arisen) }
-  if not has_lines {
-    add_last(edit @spool, notices, @lines_read, @last_timestamp)
-  } else if not notices.is_empty() {
-    text = text_of(notices, place.timestamp)
-    @spool.add_notices(place.held - 1, NoticeText { line_number: place.line_number, text })
-  }
-
-  prove has_fates_from(@spool, before, number, decided)
-  prove every other: IntervalNumber {
-    every span: Span {
-      @spool.is_waiting(span, other) == (other != number and before.is_waiting(span, other))
-    }
+  arisen = decide(edit @budget, edit @spool, proof_only(number), interval, idle_before)
+  notices = notices_to_write(edit @reminders, number, arisen, @last_timestamp)
+  if last_place is some(place) {
+    put_notices_at(edit @spool, notices, place)
+  } else {
+    // An interval that the timer opened may have no lines, and still end a pause.
+    put_notices_last(edit @spool, notices, @lines_read, @last_timestamp)
   }
 
   @spool.write_decided()
-  @budget.clear()
   @totals = proof_only(@totals.with_ended(1, idle_before))
-  prove has_fates_from(@spool, old @spool, number, decided)
-  prove @has_reported(old self, number, due_notices(decided, ended.late), notices)
 }
 
 // Every lost line has to be reported, so this is called when the input ends, even during a pause.
@@ -266,7 +308,7 @@ pub fn Pending.report_held_back(edit self) {
       }
   }
 
-  add_last(edit @spool, @reminders.take_all(), @lines_read, @last_timestamp)
+  put_notices_last(edit @spool, @reminders.take_all(), @lines_read, @last_timestamp)
   @spool.write_decided()
 }
 
