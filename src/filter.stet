@@ -44,8 +44,9 @@ pub fn Filter.new(config: Config) -> Filter {
 }
 
 fn end_intervals(edit pending: Pending, edit timers: Timers, endings: [Ending]) {
-  claim pending.totals
-    == (old pending).totals.with_ended(endings.size, endings.sum(ending => ending.idle_before))
+  claim pending.totals.ended == (old pending).totals.ended + endings.size
+  claim pending.totals.idle == (old pending).totals.idle + endings.sum(ending => ending.idle_before)
+  claim pending.totals.silent == (old pending).totals.silent
   claim if endings.is_empty() { identical(pending, old pending) }
 
   // Just these are decided, and nothing that has been written is taken back.
@@ -209,6 +210,16 @@ pub fn Filter.stop(edit self) {
   end_intervals(edit @pending, edit @timers, @timeline.finish())
   prove if @pending.intervals.entry_list().first() is some(left) {
     not @pending.intervals.has(left.key)
+  }
+
+  prove @pending.budget.config == (old @pending).budget.config
+  prove if old @timeline.history.is_led_by_lines { @pending.totals.silent == 0 }
+  prove if old @timeline.history.is_led_by_lines {
+    @pending.totals.ended <= named_intervals(stamps)
+  }
+
+  prove if old @timeline.history.is_led_by_lines {
+    @pending.totals.idle <= skipped_intervals(stamps) + @timeline.window.reach
   }
 
   @pending.report_held_back()

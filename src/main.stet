@@ -66,9 +66,10 @@ fn next_event(edit reader: io.Reader, deadline: MonotonicTime?) -> Event {
   if chunk is some(bytes) { :chunk(bytes) } else { :ended }
 }
 
-fn Event.is_last(self) -> Bool { self is :ended | :signaled | :failed(_) }
-
 fn apply(edit filter: Filter, event: Event) {
+  proved require not filter.is_stopped()
+  claim if event is :chunk(_) | :timed_out { not filter.is_stopped() }
+
   match event {
     :chunk(bytes) => filter.feed(bytes)
     :timed_out => filter.time_out()
@@ -77,34 +78,27 @@ fn apply(edit filter: Filter, event: Event) {
   }
 }
 
-// A regular file has no deadlines, so it gives the same output on a machine of any speed. Returns
-// the event that ended it.
-fn filter_file(edit filter: Filter, edit reader: io.Reader) -> Event {
-  loop {
-    event = next_event(edit reader, deadline: none)
-    apply(edit filter, event)
-    write(filter.take_output())
-    if event.is_last() { return event }
-  }
+// A regular file has no deadlines, so it gives the same output on a machine of any speed.
+fn handle_for_file(edit filter: Filter, event: Event) {
+  proved require not filter.is_stopped()
+
+  apply(edit filter, event)
+  write(filter.take_output())
 }
 
-// Does the same in real time. The order of these steps matters.
-fn filter_pipe(edit filter: Filter, edit reader: io.Reader) -> Event {
-  var deadline: MonotonicTime? = none
-  loop {
-    event = next_event(edit reader, deadline)
+// Does the same in real time, and returns the deadline for the next event.
+fn handle_for_pipe(edit filter: Filter, event: Event) -> MonotonicTime? {
+  proved require not filter.is_stopped()
 
-    // A silence is saved before the lines that end it are counted, since they may spend it.
-    filter.save_silence(Clock.monotonic())
-    apply(edit filter, event)
+  // A silence is saved before the lines that end it are counted, since they may spend it.
+  filter.save_silence(Clock.monotonic())
+  apply(edit filter, event)
 
-    write_began = Clock.monotonic()
-    write(filter.take_output())
-    if event.is_last() { return event }
+  write_began = Clock.monotonic()
+  write(filter.take_output())
 
-    // The timers come last, so that they cover the new lines and leave out the time spent writing.
-    deadline = filter.run_timers(write_began, Clock.monotonic())
-  }
+  // The timers come last, so that they cover the new lines and leave out the time spent writing.
+  filter.run_timers(write_began, Clock.monotonic())
 }
 
 fn filter_stream(config: Config, file: cli.FileOrDash?) {
@@ -125,13 +119,19 @@ fn filter_stream(config: Config, file: cli.FileOrDash?) {
 
   var reader = io.reader_or_stdin(file?.path()) catch e { fail Failure.read_failed("{e}") }
   var filter = Filter(config)
-  last_event = if reader.size() is none {
-    filter_pipe(edit filter, edit reader)
-  } else {
-    filter_file(edit filter, edit reader)
-  }
+  is_pipe = reader.size() is none
+  var deadline: MonotonicTime? = none
+  loop {
+    event = next_event(edit reader, deadline)
+    if is_pipe {
+      deadline = handle_for_pipe(edit filter, event)
+    } else {
+      handle_for_file(edit filter, event)
+    }
 
-  if last_event is :failed(e) { fail Failure.read_failed("{e}") }
+    if event is :failed(e) { fail Failure.read_failed("{e}") }
+    if event is :ended | :signaled { return }
+  }
 }
 
 fn report_error(exit_code: u8, message: Str) -> u8 {

@@ -73,6 +73,17 @@ spec fn has_fates_from(
     }
 }
 
+// Says whether just the other intervals' lines are still waiting, and no notice has moved.
+spec fn has_only_new_fates(spool: Spool, before: Spool, number: IntervalNumber) -> Bool {
+  spool.lines.size == before.lines.size
+    and (every position, line in before.lines { spool.lines[position].notices == line.notices })
+    and every other: IntervalNumber {
+      every span: Span {
+        spool.is_waiting(span, other) == (other != number and before.is_waiting(span, other))
+      }
+    }
+}
+
 // Says whether these notices have been added at this place, and no others anywhere.
 spec fn has_notices(spool: Spool, before: Spool, place: Place, due: [u8]) -> Bool {
   spool.lines.size == before.lines.size
@@ -182,7 +193,7 @@ pub fn Pending.save_silence(edit self, intervals: Count) {
 }
 
 // Decides an interval's lines, gives the held ones their fates, and returns the notices that arise.
-fn decide(
+fn decide_lines(
   edit budget: Budget,
   edit spool: Spool,
   number: ProofOnly<IntervalNumber>,
@@ -199,6 +210,9 @@ fn decide(
       and has_fates_from(spool, old spool, number, decided)
       and result == due_notices(decided, (old interval).late)
   }
+
+  claim has_only_new_fates(spool, old spool, number)
+  claim if (old interval).held.is_empty() { spool.lines == old spool.lines }
 
   // Only savings are left in the budget, and no more has passed than it could pay for.
   claim budget.is_empty() and budget.config == old budget.config
@@ -228,6 +242,9 @@ fn give_fates(edit spool: Spool, number: ProofOnly<IntervalNumber>, held: [Span]
   }
 
   claim has_fates_from(spool, old spool, number, decided)
+  claim has_only_new_fates(spool, old spool, number)
+  claim if held.is_empty() { spool.lines == old spool.lines }
+  claim spool.passed_bytes() <= (old spool).passed_bytes() + decided.passed_bytes()
 
   passed = decided.passed_spans()
   prove every span: Span { passed.has(span) == (decided.times_marked(span) > 0) }
@@ -249,6 +266,7 @@ fn notices_to_write(
 // Puts any notices just after the place of their interval's last line.
 fn put_notices_at(edit spool: Spool, notices: [Notice], place: Place) {
   claim has_notices(spool, old spool, place, wording_of(notices, place.timestamp))
+  claim spool.passed_bytes() == (old spool).passed_bytes()
 
   if notices.is_empty() { return }
   text = text_of(notices, place.timestamp)
@@ -258,6 +276,7 @@ fn put_notices_at(edit spool: Spool, notices: [Notice], place: Place) {
 // Puts any notices after all the lines that have been read.
 fn put_notices_last(edit spool: Spool, notices: [Notice], lines_read: Int, timestamp: Moment?) {
   claim ends_with_notices(spool, old spool, lines_read, wording_of(notices, timestamp))
+  claim spool.passed_bytes() == (old spool).passed_bytes()
 
   if notices.is_empty() { return }
   spool.add_last(NoticeText { line_number: lines_read, text: text_of(notices, timestamp) })
@@ -283,13 +302,19 @@ pub fn Pending.end(edit self, number: IntervalNumber, idle_before: Count) {
 
   last_place = copy @intervals.get(number)?.last_place
   interval = @intervals.swap_remove(number) else Interval()
-  arisen = decide(edit @budget, edit @spool, proof_only(number), interval, idle_before)
+  arisen = decide_lines(edit @budget, edit @spool, proof_only(number), interval, idle_before)
   notices = notices_to_write(edit @reminders, number, arisen, @last_timestamp)
   if last_place is some(place) {
     put_notices_at(edit @spool, notices, place)
   } else {
     // An interval that the timer opened may have no lines, and still end a pause.
     put_notices_last(edit @spool, notices, @lines_read, @last_timestamp)
+  }
+
+  prove every other: IntervalNumber {
+    every span: Span {
+      @spool.is_waiting(span, other) == (other != number and (old @spool).is_waiting(span, other))
+    }
   }
 
   @spool.write_decided()

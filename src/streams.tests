@@ -261,7 +261,7 @@ pub fn outputs_of(settings: Settings, intervals: [Interval]) -> List<List<Text>>
 // A line, and how long after a pipe's start it goes in or comes out.
 pub data Timed { at: Duration, text: Text }
 
-// Runs a pipe, as main's filter_pipe does, until all its lines have come and no timer is left.
+// Runs a pipe, as main's handle_for_pipe does, until all its lines have come and no timer is left.
 pub fn run_pipe(edit filter: Filter, arrivals: [Timed]) -> List<Timed> {
   start = Clock.monotonic()
   var output = List<Timed>(), next = 0, deadline: MonotonicTime? = none

@@ -284,10 +284,14 @@ fn Timeline.end_all(edit self, latest: IntervalNumber, last: IntervalNumber) -> 
     if @window.has(number) { number <= latest }
   }
 
+  claim @has_ended(old self, result)
+  claim every number: IntervalNumber { is_ended(result, number) == (old @window).has(number) }
+
   @followed = Followed { reached: last, has_moved: false }
   @current = @unopened.open_next(last)
   may_save = timer_may_save(ended: latest, opened: @current, @window.has_wait())
   var endings = @window.end_through(latest, may_save)
+  prove @window.intervals.size == 0 by { prove @window.last_open() is none }
   endings.append(@window.open(@current, is_new: true))
   @history = proof_only(@history.with_ended(endings.size))
   endings
