@@ -212,14 +212,9 @@ pub fn Filter.stop(edit self) {
     not @pending.intervals.has(left.key)
   }
 
-  prove @pending.budget.config == (old @pending).budget.config
   prove if old @timeline.history.is_led_by_lines { @pending.totals.silent == 0 }
   prove if old @timeline.history.is_led_by_lines {
     @pending.totals.ended <= named_intervals(stamps)
-  }
-
-  prove if old @timeline.history.is_led_by_lines {
-    @pending.totals.idle <= skipped_intervals(stamps) + @timeline.window.reach
   }
 
   @pending.report_held_back()

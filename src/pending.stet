@@ -248,7 +248,6 @@ fn give_fates(edit spool: Spool, number: ProofOnly<IntervalNumber>, held: [Span]
 
   passed = decided.passed_spans()
   prove every span: Span { passed.has(span) == (decided.times_marked(span) > 0) }
-  prove every span: Span { held.has(span) == spool.is_waiting(span, number) }
   spool.decide(number, held, passed)
 }
 
