@@ -87,8 +87,9 @@ fn Filter.advance(edit self, timestamp: Moment) {
     @timeline.has_opened_own(old @timeline, stamp)
   }
 
+  // Most lines end no interval, and the call alone would add 2% to their cost.
   endings = @timeline.observe(timestamp)
-  end_intervals(edit @pending, edit @timers, endings)
+  if not endings.is_empty() { end_intervals(edit @pending, edit @timers, endings) }
 }
 
 // Says whether the line that was just read counts in `late=`. That's there to show that the wait is
