@@ -39,7 +39,10 @@ pub type Timeline {
   claim if @last_stamped is some(last) {
     not @unopened.has(last) and (@current == last or not @window.has(last))
   } else {
-    @followed is none and @window.opened == [0] and (@history.is_finished or @has_only_first())
+    @followed is none
+      and @window.opened == [0]
+      and (every number in -horizon..=horizon { number == 0 or @unopened.has(number) })
+      and (@history.is_finished or @has_only_first())
   }
   claim if @history.is_led_by_lines { @keeps_to(@history.stamps) }
 
