@@ -155,7 +155,8 @@ test "any stream gives the plain model's output" (settings: Settings, batches: L
 // A notice that a service would have had with no `remind`.
 data Loss { name: Name, lost: List<Line>, late: List<Name> }
 
-// README.md's "Fewer notices". It keeps each unreported notice apart, in the order they arose.
+// README.md's "Fewer notices", with NOTES.md's rules for pauses. It keeps each unreported notice
+// apart, in the order they arose.
 type Reminder {
   settings: Settings,
   remind: Halves,

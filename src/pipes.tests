@@ -121,7 +121,7 @@ fn with_no_clock(sends: [Send]) -> List<Timed> {
 
 data PlainInterval { end: Duration, saved_before: Int, lines: List<Text> = [] }
 
-// Divides those lines as README.md says, and works out when each interval ends.
+// Divides those lines as NOTES.md says, and works out when each interval ends.
 fn Timing.plain_intervals(self, lines: [Timed]) -> List<PlainInterval> {
   length = @interval()
   var intervals = List<PlainInterval>(), has_had_stamp = false

@@ -145,8 +145,8 @@ pub data Interval {
   last_read: Int? = none,  // the last timestamp up to its last line
 }
 
-// Divides a file as README.md says for no wait, with a plain list of the seconds that have been
-// opened.
+// Divides a file as README.md and NOTES.md say for no wait, with a plain list of the seconds that
+// have been opened.
 pub fn intervals_of(lines: [Line]) -> List<Interval> {
   var opened = List<Int>(), intervals: List<Interval> = [Interval {}]
   for line in lines {
@@ -174,7 +174,7 @@ pub fn intervals_of(lines: [Line]) -> List<Interval> {
 // An interval, where its lines are in the file, and the line that ends it, or else the file's size.
 pub data Decision { second: Int, interval: Interval, places: List<Int>, ended_by: Int }
 
-// Divides a file as README.md says for any wait. The intervals are in the order they're decided.
+// Divides a file as they say for any wait. The intervals are in the order they're decided.
 pub fn decisions_of(lines: [Line], wait: Halves) -> List<Decision> {
   reach = (wait + 1) / 2
   var current = lines.filter_map(line => line.second).first() else 0
